@@ -98,3 +98,56 @@ fn digit_at(digits: [u8], at: Int) -> Int {
 
 // The same direction, without whole turns.
 pub fn wrap(turning: Seconds) -> Angle { Seconds.units(turning.units.floor_mod(full_turn.units)) }
+
+pub fn opposite(direction: Angle) -> Angle { wrap(direction + half_turn) }
+
+// The shorter way to turn from one direction to another.
+pub fn turn_between(from: Angle, to: Angle) -> Seconds {
+  claim -half_turn <= result < half_turn
+  claim from + result == to or from + result == to + full_turn or from + result == to - full_turn
+
+  wrap(to - from + half_turn) - half_turn
+}
+
+// Averages the turns from the first reading, so that 359.5958 and 0.0002 give 0 and not 180.
+pub fn mean(readings: [Angle]) -> Angle {
+  require readings.size > 0
+
+  // It's the true average of those turns, to the nearest millionth of a second.
+  spec error = turn_between(readings[0], result).units * readings.size
+    - readings.sum(reading => turn_between(readings[0], reading).units)
+  claim -readings.size <= 2 * error <= readings.size
+
+  // It never lies outside the readings.
+  claim any reading in readings {
+    turn_between(readings[0], reading) <= turn_between(readings[0], result)
+  }
+
+  claim any reading in readings {
+    turn_between(readings[0], reading) >= turn_between(readings[0], result)
+  }
+
+  first = readings[0]
+  total = readings.sum(reading => turn_between(first, reading))
+  wrap(first + total.div(readings.size, :half_even))
+}
+
+// The angle between the leftmost reading and the rightmost.
+pub fn spread(readings: [Angle]) -> Seconds {
+  var left: Seconds = 0, right: Seconds = 0
+  for reading in readings {
+    turn = turn_between(readings[0], reading)
+    left = min(left, turn)
+    right = max(right, turn)
+  }
+
+  right - left
+}
+
+// Writes degrees, minutes and seconds to a tenth, as in 123-04-05.6.
+pub fn dms_text(angle: Angle) -> Text {
+  // Rounding comes first, so that 59.96 seconds carries into the minutes.
+  tenths = wrap(angle + 0.05).units / 100_000
+  seconds = tenths / 10
+  "{seconds / 3600}-{(seconds / 60 % 60).zero_pad(2)}-{(seconds % 60).zero_pad(2)}.{tenths % 10}"
+}

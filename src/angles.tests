@@ -30,3 +30,23 @@ test "anything else that isn't an angle is refused" {
   expect parse(each("360.0001", "361", "99999999999999999999")) fails :too_large
   expect parse("1.00000000001") fails :too_precise
 }
+
+test "readings on both sides of north average to north" {
+  readings: List<Angle> = [parse("359.5958"), parse("0.0004"), parse("359.5958")]
+  expect mean(readings) == 0
+  expect mean(readings[1..]) == 1
+  expect spread(readings) == 6
+}
+
+test "turning the circle turns the mean with it" (start: Angle, turns: List<i16>) {
+  readings = ([i16(0)] + turns).map(turn => wrap(Seconds(turn)))
+  turned = readings.map(reading => wrap(reading + start))
+  expect mean(turned) == wrap(mean(readings) + start)
+  expect spread(turned) == spread(readings)
+}
+
+test "a printed angle never shows sixty" {
+  expect dms_text(parse("123.040556")) == "123-04-05.6"
+  expect dms_text(parse("12.595996")) == "13-00-00.0"
+  expect dms_text(parse("359.595996")) == "0-00-00.0"
+}
