@@ -1,0 +1,175 @@
+// What each line of a raw file says, taken by itself.
+import ./angles { Angle }
+import ./fields { Fields, bad_line, missing }
+import ./geometry { Length, Vector }
+
+// These are far beyond any grid or instrument, and keep sums of lengths from overflowing.
+const max_coordinate: Length = 1_000_000_000
+const max_distance: Length = 100_000
+
+pub type Record =
+  | mode(Mode)
+  | stored_point(Point)
+  | occupy(Point)
+  | backsight(Backsight)
+  | heights(Heights)
+  | observation(Observation)
+
+pub table Unit | title: Str       | in_meters: F64 {
+  feet         | "feet"           | 0.3048
+  meters       | "meters"         | 1.0
+  survey_feet  | "US survey feet" | 0.3048006096
+}
+
+pub data Mode { unit: Unit?, scale_factor: F64?, corrects_curvature: Bool? }
+pub data Point { name: Text, position: Vector?, description: Text }
+pub data Backsight { station: Text?, target: Text?, azimuth: Angle?, circle: Angle? }
+pub data Heights { instrument: Length?, rod: Length? }
+
+pub type Purpose = side | traverse | backsight
+
+// With the telescope reversed, the circle reads half a turn more.
+pub type Face = direct | reversed
+
+pub type Range = unmeasured | horizontal(Length) | slope(distance: Length, zenith: Angle)
+
+pub data Observation {
+  purpose: Purpose,
+  station: Text?,
+  target: Text,
+  face: Face,
+  circle: Angle,
+  range: Range,
+  description: Text,
+}
+
+// Returns none for a line that holds no measurement.
+pub fn parse(line: Str) -> Record? {
+  text = line.trim()
+
+  // In a file whose lines end in CR alone, a comment would otherwise hide all that follows it.
+  if text.has('\r') { fail bad_line("lines must end in LF or CR LF") }
+  kind = text.cut(',').0
+  if text.is_empty() or text.starts_with("--") or kind == "JB" { return none }
+
+  var given = Fields(text[kind.size..])
+  record: Record = match kind {
+    "MO" => :mode(read_mode(edit given))
+    "SP" => :stored_point(read_point(edit given, "PN"))
+    "OC" => :occupy(read_point(edit given, "OP"))
+    "BK" => :backsight(read_backsight(edit given))
+    "LS" => :heights(read_heights(edit given))
+    "SS" => :observation(read_observation(edit given, :side, none))
+    "TR" => :observation(read_observation(edit given, :traverse, none))
+    "FD" => :observation(read_observation(edit given, :traverse, :direct))
+    "FR" => :observation(read_observation(edit given, :traverse, :reversed))
+    "BD" => :observation(read_observation(edit given, :backsight, :direct))
+    "BR" => :observation(read_observation(edit given, :backsight, :reversed))
+    else => fail bad_line("{kind.first_chars(20)} isn't a supported kind of line")
+  }
+
+  given.finish()
+  record
+}
+
+fn read_mode(edit given: Fields) -> Mode {
+  require_zero(edit given, "AD", "azimuths from south")
+  require_zero(edit given, "AU", "angles in grads")
+  require_zero(edit given, "EO", "distance offsets")
+
+  unit: Unit? = match given.text("UN") {
+    none => none
+    some("0") => :feet
+    some("1") => :meters
+    some("2") => :survey_feet
+    else => fail bad_line("UN must be 0, 1 or 2")
+  }
+
+  corrects_curvature: Bool? = match given.text("EC") {
+    none => none
+    some("0") => false
+    some("1") => true
+    else => fail bad_line("EC must be 0 or 1")
+  }
+
+  Mode { unit, scale_factor: given.number("SF", 0.9, 1.1), corrects_curvature }
+}
+
+fn require_zero(edit given: Fields, code: Str, feature: Str) {
+  if given.text(code) is some(value) and value.to_float() != 0.0 {
+    fail bad_line("{code}{value}: {feature} aren't supported")
+  }
+}
+
+fn read_point(edit given: Fields, name_code: Str) -> Point {
+  name = given.name(name_code) else fail missing(name_code)
+  north = given.length("N", -max_coordinate, max_coordinate)
+  east = given.length("E", -max_coordinate, max_coordinate)
+  up = given.length("EL", -max_coordinate, max_coordinate)
+  position: Vector? = match (north, east, up) {
+    (none, none, none) => none
+    (some(n), some(e), _) => Vector { north: n, east: e, up }
+    else => fail bad_line("a position needs both N and E")
+  }
+
+  Point { name, position, description: given.description }
+}
+
+fn read_backsight(edit given: Fields) -> Backsight {
+  Backsight {
+    station: given.name("OP"),
+    target: given.name("BP"),
+    azimuth: given.angle("BS"),
+    circle: given.angle("BC"),
+  }
+}
+
+fn read_heights(edit given: Fields) -> Heights {
+  Heights {
+    instrument: given.length("HI", -max_distance, max_distance),
+    rod: given.length("HR", -max_distance, max_distance),
+  }
+}
+
+fn read_observation(edit given: Fields, purpose: Purpose, stated_face: Face?) -> Observation {
+  zenith = given.angle("ZE")
+  Observation {
+    purpose,
+    station: given.name("OP"),
+    target: given.name("FP") else fail missing("FP"),
+    face: face_of(zenith, stated_face),
+    circle: given.angle("AR") else fail missing("AR"),
+    range: read_range(edit given, zenith),
+    description: given.description,
+  }
+}
+
+fn face_of(zenith: Angle?, stated: Face?) -> Face {
+  // Collectors write a zenith of zero where they measured none.
+  if zenith is not some(angle) or angle == 0 { return stated else :direct }
+  seen: Face = if angle > angles.half_turn { :reversed } else { :direct }
+  if stated is some(face) and face != seen {
+    fail bad_line(
+      "this kind of line is for a {face.name} telescope, but ZE is for a {seen.name} one"
+    )
+  }
+
+  seen
+}
+
+fn read_range(edit given: Fields, zenith: Angle?) -> Range {
+  slope = read_distance(edit given, "SD")
+  horizontal = read_distance(edit given, "HD")
+  match (slope, horizontal) {
+    (none, none) => :unmeasured
+    (none, some(distance)) => :horizontal(distance)
+    (some(distance), none) => :slope(distance, zenith else fail missing("ZE"))
+    else => fail bad_line("give SD or HD, and not both")
+  }
+}
+
+// Collectors write a distance of zero where they measured only the angle.
+fn read_distance(edit given: Fields, code: Str) -> Length? {
+  distance = try given.length(code, 0, max_distance)
+  if distance == 0 { none } else { distance }
+}
