@@ -1,0 +1,222 @@
+// A whole raw file, as control points and setups. Every sighting is reduced here to an angle from
+// the backsight, a horizontal distance and a rise.
+import ./angles { Angle }
+import ./geometry { Length, Vector }
+import ./records { Backsight, Observation, Point, Purpose, Record, Unit }
+
+pub data Book { unit: Unit?, controls: Map<Text, Control>, setups: List<Setup> }
+
+// A point whose position the file gives.
+pub data Control { position: Vector, description: Text }
+
+pub data Setup {
+  line: Int,
+  station: Text,
+  backsight: Text?,
+  azimuth: Angle?,
+  sightings: List<Sighting> = [],
+}
+
+pub data Sighting {
+  line: Int,
+  purpose: Purpose,
+  target: Text,
+  angle: Angle,  // to the right of the backsight
+  distance: Length?,
+  rise: Length?,  // from the station's mark to the target's
+  description: Text,
+}
+
+pub data Problem { line: Int, message: Text }
+
+// The reasons why a raw file can't be reduced.
+pub data Refused { problems: List<Problem> }
+
+pub fn refused(line: Int, take message: Text) -> Refused {
+  Refused { problems: [Problem { line, message }] }
+}
+
+pub fn read(text: Str) -> Book {
+  lines = parse_lines(text)
+  var reader = Reader { controls: stored_points(lines) }
+  for (line, record) in lines { reader.add(line, record) }
+  reader.end_round()
+  Book { unit: reader.unit, controls: take reader.controls, setups: take reader.setups }
+}
+
+// Reports all the bad lines together, so that they can be mended in one sitting.
+fn parse_lines(text: Str) -> List<(Int, Record)> {
+  var lines = List<(Int, Record)>(), problems = List<Problem>()
+  for index, line in text.lines() {
+    parsed = records.parse(line) catch e {
+      problems.push(Problem { line: index + 1, message: e.message })
+      continue
+    }
+
+    if parsed is some(record) { lines.push((index + 1, record)) }
+  }
+
+  if not problems.is_empty() { fail Refused { problems } }
+  lines
+}
+
+// A stored point is control wherever it stands in the file.
+fn stored_points(lines: [(Int, Record)]) -> Map<Text, Control> {
+  var controls = Map<Text, Control>()
+  for (line, record) in lines {
+    :stored_point(point) = record else continue
+    position = point.position else fail refused(line, "a position needs both N and E")
+    control =
+      controls.get_or_insert(point.name, Control { position, description: point.description })
+    if control.position != position {
+      fail refused(line, "point {point.name} was already stored with other coordinates")
+    }
+  }
+
+  controls
+}
+
+// The sightings that follow one BK line. Their angles are still circle readings, since the
+// backsight may be read again after them.
+data Round { circle: Angle, sightings: List<Sighting> = [] }
+
+type Reader {
+  controls: Map<Text, Control>,
+  setups: List<Setup> = [],
+  ranged: Set<Text> = Set(),  // the points that a distance has been measured to
+  station: Text? = none,
+  round: Round? = none,
+  unit: Unit? = none,
+  scale_factor: F64 = 1.0,
+  corrects_curvature: Bool = false,
+  instrument_height: Length? = none,
+  rod_height: Length? = none,
+}
+
+fn Reader.add(edit self, line: Int, record: Record) {
+  match record {
+    :mode(mode) => @set_mode(line, mode)
+    :stored_point(_) => {}
+    :occupy(point) => @occupy(point)
+    :backsight(backsight) => @begin_round(line, backsight)
+    :heights(heights) => {
+      @instrument_height = heights.instrument else @instrument_height
+      @rod_height = heights.rod else @rod_height
+    }
+    :observation(observation) => @observe(line, observation)
+  }
+}
+
+fn Reader.set_mode(edit self, line: Int, mode: records.Mode) {
+  if @unit is not none and mode.unit is not none and mode.unit != @unit {
+    fail refused(line, "the unit can't change within a file")
+  }
+
+  @unit = mode.unit else @unit
+  @scale_factor = mode.scale_factor else @scale_factor
+  @corrects_curvature = mode.corrects_curvature else @corrects_curvature
+  if @corrects_curvature and @unit is none { fail refused(line, "EC1 needs a unit, given by UN") }
+}
+
+fn Reader.occupy(edit self, point: Point) {
+  @end_round()
+  @station = point.name
+
+  // For a point that's already known, the collector only repeats its own unadjusted coordinates.
+  if point.position is some(position)
+      and not @controls.has(point.name)
+      and not @ranged.has(point.name) {
+    @controls[point.name] = Control { position, description: point.description }
+  }
+}
+
+fn Reader.begin_round(edit self, line: Int, backsight: Backsight) {
+  @end_round()
+  station = @checked_station(line, backsight.station)
+  if backsight.target == station { fail refused(line, "a station can't be its own backsight") }
+
+  setup = Setup { line, station, backsight: backsight.target, azimuth: backsight.azimuth }
+  if not (@setups.last() is some(last) and last.is_continued_by(setup)) { @setups.push(setup) }
+  @round = Round { circle: backsight.circle else 0 }
+}
+
+// A crew takes another round by repeating the BK line, usually with the circle advanced.
+fn Setup.is_continued_by(self, next: Setup) -> Bool {
+  @station == next.station
+    and @backsight == next.backsight
+    and (@backsight is not none or @azimuth == next.azimuth)
+}
+
+fn Reader.checked_station(self, line: Int, named: Text?) -> Text {
+  station = @station else fail refused(line, "an OC line has to come first")
+  if named is some(name) and name != station {
+    fail refused(line, "OP is {name}, but the instrument is on {station}")
+  }
+
+  station
+}
+
+fn Reader.observe(edit self, line: Int, observation: Observation) {
+  station = @checked_station(line, observation.station)
+  sighting = @reduce(line, observation)
+  edit round = @round else fail refused(line, "this setup has no BK line yet")
+  if sighting.target == station { fail refused(line, "a station can't sight itself") }
+  if sighting.purpose == :backsight and @setups[@setups.size - 1].backsight != sighting.target {
+    fail refused(line, "{sighting.target} isn't the backsight")
+  }
+
+  if sighting.distance is not none { @ranged.add(sighting.target) }
+  round.sightings.push(sighting)
+}
+
+fn Reader.reduce(self, line: Int, observation: Observation) -> Sighting {
+  var distance: Length? = none, rise: Length? = none
+  match observation.range {
+    :unmeasured => {}
+    :horizontal(level) => distance = geometry.rounded(F64(level) * @scale_factor)
+    :slope(slope, zenith) => {
+      level = F64(slope) * geometry.radians(zenith).sin().abs()
+      distance = geometry.rounded(level * @scale_factor)
+      if @instrument_height is some(instrument) and @rod_height is some(rod) {
+        vertical = F64(slope) * geometry.radians(zenith).cos() + @curvature(level)
+        rise = instrument + geometry.rounded(vertical) - rod
+      }
+    }
+  }
+
+  if distance == 0 { fail refused(line, "the sighting is straight up or down") }
+  Sighting {
+    line,
+    purpose: observation.purpose,
+    target: observation.target,
+    angle: if observation.face == :reversed {
+      angles.opposite(observation.circle)
+    } else {
+      observation.circle
+    },
+    distance,
+    rise,
+    description: observation.description,
+  }
+}
+
+const earth_radius_meters = 6_371_000.0
+const refraction = 0.14
+
+// How far the earth falls away below the line of sight.
+fn Reader.curvature(self, distance: F64) -> F64 {
+  if not @corrects_curvature { return 0.0 }
+  unit = @unit else panic("set_mode refuses curvature without a unit")
+  (1.0 - refraction) * distance * distance / (2.0 * earth_radius_meters / unit.in_meters)
+}
+
+fn Reader.end_round(edit self) {
+  round = @round.take() else return
+  readings = round.sightings.filter(each => each.purpose == :backsight).map(each => each.angle)
+  zero = if readings.is_empty() { round.circle } else { angles.mean(readings) }
+  edit setup = @setups[@setups.size - 1]
+  for sighting in take round.sightings {
+    angle = angles.wrap(sighting.angle - zero)
+    setup.sightings.push(Sighting { ..sighting, angle })
+  }
+}
