@@ -1,0 +1,143 @@
+// Works out what depends on what: which shot locates each point, and where each setup gets its
+// direction. It computes no coordinates. A course only ever depends on courses before it.
+import ./angles { Angle }
+import ./book { Book, Setup, refused }
+import ./geometry { Vector }
+import ./shots { Shot }
+
+pub data Network { points: Map<Text, Point>, courses: List<Course> }
+pub data Point { source: Source, description: Text }
+
+// Where a point's position comes from.
+pub type Source = control(Vector) | end_of(course: Size)
+
+// Where a line's azimuth comes from.
+pub type Direction =
+  | given(Angle)
+  | along(course: Size, is_reversed: Bool)
+  | between(from: Source, to: Source)
+
+pub type Role =
+  | locates         // the first distance to its target
+  | closes(Source)  // a new traverse leg to a point that's already located
+  | checks(Source)  // any other distance to such a point
+  | points_at       // an angle with no distance
+
+// A shot in its place in the network.
+pub data Course {
+  station: Text,
+  shot: Shot,
+  start: Source,
+  backsight: Direction,
+  setup_line: Int,
+  role: Role,
+  known_direction: Direction?,  // of this same line, from before the shot was taken
+  is_to_backsight: Bool,
+}
+
+pub fn Source.course(self) -> Size? {
+  if self is :end_of(course) { course } else { none }
+}
+
+pub fn build(raw: Book) -> Network {
+  var builder = Builder {}
+  for name, control in raw.controls {
+    builder.points[name] = Point {
+      source: :control(control.position),
+      description: control.description,
+    }
+  }
+
+  for setup in raw.setups { builder.add_setup(setup) }
+  Network { points: take builder.points, courses: take builder.courses }
+}
+
+// A line's two ends, from and to.
+type Line = (Text, Text)
+
+type Builder {
+  points: Map<Text, Point> = Map(),
+  courses: List<Course> = [],
+  directions: Map<Line, Direction> = Map(),  // the first one found for each line, both ways
+  legs: Set<Line> = Set(),  // the lines that locate a point or close a loop, both ways
+}
+
+fn Builder.add_setup(edit self, setup: Setup) {
+  station = setup.station
+  start = @source(station) else fail refused(setup.line, "station {station} has no position yet")
+  backsight = @orient(setup)
+  for shot in take shots.average(setup.sightings) {
+    course = Course {
+      station,
+      start,
+      backsight,
+      setup_line: setup.line,
+      role: @role(setup, start, shot),
+      known_direction: @direction(station, shot.target),
+      is_to_backsight: setup.backsight == shot.target,
+      shot,
+    }
+
+    @add_course(course)
+  }
+}
+
+fn Builder.source(self, name: Str) -> Source? { @points.get(name)?.source }
+
+// The BK line's own azimuth is the last resort, since a collector fills it in without adjustments.
+fn Builder.orient(edit self, setup: Setup) -> Direction {
+  if setup.backsight is some(target) and @direction(setup.station, target) is some(known) {
+    return known
+  }
+
+  azimuth = setup.azimuth
+    else fail refused(setup.line, "the backsight has no position yet, so BS must give its azimuth")
+  if setup.backsight is some(target) {
+    @directions[(setup.station, target)] = :given(azimuth)
+    @directions[(target, setup.station)] = :given(angles.opposite(azimuth))
+  }
+
+  :given(azimuth)
+}
+
+// Control comes first, then what was measured along the line, and then computed positions.
+fn Builder.direction(self, from: Text, to: Text) -> Direction? {
+  ends = (@source(from), @source(to))
+  is_control_line = ends is (some(:control(_)), some(:control(_)))
+  if not is_control_line and @directions.get((from, to)) is some(measured) { return measured }
+  if ends is (some(start), some(end)) { :between(start, end) } else { none }
+}
+
+fn Builder.role(self, setup: Setup, start: Source, shot: Shot) -> Role {
+  if shot.distance is none { return :points_at }
+  target = @source(shot.target) else return :locates
+  is_new_leg = shot.purpose == :traverse
+    and setup.backsight != shot.target
+    and not @legs.has((setup.station, shot.target))
+    and not (start is :control(_) and target is :control(_))
+  if is_new_leg { :closes(target) } else { :checks(target) }
+}
+
+fn Builder.add_course(edit self, take course: Course) {
+  index = @courses.size
+  out: Line = (course.station, course.shot.target)
+  back: Line = (course.shot.target, course.station)
+  if course.role is :locates {
+    @points[course.shot.target] = Point {
+      source: :end_of(index),
+      description: course.shot.description,
+    }
+  }
+
+  if course.role is :locates | :closes(_) {
+    @legs.add(out)
+    @legs.add(back)
+  }
+
+  if not course.is_to_backsight and not @directions.has(out) {
+    @directions[out] = :along(index, false)
+    @directions[back] = :along(index, true)
+  }
+
+  @courses.push(course)
+}
