@@ -1,0 +1,129 @@
+// Decides whether a loop's error is allowed, and how it's shared among the legs.
+import ./geometry { Length, Vector }
+
+// The N of 1:N.
+pub type Ratio = Int where 1 <= it <= 1_000_000_000
+
+pub data Limits { ratio: Ratio = 10_000, height_ratio: Ratio = 5000 }
+
+pub fn allows_position(limits: Limits, error: Vector, length: Length) -> Bool {
+  require length > 0
+
+  claim result == is_close(error, length.units, limits.ratio)
+
+  // Squares are compared, so that a loop just on the limit isn't decided by rounding.
+  north = i128(error.north.units) * limits.ratio
+  east = i128(error.east.units) * limits.ratio
+  limit = i128(length.units)
+  -limit <= north <= limit
+    and -limit <= east <= limit
+    and north * north + east * east <= limit * limit
+}
+
+spec fn is_close(error: Vector, length: Int, ratio: Int) -> Bool {
+  north = error.north.units
+  east = error.east.units
+  (north * north + east * east) * ratio * ratio <= length * length
+}
+
+// A loop that carries no heights has no error in height.
+pub fn allows_height(limits: Limits, error: Vector, length: Length) -> Bool {
+  require length > 0
+
+  claim result == is_level(error, length.units, limits.height_ratio)
+
+  up = error.up else return true
+  -i128(length.units) <= i128(up.units) * limits.height_ratio <= length.units
+}
+
+spec fn is_level(error: Vector, length: Int, ratio: Int) -> Bool {
+  error.up is not some(up) or -length <= up.units * ratio <= length
+}
+
+// What's added to a leg's offset.
+pub data Shift { north: Length = 0, east: Length = 0, up: Length = 0 }
+
+// The compass rule, which gives each leg a share of the error in proportion to its length. Returns
+// none if the error isn't allowed.
+pub fn compass_rule(limits: Limits, error: Vector, lengths: [Length]) -> List<Shift>? {
+  require lengths.size > 0, every length in lengths { length > 0 }
+
+  spec total = lengths.sum(length => length.units)
+  claim (result is not none)
+    == (is_close(error, total, limits.ratio) and is_level(error, total, limits.height_ratio))
+
+  // The shifts cancel the error exactly.
+  claim if result is some(shifts) {
+    shifts.size == lengths.size
+      and shifts.sum(shift => shift.north.units) == -error.north.units
+      and shifts.sum(shift => shift.east.units) == -error.east.units
+      and shifts.sum(shift => shift.up.units) == -(error.up else 0).units
+  }
+
+  claim if result is some(shifts) {
+    every i, shift in shifts {
+      is_share(shift.north, error.north, lengths[i], total)
+        and is_share(shift.east, error.east, lengths[i], total)
+        and is_share(shift.up, error.up else 0, lengths[i], total)
+    }
+  }
+
+  // However bad the loop is, no leg is bent by more than the limits allow for its own length.
+  claim if result is some(shifts) {
+    every i, shift in shifts {
+      is_slight(shift.north, lengths[i], limits.ratio)
+        and is_slight(shift.east, lengths[i], limits.ratio)
+        and is_slight(shift.up, lengths[i], limits.height_ratio)
+    }
+  }
+
+  weights = lengths.map(length => length.units)
+  length = Length.units(weights.sum())
+  if not (allows_position(limits, error, length) and allows_height(limits, error, length)) {
+    return none
+  }
+
+  north = cancel(error.north, weights)
+  east = cancel(error.east, weights)
+  up = cancel(error.up else 0, weights)
+  proof each_axis_is_close(error, total, limits.ratio)
+  prove every i, leg in lengths {
+    is_slight(north[i], leg, limits.ratio)
+      and is_slight(east[i], leg, limits.ratio)
+      and is_slight(up[i], leg, limits.height_ratio)
+  } by {
+    share_is_slight(north[i], error.north, leg, total, limits.ratio)
+    share_is_slight(east[i], error.east, leg, total, limits.ratio)
+    share_is_slight(up[i], error.up else 0, leg, total, limits.height_ratio)
+  }
+
+  List.filled_by(lengths.size, i => Shift { north: north[i], east: east[i], up: up[i] })
+}
+
+fn cancel(error: Length, weights: [Int]) -> List<Length> {
+  (-error).split_by_weights(weights) else panic("every leg has a length")
+}
+
+// Whether the shift undoes the leg's part of the error, to within a millionth of a unit.
+spec fn is_share(shift: Length, error: Length, length: Length, total: Int) -> Bool {
+  -total < shift.units * total + error.units * length.units < total
+}
+
+// Whether the shift is at most length / ratio, to within a millionth of a unit.
+spec fn is_slight(shift: Length, length: Length, ratio: Int) -> Bool {
+  (shift.units - 1) * ratio < length.units and (-shift.units - 1) * ratio < length.units
+}
+
+proof fn each_axis_is_close(error: Vector, length: Int, ratio: Int) {
+  require length > 0, ratio > 0, is_close(error, length, ratio)
+
+  claim -length <= error.north.units * ratio <= length
+  claim -length <= error.east.units * ratio <= length
+}
+
+proof fn share_is_slight(shift: Length, error: Length, length: Length, total: Int, ratio: Int) {
+  require length > 0, total > 0, ratio > 0
+  require -total <= error.units * ratio <= total, is_share(shift, error, length, total)
+
+  claim is_slight(shift, length, ratio)
+}
