@@ -43,6 +43,8 @@ spec fn is_level(error: Vector, length: Int, ratio: Int) -> Bool {
 // What's added to a leg's offset.
 pub data Shift { north: Length = 0, east: Length = 0, up: Length = 0 }
 
+pub fn Shift.negated(self) -> Shift { Shift { north: -@north, east: -@east, up: -@up } }
+
 // The compass rule, which gives each leg a share of the error in proportion to its length. Returns
 // none if the error isn't allowed.
 pub fn compass_rule(limits: Limits, error: Vector, lengths: [Length]) -> List<Shift>? {

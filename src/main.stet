@@ -2,17 +2,23 @@
 import cli
 import io
 import system
+import ./closure { Limits, Ratio }
 import ./point_file
 import ./reduction
 
 // Reduces a survey's raw file to coordinates.
 data Options {
   raw: cli.File,
-  points: cli.File,  // write the point file here
+  points: cli.File,            // write the point file here
+  ratio: Ratio = 10_000,       // allow a closing error of 1 in N
+  height_ratio: Ratio = 5000,  // allow a closing error in height of 1 in N
 }
 
 Options is cli.Cli { raw as "RAW", points as "-p --points FILE" }
 
+fn Options.limits(self) -> Limits { Limits { ratio: @ratio, height_ratio: @height_ratio } }
+
+const exit_needs_attention: u8 = 1
 const exit_refused: u8 = 2
 const exit_not_written: u8 = 3
 
@@ -24,7 +30,7 @@ fn failure(exit_code: u8, take message: Text) -> Failure {
 
 fn run(options: Options) -> u8 {
   text = read_raw(options) catch io.Error(e) { fail failure(exit_refused, e.unquoted()) }
-  reduced = reduction.reduce(text) catch e {
+  reduced = reduction.reduce(text, options.limits()) catch e {
     messages = e.problems.map(problem => "{options.raw.text()}:{problem.line}: {problem.message}")
     fail Failure { exit_code: exit_refused, messages }
   }
@@ -38,7 +44,7 @@ fn run(options: Options) -> u8 {
     fail failure(exit_not_written, e.unquoted())
   }
 
-  0
+  if reduced.outcomes.all(outcome => outcome.is_adjusted) { 0 } else { exit_needs_attention }
 }
 
 fn read_raw(options: Options) -> Text {

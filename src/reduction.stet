@@ -1,14 +1,24 @@
 // From the text of a raw file to everything that's written about it.
+import ./adjustment { Outcome }
 import ./book
+import ./closure { Limits }
 import ./geometry { Vector }
 import ./network { Network, Point }
 import ./rays { Ray }
 
-pub data Reduction { network: Network, rays: List<Ray> }
+pub data Reduction { network: Network, rays: List<Ray>, outcomes: List<Outcome> }
 
-pub fn reduce(text: Str) -> Reduction {
+pub fn reduce(text: Str, limits: Limits) -> Reduction {
   survey = network.build(book.read(text))
-  Reduction { rays: rays.trace(survey.courses), network: survey }
+  adjusted = adjustment.adjust(survey.courses, limits)
+  placed = rays.trace(survey.courses, adjusted.fixes)
+  for outcome in adjusted.outcomes {
+    if outcome.is_adjusted and not adjustment.is_closed(placed, outcome.circuit) {
+      panic("a later loop has reopened an adjusted one")
+    }
+  }
+
+  Reduction { network: survey, rays: placed, outcomes: adjusted.outcomes }
 }
 
 pub fn Reduction.position(self, point: Point) -> Vector { rays.position(@rays, point.source) }

@@ -1,0 +1,72 @@
+// Adjusts the loops one after another. Each loop settles all of its legs, whether or not its error
+// is allowed, and a later loop spreads its own error over just the legs that are left.
+import ./closure { Limits, Shift }
+import ./geometry { Length, Vector }
+import ./loops { Loop, Step }
+import ./network { Course }
+import ./rays { Fix, Ray }
+
+pub data Adjusted { fixes: List<Fix>, outcomes: List<Outcome> }
+
+// What was found and done about one loop.
+pub data Outcome {
+  circuit: Loop,
+  free_legs: List<Step>,  // the legs that can take a share of the error
+  length: Length,         // of those legs
+  error: Vector,          // from where the loop should end to where it does
+  is_adjusted: Bool,
+}
+
+pub fn adjust(courses: [Course], limits: Limits) -> Adjusted {
+  var fixes = List.filled(courses.size, Fix {}), outcomes = List<Outcome>(), traced = List<Ray>()
+  for circuit in take loops.find(courses) {
+    outcomes.push(close(courses, limits, circuit, edit fixes, edit traced))
+  }
+
+  Adjusted { fixes, outcomes }
+}
+
+// `traced` holds the rays of the first few courses under the current fixes, so that each loop
+// needn't lay out the whole survey again.
+fn close(
+  courses: [Course],
+  limits: Limits,
+  take circuit: Loop,
+  edit fixes: List<Fix>,
+  edit traced: List<Ray>,
+) -> Outcome {
+  // The closing leg is on no other loop, so there's always one that's free.
+  free_legs = circuit.legs.filter(leg => is_free(courses[leg.course], fixes[leg.course]))
+  lengths = free_legs.map(leg => courses[leg.course].shot.distance else panic("a leg has a length"))
+
+  trace_through(edit traced, circuit.closing_leg, courses, fixes)
+  error = closing_error(traced, circuit)
+  shifts = closure.compass_rule(limits, error, lengths)
+
+  for leg in circuit.legs { fixes[leg.course].azimuth = traced[leg.course].azimuth }
+  for index, leg in free_legs {
+    shift = if shifts is some(shares) { shares[index] } else { Shift {} }
+    fixes[leg.course].shift = if leg.is_forward { shift } else { shift.negated() }
+    traced.truncate(leg.course)
+  }
+
+  Outcome { circuit, free_legs, length: lengths.sum(), error, is_adjusted: shifts is not none }
+}
+
+// A side shot only ever moves with its station, even if a loop runs through it.
+fn is_free(course: Course, fix: Fix) -> Bool { course.shot.purpose != :side and fix.shift is none }
+
+fn trace_through(edit traced: List<Ray>, last: Size, courses: [Course], fixes: [Fix]) {
+  for index in traced.size..=last {
+    traced.push(rays.next_ray(traced, courses[index], fixes[index]))
+  }
+}
+
+fn closing_error(traced: [Ray], circuit: Loop) -> Vector {
+  rays.position(traced, :end_of(circuit.closing_leg)).minus(rays.position(traced, circuit.target))
+}
+
+pub fn is_closed(traced: [Ray], circuit: Loop) -> Bool {
+  error = closing_error(traced, circuit)
+  error.north == 0 and error.east == 0 and (error.up else 0) == 0
+}

@@ -1,0 +1,96 @@
+import ./geometry { Length }
+import ./surveys { square }
+
+fn reduced(raw: Str) -> Reduction { reduce(raw, Limits {}) }
+
+fn Reduction.at(self, name: Str) -> (Length, Length) {
+  position = @position(@network.points[name])
+  (position.north, position.east)
+}
+
+fn Reduction.verdicts(self) -> List<Bool> { @outcomes.map(outcome => outcome.is_adjusted) }
+
+test "the closing error is spread around the loop" {
+  survey = reduced(square("100.02"))
+  expect survey.outcomes[0].error == Vector { north: -0.02, east: 0 }
+  expect survey.at("1") == (0, 0)
+  expect survey.at("2") == (0.005, 100)
+  expect survey.at("3") == (100.01, 100)
+  expect survey.at("4") == (100.015, 0)
+}
+
+test "a loop outside the allowed error is left as measured" {
+  survey = reduced(square("100.05"))
+  expect survey.verdicts() == [false]
+  expect survey.at("3") == (100, 100) and survey.at("4") == (100, 0)
+  expect reduce(square("100.05"), Limits { ratio: 5000 }).verdicts() == [true]
+}
+
+test "side shots and spurs move with their station, whenever they were taken" {
+  spur = "SS,FPtree,AR180,HD10\nTR,FPhub,AR270,HD50\nOC,OPhub\nBK,BP3\nSS,FPpin,AR180,HD5"
+  survey = reduced(square("100.02", spur) + "OC,OP3\nBK,BP4\nSS,FPlate,AR0,HD1")
+  expect survey.at("tree") == (110.01, 100)
+  expect survey.at("hub") == (100.01, 150)
+  expect survey.at("pin") == (100.01, 155)
+  expect survey.at("late") == (100.01, 99)
+}
+
+test "a loop that hangs from another moves with it, even if it closed first" {
+  triangle = "TR,FPx,AR180,HD30\nOC,OPx\nBK,BP3\nTR,FPy,AR270,HD40\nOC,OPy\nBK,BPx\n"
+    + "TR,FP3,AR323.074837,HD50"
+  survey = reduced(square("100.02", triangle))
+  expect survey.verdicts() == [true, true]
+  expect survey.at("3") == (100.01, 100) and survey.at("x") == (130.01, 100)
+}
+
+test "a later loop leaves an earlier loop's points alone, adjusted or not" {
+  last = each("100.02", "100.05")
+  tie = "OC,OP3\nBK,BP2\nTR,FPx,AR45,HD70.71\nOC,OPx\nBK,BP3\nTR,FP1,AR180,HD70.715"
+  alone = reduced(square(last))
+  tied = reduced(square(last) + tie)
+  expect tied.outcomes[1].is_adjusted and tied.outcomes[1].length == 141.425
+  expect ["2", "3", "4"].all(name => tied.at(name) == alone.at(name))
+}
+
+test "a leg that was measured against the loop's direction takes its share too" {
+  survey = reduced(square("100").replace("TR,FP2", "TR,FP4,AR0,HD100.02\nTR,FP2"))
+  expect survey.verdicts() == [true]
+  expect survey.at("3") == (100.01, 100) and survey.at("4") == (100.015, 0)
+}
+
+test "a side shot takes no share, even on a loop" {
+  survey = reduced(square("100.03").replace("TR,FP3", "SS,FP3"))
+  expect survey.at("2") == (0.009999, 100) and survey.at("3") == (100.009999, 100)
+}
+
+test "a backsight across the loop uses the adjusted points, and the loop still closes" {
+  raw = square("100.02", "SS,FPs,AR0,HD1").replace("BK,BP2\nTR,FP4,AR90", "BK,BP1\nTR,FP4,AR45")
+  survey = reduced(raw)
+  expect survey.verdicts() == [true]
+  expect survey.at("s") == (99.302858, 99.292929)
+}
+
+const between_monuments = """
+  SP,PN1,N 0,E 0,EL10
+  SP,PN3,N 400,E 0,EL10.04
+  LS,HI1,HR1
+  OC,OP1
+  BK,BP3
+  TR,FP2,AR0,ZE90,SD100
+  SS,FPs,AR0,ZE90,SD1
+  OC,OP2
+  BK,BP1
+  TR,FP3,AR180,ZE90,SD299.98
+  """
+
+test "a traverse between monuments is adjusted in height too" {
+  survey = reduced(between_monuments)
+  expect survey.position(survey.network.points["2"])
+    == Vector { north: 100.005, east: 0, up: 10.010001 }
+  expect survey.at("3") == (400, 0) and survey.at("s") == (1, 0)
+}
+
+test "a bad height leaves the whole loop unadjusted" {
+  survey = reduced(between_monuments.replace("EL10.04", "EL11"))
+  expect survey.verdicts() == [false] and survey.at("2") == (100, 0)
+}
