@@ -1,5 +1,7 @@
 // Adjusts the loops one after another. Each loop settles all of its legs, whether or not its error
 // is allowed, and a later loop spreads its own error over just the legs that are left.
+import ./angles { Angle }
+import ./balancing { Balance }
 import ./closure { Limits, Shift }
 import ./geometry { Length, Vector }
 import ./loops { Loop, Step }
@@ -11,9 +13,11 @@ pub data Adjusted { fixes: List<Fix>, outcomes: List<Outcome> }
 // What was found and done about one loop.
 pub data Outcome {
   circuit: Loop,
-  free_legs: List<Step>,  // the legs that can take a share of the error
-  length: Length,         // of those legs
-  error: Vector,          // from where the loop should end to where it does
+  free_legs: List<Step>,   // the legs that can take a share of the error
+  length: Length,          // of those legs
+  measured_error: Vector,  // from where the loop should end to where it does
+  balance: Balance?,
+  error: Vector,  // what is left once the angles are balanced
   is_adjusted: Bool,
 }
 
@@ -39,9 +43,27 @@ fn close(
   free_legs = circuit.legs.filter(leg => is_free(courses[leg.course], fixes[leg.course]))
   lengths = free_legs.map(leg => courses[leg.course].shot.distance else panic("a leg has a length"))
 
+  trace_through(edit traced, circuit.closing_angle else circuit.closing_leg, courses, fixes)
+  measured_error = closing_error(traced, circuit)
+  balance = balancing.balance(courses, limits, circuit, fixes, traced)
+  bearings = balance?.bearings else []
+
+  // The balanced angles are only a trial until the positions are known to close too.
+  for bearing in bearings {
+    pin(edit fixes, edit traced, bearing.course, bearing.balanced)
+  }
+
   trace_through(edit traced, circuit.closing_leg, courses, fixes)
   error = closing_error(traced, circuit)
-  shifts = closure.compass_rule(limits, error, lengths)
+  are_angles_allowed = balance?.is_allowed else true
+  shifts = if are_angles_allowed { closure.compass_rule(limits, error, lengths) } else { none }
+  if shifts is none {
+    for bearing in bearings {
+      pin(edit fixes, edit traced, bearing.course, bearing.measured)
+    }
+
+    trace_through(edit traced, circuit.closing_leg, courses, fixes)
+  }
 
   for leg in circuit.legs { fixes[leg.course].azimuth = traced[leg.course].azimuth }
   for index, leg in free_legs {
@@ -50,7 +72,20 @@ fn close(
     traced.truncate(leg.course)
   }
 
-  Outcome { circuit, free_legs, length: lengths.sum(), error, is_adjusted: shifts is not none }
+  Outcome {
+    circuit,
+    free_legs,
+    length: lengths.sum(),
+    measured_error,
+    balance,
+    error,
+    is_adjusted: shifts is not none,
+  }
+}
+
+fn pin(edit fixes: List<Fix>, edit traced: List<Ray>, course: Size, azimuth: Angle) {
+  fixes[course].azimuth = azimuth
+  traced.truncate(course)
 }
 
 // A side shot only ever moves with its station, even if a loop runs through it.

@@ -1,10 +1,34 @@
 // Decides whether a loop's error is allowed, and how it's shared among the legs.
+import ./angles { Seconds }
 import ./geometry { Length, Vector }
 
 // The N of 1:N.
 pub type Ratio = Int where 1 <= it <= 1_000_000_000
 
-pub data Limits { ratio: Ratio = 10_000, height_ratio: Ratio = 5000 }
+pub type AngleLimit = Seconds where 0 <= it <= 3600
+
+pub data Limits {
+  ratio: Ratio = 10_000,
+  height_ratio: Ratio = 5000,
+  angle: AngleLimit = 20,  // for one angle. It grows with the square root of their number.
+}
+
+// Shares the error equally among the angles. Returns none if it isn't allowed.
+pub fn balance_angles(limits: Limits, error: Seconds, count: Size) -> List<Seconds>? {
+  require count > 0
+
+  claim (result is not none)
+    == (error.units * error.units <= limits.angle.units * limits.angle.units * count)
+  claim if result is some(turns) {
+    turns.size == count
+      and turns.sum(turn => turn.units) == -error.units
+      and every turn in turns { -count < turn.units * count + error.units < count }
+  }
+
+  limit = i128(limits.angle.units)
+  if i128(error.units) * error.units > limit * limit * count { return none }
+  (-error).split_by_weights(List.filled(count, 1)) else panic("there's at least one angle")
+}
 
 pub fn allows_position(limits: Limits, error: Vector, length: Length) -> Bool {
   require length > 0

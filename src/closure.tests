@@ -18,3 +18,8 @@ test "an enormous error is refused without overflow" {
   error = Vector { north: 2_000_000_000, east: -2_000_000_000, up: 2_000_000_000 }
   expect compass_rule(Limits { ratio: 1_000_000_000 }, error, legs) is none
 }
+
+test "the allowed error in angle grows with the root of the number of angles" {
+  expect balance_angles(Limits {}, -40, 4) == [10, 10, 10, 10]
+  expect balance_angles(Limits {}, each(40.000001, -40.000001), 4) is none
+}

@@ -2,7 +2,7 @@
 import cli
 import io
 import system
-import ./closure { Limits, Ratio }
+import ./closure { AngleLimit, Limits, Ratio }
 import ./point_file
 import ./reduction
 
@@ -12,11 +12,14 @@ data Options {
   points: cli.File,            // write the point file here
   ratio: Ratio = 10_000,       // allow a closing error of 1 in N
   height_ratio: Ratio = 5000,  // allow a closing error in height of 1 in N
+  angle: AngleLimit = 20,      // allow N seconds times the root of the number of angles
 }
 
 Options is cli.Cli { raw as "RAW", points as "-p --points FILE" }
 
-fn Options.limits(self) -> Limits { Limits { ratio: @ratio, height_ratio: @height_ratio } }
+fn Options.limits(self) -> Limits {
+  Limits { ratio: @ratio, height_ratio: @height_ratio, angle: @angle }
+}
 
 const exit_needs_attention: u8 = 1
 const exit_refused: u8 = 2

@@ -39,6 +39,10 @@ pub fn Source.course(self) -> Size? {
   if self is :end_of(course) { course } else { none }
 }
 
+pub fn Direction.course(self) -> Size? {
+  if self is :along(course, _) { course } else { none }
+}
+
 pub fn build(raw: Book) -> Network {
   var builder = Builder {}
   for name, control in raw.controls {

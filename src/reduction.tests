@@ -94,3 +94,56 @@ test "a bad height leaves the whole loop unadjusted" {
   survey = reduced(between_monuments.replace("EL10.04", "EL11"))
   expect survey.verdicts() == [false] and survey.at("2") == (100, 0)
 }
+
+// Every angle of the square is read as `angle`, but for the first, which only orients it.
+fn skewed_square(angle: Str, at_three: Str = "") -> Text {
+  square("100", at_three).replace("AR90,", "AR{angle},").replace("FP2,AR{angle}", "FP2,AR90")
+}
+
+fn Reduction.is_true_square(self) -> Bool {
+  @at("2") == (0, 100) and @at("3") == (100, 100) and @at("4") == (100, 0)
+}
+
+test "a closing angle balances the angles, whichever way it's turned" {
+  closing =
+    each("BK,BP4\nTR,FP2,AR90.0005", "BK,BP4\nTR,FP2,AR90.0005,HD100", "BK,BP2\nTR,FP4,AR269.5955")
+  survey = reduced(skewed_square("90.0005") + "OC,OP1\n{closing}")
+  expect survey.verdicts() == [true] and survey.is_true_square()
+  expect survey.outcomes[0].balance is some(found)
+    and found.angle_count == 4
+    and found.error.abs() == 20
+}
+
+test "a loop that returns from its first backsight needs no further angle" {
+  survey = reduced(square("100").replace("BPA", "BP4").replace("AR90,", "AR90.0005,"))
+  expect survey.outcomes[0].balance?.error == 20 and survey.is_true_square()
+}
+
+test "angles are balanced between two lines of control" {
+  survey = reduced(
+    between_monuments.replace("AR180,", "AR180.0006,").replace("FP2,AR0,", "FP2,AR0.0006,")
+      + "\nOC,OP3\nBK,BP2\nTR,FP1,AR0.0006"
+  )
+  expect survey.outcomes[0].balance?.error == 18 and survey.at("2") == (100.005, 0)
+}
+
+test "a side shot keeps its angle from the balanced backsight" {
+  raw = skewed_square("90.0005", "SS,FPtree,AR180,HD1000") + "OC,OP1\nBK,BP4\nTR,FP2,AR90.0005"
+  expect reduced(raw).at("tree") == (1100, 100)
+}
+
+test "if either the angles or the position are out, nothing is adjusted" {
+  (open, closing) = each(
+    (skewed_square("90.0005"), "90.0026"),
+    (skewed_square("90.0005").replace("FP1,AR90.0005,HD100", "FP1,AR90.0005,HD101"), "90.0005"),
+  )
+  survey = reduced(open + "OC,OP1\nBK,BP4\nTR,FP2,AR{closing}")
+  unclosed = reduced(open.replace("TR,FP1", "SS,FP1"))
+  expect survey.verdicts() == [false]
+  expect ["2", "3", "4"].all(name => survey.at(name) == unclosed.at(name))
+}
+
+test "an angle that's only repeated isn't taken for a closing angle" {
+  onward = "\nOC,OP3\nBK,BP2\nTR,FP5,AR10,HD9\nBK,BP1\nBK,BP2\nTR,FP5,AR10.0001"
+  expect reduced(between_monuments + onward).outcomes[0].balance is none
+}

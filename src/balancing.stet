@@ -1,0 +1,70 @@
+// Checks a loop's angles against its closing angle, and works out the azimuths that balance them.
+import ./angles { Angle, Seconds }
+import ./closure { Limits }
+import ./loops { Loop, Step }
+import ./network { Course, Direction }
+import ./rays { Fix, Ray }
+
+pub data Balance { angle_count: Size, error: Seconds, is_allowed: Bool, bearings: List<Bearing> }
+
+// A course's azimuth before and after. They are the same if the error isn't allowed.
+pub data Bearing { course: Size, measured: Angle, balanced: Angle }
+
+// Returns none if the loop has no closing angle, or an earlier loop has used it.
+pub fn balance(
+  courses: [Course],
+  limits: Limits,
+  circuit: Loop,
+  fixes: [Fix],
+  traced: [Ray],
+) -> Balance? {
+  last = try circuit.closing_angle
+  if fixes[last].azimuth is not none { return none }
+  known = courses[last].known_direction else panic("a closing angle ends on a known line")
+  expected = try rays.azimuth_of(traced, known)
+  error = angles.turn_between(expected, traced[last].azimuth)
+
+  path = loops.circuit(
+    last,
+    unsettled_course(known, fixes),
+    course => unsettled_course(courses[course].backsight, fixes),
+  )
+  free = path.filter(step => courses[step.course].shot.purpose != :side)
+  shares = closure.balance_angles(limits, error, free.size)
+  var turns = Map<Size, Seconds>()
+  for index, share in shares else [] { turns[free[index].course] = share }
+
+  Balance {
+    angle_count: free.size,
+    error,
+    is_allowed: shares is not none,
+    bearings: turn(path, turns, traced),
+  }
+}
+
+// The chain of angles stops at a settled azimuth, as it does at a given one.
+fn unsettled_course(direction: Direction, fixes: [Fix]) -> Size? {
+  course = try direction.course()
+  if fixes[course].azimuth is none { course } else { none }
+}
+
+// Correcting an angle turns every course that was measured onward from it. On the backward part of
+// the path those are the steps before it, and they turn the other way.
+fn turn(path: [Step], turns: Map<Size, Seconds>, traced: [Ray]) -> List<Bearing> {
+  total = turns.values().sum()
+  var bearings = List<Bearing>(), before: Seconds = 0
+  for step in path {
+    own = turns.get(step.course) else 0
+    change = if step.is_forward { before + own } else { before - total }
+    measured = traced[step.course].azimuth
+    bearings.push(Bearing {
+      course: step.course,
+      measured,
+      balanced: angles.wrap(measured + change),
+    })
+
+    before += own
+  }
+
+  bearings
+}
