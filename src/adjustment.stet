@@ -22,12 +22,34 @@ pub data Outcome {
 }
 
 pub fn adjust(courses: [Course], limits: Limits) -> Adjusted {
+  claim if succeeds { result.fixes.size == courses.size }
+
+  // No side shot is given a share of any loop's error.
+  claim if succeeds {
+    every i, fix in result.fixes {
+      if courses[i].shot.purpose == :side { fix.shift is none }
+    }
+  }
+
+  // Nor is any leg of a loop that isn't allowed, unless an earlier loop had already settled it.
+  claim if succeeds {
+    every outcome in result.outcomes {
+      if not outcome.is_adjusted { are_unshifted(outcome.free_legs, result.fixes) }
+    }
+  }
+
   var fixes = List.filled(courses.size, Fix {}), outcomes = List<Outcome>(), traced = List<Ray>()
   for circuit in take loops.find(courses) {
     outcomes.push(close(courses, limits, circuit, edit fixes, edit traced))
   }
 
   Adjusted { fixes, outcomes }
+}
+
+spec fn are_unshifted(legs: [Step], fixes: [Fix]) -> Bool {
+  every leg in legs {
+    leg.course < fixes.size and fixes[leg.course].shift == Shift {}
+  }
 }
 
 // `traced` holds the rays of the first few courses under the current fixes, so that each loop
@@ -39,6 +61,15 @@ fn close(
   edit fixes: List<Fix>,
   edit traced: List<Ray>,
 ) -> Outcome {
+  require fixes.size == courses.size
+
+  claim fixes.size == courses.size
+  claim every i, fix in fixes {
+    if not is_free(courses[i], (old fixes)[i]) { fix.shift == (old fixes)[i].shift }
+  }
+
+  claim if succeeds and not result.is_adjusted { are_unshifted(result.free_legs, fixes) }
+
   // The closing leg is on no other loop, so there's always one that's free.
   free_legs = circuit.legs.filter(leg => is_free(courses[leg.course], fixes[leg.course]))
   lengths = free_legs.map(leg => courses[leg.course].shot.distance else panic("a leg has a length"))

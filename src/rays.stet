@@ -5,6 +5,7 @@ import ./book { refused }
 import ./closure { Shift }
 import ./geometry { Vector }
 import ./network { Course, Direction, Source }
+import ./shots { Shot }
 
 // A course on the grid. It has no end if no distance was measured.
 pub data Ray { start: Vector, azimuth: Angle, end: Vector? }
@@ -14,12 +15,46 @@ pub data Fix { azimuth: Angle? = none, shift: Shift? = none }
 
 // Returns a ray for each course.
 pub fn trace(courses: [Course], fixes: [Fix]) -> List<Ray> {
+  claim if succeeds { result.size == courses.size }
+  claim if succeeds {
+    every i, ray in result { is_at(result, courses[i].start, ray.start) }
+  }
+
+  claim if succeeds {
+    every i, ray in result { reaches(ray, courses[i].shot, fixes[i].shift else Shift {}) }
+  }
+
   var rays = List<Ray>()
   for index, course in courses { rays.push(next_ray(rays, course, fixes[index])) }
   rays
 }
 
+// Whether `position` is where these rays put the point. A control point is where the file gave it.
+pub spec fn is_at(rays: [Ray], source: Source, position: Vector) -> Bool {
+  match source {
+    :control(given) => position == given
+    :end_of(course) => course < rays.size and rays[course].end == position
+  }
+}
+
+// Whether the ray's end is the shot's distance and rise from its start, apart from `shift`.
+pub spec fn reaches(ray: Ray, shot: Shot, shift: Shift) -> Bool {
+  distance = shot.distance else return ray.end is none
+  end = ray.end else return false
+  offset = geometry.polar(ray.azimuth, distance, none)
+  end.north.units == ray.start.north.units + offset.north.units + shift.north.units
+    and end.east.units == ray.start.east.units + offset.east.units + shift.east.units
+    and if ray.start.up is some(base) and shot.rise is some(rise) {
+      end.up is some(up) and up.units == base.units + rise.units + shift.up.units
+    } else {
+      end.up is none
+    }
+}
+
 pub fn next_ray(earlier: [Ray], course: Course, fix: Fix) -> Ray {
+  claim if succeeds { is_at(earlier, course.start, result.start) }
+  claim if succeeds { reaches(result, course.shot, fix.shift else Shift {}) }
+
   start = position(earlier, course.start)
   azimuth = fix.azimuth else measured_azimuth(earlier, course)
   distance = course.shot.distance else return Ray { start, azimuth, end: none }
