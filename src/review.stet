@@ -1,0 +1,113 @@
+// Looks for blunders that no loop would show, and for the points that a bad loop puts in doubt.
+import ./angles { Angle, Seconds }
+import ./geometry { Length, Vector }
+import ./network { Course, Direction, Source }
+import ./rays
+import ./reduction { Reduction }
+import ./shots { Shot }
+
+pub type AngleTolerance = Seconds where 0 <= it <= 3600
+pub type DistanceTolerance = Length where 0 <= it <= 1000
+
+// How far two sightings of the same thing may differ.
+pub data Tolerance { angle: AngleTolerance = 60, distance: DistanceTolerance = 0.03 }
+
+pub data Review {
+  repeats: List<Repeat>,
+  checks: List<Check>,
+  in_doubt: List<Bool>,  // for each course, whether it depends on an unadjusted loop
+}
+
+pub data Repeat { course: Size, is_allowed: Bool }
+
+// A shot that moves nothing, compared with the final coordinates.
+pub data Check { course: Size, difference: Difference, is_allowed: Bool }
+
+pub type Difference = position(Vector) | direction(Seconds) | nothing_to_compare
+
+pub fn review(reduced: Reduction, tolerance: Tolerance) -> Review {
+  closing_angles = Set.of(
+    reduced.outcomes
+      .filter(each => each.balance is not none)
+      .filter_map(each => each.circuit.closing_angle)
+  )
+  var repeats = List<Repeat>(), checks = List<Check>()
+  for index, course in reduced.network.courses {
+    if course.shot.sighting_count > 1 {
+      repeats.push(Repeat { course: index, is_allowed: tolerance.allows_spread(course.shot) })
+    }
+
+    difference = compare(reduced, index, closing_angles.has(index)) else continue
+    checks.push(Check {
+      course: index,
+      difference,
+      is_allowed: tolerance.allows(difference, course.shot),
+    })
+  }
+
+  Review { repeats, checks, in_doubt: find_doubts(reduced) }
+}
+
+// Returns none for a course that isn't a check.
+fn compare(reduced: Reduction, index: Size, is_closing_angle: Bool) -> Difference? {
+  course = reduced.network.courses[index]
+  if course.role is :checks(target) {
+    return :position(
+      rays.position(reduced.rays, :end_of(index)).minus(rays.position(reduced.rays, target))
+    )
+  }
+
+  if course.role is :closes(_) or is_closing_angle or course.shot.purpose == :backsight {
+    return none
+  }
+
+  if course.known_direction is some(known)
+      and rays.azimuth_of(reduced.rays, known) is some(expected) {
+    return :direction(angles.turn_between(expected, reduced.rays[index].azimuth))
+  }
+
+  if course.role is :points_at { :nothing_to_compare } else { none }
+}
+
+fn Tolerance.allows_spread(self, shot: Shot) -> Bool {
+  shot.spread.angle <= @angle
+    and shot.spread.distance <= @distance
+    and shot.spread.rise <= @at_target(shot)
+}
+
+fn Tolerance.allows(self, difference: Difference, shot: Shot) -> Bool {
+  match difference {
+    :position(miss) => max(miss.horizontal_length(), (miss.up else 0).abs()) <= @at_target(shot)
+    :direction(turn) => turn.abs() <= @angle
+    :nothing_to_compare => true
+  }
+}
+
+// An error of angle moves the target by more, the farther away it is.
+fn Tolerance.at_target(self, shot: Shot) -> Length {
+  @distance + geometry.rounded(F64(shot.distance else 0) * geometry.radians(@angle))
+}
+
+fn find_doubts(reduced: Reduction) -> List<Bool> {
+  var in_doubt = List.filled(reduced.rays.size, false)
+  for outcome in reduced.outcomes {
+    if outcome.is_adjusted { continue }
+    for leg in outcome.free_legs { in_doubt[leg.course] = true }
+  }
+
+  for index, course in reduced.network.courses {
+    if depends_on(course).any(earlier => in_doubt[earlier]) { in_doubt[index] = true }
+  }
+
+  in_doubt
+}
+
+fn depends_on(course: Course) -> List<Size> {
+  far_end = if course.backsight is :between(_, to) {
+    to.course()
+  } else {
+    course.backsight.course()
+  }
+
+  [course.start.course(), far_end].filter_map(earlier => earlier)
+}

@@ -1,0 +1,48 @@
+import ./closure { Limits }
+import ./surveys { square }
+
+fn reviewed(raw: Str) -> Review { review(reduction.reduce(raw, Limits {}), Tolerance {}) }
+
+fn check_at_three(line: Str) -> (Difference, Bool) {
+  [check] = reviewed(square("100.02", line)).checks else panic("expected one check")
+  (check.difference, check.is_allowed)
+}
+
+fn repeat_is_allowed(second: Str) -> Bool {
+  reviewed(square("100", "LS,HI1,HR1\nSS,FPs,AR10,ZE90,SD100\n{second}")).repeats[0].is_allowed
+}
+
+test "repeated sightings have to agree in angle, distance and height" {
+  expect repeat_is_allowed("SS,FPs,AR10.01,ZE90,SD100.03")
+  expect repeat_is_allowed("SS,FPs,AR10,ZE90.01,SD100")
+  expect not repeat_is_allowed("SS,FPs,AR10.0101,ZE90,SD100")
+  expect not repeat_is_allowed("SS,FPs,AR10,ZE90,SD100.031")
+  expect not repeat_is_allowed("LS,HR1.1\nSS,FPs,AR10,ZE90,SD100")
+}
+
+test "a shot to a located point is compared with its adjusted position" {
+  expect check_at_three("BD,FP2,AR0,HD100") == (:position(Vector { north: 0.005, east: 0 }), true)
+}
+
+test "a point's name that's used again by mistake is caught" {
+  expect check_at_three("SS,FP1,AR180,HD10")
+    == (:position(Vector { north: 110.01, east: 100 }), false)
+}
+
+test "an angle alone is compared with a known direction, if there is one" {
+  expect check_at_three("SS,FP2,AR0.0005") == (:direction(5), true)
+  expect check_at_three("SS,FP2,AR359.58") == (:direction(-120), false)
+  expect check_at_three("SS,FPspire,AR33") == (:nothing_to_compare, true)
+}
+
+test "a backsight reading and a closing angle aren't checks" {
+  raw = square("100", "BD,FP2,AR0") + "OC,OP1\nBK,BP4\nTR,FP2,AR90.0001"
+  expect reviewed(raw).checks.is_empty()
+}
+
+test "whatever stands on an unadjusted loop, or is oriented by it, is in doubt" {
+  from_one = "OC,OP1\nBK,BPA\nSS,FPa,AR0,HD1\nBK,BP4\nSS,FPb,AR0,HD1\nBK,BP3\nSS,FPc,AR0,HD1"
+  expect reviewed(square("101", "SS,FPs,AR0,HD1") + from_one).in_doubt
+    == [true, true, true, true, true, false, true, true]
+  expect not reviewed(square("100") + from_one).in_doubt.has(true)
+}
