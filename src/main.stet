@@ -2,20 +2,37 @@
 import cli
 import io
 import system
+import ./book { Problem }
 import ./closure { AngleLimit, Limits, Ratio }
 import ./point_file
-import ./reduction
+import ./reduction { Reduction }
+import ./report
+import ./review { AngleTolerance, DistanceTolerance, Tolerance }
 
-// Reduces a survey's raw file to coordinates.
+// Reduces a survey's raw file to coordinates, and reports its errors.
 data Options {
   raw: cli.File,
-  points: cli.File,            // write the point file here
-  ratio: Ratio = 10_000,       // allow a closing error of 1 in N
-  height_ratio: Ratio = 5000,  // allow a closing error in height of 1 in N
-  angle: AngleLimit = 20,      // allow N seconds times the root of the number of angles
+  points: cli.File,  // write the point file here
+  report: cli.File?,  // write the report here, and not to standard output
+  ratio: Ratio = 10_000,  // allow a loop an error of 1 in N
+  height_ratio: Ratio = 5000,  // allow a loop an error in height of 1 in N
+  angle: AngleLimit = 20,  // allow a loop this times the root of its number of angles
+  angle_spread: AngleTolerance = 60,  // allow two sightings to differ by this angle
+  distance_spread: DistanceTolerance = 0.03,  // allow them to differ by this distance
 }
 
-Options is cli.Cli { raw as "RAW", points as "-p --points FILE" }
+Options is cli.Cli {
+  raw as "RAW",
+  points as "-p --points FILE",
+  report as "-r --report FILE",
+  angle as "--angle SECONDS",
+  angle_spread as "--angle-spread SECONDS",
+  distance_spread as "--distance-spread LENGTH"
+}
+
+fn Options.tolerance(self) -> Tolerance {
+  Tolerance { angle: @angle_spread, distance: @distance_spread }
+}
 
 fn Options.limits(self) -> Limits {
   Limits { ratio: @ratio, height_ratio: @height_ratio, angle: @angle }
@@ -32,10 +49,25 @@ fn failure(exit_code: u8, take message: Text) -> Failure {
 }
 
 fn run(options: Options) -> u8 {
-  text = read_raw(options) catch io.Error(e) { fail failure(exit_refused, e.unquoted()) }
+  reduced = read_and_reduce(options) catch io.Error(e) { fail failure(exit_refused, e.unquoted()) }
+  found = review.review(reduced, options.tolerance())
+  warnings = report.warnings(reduced, found)
+  print_messages(options.locate(warnings))
+  report_text = report.text(options.raw.text(), reduced, found, options.limits())
+  write_outputs(options, point_file.text(reduced), report_text) catch io.Error(e) {
+    fail failure(exit_not_written, e.unquoted())
+  }
+
+  if warnings.is_empty() { 0 } else { exit_needs_attention }
+}
+
+fn read_and_reduce(options: Options) -> Reduction {
+  refuse_shared_files(options)
+
+  // Older collectors write Latin-1 in notes and descriptions.
+  text = io.reader(options.raw.path()).read_all().utf8_lossy()
   reduced = reduction.reduce(text, options.limits()) catch e {
-    messages = e.problems.map(problem => "{options.raw.text()}:{problem.line}: {problem.message}")
-    fail Failure { exit_code: exit_refused, messages }
+    fail Failure { exit_code: exit_refused, messages: options.locate(e.problems) }
   }
 
   // The wrong file, or an empty one, mustn't replace a good point file with nothing.
@@ -43,20 +75,35 @@ fn run(options: Options) -> u8 {
     fail failure(exit_refused, "{options.raw.text()}: it has no points")
   }
 
-  write(options.points.path(), point_file.text(reduced)) catch e {
-    fail failure(exit_not_written, e.unquoted())
-  }
-
-  if reduced.outcomes.all(outcome => outcome.is_adjusted) { 0 } else { exit_needs_attention }
+  reduced
 }
 
-fn read_raw(options: Options) -> Text {
-  if io.is_same_file(options.raw.path(), options.points.path()) {
-    fail failure(exit_refused, "an output would overwrite the raw file")
-  }
+// The points go first, so that a reader who closes the report's pipe early still gets them.
+fn write_outputs(options: Options, points: Str, report_text: Str) {
+  write(options.points.path(), points)
 
-  // Older collectors write Latin-1 in notes and descriptions.
-  io.reader(options.raw.path()).read_all().utf8_lossy()
+  // Two names can't be seen to be one file until it exists.
+  refuse_shared_files(options)
+  write(options.report?.path(), report_text)
+}
+
+fn refuse_shared_files(options: Options) {
+  raw = options.raw.path()
+  points = options.points.path()
+  if io.is_same_file(raw, points) { fail failure(exit_refused, "--points names the raw file") }
+  report_path = options.report?.path() else return
+  if io.is_same_file(raw, report_path) { fail failure(exit_refused, "--report names the raw file") }
+  if io.is_same_file(points, report_path) {
+    fail failure(exit_refused, "--points and --report name the same file")
+  }
+}
+
+fn Options.locate(self, problems: [Problem]) -> List<Text> {
+  problems.map(problem => "{@raw.text()}:{problem.line}: {problem.message}")
+}
+
+fn print_messages(messages: [Text]) {
+  for message in messages { Log.line("fieldbook: {system.unquoted_line(message)}") }
 }
 
 fn write(path: Path?, text: Str) { io.save_or_print(path, add => add(text)) }
@@ -64,7 +111,7 @@ fn write(path: Path?, text: Str) { io.save_or_print(path, add => add(text)) }
 fn main() -> u8 {
   options = cli.read<Options>("fieldbook") catch e { return cli.report(e) }
   run(options) catch e {
-    for message in e.messages { Log.line("fieldbook: {system.unquoted_line(message)}") }
+    print_messages(e.messages)
     e.exit_code
   }
 }

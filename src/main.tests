@@ -1,5 +1,6 @@
 // These tests run the real main on a simulated machine.
 import server/scenarios { CommandResult, check_all_or_nothing, read_file, run_command, write_file }
+import ./surveys { square }
 
 const spur = """
   SP,PN1,N 1000,E 2000,EL50,--MON, BRASS
@@ -68,7 +69,8 @@ test "a missing or empty raw file is refused" with scenarios {
 
 test "the raw file is never overwritten" with scenarios {
   with_raw(spur, () => {
-    expect run_command("job --points ./job") == refusal("an output would overwrite the raw file")
+    expect run_command("job --points ./job") == refusal("--points names the raw file")
+    expect run_command("job -p out -r ./job") == refusal("--report names the raw file")
     expect read_file("job") == spur
   })
 }
@@ -79,4 +81,64 @@ test "an output that can't be written has its own exit code" with scenarios {
 
 test "whatever fails, the point file is the old one or the new one" with scenarios {
   with_raw(spur, () => check_all_or_nothing("job --points out"))
+}
+
+const elm_raw: [u8] = embed "../examples/elm.rw5"
+const elm_points: [u8] = embed "../examples/elm.csv"
+const elm_report: [u8] = embed "../examples/elm.txt"
+
+test "the example gives its point file and its report" with scenarios {
+  with_raw("", () => {
+    write_file("elm.rw5", elm_raw)
+    expect run_command("elm.rw5 -p out") == CommandResult { stdout: elm_report.utf8_lossy() }
+    expect run_command("elm.rw5 -p out -r report") == CommandResult {}
+    expect read_file("out") == elm_points.utf8_lossy()
+    expect read_file("report") == elm_report.utf8_lossy()
+  })
+}
+
+test "a loop outside the allowed error is reported, and its points are still written"
+    with scenarios {
+  with_raw(square("100.5", "SS,FPs,AR180,HD1"), () => {
+    warning = "loop 1 is outside the allowed error, and was left unadjusted"
+    run = run_command("job -p out")
+    expect run.exit_code == 1 and run.stderr == "fieldbook: job:14: {warning}\n"
+    expect run.stdout.contains("NEEDS ATTENTION\n  line 14: {warning}\n\nLOOP 1: NOT ADJUSTED\n")
+    expect run.stdout.contains("0.5000 (N -0.5000, E +0.0000), 1:801, OUTSIDE 1:10,000\n")
+    expect run.stdout.count("rests on an unadjusted loop") == 4
+    expect read_file("out")?.contains("s,101.0000,100.0000,,\n") == true
+    expect run_command("job -p out --ratio 801").exit_code == 0
+    expect run_command("job -p out --ratio 802").exit_code == 1
+  })
+}
+
+test "each limit has its option" with scenarios {
+  (option, warning, outside) = each(
+    ("--height-ratio 90000", "26: loop 1 is outside", "1:80,428, OUTSIDE 1:90,000\n"),
+    ("--angle 6", "26: loop 1 is outside", "in 5 angles, OUTSIDE 13.4\"\n"),
+    ("--angle-spread 5.9", "8: the sightings of 2 disagree", "0.0115  OUTSIDE\n"),
+    ("--distance-spread 0.003", "8: the sightings of 2 disagree", "0.0115  OUTSIDE\n"),
+  )
+  with_raw(elm_raw.utf8_lossy(), () => {
+    run = run_command("job -p out {option}")
+    expect run.exit_code == 1 and run.stderr.starts_with("fieldbook: job:{warning}")
+    expect run.stdout.contains(outside)
+  })
+}
+
+test "a check shot that misses needs attention" with scenarios {
+  with_raw(square("100", "SS,FP2,AR0,HD90"), () => {
+    run = run_command("job -p out")
+    expect run.exit_code == 1 and run.stderr == "fieldbook: job:11: the check shot misses 2\n"
+    expect run.stdout.contains("N +10.0000, E +0.0000   OUTSIDE\n")
+  })
+}
+
+test "the report doesn't overwrite the point file" with scenarios {
+  with_raw(spur, () => {
+    name = each("out", "new")
+    expect run_command("job -p {name} -r ./{name}")
+      == refusal("--points and --report name the same file")
+    expect read_file("out") == "earlier"
+  })
 }

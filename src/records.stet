@@ -26,7 +26,11 @@ pub data Point { name: Text, position: Vector?, description: Text }
 pub data Backsight { station: Text?, target: Text?, azimuth: Angle?, circle: Angle? }
 pub data Heights { instrument: Length?, rod: Length? }
 
-pub type Purpose = side | traverse | backsight
+pub table Purpose | title: Str {
+  side            | "side shot"
+  traverse        | "traverse"
+  backsight       | "backsight"
+}
 
 // With the telescope reversed, the circle reads half a turn more.
 pub type Face = direct | reversed

@@ -4,9 +4,16 @@ import ./book
 import ./closure { Limits, Shift }
 import ./geometry { Vector }
 import ./network { Network, Point }
-import ./rays { Ray }
+import ./rays { Fix, Ray }
+import ./records { Unit }
 
-pub data Reduction { network: Network, rays: List<Ray>, outcomes: List<Outcome> }
+pub data Reduction {
+  unit: Unit?,
+  network: Network,
+  rays: List<Ray>,
+  unadjusted_rays: List<Ray>,
+  outcomes: List<Outcome>,
+}
 
 pub fn reduce(text: Str, limits: Limits) -> Reduction {
   // Every course starts from its station's final position, and a side shot ends just as far from
@@ -18,7 +25,9 @@ pub fn reduce(text: Str, limits: Limits) -> Reduction {
     }
   }
 
-  survey = network.build(book.read(text))
+  raw = book.read(text)
+  survey = network.build(raw)
+  unadjusted_rays = rays.trace(survey.courses, List.filled(survey.courses.size, Fix {}))
   adjusted = adjustment.adjust(survey.courses, limits)
   placed = rays.trace(survey.courses, adjusted.fixes)
   for outcome in adjusted.outcomes {
@@ -27,7 +36,18 @@ pub fn reduce(text: Str, limits: Limits) -> Reduction {
     }
   }
 
-  Reduction { network: survey, rays: placed, outcomes: adjusted.outcomes }
+  Reduction {
+    unit: raw.unit,
+    network: survey,
+    rays: placed,
+    unadjusted_rays,
+    outcomes: adjusted.outcomes,
+  }
 }
 
 pub fn Reduction.position(self, point: Point) -> Vector { rays.position(@rays, point.source) }
+
+// How far the adjustments moved a point.
+pub fn Reduction.correction(self, point: Point) -> Vector {
+  @position(point).minus(rays.position(@unadjusted_rays, point.source))
+}

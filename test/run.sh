@@ -25,7 +25,7 @@ diff expected job.csv
 
 ln -s job.rw5 link
 expect_exit 2 "$PROGRAM" job.rw5 --points link
-expect_text err 'would overwrite the raw file'
+expect_text err 'names the raw file'
 
 expect_exit 2 "$PROGRAM" missing --points job.csv
 expect_text err 'no such file or folder'
