@@ -1,5 +1,6 @@
 // A whole raw file, as control points and setups. Every sighting is reduced here to an angle from
 // the backsight, a horizontal distance and a rise.
+import ./aliases { Alias }
 import ./angles { Angle }
 import ./geometry { Length, Vector }
 import ./records { Backsight, Observation, Point, Purpose, Record, Unit }
@@ -36,8 +37,9 @@ pub fn refused(line: Int, take message: Text) -> Refused {
   Refused { problems: [Problem { line, message }] }
 }
 
-pub fn read(text: Str) -> Book {
-  lines = parse_lines(text)
+pub fn read(text: Str, same: [Alias] = []) -> Book {
+  var lines = parse_lines(text)
+  aliases.apply(same, edit lines)
   var reader = Reader { controls: stored_points(lines) }
   for (line, record) in lines { reader.add(line, record) }
   reader.end_round()

@@ -5,7 +5,7 @@ fn sightings(lines: Str) -> List<Sighting> { read(start + lines).setups[0].sight
 fn angles_of(lines: Str) -> List<Text> { sightings(lines).map(each => angles.dms_text(each.angle)) }
 
 fn refusal(text: Str) -> Text {
-  _ = read(text) catch e {
+  _ = read(text) catch Refused(e) {
     return e.problems.map(each => "{each.line}: {each.message}").join("\n")
   }
 

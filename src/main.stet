@@ -2,7 +2,8 @@
 import cli
 import io
 import system
-import ./book { Problem }
+import ./aliases { Alias, BadAlias }
+import ./book { Problem, Refused }
 import ./closure { AngleLimit, Limits, Ratio }
 import ./point_file
 import ./reduction { Reduction }
@@ -14,6 +15,7 @@ data Options {
   raw: cli.File,
   points: cli.File,  // write the point file here
   report: cli.File?,  // write the report here, and not to standard output
+  same: List<Alias>,  // treat point NEW as point OLD
   ratio: Ratio = 10_000,  // allow a loop an error of 1 in N
   height_ratio: Ratio = 5000,  // allow a loop an error in height of 1 in N
   angle: AngleLimit = 20,  // allow a loop this times the root of its number of angles
@@ -25,6 +27,7 @@ Options is cli.Cli {
   raw as "RAW",
   points as "-p --points FILE",
   report as "-r --report FILE",
+  same as "--same NEW=OLD",
   angle as "--angle SECONDS",
   angle_spread as "--angle-spread SECONDS",
   distance_spread as "--distance-spread LENGTH"
@@ -66,8 +69,13 @@ fn read_and_reduce(options: Options) -> Reduction {
 
   // Older collectors write Latin-1 in notes and descriptions.
   text = io.reader(options.raw.path()).read_all().utf8_lossy()
-  reduced = reduction.reduce(text, options.limits()) catch e {
-    fail Failure { exit_code: exit_refused, messages: options.locate(e.problems) }
+  reduced = reduction.reduce(text, options.limits(), options.same) catch e {
+    messages: List<Text> = match e {
+      Refused(refused) => options.locate(refused.problems)
+      BadAlias(bad) => ["--same: {bad.message}"]
+    }
+
+    fail Failure { exit_code: exit_refused, messages }
   }
 
   // The wrong file, or an empty one, mustn't replace a good point file with nothing.

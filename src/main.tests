@@ -142,3 +142,23 @@ test "the report doesn't overwrite the point file" with scenarios {
     expect read_file("out") == "earlier"
   })
 }
+
+test "a loop that closed on a new name reduces as if it had used the old one" with scenarios {
+  (outward, back) = elm_raw.utf8_lossy().cut_text("OC,OP4")
+  renamed = (back else panic("the example occupies 4")).replace("P1", "P6")
+  with_raw("{outward}OC,OP4{renamed}", () => {
+    expect run_command("job -p out").stdout.contains("none, so nothing was adjusted")
+    expect run_command("job -p out --same 6=1").exit_code == 0
+    expect read_file("out") == elm_points.utf8_lossy()
+  })
+}
+
+test "an alias that can't be right is refused" with scenarios {
+  with_raw(spur, () => {
+    expect run_command("job -p out --same {each("3=9", "9=1")}")
+      == refusal("--same: the raw file has no point 9")
+    expect run_command("job -p out --same {each("3=3", "3=1 --same 3=2", "3=2 --same 2=1")}")
+      == refusal("--same: each name can stand for only one point, which isn't an alias itself")
+    expect run_command("job -p out --same 3").stderr.contains("must be two point names")
+  })
+}

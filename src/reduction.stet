@@ -1,5 +1,6 @@
 // From the text of a raw file to everything that's written about it.
 import ./adjustment { Outcome }
+import ./aliases { Alias }
 import ./book
 import ./closure { Limits, Shift }
 import ./geometry { Vector }
@@ -15,7 +16,7 @@ pub data Reduction {
   outcomes: List<Outcome>,
 }
 
-pub fn reduce(text: Str, limits: Limits) -> Reduction {
+pub fn reduce(text: Str, limits: Limits, same: [Alias] = []) -> Reduction {
   // Every course starts from its station's final position, and a side shot ends just as far from
   // there as was measured.
   claim if succeeds {
@@ -25,7 +26,7 @@ pub fn reduce(text: Str, limits: Limits) -> Reduction {
     }
   }
 
-  raw = book.read(text)
+  raw = book.read(text, same)
   survey = network.build(raw)
   unadjusted_rays = rays.trace(survey.courses, List.filled(survey.courses.size, Fix {}))
   adjusted = adjustment.adjust(survey.courses, limits)
