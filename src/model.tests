@@ -1,0 +1,233 @@
+// Whole raw files, generated and checked against two plain models: the textbook's reduction of one
+// loop, and the true positions that the sightings were made from. Neither calls the program's code.
+import ./closure { Limits }
+import ./point_file
+import ./reduction
+import ./report
+import ./review { Tolerance }
+
+data Spot { north: F64, east: F64, up: F64 }
+
+fn Spot.azimuth_to(self, other: Spot) -> F64 {
+  (other.east - @east).atan2(other.north - @north).to_degrees()
+}
+
+fn Spot.distance_to(self, other: Spot) -> F64 { (other.east - @east).hypot(other.north - @north) }
+
+fn Spot.onward(self, azimuth: F64, distance: F64) -> Spot {
+  turn = azimuth.to_radians()
+  Spot { north: @north + distance * turn.cos(), east: @east + distance * turn.sin(), up: @up }
+}
+
+fn Spot.is_near(self, other: Spot, margin: F64) -> Bool {
+  @distance_to(other) <= margin and (@up - other.up).abs() <= margin
+}
+
+// A raw file here holds thousandths of a second, and a long loop adds up what's rounded off.
+fn as_written(degrees: F64) -> F64 { (degrees * 3_600_000.0).round() / 3_600_000.0 }
+
+// DDD.MMSSsss
+fn packed(degrees: F64) -> Text {
+  thousandths = (degrees * 3_600_000.0).round().to_int() else panic("an angle is small")
+  all = thousandths.floor_mod(1_296_000_000)
+  "{all / 3_600_000}.{(all / 60_000 % 60).zero_pad(2)}{(all % 60_000).zero_pad(5)}"
+}
+
+fn range(distance: F64, rise: F64) -> Text {
+  "ZE{packed(distance.atan2(rise).to_degrees())},SD{distance.hypot(rise).to_fixed(7)}"
+}
+
+fn points_in(reduced: reduction.Reduction) -> Map<Text, Spot> {
+  var points = Map<Text, Spot>()
+  for line in point_file.text(reduced).lines() {
+    cells = line.split(',').list()
+    numbers = cells[1..4].map(cell => cell.to_float() else panic("not a number: {line}"))
+    points[cells[0]] = Spot { north: numbers[0], east: numbers[1], up: numbers[2] }
+  }
+
+  points
+}
+
+type Slip = Int where -40 <= it <= 40
+
+// A station of a loop, and the errors of what's measured from it, in seconds and thousandths.
+data Corner {
+  radius: u8,
+  height: i8,
+  angle_slip: Slip,
+  distance_slip: Slip,
+  rise_slip: Slip,
+  side_angle: u8,
+}
+
+test "one loop agrees with the textbook" (
+  first: [Corner; 3],
+  more: List<Corner>,
+  is_clockwise: Bool,
+) {
+  corners = first[..] + more
+  n = corners.size
+  step = (if is_clockwise { 360.0 } else { -360.0 }) / F64(n)
+  truth = List.filled_by(n, i => {
+    Spot { north: 0.0, east: 0.0, up: F64(corners[i].height) }.onward(
+      F64(i) * step,
+      100.0 + F64(corners[i].radius),
+    )
+  })
+
+  // The crew backsights the last station from the first, and goes around.
+  origin = truth[0]
+  first_backsight = as_written(origin.azimuth_to(truth[n - 1]))
+  var raw = "SP,PN0,N {origin.north},E 0,EL{origin.up}\nLS,HI2,HR2\n"
+  var turns = List<F64>(), lengths = List<F64>(), rises = List<F64>()
+  for i, corner in corners {
+    (back, ahead) = ((i + n - 1) % n, (i + 1) % n)
+    true_turn = truth[i].azimuth_to(truth[ahead]) - truth[i].azimuth_to(truth[back])
+    turns.push(as_written(true_turn + F64(corner.angle_slip) / 3600.0))
+    lengths.push(truth[i].distance_to(truth[ahead]) + F64(corner.distance_slip) / 1000.0)
+    rises.push(truth[ahead].up - truth[i].up + F64(corner.rise_slip) / 1000.0)
+    raw += "OC,OP{i}\nBK,BP{back},BS{packed(first_backsight)}\n"
+    raw += "TR,FP{ahead},AR{packed(turns[i])},{range(lengths[i], rises[i])}\n"
+    raw += "SS,FPs{i},AR{corner.side_angle},ZE90,SD50\n"
+  }
+
+  angle_error = ((turns.sum() + 180.0 * F64(n) + 180.0).floor_mod(360.0) - 180.0) * 3600.0
+  balanced = turns.map(turn => turn - angle_error / F64(n) / 3600.0)
+  end = walk(origin, first_backsight, balanced, lengths, rises)[n].0
+  total = lengths.sum()
+  worst = max(end.distance_to(origin) * 10_000.0, (end.up - origin.up).abs() * 5000.0) / total
+  is_allowed = angle_error.abs() <= 20.0 * F64(n).sqrt() and worst <= 1.0
+
+  reduced = reduction.reduce(raw, Limits {})
+  expect reduced.outcomes.size == 1
+
+  // On the very edge of a limit, the model's own rounding decides.
+  is_on_edge =
+    (worst - 1.0).abs() < 0.001 or (angle_error.abs() - 20.0 * F64(n).sqrt()).abs() < 0.0001
+  is_adjusted = reduced.outcomes[0].is_adjusted
+  expect is_on_edge or is_adjusted == is_allowed
+
+  points = points_in(reduced)
+  stations =
+    walk(origin, first_backsight, if is_adjusted { balanced } else { turns }, lengths, rises)
+  for i in 0..n {
+    (spot, backsight) = stations[i]
+    share = if is_adjusted { lengths[..i].sum() / total } else { 0.0 }
+    expected = Spot {
+      north: spot.north - share * (end.north - origin.north),
+      east: spot.east - share * (end.east - origin.east),
+      up: spot.up - share * (end.up - origin.up),
+    }
+
+    expect points["{i}"].is_near(expected, 0.0002)
+    expect points["s{i}"].is_near(
+      expected.onward(backsight + F64(corners[i].side_angle), 50.0),
+      0.0002,
+    )
+  }
+}
+
+// Each station in turn, with its backsight's azimuth, and then where the last leg ends.
+fn walk(
+  origin: Spot,
+  first_backsight: F64,
+  turns: [F64],
+  lengths: [F64],
+  rises: [F64],
+) -> List<(Spot, F64)> {
+  var stations: List<(Spot, F64)> = [(origin, first_backsight)]
+  for i, turn in turns {
+    (spot, backsight) = stations[i]
+    next = Spot { ..spot.onward(backsight + turn, lengths[i]), up: spot.up + rises[i] }
+    stations.push((next, backsight + turn + 180.0))
+  }
+
+  stations
+}
+
+type Mark = Int where 0 <= it <= 7
+
+fn true_spot(mark: Int) -> Spot {
+  Spot { north: F64(mark * mark * 7 % 11 * 40), east: F64(mark * 60), up: F64(mark % 3) }
+}
+
+type Kind = traverse | side | angle_only | reversed
+
+// A crew that wanders over eight marks in any order, of which 0 and 1 are control.
+data Move { station: Mark, backsight: Mark, target: Mark, kind: Kind, slip: Slip }
+
+// Returns the raw file, and the station and distance of each point that a side shot locates.
+fn wander(moves: [Move], slip_scale: F64) -> (Text, Map<Int, (Int, F64)>) {
+  var raw = "SP,PN0,N 0,E 0,EL0\nSP,PN1,N 280,E 60,EL1\nLS,HI2,HR2\n"
+  var located: List<Int> = [0, 1], sides = Map<Int, (Int, F64)>()
+  for move in moves {
+    // Counting back from the newest point makes long traverses likely.
+    station = located[located.size - 1 - move.station / 3 % located.size]
+    if move.backsight == station or move.target == station { continue }
+    (here, target) = (true_spot(station), true_spot(move.target))
+    backsight = here.azimuth_to(true_spot(move.backsight))
+    slip = F64(move.slip) * slip_scale
+    angle = here.azimuth_to(target) - backsight + slip / 3600.0
+    distance = here.distance_to(target) + slip / 1000.0
+    rise = target.up - here.up + slip / 1000.0
+
+    // A setup with no name for its backsight comes between, so that no sightings are averaged.
+    raw += "OC,OP{station}\nBK,BS0\nBK,BP{move.backsight},BS{packed(backsight)}\n"
+    raw += match move.kind {
+      :traverse => "TR,FP{move.target},AR{packed(angle)},{range(distance, rise)}\n"
+      :side => "SS,FP{move.target},AR{packed(angle)},{range(distance, rise)}\n"
+      :angle_only => "TR,FP{move.target},AR{packed(angle)}\n"
+      :reversed => "FR,FP{move.target},AR{packed(angle + 180.0)},{range(-distance, rise)}\n"
+    }
+
+    if move.kind == :angle_only or located.has(move.target) { continue }
+    located.push(move.target)
+    if move.kind == :side { sides[move.target] = (station, distance) }
+  }
+
+  (raw, sides)
+}
+
+test "exact sightings in any order give the true positions" (moves: [Move; 24]) {
+  reduced = reduction.reduce(wander(moves, 0.0).0, Limits {})
+  expect report.warnings(reduced, review.review(reduced, Tolerance {})).is_empty()
+  for name, spot in points_in(reduced) {
+    expect spot.is_near(true_spot(name.to_int() else panic("marks are numbered")), 0.0002)
+  }
+}
+
+// `reduce` itself checks that every adjusted loop is still closed at the end.
+test "however loops overlap, control stays put and side shots keep their distance" (
+  moves: [Move; 24],
+  is_rough: Bool,
+) {
+  (raw, sides) = wander(moves, if is_rough { 2.0 } else { 0.1 })
+  reduced = reduction.reduce(raw, Limits {})
+  points = points_in(reduced)
+  expect points["0"] == true_spot(0) and points["1"] == true_spot(1)
+  for target, (station, distance) in sides {
+    expect points["{station}"].distance_to(points["{target}"]).is_near(distance, 0.0002)
+  }
+
+  // With slips of at most 4 seconds and 0.004, no adjustment may carry a point far from the truth.
+  for name, spot in points {
+    expect is_rough or spot.is_near(true_spot(name.to_int() else panic("marks are numbered")), 0.25)
+  }
+
+  if not reduced.outcomes.any(outcome => outcome.is_adjusted) {
+    expect reduced.rays == reduced.unadjusted_rays
+  }
+}
+
+const example: [u8] = embed "../examples/elm.rw5"
+
+test "a damaged file is reduced or refused, and never crashes" (damage: [(u16, u8?); 2]) {
+  var raw = copy example
+  for (position, new_byte) in damage {
+    index = Int(position) % raw.size
+    if new_byte is some(byte) { raw[index] = byte } else { _ = raw.remove(index) }
+  }
+
+  reduced = reduction.reduce(raw.utf8_lossy(), Limits {}) catch _ { return }
+  expect not report.text("job", reduced, review.review(reduced, Tolerance {}), Limits {}).is_empty()
+}
