@@ -1,0 +1,26 @@
+#!/bin/sh
+# Reduces far more than a season's work: one loop of 20,000 stations, each with a small loop of its
+# own and five side shots.
+set -eu
+
+awk -v n=20000 'BEGIN {
+  print "SP,PN0,N 0,E 0"
+  for (i = 0; i < n; i++) {
+    # The main loop is a square. It starts northward, and turns right at each corner.
+    turn = (i > 0 && i % (n / 4) == 0) ? 270 : 180
+    print "OC,OP" i "\nBK,BP" (i ? i - 1 : "MARK") ",BS180"
+    print "TR,FP" (i + 1) % n ",AR" turn ",HD" (i == n - 1 ? 102 : 100)
+    for (k = 1; k <= 5; k++) print "SS,FPs" i "-" k ",AR0,HD" k
+    print "TR,FPa" i ",AR90,HD30"
+    print "OC,OPa" i "\nBK,BP" i "\nTR,FPb" i ",AR270,HD40"
+    print "OC,OPb" i "\nBK,BPa" i "\nTR,FP" i ",AR323.0748,HD50.001"
+  }
+}' > large.rw5
+
+"$PROGRAM" large.rw5 --points large.csv --report large.txt
+test "$(wc -l < large.csv)" -eq 160000
+grep -q '20001 adjusted, 0 left unadjusted' large.txt
+
+# The far corner takes half of the error of 2, and its side shots go with it.
+grep -qx '10000,500000.0000,500001.0000,,' large.csv
+grep -qx 's10000-5,500000.0000,499996.0000,,' large.csv
