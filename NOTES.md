@@ -10,6 +10,9 @@
 - **What if the crew sets up on a side shot, and a loop runs through it?** The spec says that every
   side observation moves with its station, so that leg takes no share of the closing error. A leg
   has to be recorded as a traverse sighting to take one.
+- **Does a side shot turn with its station, as well as move?** It does when a loop's angles are
+  balanced, since it keeps its angle from the backsight, and when its backsight's azimuth comes from
+  adjusted coordinates. Otherwise it moves by exactly as much as its station.
 
 ## Rules that must always hold
 
@@ -21,3 +24,31 @@
 5. Every side observation, and every other dependent point, moves with the station that it was taken
    from. A control point never moves.
 6. No observation is dropped in silence, and the raw file is never overwritten.
+
+## Other rules
+
+- Sightings are averaged within one setup. Consecutive BK lines with the same station and backsight
+  are rounds of one setup, each with its own circle reading. A later visit's sighting is a check.
+- A crew that advances the circle has to repeat the BK line. A missing BC is zero.
+- Sightings that disagree are still averaged, and are flagged.
+- A distance back along a leg is a check, and isn't averaged with the forward one.
+- A check shot, and the spread of rises, may be off by the distance spread plus what the angle spread
+  amounts to at that range.
+- A zenith above 180° means that the telescope was reversed. A line whose kind says otherwise is refused.
+- 360.0000 reads as zero, and a distance of zero means that none was measured.
+- A sighting with no distance locates nothing, and is listed with the check shots.
+- A point has no elevation unless its station has one, and the sighting has a zenith, HI and HR.
+- An SP point is control wherever its line stands. Storing it again with other coordinates is refused.
+- An OC line's coordinates are ignored if the point is control, or has had a distance measured to it.
+- A backsight's azimuth is the first of these that exists: between two control points, first given or
+  measured along that line, between computed positions, or the BK line's BS.
+- Loops are adjusted and numbered in the order that they began. A later loop never moves an earlier
+  one's legs, even if that was left unadjusted, and its limits go by the legs and angles that are left.
+- A loop that hangs from an unadjusted one can still be adjusted, and its points are still marked.
+- Coordinates may be up to 1,000,000,000 either way, distances and heights up to 100,000, and the scale
+  factor from 0.9 to 1.1. Lengths are kept to six decimals and printed to four.
+- Curvature uses a radius of 6,371 km and a refraction coefficient of 0.14, and changes only heights.
+- A file has one unit. A file with no points is refused.
+- A byte that isn't UTF-8 becomes U+FFFD in a description, and is refused in a point's name.
+- If `--points` and `--report` name one file that doesn't exist yet, the run is refused only after the
+  points have been written there.
