@@ -30,6 +30,7 @@
 - Sightings are averaged within one setup. Consecutive BK lines with the same station and backsight
   are rounds of one setup, each with its own circle reading. A later visit's sighting is a check.
 - A crew that advances the circle has to repeat the BK line. A missing BC is zero.
+- If a setup has both side and traverse sightings of a point, their average is a traverse sighting.
 - Sightings that disagree are still averaged, and are flagged.
 - A distance back along a leg is a check, and isn't averaged with the forward one.
 - A check shot, and the spread of rises, may be off by the distance spread plus what the angle spread

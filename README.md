@@ -67,7 +67,7 @@ Proved, for every input:
   among them.
 - Given a loop's error and its legs, the error is accepted just when it's within the limits. The
   shares then cancel it exactly, and each is proportional to within a millionth of a unit or second.
-  So no leg's northing, easting or rise changes by more than the ratio allows for its length.
+  To the same precision, no leg's share exceeds what the ratio allows for its own length.
 - A loop that's reported as unadjusted gives its legs no share of its error in position or height.
 - Every shot starts from the final position of the point that it was linked to as its station. A side
   shot takes no share of any error in position or height, so it ends at its measured offset from there.
