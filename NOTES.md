@@ -37,6 +37,8 @@
   amounts to at that range.
 - A zenith above 180° means that the telescope was reversed. A line whose kind says otherwise is refused.
 - 360.0000 reads as zero, and a distance of zero means that none was measured.
+- A zenith beside HD gives a rise, as one beside SD does. There, or with no distance, a zenith of zero
+  means that none was measured.
 - A sighting with no distance locates nothing, and is listed with the check shots.
 - A point has no elevation unless its station has one, and the sighting has a zenith, HI and HR.
 - An SP point is control wherever its line stands. Storing it again with other coordinates is refused.

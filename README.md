@@ -37,7 +37,7 @@ It's the part of the RW5 format shown here. Any other line or field is refused, 
 | `OC,OP1` | The instrument stands on point 1. A point that isn't known yet needs `N ` and `E ` too |
 | `BK,OP1,BP9,BS180.0000,BC0.0000` | The backsight, its azimuth if that isn't known yet, and its circle reading |
 | `LS,HI5.1,HR5.0` | The heights of the instrument and the rod, until they are changed |
-| `TR,OP1,FP2,AR260.5340,ZE89.3106,SD393.7` | A traverse sighting: angle right, zenith and slope distance. It may have `HD`, a level distance, in place of the last two, or no distance |
+| `TR,OP1,FP2,AR260.5340,ZE89.3106,SD393.7` | A traverse sighting: angle right, zenith and slope distance. It may have `HD`, a level distance, in place of `SD`, and then `ZE` is optional. Or it may have no distance |
 | `SS,…` | A side shot, with the same fields |
 | `FD,…` `FR,…` | A traverse sighting, with the telescope direct or reversed |
 | `BD,…` `BR,…` | A reading of the backsight, direct or reversed. These take the place of `BC` |

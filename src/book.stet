@@ -175,14 +175,16 @@ fn Reader.reduce(self, line: Int, observation: Observation) -> Sighting {
   var distance: Length? = none, rise: Length? = none
   match observation.range {
     :unmeasured => {}
-    :horizontal(level) => distance = geometry.rounded(F64(level) * @scale_factor)
+    :horizontal(level, zenith) => {
+      distance = geometry.rounded(F64(level) * @scale_factor)
+      if zenith is some(angle) {
+        rise = @rise(F64(level), geometry.height_at(F64(level), angle))
+      }
+    }
     :slope(slope, zenith) => {
       level = F64(slope) * geometry.radians(zenith).sin().abs()
       distance = geometry.rounded(level * @scale_factor)
-      if @instrument_height is some(instrument) and @rod_height is some(rod) {
-        vertical = F64(slope) * geometry.radians(zenith).cos() + @curvature(level)
-        rise = instrument + geometry.rounded(vertical) - rod
-      }
+      rise = @rise(level, F64(slope) * geometry.radians(zenith).cos())
     }
   }
 
@@ -200,6 +202,13 @@ fn Reader.reduce(self, line: Int, observation: Observation) -> Sighting {
     rise,
     description: observation.description,
   }
+}
+
+// From mark to mark, for a line of sight that climbs by `vertical`.
+fn Reader.rise(self, level: F64, vertical: F64) -> Length? {
+  instrument = try @instrument_height
+  rod = try @rod_height
+  instrument + geometry.rounded(vertical + @curvature(level)) - rod
 }
 
 const earth_radius_meters = 6_371_000.0

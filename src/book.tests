@@ -32,6 +32,13 @@ test "a slope distance gives a level distance and a rise in either face" {
   expect found.distance == 86.60254 and found.rise == 49.5
 }
 
+test "so does a level distance with a zenith" {
+  found = sightings("LS,HI1.5,HR2\nSS,FP2,AR0,ZE{each(45, 315)},HD100")[0]
+  expect found.distance == 100 and found.rise == 99.5
+  expect sightings("LS,HI1.5,HR2\nSS,FP2,AR0,ZE{each(135, 225)},HD100")[0].rise == -100.5
+  expect sightings("MO,UN1,EC1,SF0.9\nLS,HI0,HR0\nSS,FP2,AR0,ZE45,HD1000")[0].rise == 1000.067493
+}
+
 test "there's no rise without both heights and a zenith" {
   expect sightings("LS,HI1.5\nSS,FP2,AR0,ZE60,SD100")[0].rise is none
   expect sightings("LS,HI1.5,HR2\nSS,FP2,AR0,HD100")[0].rise is none

@@ -36,6 +36,11 @@ pub fn polar(azimuth: Angle, distance: Length, rise: Length?) -> Vector {
   }
 }
 
+// How far a line of sight climbs over a level distance, in either face.
+pub fn height_at(level: F64, zenith: Angle) -> F64 {
+  level * radians(zenith).cos() / radians(zenith).sin().abs()
+}
+
 pub fn radians(angle: Angle) -> F64 { (F64(angle) / 3600.0).to_radians() }
 
 pub fn rounded(length: F64) -> Length {

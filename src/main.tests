@@ -36,6 +36,13 @@ test "an open traverse and its side shot reach the point file" with scenarios {
   })
 }
 
+test "a zenith beside a level distance gives the point its elevation" with scenarios {
+  with_raw("OC,OP1,N 0,E 0,EL50\nBK,BS0\nLS,HI1.5,HR2\nSS,FP2,AR1,ZE89,HD10", () => {
+    expect run_command("job --points out").exit_code == 0
+    expect read_file("out") == "1,0.0000,0.0000,50.0000,\n2,9.9985,0.1745,49.6746,\n"
+  })
+}
+
 test "a Windows file with a Latin-1 note reads the same" with scenarios {
   with_raw("", () => {
     write_file("job", concat(["--20", [0xb0], "C\r\n", spur.replace("\n", "\r\n")]))

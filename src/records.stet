@@ -35,7 +35,10 @@ pub table Purpose | title: Str {
 // With the telescope reversed, the circle reads half a turn more.
 pub type Face = direct | reversed
 
-pub type Range = unmeasured | horizontal(Length) | slope(distance: Length, zenith: Angle)
+pub type Range =
+  | unmeasured
+  | horizontal(distance: Length, zenith: Angle?)
+  | slope(distance: Length, zenith: Angle)
 
 pub data Observation {
   purpose: Purpose,
@@ -148,9 +151,13 @@ fn read_observation(edit given: Fields, purpose: Purpose, stated_face: Face?) ->
   }
 }
 
+// Collectors write a zenith of zero where they measured none.
+fn measured(zenith: Angle?) -> Angle? {
+  if zenith == 0 { none } else { zenith }
+}
+
 fn face_of(zenith: Angle?, stated: Face?) -> Face {
-  // Collectors write a zenith of zero where they measured none.
-  if zenith is not some(angle) or angle == 0 { return stated else :direct }
+  angle = measured(zenith) else return stated else :direct
   seen: Face = if angle > angles.half_turn { :reversed } else { :direct }
   if stated is some(face) and face != seen {
     fail bad_line(
@@ -166,10 +173,19 @@ fn read_range(edit given: Fields, zenith: Angle?) -> Range {
   horizontal = read_distance(edit given, "HD")
   match (slope, horizontal) {
     (none, none) => :unmeasured
-    (none, some(distance)) => :horizontal(distance)
+    (none, some(distance)) => level_range(distance, measured(zenith))
     (some(distance), none) => :slope(distance, zenith else fail missing("ZE"))
     else => fail bad_line("give SD or HD, and not both")
   }
+}
+
+// Near the vertical, a level distance would give a height without limit.
+fn level_range(distance: Length, zenith: Angle?) -> Range {
+  if zenith is some(angle) and geometry.height_at(F64(distance), angle).abs() > F64(max_distance) {
+    fail bad_line("HD and ZE give a height of more than {F64(max_distance)}")
+  }
+
+  :horizontal(distance, zenith)
 }
 
 // Collectors write a distance of zero where they measured only the angle.

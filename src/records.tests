@@ -21,8 +21,15 @@ test "an observation has its angle, range and description" {
     description: "PIN, BENT",
   }
 
-  expect observation("TR,FP2,AR0,HD7.12345678").range == :horizontal(7.123457)
+  expect observation("TR,FP2,AR0,HD7.12345678").range == :horizontal(7.123457, none)
   expect observation("TR,FP2,AR0,ZE0.0000,SD0.0000").range == :unmeasured
+}
+
+test "a level distance keeps its zenith, unless that's zero or too steep" {
+  expect observation("SS,FP2,AR1,ZE89,HD10").range == :horizontal(10, 320_400)
+  expect observation("SS,FP2,AR1,ZE0,HD10").range == :horizontal(10, none)
+  expect refusal("SS,FP2,AR1,ZE{each("180", "0.0001", "359.5959")},HD10")
+    == "HD and ZE give a height of more than 100000"
 }
 
 test "the zenith or the kind of line gives the face" {
