@@ -40,6 +40,8 @@
 - A zenith beside HD gives a rise, as one beside SD does. There, or with no distance, a zenith of zero
   means that none was measured.
 - A sighting with no distance locates nothing, and is listed with the check shots.
+- A zenith that gives neither a distance nor a height, and a backsight reading with no other sighting
+  after its BK line, are listed in the report under NOT USED. They don't change the exit code.
 - A point has no elevation unless its station has one, and the sighting has a zenith, HI and HR.
 - An SP point is control wherever its line stands. Storing it again with other coordinates is refused.
 - An OC line's coordinates are ignored if the point is control, or has had a distance measured to it.

@@ -5,7 +5,12 @@ import ./angles { Angle }
 import ./geometry { Length, Vector }
 import ./records { Backsight, Observation, Point, Purpose, Record, Unit }
 
-pub data Book { unit: Unit?, controls: Map<Text, Control>, setups: List<Setup> }
+pub data Book {
+  unit: Unit?,
+  controls: Map<Text, Control>,
+  setups: List<Setup>,
+  unused: List<Unused>,
+}
 
 // A point whose position the file gives.
 pub data Control { position: Vector, description: Text }
@@ -24,8 +29,19 @@ pub data Sighting {
   target: Text,
   angle: Angle,  // to the right of the backsight
   distance: Length?,
-  rise: Length?,  // from the station's mark to the target's
+  rise: Length?,             // from the station's mark to the target's
+  is_zenith_for_rise: Bool,  // whether its zenith gave the rise and nothing else
   description: Text,
+}
+
+// A reading that has no effect on any result, and so has to be listed in the report.
+pub data Unused { line: Int, reason: Reason }
+
+pub table Reason | message: Str {
+  no_distance    | "ZE, since the line has no distance"
+  no_heights     | "ZE, since HI and HR aren't both set"
+  no_elevation   | "ZE, since there's no elevation to carry or to check"
+  no_foresight   | "AR, since nothing but the backsight was sighted after its BK line"
 }
 
 pub data Problem { line: Int, message: Text }
@@ -43,7 +59,12 @@ pub fn read(text: Str, same: [Alias] = []) -> Book {
   var reader = Reader { controls: stored_points(lines) }
   for (line, record) in lines { reader.add(line, record) }
   reader.end_round()
-  Book { unit: reader.unit, controls: take reader.controls, setups: take reader.setups }
+  Book {
+    unit: reader.unit,
+    controls: take reader.controls,
+    setups: take reader.setups,
+    unused: take reader.unused,
+  }
 }
 
 // Reports all the bad lines together, so that they can be mended in one sitting.
@@ -85,6 +106,7 @@ data Round { circle: Angle, sightings: List<Sighting> = [] }
 type Reader {
   controls: Map<Text, Control>,
   setups: List<Setup> = [],
+  unused: List<Unused> = [],
   ranged: Set<Text> = Set(),  // the points that a distance has been measured to
   station: Text? = none,
   round: Round? = none,
@@ -168,13 +190,26 @@ fn Reader.observe(edit self, line: Int, observation: Observation) {
   }
 
   if sighting.distance is not none { @ranged.add(sighting.target) }
+  if idle_zenith(observation.range, sighting.rise) is some(reason) {
+    @unused.push(Unused { line, reason })
+  }
+
   round.sightings.push(sighting)
+}
+
+// Returns why a line's zenith gave neither a distance nor a rise, if that's so.
+fn idle_zenith(range: records.Range, rise: Length?) -> Reason? {
+  match range {
+    :unmeasured(some(_)) => :no_distance
+    :horizontal(_, some(_)) if rise is none => :no_heights
+    :unmeasured(none) | :horizontal(_, _) | :slope(_, _) => none
+  }
 }
 
 fn Reader.reduce(self, line: Int, observation: Observation) -> Sighting {
   var distance: Length? = none, rise: Length? = none
   match observation.range {
-    :unmeasured => {}
+    :unmeasured(_) => {}
     :horizontal(level, zenith) => {
       distance = geometry.rounded(F64(level) * @scale_factor)
       if zenith is some(angle) {
@@ -200,6 +235,7 @@ fn Reader.reduce(self, line: Int, observation: Observation) -> Sighting {
     },
     distance,
     rise,
+    is_zenith_for_rise: rise is not none and observation.range is :horizontal(_, _),
     description: observation.description,
   }
 }
@@ -225,6 +261,12 @@ fn Reader.end_round(edit self) {
   round = @round.take() else return
   readings = round.sightings.filter(each => each.purpose == :backsight).map(each => each.angle)
   zero = if readings.is_empty() { round.circle } else { angles.mean(readings) }
+  if readings.size == round.sightings.size {
+    for lone in round.sightings {
+      @unused.push(Unused { line: lone.line, reason: :no_foresight })
+    }
+  }
+
   edit setup = @setups[@setups.size - 1]
   for sighting in take round.sightings {
     angle = angles.wrap(sighting.angle - zero)

@@ -36,7 +36,7 @@ pub table Purpose | title: Str {
 pub type Face = direct | reversed
 
 pub type Range =
-  | unmeasured
+  | unmeasured(zenith: Angle?)
   | horizontal(distance: Length, zenith: Angle?)
   | slope(distance: Length, zenith: Angle)
 
@@ -172,7 +172,7 @@ fn read_range(edit given: Fields, zenith: Angle?) -> Range {
   slope = read_distance(edit given, "SD")
   horizontal = read_distance(edit given, "HD")
   match (slope, horizontal) {
-    (none, none) => :unmeasured
+    (none, none) => :unmeasured(measured(zenith))
     (none, some(distance)) => level_range(distance, measured(zenith))
     (some(distance), none) => :slope(distance, zenith else fail missing("ZE"))
     else => fail bad_line("give SD or HD, and not both")

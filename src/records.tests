@@ -22,7 +22,7 @@ test "an observation has its angle, range and description" {
   }
 
   expect observation("TR,FP2,AR0,HD7.12345678").range == :horizontal(7.123457, none)
-  expect observation("TR,FP2,AR0,ZE0.0000,SD0.0000").range == :unmeasured
+  expect observation("TR,FP2,AR0,ZE0.0000,SD0.0000").range == :unmeasured(none)
 }
 
 test "a level distance keeps its zenith, unless that's zero or too steep" {

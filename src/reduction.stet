@@ -1,7 +1,7 @@
 // From the text of a raw file to everything that's written about it.
 import ./adjustment { Outcome }
 import ./aliases { Alias }
-import ./book
+import ./book { Unused }
 import ./closure { Limits, Shift }
 import ./geometry { Vector }
 import ./network { Network, Point }
@@ -14,6 +14,7 @@ pub data Reduction {
   rays: List<Ray>,
   unadjusted_rays: List<Ray>,
   outcomes: List<Outcome>,
+  unused: List<Unused>,  // as far as the raw file alone shows
 }
 
 pub fn reduce(text: Str, limits: Limits, same: [Alias] = []) -> Reduction {
@@ -43,6 +44,7 @@ pub fn reduce(text: Str, limits: Limits, same: [Alias] = []) -> Reduction {
     rays: placed,
     unadjusted_rays,
     outcomes: adjusted.outcomes,
+    unused: raw.unused,
   }
 }
 

@@ -26,6 +26,7 @@ pub fn text(raw_name: Str, reduced: Reduction, found: Review, limits: Limits) ->
 
   if not found.repeats.is_empty() { sections.push(repeat_section(reduced, found)) }
   if not found.checks.is_empty() { sections.push(check_section(reduced, found)) }
+  if not found.unused.is_empty() { sections.push(unused_section(found)) }
   sections.push(point_section(reduced, found))
   sections.join("\n")
 }
@@ -176,6 +177,12 @@ fn difference_text(check: Check) -> Text {
     :direction(turn) => signed_seconds(turn)
     :nothing_to_compare => "an angle with no distance, which locates nothing"
   }
+}
+
+fn unused_section(found: Review) -> Text {
+  var rows: List<List<Text>> = [["Line", "Reading"]]
+  for unused in found.unused { rows.push(["{unused.line}", unused.reason.message]) }
+  section("NOT USED", [:right], rows)
 }
 
 fn shot_cells(course: Course) -> List<Text> {

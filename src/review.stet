@@ -1,5 +1,6 @@
 // Looks for blunders that no loop would show, and for the points that a bad loop puts in doubt.
 import ./angles { Angle, Seconds }
+import ./book { Unused }
 import ./geometry { Length, Vector }
 import ./network { Course, Direction, Source }
 import ./rays
@@ -15,6 +16,7 @@ pub data Tolerance { angle: AngleTolerance = 60, distance: DistanceTolerance = 0
 pub data Review {
   repeats: List<Repeat>,
   checks: List<Check>,
+  unused: List<Unused>,  // in the order of the raw file
   in_doubt: List<Bool>,  // for each course, whether it depends on an unadjusted loop
 }
 
@@ -45,7 +47,7 @@ pub fn review(reduced: Reduction, tolerance: Tolerance) -> Review {
     })
   }
 
-  Review { repeats, checks, in_doubt: find_doubts(reduced) }
+  Review { repeats, checks, unused: find_unused(reduced), in_doubt: find_doubts(reduced) }
 }
 
 // Returns none for a course that isn't a check.
@@ -86,6 +88,29 @@ fn Tolerance.allows(self, difference: Difference, shot: Shot) -> Bool {
 // An error of angle moves the target by more, the farther away it is.
 fn Tolerance.at_target(self, shot: Shot) -> Length {
   @distance + geometry.rounded(F64(shot.distance else 0) * geometry.radians(@angle))
+}
+
+fn find_unused(reduced: Reduction) -> List<Unused> {
+  var unused = copy reduced.unused
+  for index, course in reduced.network.courses {
+    if uses_rise(reduced, index) { continue }
+    for line in course.shot.rise_only_lines { unused.push(Unused { line, reason: :no_elevation }) }
+  }
+
+  unused.sorted_by(each => each.line)
+}
+
+// A rise needs an elevation to start from, and to check a point it needs one there too.
+fn uses_rise(reduced: Reduction, index: Size) -> Bool {
+  course = reduced.network.courses[index]
+
+  // Repeated sightings are compared with each other, whatever else comes of them.
+  if course.shot.sighting_count > 1 { return true }
+  reduced.rays[index].start.up is not none and match course.role {
+    :locates => true
+    :closes(target) | :checks(target) => rays.position(reduced.rays, target).up is not none
+    :points_at => false
+  }
 }
 
 fn find_doubts(reduced: Reduction) -> List<Bool> {

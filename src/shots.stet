@@ -11,6 +11,7 @@ pub data Shot {
   angle: Angle,
   distance: Length?,
   rise: Length?,
+  rise_only_lines: List<Int>,  // the sightings whose zenith gave the rise and nothing else
   description: Text,
   sighting_count: Size,
   spread: Spread,
@@ -35,6 +36,7 @@ fn combine(repeats: [Sighting]) -> Shot {
     angle: angles.mean(readings),
     distance: mean(distances),
     rise: mean(rises),
+    rise_only_lines: repeats.filter(each => each.is_zenith_for_rise).map(each => each.line),
     description: repeats.first_where(each => not each.description.is_empty())?.description else "",
     sighting_count: repeats.size,
     spread: Spread {

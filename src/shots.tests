@@ -17,6 +17,7 @@ test "sightings of one target become one shot" {
     angle: 2,
     distance: 100.025,
     rise: none,
+    rise_only_lines: [],
     description: "HUB",
     sighting_count: 3,
     spread: Spread { angle: 8, distance: 0.03, rise: 0 },
