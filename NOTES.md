@@ -9,7 +9,9 @@
   1:5,000 in height, and 20 seconds times the square root of the number of angles. Each is an option.
 - **What if the crew sets up on a side shot, and a loop runs through it?** The spec says that every
   side observation moves with its station, so that leg takes no share of the closing error. A leg
-  has to be recorded as a traverse sighting to take one.
+  has to be recorded as a traverse sighting to take one. The leg's azimuth is also held from then on,
+  or the loop couldn't close exactly. So it doesn't turn if its backsight moves afterward, as one
+  that comes from computed positions does. Is that the right rule to give way?
 - **Does a side shot turn with its station, as well as move?** It does when a loop's angles are
   balanced, since it keeps its angle from the backsight, and when its backsight's azimuth comes from
   adjusted coordinates. Otherwise it moves by exactly as much as its station.

@@ -29,16 +29,15 @@ pub fn balance(
     unsettled_course(known, fixes),
     course => unsettled_course(courses[course].backsight, fixes),
   )
+
+  // A side shot takes no share, and is left to follow its backsight.
   free = path.filter(step => courses[step.course].shot.purpose != :side)
   shares = closure.balance_angles(limits, error, free.size)
-  var turns = Map<Size, Seconds>()
-  for index, share in shares else [] { turns[free[index].course] = share }
-
   Balance {
     angle_count: free.size,
     error,
     is_allowed: shares is not none,
-    bearings: turn(path, turns, traced),
+    bearings: turn(free, shares else List.filled(free.size, 0), traced),
   }
 }
 
@@ -50,11 +49,11 @@ fn unsettled_course(direction: Direction, fixes: [Fix]) -> Size? {
 
 // Correcting an angle turns every course that was measured onward from it. On the backward part of
 // the path those are the steps before it, and they turn the other way.
-fn turn(path: [Step], turns: Map<Size, Seconds>, traced: [Ray]) -> List<Bearing> {
-  total = turns.values().sum()
+fn turn(path: [Step], turns: [Seconds], traced: [Ray]) -> List<Bearing> {
+  total = turns.sum()
   var bearings = List<Bearing>(), before: Seconds = 0
-  for step in path {
-    own = turns.get(step.course) else 0
+  for index, step in path {
+    own = turns[index]
     change = if step.is_forward { before + own } else { before - total }
     measured = traced[step.course].azimuth
     bearings.push(Bearing {

@@ -1,5 +1,6 @@
 // Whole raw files, generated and checked against two plain models: the textbook's reduction of one
 // loop, and the true positions that the sightings were made from. Neither calls the program's code.
+import random
 import ./closure { Limits }
 import ./point_file
 import ./reduction
@@ -43,6 +44,16 @@ fn points_in(reduced: reduction.Reduction) -> Map<Text, Spot> {
     cells = line.split(',').list()
     numbers = cells[1..4].map(cell => cell.to_float() else panic("not a number: {line}"))
     points[cells[0]] = Spot { north: numbers[0], east: numbers[1], up: numbers[2] }
+  }
+
+  points
+}
+
+fn unrounded_points(reduced: reduction.Reduction) -> Map<Text, Spot> {
+  var points = Map<Text, Spot>()
+  for name, point in reduced.network.points {
+    at = reduced.position(point)
+    points[name] = Spot { north: F64(at.north), east: F64(at.east), up: F64(at.up else 0) }
   }
 
   points
@@ -156,10 +167,22 @@ type Kind = traverse | side | angle_only | reversed
 // A crew that wanders over eight marks in any order, of which 0 and 1 are control.
 data Move { station: Mark, backsight: Mark, target: Mark, kind: Kind, slip: Slip }
 
-// Returns the raw file, and the station and distance of each point that a side shot locates.
-fn wander(moves: [Move], slip_scale: F64) -> (Text, Map<Int, (Int, F64)>) {
+// What the crew wrote down for a move. Each is one of the program's courses, in the same order.
+data Sight {
+  station: Int,
+  backsight: Int,
+  given_azimuth: F64,
+  target: Int,
+  angle: F64,
+  distance: F64,
+  rise: F64,
+  is_new_side_shot: Bool,
+}
+
+// Returns the raw file, and its sightings.
+fn wander(moves: [Move], slip_scale: F64) -> (Text, List<Sight>) {
   var raw = "SP,PN0,N 0,E 0,EL0\nSP,PN1,N 280,E 60,EL1\nLS,HI2,HR2\n"
-  var located: List<Int> = [0, 1], sides = Map<Int, (Int, F64)>()
+  var located: List<Int> = [0, 1], sights = List<Sight>()
   for move in moves {
     // Counting back from the newest point makes long traverses likely.
     station = located[located.size - 1 - move.station / 3 % located.size]
@@ -180,12 +203,21 @@ fn wander(moves: [Move], slip_scale: F64) -> (Text, Map<Int, (Int, F64)>) {
       :reversed => "FR,FP{move.target},AR{packed(angle + 180.0)},{range(-distance, rise)}\n"
     }
 
-    if move.kind == :angle_only or located.has(move.target) { continue }
-    located.push(move.target)
-    if move.kind == :side { sides[move.target] = (station, distance) }
+    is_new = move.kind != :angle_only and not located.has(move.target)
+    if is_new { located.push(move.target) }
+    sights.push(Sight {
+      station,
+      backsight: move.backsight,
+      given_azimuth: backsight,
+      target: move.target,
+      angle,
+      distance,
+      rise,
+      is_new_side_shot: is_new and move.kind == :side,
+    })
   }
 
-  (raw, sides)
+  (raw, sights)
 }
 
 test "exact sightings in any order give the true positions" (moves: [Move; 24]) {
@@ -197,16 +229,18 @@ test "exact sightings in any order give the true positions" (moves: [Move; 24]) 
 }
 
 // `reduce` itself checks that every adjusted loop is still closed at the end.
-test "however loops overlap, control stays put and side shots keep their distance" (
+test "however loops overlap, control stays put and side shots keep their distance and rise" (
   moves: [Move; 24],
   is_rough: Bool,
 ) {
-  (raw, sides) = wander(moves, if is_rough { 2.0 } else { 0.1 })
+  (raw, sights) = wander(moves, if is_rough { 2.0 } else { 0.1 })
   reduced = reduction.reduce(raw, Limits {})
   points = points_in(reduced)
   expect points["0"] == true_spot(0) and points["1"] == true_spot(1)
-  for target, (station, distance) in sides {
-    expect points["{station}"].distance_to(points["{target}"]).is_near(distance, 0.0002)
+  for sight in sights.filter(each => each.is_new_side_shot) {
+    (station, target) = (points["{sight.station}"], points["{sight.target}"])
+    expect station.distance_to(target).is_near(sight.distance, 0.0002)
+    expect (target.up - station.up).is_near(sight.rise, 0.0002)
   }
 
   // With slips of at most 4 seconds and 0.004, no adjustment may carry a point far from the truth.
@@ -217,6 +251,88 @@ test "however loops overlap, control stays put and side shots keep their distanc
   if not reduced.outcomes.any(outcome => outcome.is_adjusted) {
     expect reduced.rays == reduced.unadjusted_rays
   }
+}
+
+// Each sighting's final backsight azimuth, by the order of preference in NOTES.md. It takes from
+// the program only the final points, and the final azimuth of a line that was measured earlier.
+fn final_backsights(sights: [Sight], reduced: reduction.Reduction) -> List<F64> {
+  points = unrounded_points(reduced)
+  var lines = Map<(Int, Int), F64>(), located: List<Int> = [0, 1], backsights = List<F64>()
+  for index, sight in sights {
+    (from, back, to) = (sight.station, sight.backsight, sight.target)
+    if not located.has(back) and not lines.has((from, back)) {
+      lines[(from, back)] = sight.given_azimuth
+      lines[(back, from)] = sight.given_azimuth + 180.0
+    }
+
+    backsights.push(
+      if from + back > 1 and lines.get((from, back)) is some(known) {
+        known
+      } else {
+        points["{from}"].azimuth_to(points["{back}"])
+      }
+    )
+
+    if to != back and not lines.has((from, to)) {
+      lines[(from, to)] = F64(reduced.rays[index].azimuth) / 3600.0
+      lines[(to, from)] = lines[(from, to)] + 180.0
+    }
+
+    if reduced.rays[index].end is not none { located.push_unique(to) }
+  }
+
+  backsights
+}
+
+// Whether a loop had to hold this course still before its backsight had come to rest.
+fn is_held_early(reduced: reduction.Reduction, index: Int) -> Bool {
+  var held = Set<Int>()
+  for outcome in reduced.outcomes {
+    held.extend(outcome.circuit.legs.map(leg => Int(leg.course)))
+    if not held.has(index) { continue }
+    return match reduced.network.courses[index].backsight {
+      :given(_) => false
+      :along(course, _) => not held.has(course)
+      :between(from, to) => not (from is :control(_) and to is :control(_))
+    }
+  }
+
+  false
+}
+
+fn expect_side_shots_keep_their_angles(moves: [Move], is_rough: Bool) {
+  (raw, sights) = wander(moves, if is_rough { 2.0 } else { 0.2 })
+  reduced = reduction.reduce(raw, Limits {})
+  points = unrounded_points(reduced)
+  backsights = final_backsights(sights, reduced)
+  for index, sight in sights {
+    if not sight.is_new_side_shot or is_held_early(reduced, index) { continue }
+    expected = points["{sight.station}"].onward(backsights[index] + sight.angle, sight.distance)
+    expect points["{sight.target}"].distance_to(expected) <= 0.00001
+  }
+}
+
+test "however loops overlap, a side shot keeps its angle from the backsight" (
+  moves: [Move; 24],
+  is_rough: Bool,
+) {
+  expect_side_shots_keep_their_angles(moves, is_rough)
+}
+
+// Generated moves lean toward zeros, which the crew skips. These are drawn evenly.
+fn even_moves(seed: u64) -> List<Move> {
+  var rng = random.new(seed)
+  List.filled_by(16, _ => Move {
+    station: rng.below(8),
+    backsight: rng.below(8),
+    target: rng.below(8),
+    kind: Kind.all[rng.below(4)],
+    slip: rng.below(81) - 40,
+  })
+}
+
+test "so it does in a thousand busy surveys" {
+  expect_side_shots_keep_their_angles(even_moves(u64(each(0..500))), each(false, true))
 }
 
 const example: [u8] = embed "../examples/elm.rw5"

@@ -147,3 +147,24 @@ test "an angle that's only repeated isn't taken for a closing angle" {
   onward = "\nOC,OP3\nBK,BP2\nTR,FP5,AR10,HD9\nBK,BP1\nBK,BP2\nTR,FP5,AR10.0001"
   expect reduced(between_monuments + onward).outcomes[0].balance is none
 }
+
+// On point 3, the crew orients on point 1 across the square, and shoots a pin toward it.
+fn square_with_pin(onward: Str) -> Text {
+  square("100.02")
+    .replace("BPA", "BP4")
+    .replace("BK,BP2\nTR,FP4,AR90,", "BK,BP1\nSS,FPpin,AR0,HD100\n{onward}")
+}
+
+test "a side shot that serves as a loop's backsight still turns with its own" {
+  used = reduced(square_with_pin("BK,BPpin\nTR,FP4,AR45,"))
+  unused = reduced(square_with_pin("TR,FP4,AR45,"))
+  expect used.verdicts() == [true] and used.outcomes[0].balance is not none
+  expect used.at("pin") == unused.at("pin")
+}
+
+test "a side shot that's a leg of a loop is held still, so that the loop closes" {
+  raw = square("100.02").replace("BK,BP2\nTR,FP4,AR90,", "BK,BP1\nSS,FP4,AR45,")
+  survey = reduced(raw)
+  expect survey.verdicts() == [true]
+  expect survey.at("3") == (100.013332, 100) and survey.at("4") == (100.013332, 0)
+}
