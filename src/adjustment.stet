@@ -24,6 +24,19 @@ pub data Outcome {
 pub fn adjust(courses: [Course], limits: Limits) -> Adjusted {
   claim if succeeds { result.fixes.size == courses.size }
 
+  // Every closing leg gets a verdict, which follows from that loop's own errors.
+  claim if succeeds {
+    every i, course in courses {
+      if course.role is :closes(target) {
+        any outcome in result.outcomes { outcome.circuit.closes(i, target) }
+      }
+    }
+  }
+
+  claim if succeeds {
+    every outcome in result.outcomes { is_judged(outcome, courses, limits) }
+  }
+
   // No side shot is given a share of any loop's error.
   claim if succeeds {
     every i, fix in result.fixes {
@@ -46,6 +59,17 @@ pub fn adjust(courses: [Course], limits: Limits) -> Adjusted {
   Adjusted { fixes, outcomes }
 }
 
+// Whether the loop is adjusted just when its errors in position, height and angle are all allowed.
+pub spec fn is_judged(outcome: Outcome, courses: [Course], limits: Limits) -> Bool {
+  length = outcome.free_legs.sum(leg => (courses.get(leg.course)?.shot.distance else 0).units)
+  is_aligned = outcome.balance is not some(balance)
+    or closure.is_aligned(balance.error, balance.angle_count, limits.angle)
+  is_allowed = is_aligned
+    and closure.is_close(outcome.error, length, limits.ratio)
+    and closure.is_level(outcome.error, length, limits.height_ratio)
+  outcome.length.units == length and outcome.is_adjusted == is_allowed
+}
+
 spec fn are_unshifted(legs: [Step], fixes: [Fix]) -> Bool {
   every leg in legs {
     leg.course < fixes.size and fixes[leg.course].shift == Shift {}
@@ -66,6 +90,10 @@ fn close(
   claim fixes.size == courses.size
   claim every i, fix in fixes {
     if not is_free(courses[i], (old fixes)[i]) { fix.shift == (old fixes)[i].shift }
+  }
+
+  claim if succeeds {
+    result.circuit == circuit and is_judged(result, courses, limits)
   }
 
   claim if succeeds and not result.is_adjusted { are_unshifted(result.free_legs, fixes) }

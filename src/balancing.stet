@@ -18,6 +18,19 @@ pub fn balance(
   fixes: [Fix],
   traced: [Ray],
 ) -> Balance? {
+  claim if succeeds and result is some(found) {
+    found.is_allowed == closure.is_aligned(found.error, found.angle_count, limits.angle)
+      and found.angle_count == found.bearings.size
+  }
+
+  // The error is the turn from the known line to the same line as it was measured. It's only left
+  // unchecked if an earlier loop has used that angle, or the line's two ends are in one place.
+  claim if succeeds and circuit.closing_angle is some(last) and fixes[last].azimuth is none {
+    courses[last].known_direction is some(known)
+      and result?.error == rays.azimuth_of(traced, known)
+        .map(line => angles.turn_between(line, traced[last].azimuth))
+  }
+
   last = try circuit.closing_angle
   if fixes[last].azimuth is not none { return none }
   known = courses[last].known_direction else panic("a closing angle ends on a known line")

@@ -17,8 +17,7 @@ pub data Limits {
 pub fn balance_angles(limits: Limits, error: Seconds, count: Size) -> List<Seconds>? {
   require count > 0
 
-  claim (result is not none)
-    == (error.units * error.units <= limits.angle.units * limits.angle.units * count)
+  claim (result is not none) == is_aligned(error, count, limits.angle)
   claim if result is some(turns) {
     turns.size == count
       and turns.sum(turn => turn.units) == -error.units
@@ -28,6 +27,10 @@ pub fn balance_angles(limits: Limits, error: Seconds, count: Size) -> List<Secon
   limit = i128(limits.angle.units)
   if i128(error.units) * error.units > limit * limit * count { return none }
   (-error).split_by_weights(List.filled(count, 1)) else panic("there's at least one angle")
+}
+
+pub spec fn is_aligned(error: Seconds, count: Int, limit: Seconds) -> Bool {
+  error.units * error.units <= limit.units * limit.units * count
 }
 
 pub fn allows_position(limits: Limits, error: Vector, length: Length) -> Bool {
@@ -44,7 +47,7 @@ pub fn allows_position(limits: Limits, error: Vector, length: Length) -> Bool {
     and north * north + east * east <= limit * limit
 }
 
-spec fn is_close(error: Vector, length: Int, ratio: Int) -> Bool {
+pub spec fn is_close(error: Vector, length: Int, ratio: Int) -> Bool {
   north = error.north.units
   east = error.east.units
   (north * north + east * east) * ratio * ratio <= length * length
@@ -60,7 +63,7 @@ pub fn allows_height(limits: Limits, error: Vector, length: Length) -> Bool {
   -i128(length.units) <= i128(up.units) * limits.height_ratio <= length.units
 }
 
-spec fn is_level(error: Vector, length: Int, ratio: Int) -> Bool {
+pub spec fn is_level(error: Vector, length: Int, ratio: Int) -> Bool {
   error.up is not some(up) or -length <= up.units * ratio <= length
 }
 

@@ -11,9 +11,19 @@ pub data Loop {
   closing_angle: Size?,  // the course that brings the direction back to a known line
 }
 
+pub spec fn Loop.closes(self, leg: Int, target: Source) -> Bool {
+  @closing_leg == leg and @target == target
+}
+
 // Returns the loops in the order to adjust them, which is the order in which they began. So a main
 // traverse comes before the loops that hang from it, even if they closed first.
 pub fn find(courses: [Course]) -> List<Loop> {
+  claim every i, course in courses {
+    if course.role is :closes(target) {
+      any found in result { found.closes(i, target) }
+    }
+  }
+
   closing_angles = find_closing_angles(courses)
   var found = List<Loop>()
   for closing_leg, course in courses {

@@ -27,6 +27,20 @@ pub fn reduce(text: Str, limits: Limits, same: [Alias] = []) -> Reduction {
     }
   }
 
+  claim if succeeds {
+    every i, course in result.network.courses {
+      if course.role is :closes(target) {
+        any outcome in result.outcomes { outcome.circuit.closes(i, target) }
+      }
+    }
+  }
+
+  claim if succeeds {
+    every outcome in result.outcomes {
+      adjustment.is_judged(outcome, result.network.courses, limits)
+    }
+  }
+
   raw = book.read(text, same)
   survey = network.build(raw)
   unadjusted_rays = rays.trace(survey.courses, List.filled(survey.courses.size, Fix {}))
