@@ -1,11 +1,12 @@
 // Adjusts the loops one after another. Each loop settles all of its legs, whether or not its error
 // is allowed, and a later loop spreads its own error over just the legs that are left.
-import ./angles { Angle }
+import ./angles
 import ./balancing { Balance }
 import ./closure { Limits, Shift }
 import ./geometry { Length, Vector }
+import ./layout { Layout }
 import ./loops { Loop, Step }
-import ./network { Course }
+import ./network { Course, Direction }
 import ./rays { Fix, Ray }
 
 pub data Adjusted { fixes: List<Fix>, outcomes: List<Outcome> }
@@ -22,6 +23,8 @@ pub data Outcome {
 }
 
 pub fn adjust(courses: [Course], limits: Limits) -> Adjusted {
+  proved require network.is_ordered(courses)
+
   claim if succeeds { result.fixes.size == courses.size }
 
   // Every closing leg gets a verdict, which follows from that loop's own errors.
@@ -51,12 +54,23 @@ pub fn adjust(courses: [Course], limits: Limits) -> Adjusted {
     }
   }
 
-  var fixes = List.filled(courses.size, Fix {}), outcomes = List<Outcome>(), traced = List<Ray>()
-  for circuit in take loops.find(courses) {
-    outcomes.push(close(courses, limits, circuit, edit fixes, edit traced))
+  claim if succeeds {
+    every i, course in courses {
+      if course.shot.purpose == :side {
+        turns_with_backsight(result.fixes, course, result.fixes[i])
+          or any outcome in result.outcomes { outcome.circuit.strands(i, course.backsight) }
+      }
+    }
   }
 
-  Adjusted { fixes, outcomes }
+  var laid = Layout(courses), outcomes = List<Outcome>()
+  for circuit in take loops.find(courses) {
+    invariant laid.courses == courses
+
+    outcomes.push(close(edit laid, limits, circuit))
+  }
+
+  Adjusted { fixes: laid.fixes, outcomes }
 }
 
 // Whether the loop is adjusted just when its errors in position, height and angle are all allowed.
@@ -70,91 +84,85 @@ pub spec fn is_judged(outcome: Outcome, courses: [Course], limits: Limits) -> Bo
   outcome.length.units == length and outcome.is_adjusted == is_allowed
 }
 
+// Whether the course is free to follow its backsight, or is held at its angle from one that's held.
+pub spec fn turns_with_backsight(fixes: [Fix], course: Course, fix: Fix) -> Bool {
+  held = fix.azimuth else return true
+  held_heading(fixes, course.backsight) is some(backsight)
+    and held.units == (backsight + course.shot.angle.units) % angles.full_turn.units
+}
+
+// Returns none if the line's azimuth may yet change.
+spec fn held_heading(fixes: [Fix], direction: Direction) -> Int? {
+  :along(course, is_reversed) = direction else return rays.heading([], direction)
+  (try (try fixes.get(course)).azimuth).units + if is_reversed { angles.half_turn.units } else { 0 }
+}
+
+// Whether all that was settled before is as it was.
+spec fn keeps_settled(before: [Fix], after: [Fix]) -> Bool {
+  after.size == before.size and every i, fix in before {
+    (fix.azimuth is none or after[i].azimuth == fix.azimuth)
+      and (fix.shift is none or after[i].shift == fix.shift)
+  }
+}
+
 spec fn are_unshifted(legs: [Step], fixes: [Fix]) -> Bool {
   every leg in legs {
     leg.course < fixes.size and fixes[leg.course].shift == Shift {}
   }
 }
 
-// `traced` holds the rays of the first few courses under the current fixes, so that each loop
-// needn't lay out the whole survey again.
-fn close(
-  courses: [Course],
-  limits: Limits,
-  take circuit: Loop,
-  edit fixes: List<Fix>,
-  edit traced: List<Ray>,
-) -> Outcome {
-  require fixes.size == courses.size
-
-  claim fixes.size == courses.size
-  claim every i, fix in fixes {
-    if not is_free(courses[i], (old fixes)[i]) { fix.shift == (old fixes)[i].shift }
+fn close(edit laid: Layout, limits: Limits, take circuit: Loop) -> Outcome {
+  spec before = (old laid).fixes
+  claim if succeeds {
+    laid.courses == (old laid).courses and keeps_settled(before, laid.fixes)
   }
 
   claim if succeeds {
-    result.circuit == circuit and is_judged(result, courses, limits)
+    every i, course in laid.courses {
+      if course.shot.purpose == :side {
+        laid.fixes[i].shift == before[i].shift
+          and (laid.fixes[i].azimuth == before[i].azimuth
+            or turns_with_backsight(laid.fixes, course, laid.fixes[i])
+            or circuit.strands(i, course.backsight))
+      }
+    }
   }
 
-  claim if succeeds and not result.is_adjusted { are_unshifted(result.free_legs, fixes) }
+  claim if succeeds {
+    result.circuit == circuit and is_judged(result, laid.courses, limits)
+  }
+
+  claim if succeeds and not result.is_adjusted { are_unshifted(result.free_legs, laid.fixes) }
 
   // The closing leg is on no other loop, so there's always one that's free.
-  free_legs = circuit.legs.filter(leg => is_free(courses[leg.course], fixes[leg.course]))
+  courses = laid.courses
+  free_legs = circuit.legs.filter(leg => is_free(courses[leg.course], laid.fixes[leg.course]))
   lengths = free_legs.map(leg => courses[leg.course].shot.distance else panic("a leg has a length"))
 
-  trace_through(edit traced, circuit.closing_angle else circuit.closing_leg, courses, fixes)
-  measured_error = closing_error(traced, circuit)
-  balance = balancing.balance(courses, limits, circuit, fixes, traced)
+  laid.trace_through(circuit.closing_angle else circuit.closing_leg)
+  measured_error = closing_error(laid.traced, circuit)
+  balance = balancing.balance(courses, limits, circuit, laid.fixes, laid.traced)
   bearings = balance?.bearings else []
 
   // The balanced angles are only a trial until the positions are known to close too.
-  for bearing in bearings {
-    pin(edit fixes, edit traced, bearing.course, bearing.balanced)
-  }
-
-  trace_through(edit traced, circuit.closing_leg, courses, fixes)
-  error = closing_error(traced, circuit)
+  laid.pin(bearings, is_balanced: true)
+  laid.trace_through(circuit.closing_leg)
+  error = closing_error(laid.traced, circuit)
   are_angles_allowed = balance?.is_allowed else true
   shifts = if are_angles_allowed { closure.compass_rule(limits, error, lengths) } else { none }
-  if shifts is none {
-    for bearing in bearings {
-      pin(edit fixes, edit traced, bearing.course, bearing.measured)
-    }
-
-    trace_through(edit traced, circuit.closing_leg, courses, fixes)
+  is_adjusted = shifts is not none
+  if not is_adjusted {
+    laid.pin(bearings, is_balanced: false)
+    laid.trace_through(circuit.closing_leg)
   }
 
-  for leg in circuit.legs { fixes[leg.course].azimuth = traced[leg.course].azimuth }
-  for index, leg in free_legs {
-    shift = if shifts is some(shares) { shares[index] } else { Shift {} }
-    fixes[leg.course].shift = if leg.is_forward { shift } else { shift.negated() }
-    traced.truncate(leg.course)
-  }
-
-  Outcome {
-    circuit,
-    free_legs,
-    length: lengths.sum(),
-    measured_error,
-    balance,
-    error,
-    is_adjusted: shifts is not none,
-  }
-}
-
-fn pin(edit fixes: List<Fix>, edit traced: List<Ray>, course: Size, azimuth: Angle) {
-  fixes[course].azimuth = azimuth
-  traced.truncate(course)
+  laid.hold(circuit.legs)
+  laid.spread(free_legs, shifts else List.filled(free_legs.size, Shift {}))
+  Outcome { circuit, free_legs, length: lengths.sum(), measured_error, balance, error, is_adjusted }
 }
 
 // A side shot only ever moves with its station, even if a loop runs through it.
 fn is_free(course: Course, fix: Fix) -> Bool { course.shot.purpose != :side and fix.shift is none }
-
-fn trace_through(edit traced: List<Ray>, last: Size, courses: [Course], fixes: [Fix]) {
-  for index in traced.size..=last {
-    traced.push(rays.next_ray(traced, courses[index], fixes[index]))
-  }
-}
 
 fn closing_error(traced: [Ray], circuit: Loop) -> Vector {
   rays.position(traced, :end_of(circuit.closing_leg)).minus(rays.position(traced, circuit.target))

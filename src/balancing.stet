@@ -10,6 +10,10 @@ pub data Balance { angle_count: Size, error: Seconds, is_allowed: Bool, bearings
 // A course's azimuth before and after. They are the same if the error isn't allowed.
 pub data Bearing { course: Size, measured: Angle, balanced: Angle }
 
+pub fn Bearing.azimuth(self, is_balanced: Bool) -> Angle {
+  if is_balanced { @balanced } else { @measured }
+}
+
 // Returns none if the loop has no closing angle, or an earlier loop has used it.
 pub fn balance(
   courses: [Course],
@@ -29,6 +33,14 @@ pub fn balance(
     courses[last].known_direction is some(known)
       and result?.error == rays.azimuth_of(traced, known)
         .map(line => angles.turn_between(line, traced[last].azimuth))
+  }
+
+  // It turns no side shot, and no course that an earlier loop has settled.
+  claim if succeeds and result is some(found) {
+    every bearing in found.bearings {
+      is_loose(bearing.course, courses, fixes)
+        and traced.get(bearing.course)?.azimuth == bearing.measured
+    }
   }
 
   last = try circuit.closing_angle
@@ -52,6 +64,13 @@ pub fn balance(
     is_allowed: shares is not none,
     bearings: turn(free, shares else List.filled(free.size, 0), traced),
   }
+}
+
+pub spec fn is_loose(course: Int, courses: [Course], fixes: [Fix]) -> Bool {
+  courses.get(course) is some(found)
+    and found.shot.purpose != :side
+    and fixes.get(course) is some(fix)
+    and fix.azimuth is none
 }
 
 // The chain of angles stops at a settled azimuth, as it does at a given one.

@@ -15,6 +15,19 @@ pub spec fn Loop.closes(self, leg: Int, target: Source) -> Bool {
   @closing_leg == leg and @target == target
 }
 
+pub spec fn Loop.has_leg(self, course: Int) -> Bool {
+  any leg in @legs { leg.course == course }
+}
+
+// Whether the loop holds this course still, but not its backsight, which may then move without it.
+pub spec fn Loop.strands(self, course: Int, backsight: Direction) -> Bool {
+  @has_leg(course) and match backsight {
+    :given(_) => false
+    :along(line, _) => not @has_leg(line)
+    :between(from, to) => not (from is :control(_) and to is :control(_))
+  }
+}
+
 // Returns the loops in the order to adjust them, which is the order in which they began. So a main
 // traverse comes before the loops that hang from it, even if they closed first.
 pub fn find(courses: [Course]) -> List<Loop> {
@@ -69,9 +82,15 @@ fn is_known_before(direction: Direction, course: Size) -> Bool {
 // Follows two chains of courses back until they meet or run out. Returns the steps down the first
 // chain to `last`, and then up the second from `other`. A parent comes before its child.
 pub fn circuit(last: Size, other: Size?, parent: fn(Size) -> Size?) -> List<Step> {
+  claim every step in result { is_reached(step.course, result, last, other, parent) }
+
   var down = List<Step>(), up = List<Step>()
   var first: Size? = last, second = other
   while first != second {
+    invariant every step in down + up { is_reached(step.course, down + up, last, other, parent) }
+    invariant first is not some(course) or is_reached(course, down + up, last, other, parent)
+    invariant second is not some(course) or is_reached(course, down + up, last, other, parent)
+
     if first is some(course) and (second is not some(rival) or rival < course) {
       down.push(Step { course, is_forward: true })
       first = parent(course)
@@ -82,6 +101,16 @@ pub fn circuit(last: Size, other: Size?, parent: fn(Size) -> Size?) -> List<Step
   }
 
   down.reversed() + up
+}
+
+spec fn is_reached(
+  course: Size,
+  steps: [Step],
+  last: Size,
+  other: Size?,
+  parent: fn(Size) -> Size?,
+) -> Bool {
+  course == last or course == other or any child in steps { parent(child.course) == course }
 }
 
 // The names of the points on the way around.

@@ -43,7 +43,32 @@ pub fn Direction.course(self) -> Size? {
   if self is :along(course, _) { course } else { none }
 }
 
+pub spec fn Source.is_before(self, index: Int) -> Bool {
+  self is not :end_of(course) or course < index
+}
+
+pub spec fn Direction.is_before(self, index: Int) -> Bool {
+  match self {
+    :given(_) => true
+    :along(course, _) => course < index
+    :between(from, to) => from.is_before(index) and to.is_before(index)
+  }
+}
+
+pub spec fn Course.looks_back(self, index: Int) -> Bool {
+  @start.is_before(index)
+    and @backsight.is_before(index)
+    and (@role is not :closes(target) or target.is_before(index))
+}
+
+// Whether each course depends only on courses before it.
+pub spec fn is_ordered(courses: [Course]) -> Bool {
+  every i, course in courses { course.looks_back(i) }
+}
+
 pub fn build(raw: Book) -> Network {
+  claim if succeeds { is_ordered(result.courses) }
+
   var builder = Builder {}
   for name, control in raw.controls {
     builder.points[name] = Point {
@@ -65,6 +90,9 @@ type Builder {
   directions: Map<Line, Direction> = Map(),  // the first one found for each line, both ways
   legs: Set<Line> = Set(),  // the lines that locate a point or close a loop, both ways
 }
+  claim is_ordered(@courses)
+  claim every _, point in @points { point.source.is_before(@courses.size) }
+  claim every _, direction in @directions { direction.is_before(@courses.size) }
 
 fn Builder.add_setup(edit self, setup: Setup) {
   station = setup.station
@@ -123,6 +151,8 @@ fn Builder.role(self, setup: Setup, start: Source, shot: Shot) -> Role {
 }
 
 fn Builder.add_course(edit self, take course: Course) {
+  proved require course.looks_back(@courses.size)
+
   index = @courses.size
   out: Line = (course.station, course.shot.target)
   back: Line = (course.shot.target, course.station)

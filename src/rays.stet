@@ -15,25 +15,65 @@ pub data Fix { azimuth: Angle? = none, shift: Shift? = none }
 
 // Returns a ray for each course.
 pub fn trace(courses: [Course], fixes: [Fix]) -> List<Ray> {
-  claim if succeeds { result.size == courses.size }
-  claim if succeeds {
-    every i, ray in result { is_at(result, courses[i].start, ray.start) }
-  }
+  proved require network.is_ordered(courses), fixes.size == courses.size
 
   claim if succeeds {
-    every i, ray in result { reaches(ray, courses[i].shot, fixes[i].shift else Shift {}) }
+    result.size == courses.size and follow(result, courses, fixes)
   }
 
   var rays = List<Ray>()
-  for index, course in courses { rays.push(next_ray(rays, course, fixes[index])) }
+  extend(edit rays, courses.size, courses, fixes)
   rays
 }
 
-// Whether `position` is where these rays put the point. A control point is where the file gave it.
-pub spec fn is_at(rays: [Ray], source: Source, position: Vector) -> Bool {
+// Adds rays until there are at least `count`.
+pub fn extend(edit rays: List<Ray>, count: Size, courses: [Course], fixes: [Fix]) {
+  proved require network.is_ordered(courses), follow(rays, courses, fixes)
+
+  claim follow(rays, courses, fixes)
+  claim if succeeds { rays.size == max(count, (old rays).size) }
+
+  for index in rays.size..count {
+    invariant rays.size == index and follow(rays, courses, fixes)
+
+    rays.push(next_ray(rays, courses[index], fixes[index]))
+  }
+}
+
+// Whether these are the rays of the first few courses, under these fixes.
+pub spec fn follow(rays: [Ray], courses: [Course], fixes: [Fix]) -> Bool {
+  rays.size <= courses.size
+    and fixes.size == courses.size
+    and every i, ray in rays { is_laid(rays, courses[i], fixes[i], ray) }
+}
+
+pub spec fn is_laid(rays: [Ray], course: Course, fix: Fix, ray: Ray) -> Bool {
+  place(rays, course.start) == ray.start
+    and reaches(ray, course.shot, fix.shift else Shift {})
+    and if fix.azimuth is some(held) { ray.azimuth == held } else { keeps_angle(rays, course, ray) }
+}
+
+// Whether the ray is turned from its backsight by just the angle that was measured.
+pub spec fn keeps_angle(rays: [Ray], course: Course, ray: Ray) -> Bool {
+  heading(rays, course.backsight) is some(backsight)
+    and ray.azimuth.units == (backsight + course.shot.angle.units) % angles.full_turn.units
+}
+
+// A line's azimuth in millionths of a second, perhaps with a whole turn too many.
+pub spec fn heading(rays: [Ray], direction: Direction) -> Int? {
+  match direction {
+    :given(azimuth) => azimuth.units
+    :along(course, false) => (try rays.get(course)).azimuth.units
+    :along(course, true) => (try rays.get(course)).azimuth.units + angles.half_turn.units
+    :between(from, to) => (try (try place(rays, to)).minus(try place(rays, from)).azimuth()).units
+  }
+}
+
+// Where these rays put a point. A control point is where the file gave it.
+pub spec fn place(rays: [Ray], source: Source) -> Vector? {
   match source {
-    :control(given) => position == given
-    :end_of(course) => course < rays.size and rays[course].end == position
+    :control(given) => given
+    :end_of(course) => (try rays.get(course)).end
   }
 }
 
@@ -51,9 +91,8 @@ pub spec fn reaches(ray: Ray, shot: Shot, shift: Shift) -> Bool {
     }
 }
 
-pub fn next_ray(earlier: [Ray], course: Course, fix: Fix) -> Ray {
-  claim if succeeds { is_at(earlier, course.start, result.start) }
-  claim if succeeds { reaches(result, course.shot, fix.shift else Shift {}) }
+fn next_ray(earlier: [Ray], course: Course, fix: Fix) -> Ray {
+  claim if succeeds { is_laid(earlier, course, fix, result) }
 
   start = position(earlier, course.start)
   azimuth = fix.azimuth else measured_azimuth(earlier, course)

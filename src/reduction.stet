@@ -22,7 +22,7 @@ pub fn reduce(text: Str, limits: Limits, same: [Alias] = []) -> Reduction {
   // there as was measured.
   claim if succeeds {
     result.rays.size == result.network.courses.size and every i, course in result.network.courses {
-      rays.is_at(result.rays, course.start, result.rays[i].start)
+      rays.place(result.rays, course.start) == result.rays[i].start
         and if course.shot.purpose == :side { rays.reaches(result.rays[i], course.shot, Shift {}) }
     }
   }
@@ -38,6 +38,16 @@ pub fn reduce(text: Str, limits: Limits, same: [Alias] = []) -> Reduction {
   claim if succeeds {
     every outcome in result.outcomes {
       adjustment.is_judged(outcome, result.network.courses, limits)
+    }
+  }
+
+  // It's also at its measured angle from the final backsight, unless a loop had to hold it still.
+  claim if succeeds {
+    every i, course in result.network.courses {
+      if course.shot.purpose == :side {
+        rays.keeps_angle(result.rays, course, result.rays[i])
+          or any outcome in result.outcomes { outcome.circuit.strands(i, course.backsight) }
+      }
     }
   }
 
