@@ -63,6 +63,10 @@ pub fn adjust(courses: [Course], limits: Limits) -> Adjusted {
     }
   }
 
+  claim if succeeds and not result.outcomes.any(outcome => outcome.is_adjusted) {
+    rays.moves_nothing(List.filled(courses.size, Fix {}), result.fixes, courses)
+  }
+
   var laid = Layout(courses), outcomes = List<Outcome>()
   for circuit in take loops.find(courses) {
     invariant laid.courses == courses
@@ -132,7 +136,11 @@ fn close(edit laid: Layout, limits: Limits, take circuit: Loop) -> Outcome {
     result.circuit == circuit and is_judged(result, laid.courses, limits)
   }
 
-  claim if succeeds and not result.is_adjusted { are_unshifted(result.free_legs, laid.fixes) }
+  // Refusing a loop moves nothing anywhere, so the trial of its balanced angles is wholly undone.
+  claim if succeeds and not result.is_adjusted {
+    are_unshifted(result.free_legs, laid.fixes)
+      and rays.moves_nothing(before, laid.fixes, laid.courses)
+  }
 
   // The closing leg is on no other loop, so there's always one that's free.
   courses = laid.courses
@@ -140,6 +148,7 @@ fn close(edit laid: Layout, limits: Limits, take circuit: Loop) -> Outcome {
   lengths = free_legs.map(leg => courses[leg.course].shot.distance else panic("a leg has a length"))
 
   laid.trace_through(circuit.closing_angle else circuit.closing_leg)
+  spec found = laid.traced
   measured_error = closing_error(laid.traced, circuit)
   balance = balancing.balance(courses, limits, circuit, laid.fixes, laid.traced)
   bearings = balance?.bearings else []
@@ -154,10 +163,18 @@ fn close(edit laid: Layout, limits: Limits, take circuit: Loop) -> Outcome {
   if not is_adjusted {
     laid.pin(bearings, is_balanced: false)
     laid.trace_through(circuit.closing_leg)
+    prove rays.only_hold(found, before, laid.fixes)
+    proof rays.holding_moves_nothing(found, before, laid.fixes, courses)
+    proof rays.agree(found, laid.traced, courses, laid.fixes)
   }
 
   laid.hold(circuit.legs)
   laid.spread(free_legs, shifts else List.filled(free_legs.size, Shift {}))
+  prove if not is_adjusted { rays.only_hold(found, before, laid.fixes) }
+  prove if not is_adjusted { rays.moves_nothing(before, laid.fixes, courses) } by {
+    rays.holding_moves_nothing(found, before, laid.fixes, courses)
+  }
+
   Outcome { circuit, free_legs, length: lengths.sum(), measured_error, balance, error, is_adjusted }
 }
 

@@ -22,14 +22,14 @@ pub fn Layout.new(courses: [Course]) -> Layout {
 
 pub fn Layout.trace_through(edit self, last: Size) {
   claim @courses == old @courses and @fixes == old @fixes
-  claim if succeeds { @traced.size > last }
+  claim if succeeds { @traced.size == max(last + 1, (old @traced).size) }
 
   rays.extend(edit @traced, last + 1, @courses, @fixes)
 }
 
 // Sets each bearing's course to its balanced azimuth, or back to its measured one.
 pub fn Layout.pin(edit self, bearings: [Bearing], is_balanced: Bool) {
-  claim @courses == old @courses
+  claim @courses == old @courses and @traced.size <= (old @traced).size
   claim every i, fix in @fixes {
     fix.shift == (old @fixes)[i].shift
       and if any bearing in bearings { bearing.course == i } {

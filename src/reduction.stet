@@ -51,11 +51,24 @@ pub fn reduce(text: Str, limits: Limits, same: [Alias] = []) -> Reduction {
     }
   }
 
+  // Unless some loop is adjusted, everything is just as it was measured.
+  claim if succeeds and not result.outcomes.any(outcome => outcome.is_adjusted) {
+    result.rays == result.unadjusted_rays and every i, course in result.network.courses {
+      rays.is_laid(result.rays, course, Fix {}, result.rays[i])
+    }
+  }
+
   raw = book.read(text, same)
   survey = network.build(raw)
   unadjusted_rays = rays.trace(survey.courses, List.filled(survey.courses.size, Fix {}))
   adjusted = adjustment.adjust(survey.courses, limits)
   placed = rays.trace(survey.courses, adjusted.fixes)
+  prove if not adjusted.outcomes.any(outcome => outcome.is_adjusted) {
+    placed == unadjusted_rays
+  } by {
+    rays.agree(placed, unadjusted_rays, survey.courses, adjusted.fixes)
+  }
+
   for outcome in adjusted.outcomes {
     if outcome.is_adjusted and not adjustment.is_closed(placed, outcome.circuit) {
       panic("a later loop has reopened an adjusted one")
