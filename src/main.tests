@@ -1,5 +1,7 @@
 // These tests run the real main on a simulated machine.
 import server/scenarios { CommandResult, check_all_or_nothing, read_file, run_command, write_file }
+import ./estates { Blunder, Lot }
+import ./model
 import ./surveys { square }
 
 const spur = """
@@ -116,6 +118,53 @@ test "a loop outside the allowed error is reported, and its points are still wri
     expect read_file("out")?.contains("s,101.0000,100.0000,,\n") == true
     expect run_command("job -p out --ratio 801").exit_code == 0
     expect run_command("job -p out --ratio 802").exit_code == 1
+  })
+}
+
+test "one bad loop among good ones is reported, and it alone is left as measured" (
+  lots: [Lot; 4],
+  bad_lot: u8?,
+  blunder: Blunder,
+) with scenarios {
+  bad = bad_lot.map(lot => Int(lot) % 4)
+  estate = estates.survey(lots, bad, blunder)
+  with_raw(estate.raw, () => {
+    run = run_command("job -p out")
+    if bad is some(index) {
+      warning = "{estate.closing_lines[index]}: loop {index + 1} is outside the allowed error, and "
+        + "was left unadjusted"
+      expect run.exit_code == 1 and run.stderr == "fieldbook: job:{warning}\n"
+      expect run.stdout.contains(
+        "3 adjusted, 1 left unadjusted\n\nNEEDS ATTENTION\n  line {warning}\n\n"
+      )
+
+      row = match blunder {
+        :angle => "Angle"
+        :distance => "Closing"
+        :height => "Height"
+      }
+
+      expect run.stdout.lines()
+          .filter(line => line.contains("OUTSIDE"))
+          .map(line => line.words().first())
+        == [row]
+    } else {
+      expect run.exit_code == 0 and run.stderr == ""
+      expect run.stdout.contains("4 adjusted, 0 left unadjusted\n\nLOOP 1")
+      expect not run.stdout.contains("OUTSIDE")
+    }
+
+    for index in 0..4 {
+      verdict = if bad == index { "NOT ADJUSTED" } else { "ADJUSTED" }
+      expect run.stdout.contains("LOOP {index + 1}: {verdict}\n")
+    }
+
+    marked = run.stdout.lines().filter(line => line.ends_with("rests on an unadjusted loop"))
+    expect Set.of(marked.map(line => "{line.trim().cut(' ').0}")) == estate.in_doubt
+
+    points = model.read_points(read_file("out") else "")
+    expect points.size == estate.points.size
+    for name, expected in estate.points { expect points[name].is_near(expected, 0.0002) }
   })
 }
 

@@ -7,7 +7,7 @@ import ./reduction
 import ./report
 import ./review { Tolerance }
 
-data Spot { north: F64, east: F64, up: F64 }
+pub data Spot { north: F64, east: F64, up: F64 }
 
 fn Spot.azimuth_to(self, other: Spot) -> F64 {
   (other.east - @east).atan2(other.north - @north).to_degrees()
@@ -15,12 +15,12 @@ fn Spot.azimuth_to(self, other: Spot) -> F64 {
 
 fn Spot.distance_to(self, other: Spot) -> F64 { (other.east - @east).hypot(other.north - @north) }
 
-fn Spot.onward(self, azimuth: F64, distance: F64) -> Spot {
+pub fn Spot.onward(self, azimuth: F64, distance: F64) -> Spot {
   turn = azimuth.to_radians()
   Spot { north: @north + distance * turn.cos(), east: @east + distance * turn.sin(), up: @up }
 }
 
-fn Spot.is_near(self, other: Spot, margin: F64) -> Bool {
+pub fn Spot.is_near(self, other: Spot, margin: F64) -> Bool {
   @distance_to(other) <= margin and (@up - other.up).abs() <= margin
 }
 
@@ -28,19 +28,23 @@ fn Spot.is_near(self, other: Spot, margin: F64) -> Bool {
 fn as_written(degrees: F64) -> F64 { (degrees * 3_600_000.0).round() / 3_600_000.0 }
 
 // DDD.MMSSsss
-fn packed(degrees: F64) -> Text {
+pub fn packed(degrees: F64) -> Text {
   thousandths = (degrees * 3_600_000.0).round().to_int() else panic("an angle is small")
   all = thousandths.floor_mod(1_296_000_000)
   "{all / 3_600_000}.{(all / 60_000 % 60).zero_pad(2)}{(all % 60_000).zero_pad(5)}"
 }
 
-fn range(distance: F64, rise: F64) -> Text {
+pub fn range(distance: F64, rise: F64) -> Text {
   "ZE{packed(distance.atan2(rise).to_degrees())},SD{distance.hypot(rise).to_fixed(7)}"
 }
 
 fn points_in(reduced: reduction.Reduction) -> Map<Text, Spot> {
+  read_points(point_file.text(reduced))
+}
+
+pub fn read_points(file: Str) -> Map<Text, Spot> {
   var points = Map<Text, Spot>()
-  for line in point_file.text(reduced).lines() {
+  for line in file.lines() {
     cells = line.split(',').list()
     numbers = cells[1..4].map(cell => cell.to_float() else panic("not a number: {line}"))
     points[cells[0]] = Spot { north: numbers[0], east: numbers[1], up: numbers[2] }
@@ -139,7 +143,7 @@ test "one loop agrees with the textbook" (
 }
 
 // Each station in turn, with its backsight's azimuth, and then where the last leg ends.
-fn walk(
+pub fn walk(
   origin: Spot,
   first_backsight: F64,
   turns: [F64],
