@@ -10,6 +10,15 @@ import ./reduction { Reduction }
 import ./report
 import ./review { AngleTolerance, DistanceTolerance, Tolerance }
 
+// Nothing is saved to a path until it has been seen not to lead to the raw file.
+claim before io.save_or_print(out, _) {
+  out is not some(path) or any cli.read<Options>(_, _, _, _, _) returned options {
+    any io.is_same_file(raw, output) returned false { raw == options.raw.path() and output == path }
+  }
+}
+
+claim never uses files except [files.read, io.save_or_print]
+
 // Reduces a survey's raw file to coordinates, and reports its errors.
 data Options {
   raw: cli.File,
@@ -52,6 +61,12 @@ fn failure(exit_code: u8, take message: Text) -> Failure {
 }
 
 fn run(options: Options) -> u8 {
+  // The exit code is 0 just when every loop was adjusted and nothing else is outside its limit.
+  claim if succeeds {
+    last review.review(reduced, _) returned found
+      and result == if report.is_all_allowed(reduced, found) { 0 } else { 1 }
+  }
+
   reduced = read_and_reduce(options) catch io.Error(e) { fail failure(exit_refused, e.unquoted()) }
   found = review.review(reduced, options.tolerance())
   warnings = report.warnings(reduced, found)

@@ -33,6 +33,19 @@ pub fn text(raw_name: Str, reduced: Reduction, found: Review, limits: Limits) ->
 
 // Everything that's outside its limit, in the order of the raw file.
 pub fn warnings(reduced: Reduction, found: Review) -> List<Problem> {
+  // Each unadjusted loop is named, with the line that it closed on.
+  claim every index, outcome in reduced.outcomes {
+    if not outcome.is_adjusted {
+      any problem in result {
+        reduced.network.courses.get(outcome.circuit.closing_leg)?.shot.line == problem.line
+          and problem.message
+            == "loop {index + 1} is outside the allowed error, and was left unadjusted"
+      }
+    }
+  }
+
+  claim result.is_empty() == is_all_allowed(reduced, found)
+
   courses = reduced.network.courses
   var all = List<Problem>()
   for index, outcome in reduced.outcomes {
@@ -53,6 +66,12 @@ pub fn warnings(reduced: Reduction, found: Review) -> List<Problem> {
   }
 
   all.sorted_by(each => each.line)
+}
+
+pub spec fn is_all_allowed(reduced: Reduction, found: Review) -> Bool {
+  (every outcome in reduced.outcomes { outcome.is_adjusted })
+    and (every repeat in found.repeats { repeat.is_allowed })
+    and (every check in found.checks { check.is_allowed })
 }
 
 fn heading(raw_name: Str, reduced: Reduction) -> Text {
