@@ -6,6 +6,7 @@ import ./closure { Limits, Shift }
 import ./geometry { Length, Vector }
 import ./layout { Layout }
 import ./loops { Loop, Step }
+import ./misclosure { Axis }
 import ./network { Course, Direction }
 import ./rays { Fix, Ray }
 
@@ -20,6 +21,7 @@ pub data Outcome {
   balance: Balance?,
   error: Vector,  // what is left once the angles are balanced
   is_adjusted: Bool,
+  shares: List<Shift>,  // for each free leg, in the loop's direction of travel
 }
 
 pub fn adjust(courses: [Course], limits: Limits) -> Adjusted {
@@ -67,11 +69,24 @@ pub fn adjust(courses: [Course], limits: Limits) -> Adjusted {
     rays.moves_nothing(List.filled(courses.size, Fix {}), result.fixes, courses)
   }
 
+  // No later loop changes what a loop misses by.
+  claim if succeeds {
+    every outcome in result.outcomes { is_settled(outcome, courses, result.fixes) }
+  }
+
   var laid = Layout(courses), outcomes = List<Outcome>()
   for circuit in take loops.find(courses) {
-    invariant laid.courses == courses
+    invariant identical(laid.courses, courses)
+    invariant every outcome in outcomes { is_settled(outcome, courses, laid.fixes) }
 
-    outcomes.push(close(edit laid, limits, circuit))
+    spec before = laid.fixes
+    outcome = close(edit laid, limits, circuit)
+    prove every earlier in outcomes { is_settled(earlier, courses, laid.fixes) } by {
+      stays_settled(earlier, courses, before, laid.fixes)
+    }
+
+    prove is_settled(outcome, courses, laid.fixes)
+    outcomes.push(outcome)
   }
 
   Adjusted { fixes: laid.fixes, outcomes }
@@ -86,6 +101,38 @@ pub spec fn is_judged(outcome: Outcome, courses: [Course], limits: Limits) -> Bo
     and closure.is_close(outcome.error, length, limits.ratio)
     and closure.is_level(outcome.error, length, limits.height_ratio)
   outcome.length.units == length and outcome.is_adjusted == is_allowed
+}
+
+// What the loop has to miss by in the end: nothing if it's adjusted, or else all that was measured.
+pub spec fn Outcome.remaining(self, axis: Axis) -> Int? {
+  if not @is_adjusted { return misclosure.part(@measured_error, axis) }
+  if misclosure.part(@error, axis) is none { none } else { 0 }
+}
+
+pub spec fn is_settled(outcome: Outcome, courses: [Course], fixes: [Fix]) -> Bool {
+  opaque
+  (every leg in outcome.circuit.legs {
+    fixes.get(leg.course) is some(fix)
+      and fix.azimuth is not none
+      and courses.get(leg.course) is some(course)
+      and not is_free(course, fix)
+  })
+    and every axis: Axis {
+      misclosure.stays_at(outcome.remaining(axis), outcome.circuit, axis, courses, fixes)
+    }
+}
+
+proof fn stays_settled(outcome: Outcome, courses: [Course], before: [Fix], after: [Fix]) {
+  require is_settled(outcome, courses, before),
+    keeps_settled(before, after),
+    before.size == courses.size
+  require every i, course in courses {
+    course.shot.purpose != :side or after[i].shift == before[i].shift
+  }
+
+  claim is_settled(outcome, courses, after)
+
+  prove misclosure.share_legs(outcome.circuit, before, after)
 }
 
 // Whether the course is free to follow its backsight, or is held at its angle from one that's held.
@@ -116,9 +163,12 @@ spec fn are_unshifted(legs: [Step], fixes: [Fix]) -> Bool {
 }
 
 fn close(edit laid: Layout, limits: Limits, take circuit: Loop) -> Outcome {
+  proved require circuit.is_whole(laid.courses)
+
   spec before = (old laid).fixes
+  claim if succeeds { is_settled(result, laid.courses, laid.fixes) }
   claim if succeeds {
-    laid.courses == (old laid).courses and keeps_settled(before, laid.fixes)
+    identical(laid.courses, (old laid).courses) and keeps_settled(before, laid.fixes)
   }
 
   claim if succeeds {
@@ -140,6 +190,35 @@ fn close(edit laid: Layout, limits: Limits, take circuit: Loop) -> Outcome {
   claim if succeeds and not result.is_adjusted {
     are_unshifted(result.free_legs, laid.fixes)
       and rays.moves_nothing(before, laid.fixes, laid.courses)
+  }
+
+  outcome = judge(edit laid, limits, circuit)
+  settle(edit laid, outcome)
+  outcome
+}
+
+// Finds the loop's errors and its verdict, and leaves its angles balanced if it's allowed.
+fn judge(edit laid: Layout, limits: Limits, take circuit: Loop) -> Outcome {
+  proved require circuit.is_whole(laid.courses)
+
+  spec before = (old laid).fixes
+  claim if succeeds {
+    identical(laid.courses, (old laid).courses) and keeps_settled(before, laid.fixes)
+  }
+
+  claim if succeeds {
+    every i, fix in laid.fixes {
+      fix.shift == before[i].shift and (laid.courses[i].shot.purpose != :side or fix == before[i])
+    }
+  }
+
+  claim if succeeds {
+    result.circuit == circuit and is_judged(result, laid.courses, limits)
+  }
+
+  claim if succeeds { is_ready(result, laid) }
+  claim if succeeds and not result.is_adjusted {
+    rays.moves_nothing(before, laid.fixes, laid.courses)
   }
 
   // The closing leg is on no other loop, so there's always one that's free.
@@ -166,26 +245,140 @@ fn close(edit laid: Layout, limits: Limits, take circuit: Loop) -> Outcome {
     prove rays.only_hold(found, before, laid.fixes)
     proof rays.holding_moves_nothing(found, before, laid.fixes, courses)
     proof rays.agree(found, laid.traced, courses, laid.fixes)
+    prove circuit.target.is_before(circuit.closing_leg)
+    prove circuit.closing_leg < found.size
+    prove every axis: Axis {
+      misclosure.miss(laid.traced, circuit, axis) == misclosure.miss(found, circuit, axis)
+    }
   }
 
-  laid.hold(circuit.legs)
-  laid.spread(free_legs, shifts else List.filled(free_legs.size, Shift {}))
-  prove if not is_adjusted { rays.only_hold(found, before, laid.fixes) }
-  prove if not is_adjusted { rays.moves_nothing(before, laid.fixes, courses) } by {
-    rays.holding_moves_nothing(found, before, laid.fixes, courses)
+  shares = shifts else List.filled(free_legs.size, Shift {})
+  prove every axis: Axis {
+    misclosure.miss(laid.traced, circuit, axis)
+      == misclosure.part(if is_adjusted { error } else { measured_error }, axis)
   }
 
-  Outcome { circuit, free_legs, length: lengths.sum(), measured_error, balance, error, is_adjusted }
+  prove every axis: Axis {
+    shares.sum(share => misclosure.shift_part(share, axis))
+      == if is_adjusted { -(misclosure.part(error, axis) else 0) } else { 0 }
+  } by {
+    cases axis
+  }
+
+  Outcome {
+    circuit,
+    free_legs,
+    length: lengths.sum(),
+    measured_error,
+    balance,
+    error,
+    is_adjusted,
+    shares,
+  }
+}
+
+// Whether giving the free legs their shares is all that's left to do.
+spec fn is_ready(outcome: Outcome, laid: Layout) -> Bool {
+  outcome.free_legs
+      == outcome.circuit.legs.filter(leg => is_free_at(leg.course, laid.courses, laid.fixes))
+    and outcome.circuit.closing_leg < laid.traced.size
+    and outcome.shares.size == outcome.free_legs.size
+    and (outcome.is_adjusted or every share in outcome.shares { share == Shift {} })
+    and every axis: Axis {
+      outcome.remaining(axis) == misclosure.plus(
+        misclosure.miss(laid.traced, outcome.circuit, axis),
+        outcome.shares.sum(share => misclosure.shift_part(share, axis)),
+      )
+    }
+}
+
+spec fn is_free_at(leg: Int, courses: [Course], fixes: [Fix]) -> Bool {
+  courses.get(leg) is some(course)
+    and course.shot.purpose != :side
+    and fixes.get(leg)?.shift is none
+}
+
+fn settle(edit laid: Layout, outcome: Outcome) {
+  proved require outcome.circuit.is_whole(laid.courses), is_ready(outcome, laid)
+
+  spec before = (old laid).fixes
+  claim identical(laid.courses, (old laid).courses) and keeps_settled(before, laid.fixes)
+  claim is_settled(outcome, laid.courses, laid.fixes)
+  claim every i, course in laid.courses {
+    if course.shot.purpose == :side {
+      laid.fixes[i].shift == before[i].shift
+        and (laid.fixes[i].azimuth == before[i].azimuth
+          or turns_with_backsight(laid.fixes, course, laid.fixes[i])
+          or outcome.circuit.strands(i, course.backsight))
+    }
+  }
+
+  claim if not outcome.is_adjusted {
+    are_unshifted(outcome.free_legs, laid.fixes)
+      and rays.moves_nothing(before, laid.fixes, laid.courses)
+  }
+
+  spec courses = laid.courses
+  spec traced = laid.traced
+  laid.hold(outcome.circuit.legs)
+  laid.spread(outcome.free_legs, outcome.shares)
+
+  prove if not outcome.is_adjusted { rays.moves_nothing(before, laid.fixes, courses) } by {
+    prove rays.only_hold(traced, before, laid.fixes)
+    rays.holding_moves_nothing(traced, before, laid.fixes, courses)
+  }
+
+  prove loops.are_distinct(outcome.circuit.legs)
+  prove loops.are_distinct(outcome.free_legs)
+  prove every axis: Axis {
+    misclosure.stays_at(outcome.remaining(axis), outcome.circuit, axis, courses, laid.fixes)
+  } by {
+    shares_add_up(outcome, axis, courses, before, laid.fixes)
+    misclosure.stays_once_held(
+      outcome.circuit,
+      axis,
+      courses,
+      traced,
+      before,
+      laid.fixes,
+      outcome.remaining(axis),
+    )
+  }
+}
+
+proof fn shares_add_up(
+  outcome: Outcome,
+  axis: Axis,
+  courses: [Course],
+  before: [Fix],
+  after: [Fix],
+) {
+  require outcome.free_legs
+    == outcome.circuit.legs.filter(leg => is_free_at(leg.course, courses, before))
+  require outcome.shares.size == outcome.free_legs.size
+  require every at, leg in outcome.free_legs {
+    misclosure.shift_along(leg, after, axis) == misclosure.shift_part(outcome.shares[at], axis)
+  }
+
+  require every leg in outcome.circuit.legs {
+    is_free_at(leg.course, courses, before)
+      or after.get(leg.course)?.shift == before.get(leg.course)?.shift
+  }
+
+  claim misclosure.added_shift(outcome.circuit.legs, before, after, axis)
+    == outcome.shares.sum(share => misclosure.shift_part(share, axis))
+
+  prove misclosure.added_shift(outcome.circuit.legs, before, after, axis)
+    == misclosure.added_shift(outcome.free_legs, before, after, axis)
 }
 
 // A side shot only ever moves with its station, even if a loop runs through it.
 fn is_free(course: Course, fix: Fix) -> Bool { course.shot.purpose != :side and fix.shift is none }
 
 fn closing_error(traced: [Ray], circuit: Loop) -> Vector {
-  rays.position(traced, :end_of(circuit.closing_leg)).minus(rays.position(traced, circuit.target))
-}
+  claim every axis: Axis {
+    misclosure.part(result, axis) == misclosure.miss(traced, circuit, axis)
+  }
 
-pub fn is_closed(traced: [Ray], circuit: Loop) -> Bool {
-  error = closing_error(traced, circuit)
-  error.north == 0 and error.east == 0 and (error.up else 0) == 0
+  rays.position(traced, :end_of(circuit.closing_leg)).minus(rays.position(traced, circuit.target))
 }

@@ -134,7 +134,7 @@ fn cancel(error: Length, weights: [Int]) -> List<Length> {
 }
 
 // Whether the shift undoes the leg's part of the error, to within a millionth of a unit.
-spec fn is_share(shift: Length, error: Length, length: Length, total: Int) -> Bool {
+pub spec fn is_share(shift: Length, error: Length, length: Length, total: Int) -> Bool {
   -total < shift.units * total + error.units * length.units < total
 }
 

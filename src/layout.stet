@@ -21,7 +21,7 @@ pub fn Layout.new(courses: [Course]) -> Layout {
 }
 
 pub fn Layout.trace_through(edit self, last: Size) {
-  claim @courses == old @courses and @fixes == old @fixes
+  claim identical(@courses, old @courses) and @fixes == old @fixes
   claim if succeeds { @traced.size == max(last + 1, (old @traced).size) }
 
   rays.extend(edit @traced, last + 1, @courses, @fixes)
@@ -29,7 +29,7 @@ pub fn Layout.trace_through(edit self, last: Size) {
 
 // Sets each bearing's course to its balanced azimuth, or back to its measured one.
 pub fn Layout.pin(edit self, bearings: [Bearing], is_balanced: Bool) {
-  claim @courses == old @courses and @traced.size <= (old @traced).size
+  claim identical(@courses, old @courses) and @traced.size <= (old @traced).size
   claim every i, fix in @fixes {
     fix.shift == (old @fixes)[i].shift
       and if any bearing in bearings { bearing.course == i } {
@@ -49,7 +49,7 @@ pub fn Layout.pin(edit self, bearings: [Bearing], is_balanced: Bool) {
 
 // Keeps each leg at the azimuth that it has now, so that no later loop can reopen this one.
 pub fn Layout.hold(edit self, legs: [Step]) {
-  claim @courses == old @courses and @traced == old @traced
+  claim identical(@courses, old @courses) and @traced == old @traced
   claim every leg in legs { leg.course < @traced.size }
   claim every i, fix in @fixes {
     fix.shift == (old @fixes)[i].shift
@@ -65,7 +65,7 @@ pub fn Layout.hold(edit self, legs: [Step]) {
 
 // Gives each leg its share, which is in the loop's direction of travel.
 pub fn Layout.spread(edit self, legs: [Step], shares: [Shift]) {
-  claim @courses == old @courses
+  claim identical(@courses, old @courses)
   claim every leg in legs { leg.course < @fixes.size }
   claim every i, fix in @fixes {
     fix.azimuth == (old @fixes)[i].azimuth
@@ -78,6 +78,10 @@ pub fn Layout.spread(edit self, legs: [Step], shares: [Shift]) {
       }
   }
 
+  claim if loops.are_distinct(legs) {
+    every at, leg in legs { @fixes[leg.course].shift == as_measured(leg, shares[at]) }
+  }
+
   for at, leg in legs {
     @fixes[leg.course].shift = as_measured(leg, shares[at])
     @traced.truncate(leg.course)
@@ -85,6 +89,6 @@ pub fn Layout.spread(edit self, legs: [Step], shares: [Shift]) {
 }
 
 // The same share, in the direction that the leg was measured.
-fn as_measured(leg: Step, share: Shift) -> Shift {
+pub fn as_measured(leg: Step, share: Shift) -> Shift {
   if leg.is_forward { share } else { share.negated() }
 }

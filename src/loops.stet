@@ -28,9 +28,59 @@ pub spec fn Loop.strands(self, course: Int, backsight: Direction) -> Bool {
   }
 }
 
+// Whether the legs really make one way around, from the closing leg's target to its end.
+pub spec fn Loop.is_whole(self, courses: [Course]) -> Bool {
+  opaque
+  courses.get(@closing_leg)?.role == :closes(@target)
+    and are_distinct(@legs)
+    and (every leg in @legs {
+      leg.course < courses.size
+        and is_reached(
+          leg.course,
+          @legs,
+          @closing_leg,
+          @target.course(),
+          course => leg_before(courses, course),
+        )
+    })
+    and every levels: Levels {
+      @legs.sum(leg => levels.rise(leg, leg_before(courses, leg.course)))
+        == levels.of(@closing_leg) - levels.of(@target.course())
+    }
+}
+
+pub spec fn leg_before(courses: [Course], leg: Int) -> Size? {
+  (try courses.get(leg)).start.course()
+}
+
+pub spec fn are_distinct(steps: [Step]) -> Bool {
+  every j in 0..steps.size {
+    every i in 0..j { steps[i].course != steps[j].course }
+  }
+}
+
+// Any number at all for the end of each course, and zero where no course leads. Steps form a path
+// if their rises add up to the difference between its ends, whatever these numbers are.
+pub spec data Levels { at: List<Int> }
+
+pub spec fn Levels.of(self, course: Size?) -> Int {
+  if course is some(index) { @at.get(index) else 0 } else { 0 }
+}
+
+pub spec fn Levels.rise(self, step: Step, parent: Size?) -> Int {
+  step.signed(@of(step.course) - @of(parent))
+}
+
+pub spec fn Step.signed(self, amount: Int) -> Int {
+  if @is_forward { amount } else { -amount }
+}
+
 // Returns the loops in the order to adjust them, which is the order in which they began. So a main
 // traverse comes before the loops that hang from it, even if they closed first.
 pub fn find(courses: [Course]) -> List<Loop> {
+  proved require network.is_ordered(courses)
+
+  claim every found in result { found.is_whole(courses) }
   claim every i, course in courses {
     if course.role is :closes(target) {
       any found in result { found.closes(i, target) }
@@ -41,12 +91,27 @@ pub fn find(courses: [Course]) -> List<Loop> {
   var found = List<Loop>()
   for closing_leg, course in courses {
     :closes(target) = course.role else continue
-    legs = circuit(closing_leg, target.course(), leg => courses[leg].start.course())
-    found.push(Loop { legs, closing_leg, target, closing_angle: closing_angles.get(closing_leg) })
+    found.push(loop_from(courses, closing_leg, target, closing_angles.get(closing_leg)))
   }
 
   found.sort_by_int(each => each.legs.map(leg => leg.course).min() else panic("a loop has a leg"))
   found
+}
+
+fn loop_from(courses: [Course], closing_leg: Size, target: Source, closing_angle: Size?) -> Loop {
+  proved require network.is_ordered(courses), courses.get(closing_leg)?.role == :closes(target)
+
+  claim result.closes(closing_leg, target) and result.is_whole(courses)
+
+  legs = circuit(closing_leg, target.course(), leg => courses[leg].start.course())
+  prove every leg in legs { leg.course < courses.size }
+  prove are_distinct(legs)
+  prove every levels: Levels {
+    legs.sum(leg => levels.rise(leg, leg_before(courses, leg.course)))
+      == levels.of(closing_leg) - levels.of(target.course())
+  }
+
+  Loop { legs, closing_leg, target, closing_angle }
 }
 
 // Maps a leg to the first angle that ties it to a line whose azimuth was known before it.
@@ -83,11 +148,35 @@ fn is_known_before(direction: Direction, course: Size) -> Bool {
 // chain to `last`, and then up the second from `other`. A parent comes before its child.
 pub fn circuit(last: Size, other: Size?, parent: fn(Size) -> Size?) -> List<Step> {
   claim every step in result { is_reached(step.course, result, last, other, parent) }
+  claim if descends(result, parent) { are_distinct(result) }
+  claim every levels: Levels {
+    result.sum(step => levels.rise(step, parent(step.course))) == levels.of(last) - levels.of(other)
+  }
 
   var down = List<Step>(), up = List<Step>()
   var first: Size? = last, second = other
   while first != second {
     invariant every step in down + up { is_reached(step.course, down + up, last, other, parent) }
+    invariant every levels: Levels {
+      down.sum(step => levels.rise(step, parent(step.course))) == levels.of(last) - levels.of(first)
+        and up.sum(step => levels.rise(step, parent(step.course)))
+          == levels.of(second) - levels.of(other)
+    }
+
+    invariant if descends(down, parent) and descends(up, parent) {
+      are_distinct(down)
+        and are_distinct(up)
+        and (every a in down {
+          every b in up { a.course != b.course }
+        })
+        and (every step in down {
+          (first else -1) < step.course and (second else -1) < step.course
+        })
+        and (every step in up {
+          (first else -1) < step.course and (second else -1) < step.course
+        })
+    }
+
     invariant first is not some(course) or is_reached(course, down + up, last, other, parent)
     invariant second is not some(course) or is_reached(course, down + up, last, other, parent)
 
@@ -101,6 +190,12 @@ pub fn circuit(last: Size, other: Size?, parent: fn(Size) -> Size?) -> List<Step
   }
 
   down.reversed() + up
+}
+
+spec fn descends(steps: [Step], parent: fn(Size) -> Size?) -> Bool {
+  every step in steps {
+    parent(step.course) is not some(earlier) or earlier < step.course
+  }
 }
 
 spec fn is_reached(

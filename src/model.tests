@@ -2,7 +2,9 @@
 // loop, and the true positions that the sightings were made from. Neither calls the program's code.
 import random
 import ./closure { Limits }
+import ./geometry
 import ./point_file
+import ./rays
 import ./reduction
 import ./report
 import ./review { Tolerance }
@@ -232,7 +234,6 @@ test "exact sightings in any order give the true positions" (moves: [Move; 24]) 
   }
 }
 
-// `reduce` itself checks that every adjusted loop is still closed at the end.
 test "however loops overlap, control stays put and side shots keep their distance and rise" (
   moves: [Move; 24],
   is_rough: Bool,
@@ -250,6 +251,13 @@ test "however loops overlap, control stays put and side shots keep their distanc
   // With slips of at most 4 seconds and 0.004, no adjustment may carry a point far from the truth.
   for name, spot in points {
     expect is_rough or spot.is_near(true_spot(name.to_int() else panic("marks are numbered")), 0.25)
+  }
+
+  for outcome in reduced.outcomes {
+    end = rays.position(reduced.rays, :end_of(outcome.circuit.closing_leg))
+    miss = end.minus(rays.position(reduced.rays, outcome.circuit.target))
+    closed = geometry.Vector { north: 0, east: 0, up: 0 }
+    expect miss == if outcome.is_adjusted { closed } else { outcome.measured_error }
   }
 
   if not reduced.outcomes.any(outcome => outcome.is_adjusted) {

@@ -4,6 +4,7 @@ import ./aliases { Alias }
 import ./book { Unused }
 import ./closure { Limits, Shift }
 import ./geometry { Vector }
+import ./misclosure { Axis }
 import ./network { Network, Point }
 import ./rays { Fix, Ray }
 import ./records { Unit }
@@ -51,6 +52,15 @@ pub fn reduce(text: Str, limits: Limits, same: [Alias] = []) -> Reduction {
     }
   }
 
+  // An adjusted loop closes exactly, and any other still misses by just what was measured.
+  claim if succeeds {
+    every outcome in result.outcomes {
+      every axis: Axis {
+        misclosure.miss(result.rays, outcome.circuit, axis) == outcome.remaining(axis)
+      }
+    }
+  }
+
   // Unless some loop is adjusted, everything is just as it was measured.
   claim if succeeds and not result.outcomes.any(outcome => outcome.is_adjusted) {
     result.rays == result.unadjusted_rays and every i, course in result.network.courses {
@@ -67,12 +77,6 @@ pub fn reduce(text: Str, limits: Limits, same: [Alias] = []) -> Reduction {
     placed == unadjusted_rays
   } by {
     rays.agree(placed, unadjusted_rays, survey.courses, adjusted.fixes)
-  }
-
-  for outcome in adjusted.outcomes {
-    if outcome.is_adjusted and not adjustment.is_closed(placed, outcome.circuit) {
-      panic("a later loop has reopened an adjusted one")
-    }
   }
 
   Reduction {
