@@ -74,6 +74,19 @@ pub fn adjust(courses: [Course], limits: Limits) -> Adjusted {
     every outcome in result.outcomes { is_settled(outcome, courses, result.fixes) }
   }
 
+  claim if succeeds {
+    every outcome in result.outcomes {
+      are_shares_fair(outcome, courses, limits) and has_shares(outcome, result.fixes)
+    }
+  }
+
+  // A course that no loop runs through is left just as it was measured.
+  claim if succeeds {
+    every i, fix in result.fixes {
+      fix == Fix {} or any outcome in result.outcomes { outcome.involves(i) }
+    }
+  }
+
   var laid = Layout(courses), outcomes = List<Outcome>()
   for circuit in take loops.find(courses) {
     invariant identical(laid.courses, courses)
@@ -101,6 +114,31 @@ pub spec fn is_judged(outcome: Outcome, courses: [Course], limits: Limits) -> Bo
     and closure.is_close(outcome.error, length, limits.ratio)
     and closure.is_level(outcome.error, length, limits.height_ratio)
   outcome.length.units == length and outcome.is_adjusted == is_allowed
+}
+
+// Whether each free leg's share is its part of the error by length, or nothing if that isn't
+// allowed.
+pub spec fn are_shares_fair(outcome: Outcome, courses: [Course], limits: Limits) -> Bool {
+  outcome.shares.size == outcome.free_legs.size and every at, share in outcome.shares {
+    courses.get(outcome.free_legs[at].course)?.shot.distance is some(leg)
+      and if outcome.is_adjusted {
+        closure.is_fair(share, outcome.error, leg, outcome.length.units, limits)
+      } else {
+        share == Shift {}
+      }
+  }
+}
+
+spec fn has_shares(outcome: Outcome, fixes: [Fix]) -> Bool {
+  outcome.shares.size == outcome.free_legs.size and every at, leg in outcome.free_legs {
+    fixes.get(leg.course)?.shift == layout.as_measured(leg, outcome.shares[at])
+  }
+}
+
+// Whether the course is one of the loop's legs, or one of the angles that it checks.
+pub spec fn Outcome.involves(self, course: Int) -> Bool {
+  @circuit.has_leg(course)
+    or (@balance is some(found) and any bearing in found.bearings { bearing.course == course })
 }
 
 // What the loop has to miss by in the end: nothing if it's adjusted, or else all that was measured.
@@ -168,6 +206,14 @@ fn close(edit laid: Layout, limits: Limits, take circuit: Loop) -> Outcome {
   spec before = (old laid).fixes
   claim if succeeds { is_settled(result, laid.courses, laid.fixes) }
   claim if succeeds {
+    are_shares_fair(result, laid.courses, limits) and has_shares(result, laid.fixes)
+  }
+
+  claim if succeeds {
+    every i, fix in laid.fixes { fix == before[i] or result.involves(i) }
+  }
+
+  claim if succeeds {
     identical(laid.courses, (old laid).courses) and keeps_settled(before, laid.fixes)
   }
 
@@ -216,7 +262,14 @@ fn judge(edit laid: Layout, limits: Limits, take circuit: Loop) -> Outcome {
     result.circuit == circuit and is_judged(result, laid.courses, limits)
   }
 
-  claim if succeeds { is_ready(result, laid) }
+  claim if succeeds {
+    is_ready(result, laid) and are_shares_fair(result, laid.courses, limits)
+  }
+
+  claim if succeeds {
+    every i, fix in laid.fixes { fix == before[i] or result.involves(i) }
+  }
+
   claim if succeeds and not result.is_adjusted {
     rays.moves_nothing(before, laid.fixes, laid.courses)
   }
@@ -303,7 +356,8 @@ fn settle(edit laid: Layout, outcome: Outcome) {
 
   spec before = (old laid).fixes
   claim identical(laid.courses, (old laid).courses) and keeps_settled(before, laid.fixes)
-  claim is_settled(outcome, laid.courses, laid.fixes)
+  claim is_settled(outcome, laid.courses, laid.fixes) and has_shares(outcome, laid.fixes)
+  claim every i, fix in laid.fixes { fix == before[i] or outcome.circuit.has_leg(i) }
   claim every i, course in laid.courses {
     if course.shot.purpose == :side {
       laid.fixes[i].shift == before[i].shift

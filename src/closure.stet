@@ -90,20 +90,7 @@ pub fn compass_rule(limits: Limits, error: Vector, lengths: [Length]) -> List<Sh
   }
 
   claim if result is some(shifts) {
-    every i, shift in shifts {
-      is_share(shift.north, error.north, lengths[i], total)
-        and is_share(shift.east, error.east, lengths[i], total)
-        and is_share(shift.up, error.up else 0, lengths[i], total)
-    }
-  }
-
-  // However bad the loop is, no leg is bent by more than the limits allow for its own length.
-  claim if result is some(shifts) {
-    every i, shift in shifts {
-      is_slight(shift.north, lengths[i], limits.ratio)
-        and is_slight(shift.east, lengths[i], limits.ratio)
-        and is_slight(shift.up, lengths[i], limits.height_ratio)
-    }
+    every i, shift in shifts { is_fair(shift, error, lengths[i], total, limits) }
   }
 
   weights = lengths.map(length => length.units)
@@ -133,8 +120,25 @@ fn cancel(error: Length, weights: [Int]) -> List<Length> {
   (-error).split_by_weights(weights) else panic("every leg has a length")
 }
 
+// Whether the shift is the leg's share, and so bends it by no more than the limits allow for its
+// own length, however bad the loop is.
+pub spec fn is_fair(
+  shift: Shift,
+  error: Vector,
+  length: Length,
+  total: Int,
+  limits: Limits,
+) -> Bool {
+  is_share(shift.north, error.north, length, total)
+    and is_share(shift.east, error.east, length, total)
+    and is_share(shift.up, error.up else 0, length, total)
+    and is_slight(shift.north, length, limits.ratio)
+    and is_slight(shift.east, length, limits.ratio)
+    and is_slight(shift.up, length, limits.height_ratio)
+}
+
 // Whether the shift undoes the leg's part of the error, to within a millionth of a unit.
-pub spec fn is_share(shift: Length, error: Length, length: Length, total: Int) -> Bool {
+spec fn is_share(shift: Length, error: Length, length: Length, total: Int) -> Bool {
   -total < shift.units * total + error.units * length.units < total
 }
 

@@ -4,6 +4,7 @@ import ./aliases { Alias }
 import ./book { Unused }
 import ./closure { Limits, Shift }
 import ./geometry { Vector }
+import ./layout
 import ./misclosure { Axis }
 import ./network { Network, Point }
 import ./rays { Fix, Ray }
@@ -58,6 +59,28 @@ pub fn reduce(text: Str, limits: Limits, same: [Alias] = []) -> Reduction {
       every axis: Axis {
         misclosure.miss(result.rays, outcome.circuit, axis) == outcome.remaining(axis)
       }
+    }
+  }
+
+  // Each leg differs from what was measured by just its own share of one loop's error.
+  claim if succeeds {
+    every outcome in result.outcomes {
+      adjustment.are_shares_fair(outcome, result.network.courses, limits)
+        and every at, leg in outcome.free_legs {
+          rays.reaches(
+            result.rays[leg.course],
+            result.network.courses[leg.course].shot,
+            layout.as_measured(leg, outcome.shares[at]),
+          )
+        }
+    }
+  }
+
+  // Any other course, such as a spur, follows its station and its backsight just as measured.
+  claim if succeeds {
+    every i, course in result.network.courses {
+      rays.is_laid(result.rays, course, Fix {}, result.rays[i])
+        or any outcome in result.outcomes { outcome.involves(i) }
     }
   }
 
