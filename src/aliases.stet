@@ -20,8 +20,19 @@ pub data BadAlias { message: Text }
 // Replaces each alias with its original. A mistyped name is refused, since it would leave a loop
 // open.
 pub fn apply(aliases: [Alias], edit lines: List<(Int, Record)>) {
+  claim lines.size == (old lines).size
+  claim if succeeds {
+    every i, line in old lines {
+      lines[i].0 == line.0 and is_renamed(aliases, line.1, lines[i].1)
+    }
+  }
+
   var originals = Map<Text, Text>(), unseen = Set<Text>()
-  for alias in aliases {
+  for at, alias in aliases {
+    invariant every name: Text {
+      originals.get(name) == aliases[..at].first_where(each => each.name == name)?.original
+    }
+
     if aliases.any(other => other.name == alias.original) or originals.has(alias.name) {
       fail BadAlias {
         message: "each name can stand for only one point, which isn't an alias itself",
@@ -32,8 +43,15 @@ pub fn apply(aliases: [Alias], edit lines: List<(Int, Record)>) {
     unseen.extend([alias.name, alias.original])
   }
 
-  for edit line in lines {
-    each_name(edit line.1, (edit name) => {
+  prove every name: Text { (originals.get(name) else name) == resolved(aliases, name) }
+  for at in 0..lines.size {
+    invariant lines.size == (old lines).size
+    invariant every i in at..lines.size { identical(lines[i], (old lines)[i]) }
+    invariant every i in 0..at {
+      lines[i].0 == (old lines)[i].0 and is_renamed(aliases, (old lines)[i].1, lines[i].1)
+    }
+
+    each_name(edit lines[at].1, (edit name) => {
       _ = unseen.swap_remove(name)
       if originals.get(name) is some(original) { name = original }
     })
@@ -41,6 +59,25 @@ pub fn apply(aliases: [Alias], edit lines: List<(Int, Record)>) {
 
   for name in unseen {
     fail BadAlias { message: "the raw file has no point {name}" }
+  }
+}
+
+// The name that a point goes by once the aliases are applied.
+pub spec fn resolved(aliases: [Alias], name: Text) -> Text {
+  aliases.first_where(alias => alias.name == name)?.original else name
+}
+
+// Whether it's the same kind of line, and any point that it gives is the same but for its name.
+spec fn is_renamed(aliases: [Alias], before: Record, after: Record) -> Bool {
+  match before {
+    :stored_point(was) => after is :stored_point(now)
+      and now.name == resolved(aliases, was.name)
+      and now.position == was.position
+    :occupy(was) => after is :occupy(now)
+      and now.name == resolved(aliases, was.name)
+      and now.position == was.position
+    :observation(_) => after is :observation(_)
+    :mode(_) | :backsight(_) | :heights(_) => after is :mode(_) | :backsight(_) | :heights(_)
   }
 }
 

@@ -54,6 +54,28 @@ pub fn refused(line: Int, take message: Text) -> Refused {
 }
 
 pub fn read(text: Str, same: [Alias] = []) -> Book {
+  // Every stored point is control, just where its line puts it.
+  claim if succeeds {
+    every line in text.lines() {
+      if records.parse(line) returns some(:stored_point(point)) {
+        point.position is not none
+          and result.controls.get(aliases.resolved(same, point.name))?.position == point.position
+      }
+    }
+  }
+
+  // And no point is control unless some SP or OC line gives it that position.
+  claim if succeeds {
+    every name, control in result.controls {
+      any line in text.lines() {
+        records.parse(line) returns some(record)
+          and record.point() is some(point)
+          and aliases.resolved(same, point.name) == name
+          and point.position == control.position
+      }
+    }
+  }
+
   var lines = parse_lines(text)
   aliases.apply(same, edit lines)
   var reader = Reader { controls: stored_points(lines) }
@@ -69,8 +91,32 @@ pub fn read(text: Str, same: [Alias] = []) -> Book {
 
 // Reports all the bad lines together, so that they can be mended in one sitting.
 fn parse_lines(text: Str) -> List<(Int, Record)> {
+  claim if succeeds {
+    every index, line in text.lines() {
+      records.parse(line) returns parsed
+        and (parsed is not some(record)
+          or any found in result { found.0 == index + 1 and identical(found.1, record) })
+    }
+  }
+
+  claim if succeeds {
+    every found in result {
+      any line in text.lines() {
+        records.parse(line) returns some(record) and identical(found.1, record)
+      }
+    }
+  }
+
   var lines = List<(Int, Record)>(), problems = List<Problem>()
   for index, line in text.lines() {
+    invariant if problems.is_empty() {
+      every i in 0..index {
+        records.parse(text.lines()[i]) returns parsed
+          and (parsed is not some(record)
+            or any found in lines { found.0 == i + 1 and identical(found.1, record) })
+      }
+    }
+
     parsed = records.parse(line) catch e {
       problems.push(Problem { line: index + 1, message: e.message })
       continue
@@ -85,6 +131,16 @@ fn parse_lines(text: Str) -> List<(Int, Record)> {
 
 // A stored point is control wherever it stands in the file.
 fn stored_points(lines: [(Int, Record)]) -> Map<Text, Control> {
+  claim if succeeds {
+    every line in lines {
+      if line.1 is :stored_point(point) {
+        point.position is not none and result.get(point.name)?.position == point.position
+      }
+    }
+  }
+
+  claim if succeeds { are_given(result, lines) }
+
   var controls = Map<Text, Control>()
   for (line, record) in lines {
     :stored_point(point) = record else continue
@@ -97,6 +153,14 @@ fn stored_points(lines: [(Int, Record)]) -> Map<Text, Control> {
   }
 
   controls
+}
+
+spec fn are_given(controls: Map<Text, Control>, lines: [(Int, Record)]) -> Bool {
+  every name, control in controls {
+    any line in lines {
+      line.1.point() is some(point) and point.name == name and point.position == control.position
+    }
+  }
 }
 
 // The sightings that follow one BK line. Their angles are still circle readings, since the
@@ -118,6 +182,16 @@ type Reader {
 }
 
 fn Reader.add(edit self, line: Int, record: Record) {
+  // A control point is never changed, and only an OC line adds one.
+  claim every name: Text {
+    @controls.get(name) == (old @controls).get(name)
+      or (not (old @controls).has(name)
+        and record is :occupy(point)
+        and point.name == name
+        and point.position is not none
+        and @controls.get(name)?.position == point.position)
+  }
+
   match record {
     :mode(mode) => @set_mode(line, mode)
     :stored_point(_) => {}

@@ -67,6 +67,13 @@ fn run(options: Options) -> u8 {
       and result == if report.is_all_allowed(reduced, found) { 0 } else { 1 }
   }
 
+  // What goes to the point file is the text of the raw file's own reduction.
+  claim if succeeds {
+    last reduction.reduce(_, _, _) returned reduced and any write(path, text) returned _ {
+      path == options.points.path() and text == point_file.text(reduced)
+    }
+  }
+
   reduced = read_and_reduce(options) catch io.Error(e) { fail failure(exit_refused, e.unquoted()) }
   found = review.review(reduced, options.tolerance())
   warnings = report.warnings(reduced, found)

@@ -1,4 +1,5 @@
 // These tests run the real main on a simulated machine.
+import arrays
 import server/scenarios { CommandResult, check_all_or_nothing, read_file, run_command, write_file }
 import ./estates { Blunder, Lot }
 import ./model
@@ -35,6 +36,28 @@ test "an open traverse and its side shot reach the point file" with scenarios {
   with_raw(spur, () => {
     expect run_command("job --points out").exit_code == 0
     expect read_file("out") == spur_points
+  })
+}
+
+// In ten-thousandths, up to the limit of a coordinate.
+type Coordinate = Int where -10_000_000_000_000 <= it <= 10_000_000_000_000
+
+fn coordinate_text(value: Coordinate) -> Text {
+  "{if value < 0 { "-" } else { "" }}{value.abs() / 10_000}.{(value.abs() % 10_000).zero_pad(4)}"
+}
+
+test "a control point's row has the very digits that the file gave" (
+  position: [Coordinate; 3],
+  is_stored: Bool,
+) with scenarios {
+  [north, east, up] = arrays.map(position, value => coordinate_text(value))
+  fields = "1,N {north},E {east},EL{up},--6\" PIPE, BENT"
+  given = if is_stored { "SP,PN{fields}" } else { "OC,OP{fields}" }
+
+  // An adjusted loop starts and ends there, and the collector repeats other coordinates for it.
+  with_raw(square("100.02").replace("SP,PN1,N 0,E 0", given) + "OC,OP1,N 1,E 2,EL3", () => {
+    expect run_command("job -p out").stdout.contains("1 adjusted")
+    expect read_file("out")?.lines().first() == "1,{north},{east},{up},\"6\"\" PIPE, BENT\""
   })
 }
 

@@ -66,11 +66,54 @@ pub spec fn is_ordered(courses: [Course]) -> Bool {
   every i, course in courses { course.looks_back(i) }
 }
 
+// Whether each name leads to the right place: a course starts at the point that it names as its
+// station, and a point that isn't control is at the end of a course that sighted it.
+pub spec fn is_linked(points: Map<Text, Point>, courses: [Course]) -> Bool {
+  (every i, course in courses {
+    course.is_linked(points)
+      and (course.role is not :locates or points.get(course.shot.target)?.source == :end_of(i))
+  })
+    and every name, point in points {
+      point.source is not :end_of(i)
+        or (courses.get(i) is some(course)
+          and course.shot.target == name
+          and course.role is :locates)
+    }
+}
+
+spec fn Course.is_linked(self, points: Map<Text, Point>) -> Bool {
+  points.get(@station)?.source == @start
+    and (@role is :points_at) == (@shot.distance is none)
+    and match @role {
+      :closes(target) | :checks(target) => points.get(@shot.target)?.source == target
+      :locates | :points_at => true
+    }
+}
+
+// Where a point was given to be, if it's control.
+pub spec fn given(points: Map<Text, Point>, name: Text) -> Vector? {
+  if points.get(name)?.source is some(:control(position)) { position } else { none }
+}
+
 pub fn build(raw: Book) -> Network {
-  claim if succeeds { is_ordered(result.courses) }
+  claim if succeeds {
+    is_ordered(result.courses) and is_linked(result.points, result.courses)
+  }
+
+  claim if succeeds {
+    every name: Text {
+      given(result.points, name) == raw.controls.get(name)?.position
+    }
+  }
 
   var builder = Builder {}
   for name, control in raw.controls {
+    invariant builder.courses.is_empty()
+    invariant every other: Text {
+      given(builder.points, other)
+        == if _rest.has(other) { none } else { raw.controls.get(other)?.position }
+    }
+
     builder.points[name] = Point {
       source: :control(control.position),
       description: control.description,
@@ -90,11 +133,13 @@ type Builder {
   directions: Map<Line, Direction> = Map(),  // the first one found for each line, both ways
   legs: Set<Line> = Set(),  // the lines that locate a point or close a loop, both ways
 }
-  claim is_ordered(@courses)
+  claim is_ordered(@courses) and is_linked(@points, @courses)
   claim every _, point in @points { point.source.is_before(@courses.size) }
   claim every _, direction in @directions { direction.is_before(@courses.size) }
 
 fn Builder.add_setup(edit self, setup: Setup) {
+  claim every name: Text { given(@points, name) == given(old @points, name) }
+
   station = setup.station
   start = @source(station) else fail refused(setup.line, "station {station} has no position yet")
   backsight = @orient(setup)
@@ -151,7 +196,10 @@ fn Builder.role(self, setup: Setup, start: Source, shot: Shot) -> Role {
 }
 
 fn Builder.add_course(edit self, take course: Course) {
-  proved require course.looks_back(@courses.size)
+  proved require course.looks_back(@courses.size), course.is_linked(@points)
+  proved require course.role is not :locates or not @points.has(course.shot.target)
+
+  claim every name: Text { given(@points, name) == given(old @points, name) }
 
   index = @courses.size
   out: Line = (course.station, course.shot.target)

@@ -15,6 +15,11 @@ pub type Record =
   | heights(Heights)
   | observation(Observation)
 
+// The point that an SP or OC line is about.
+pub spec fn Record.point(self) -> Point? {
+  if self is :stored_point(point) | :occupy(point) { point } else { none }
+}
+
 pub table Unit | title: Str       | in_meters: F64 {
   feet         | "feet"           | 0.3048
   meters       | "meters"         | 1.0

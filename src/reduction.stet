@@ -20,6 +20,17 @@ pub data Reduction {
 }
 
 pub fn reduce(text: Str, limits: Limits, same: [Alias] = []) -> Reduction {
+  // The names lead to the right rays, and control is just what the raw file gave.
+  claim if succeeds {
+    network.is_linked(result.network.points, result.network.courses)
+  }
+
+  claim if succeeds {
+    book.read(text, same) returns raw and every name: Text {
+      network.given(result.network.points, name) == raw.controls.get(name)?.position
+    }
+  }
+
   // Every course starts from its station's final position, and a side shot ends just as far from
   // there as was measured.
   claim if succeeds {
