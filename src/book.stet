@@ -76,16 +76,36 @@ pub fn read(text: Str, same: [Alias] = []) -> Book {
     }
   }
 
+  // Every line that observes something becomes a sighting.
+  claim if succeeds {
+    every index, line in text.lines() {
+      if records.parse(line) returns some(:observation(_)) {
+        has_sighting(result.setups, index + 1)
+      }
+    }
+  }
+
   var lines = parse_lines(text)
   aliases.apply(same, edit lines)
   var reader = Reader { controls: stored_points(lines) }
-  for (line, record) in lines { reader.add(line, record) }
+  for at, (line, record) in lines {
+    invariant every done in lines[..at] { done.1 is not :observation(_) or reader.has_seen(done.0) }
+
+    reader.add(line, record)
+  }
+
   reader.end_round()
   Book {
     unit: reader.unit,
     controls: take reader.controls,
     setups: take reader.setups,
     unused: take reader.unused,
+  }
+}
+
+pub spec fn has_sighting(setups: [Setup], line: Int) -> Bool {
+  any setup in setups {
+    any sighting in setup.sightings { sighting.line == line }
   }
 }
 
@@ -181,7 +201,17 @@ type Reader {
   rod_height: Length? = none,
 }
 
+spec fn Reader.has_seen(self, line: Int) -> Bool {
+  has_sighting(@setups, line)
+    or (@round is some(round) and any sighting in round.sightings { sighting.line == line })
+}
+
 fn Reader.add(edit self, line: Int, record: Record) {
+  claim if succeeds and record is :observation(_) { @has_seen(line) }
+  claim if succeeds {
+    every seen: Int { not (old self).has_seen(seen) or @has_seen(seen) }
+  }
+
   // A control point is never changed, and only an OC line adds one.
   claim every name: Text {
     @controls.get(name) == (old @controls).get(name)
@@ -332,6 +362,9 @@ fn Reader.curvature(self, distance: F64) -> F64 {
 }
 
 fn Reader.end_round(edit self) {
+  claim @round is none and identical(@controls, old @controls)
+  claim every line: Int { not (old self).has_seen(line) or has_sighting(@setups, line) }
+
   round = @round.take() else return
   readings = round.sightings.filter(each => each.purpose == :backsight).map(each => each.angle)
   zero = if readings.is_empty() { round.circle } else { angles.mean(readings) }

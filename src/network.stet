@@ -95,6 +95,12 @@ pub spec fn given(points: Map<Text, Point>, name: Text) -> Vector? {
   if points.get(name)?.source is some(:control(position)) { position } else { none }
 }
 
+spec fn has_shots(courses: [Course], station: Text, taken: [Shot]) -> Bool {
+  every shot in taken {
+    any course in courses { course.station == station and course.shot == shot }
+  }
+}
+
 pub fn build(raw: Book) -> Network {
   claim if succeeds {
     is_ordered(result.courses) and is_linked(result.points, result.courses)
@@ -103,6 +109,13 @@ pub fn build(raw: Book) -> Network {
   claim if succeeds {
     every name: Text {
       given(result.points, name) == raw.controls.get(name)?.position
+    }
+  }
+
+  // No shot is left out.
+  claim if succeeds {
+    every setup in raw.setups {
+      has_shots(result.courses, setup.station, shots.average(setup.sightings))
     }
   }
 
@@ -139,6 +152,10 @@ type Builder {
 
 fn Builder.add_setup(edit self, setup: Setup) {
   claim every name: Text { given(@points, name) == given(old @points, name) }
+  claim if succeeds {
+    (old @courses).is_prefix_of(@courses)
+      and has_shots(@courses, setup.station, shots.average(setup.sightings))
+  }
 
   station = setup.station
   start = @source(station) else fail refused(setup.line, "station {station} has no position yet")
@@ -200,6 +217,7 @@ fn Builder.add_course(edit self, take course: Course) {
   proved require course.role is not :locates or not @points.has(course.shot.target)
 
   claim every name: Text { given(@points, name) == given(old @points, name) }
+  claim @courses == old @courses + [course]
 
   index = @courses.size
   out: Line = (course.station, course.shot.target)

@@ -57,6 +57,22 @@ pub data Observation {
 
 // Returns none for a line that holds no measurement.
 pub fn parse(line: Str) -> Record? {
+  spec first_field = line.trim().cut(',').0
+  claim if succeeds {
+    (result is none)
+      == (line.trim().is_empty() or line.trim().starts_with("--") or first_field == "JB")
+  }
+
+  claim if succeeds and result is some(record) {
+    (record is :observation(_))
+      == (first_field == "SS"
+        or first_field == "TR"
+        or first_field == "FD"
+        or first_field == "FR"
+        or first_field == "BD"
+        or first_field == "BR")
+  }
+
   text = line.trim()
 
   // In a file whose lines end in CR alone, a comment would otherwise hide all that follows it.

@@ -28,6 +28,20 @@ pub data Check { course: Size, difference: Difference, is_allowed: Bool }
 pub type Difference = position(Vector) | direction(Seconds) | nothing_to_compare
 
 pub fn review(reduced: Reduction, tolerance: Tolerance) -> Review {
+  // Every shot does something, or else is listed as a check.
+  claim every i, course in reduced.network.courses {
+    course.role is :locates | :closes(_)
+      or (course.role is :points_at and course.shot.purpose == :backsight)
+      or (any outcome in reduced.outcomes {
+        outcome.balance is not none and outcome.circuit.closing_angle == i
+      })
+      or any check in result.checks { check.course == i }
+  }
+
+  claim every i, course in reduced.network.courses {
+    course.shot.sighting_count <= 1 or any repeat in result.repeats { repeat.course == i }
+  }
+
   closing_angles = Set.of(
     reduced.outcomes
       .filter(each => each.balance is not none)
