@@ -51,7 +51,8 @@
   measured along that line, between computed positions, or the BK line's BS.
 - Loops are adjusted and numbered in the order that they began. A later loop never moves an earlier
   one's legs, even if that was left unadjusted, and its limits go by the legs and angles that are left.
-- A loop that hangs from an unadjusted one can still be adjusted, and its points are still marked.
+- A loop that hangs from an unadjusted one, or closes on it, can still be adjusted, and its points are
+  still marked.
 - Coordinates may be up to 1,000,000,000 either way, distances and heights up to 100,000, and the scale
   factor from 0.9 to 1.1. Lengths are kept to six decimals and printed to four.
 - Curvature uses a radius of 6,371 km and a refraction coefficient of 0.14, and changes only heights.

@@ -175,6 +175,7 @@ data Move { station: Mark, backsight: Mark, target: Mark, kind: Kind, slip: Slip
 
 // What the crew wrote down for a move. Each is one of the program's courses, in the same order.
 data Sight {
+  move: Int,
   station: Int,
   backsight: Int,
   given_azimuth: F64,
@@ -189,7 +190,7 @@ data Sight {
 fn wander(moves: [Move], slip_scale: F64) -> (Text, List<Sight>) {
   var raw = "SP,PN0,N 0,E 0,EL0\nSP,PN1,N 280,E 60,EL1\nLS,HI2,HR2\n"
   var located: List<Int> = [0, 1], sights = List<Sight>()
-  for move in moves {
+  for index, move in moves {
     // Counting back from the newest point makes long traverses likely.
     station = located[located.size - 1 - move.station / 3 % located.size]
     if move.backsight == station or move.target == station { continue }
@@ -212,6 +213,7 @@ fn wander(moves: [Move], slip_scale: F64) -> (Text, List<Sight>) {
     is_new = move.kind != :angle_only and not located.has(move.target)
     if is_new { located.push(move.target) }
     sights.push(Sight {
+      move: index,
       station,
       backsight: move.backsight,
       given_azimuth: backsight,
@@ -345,6 +347,25 @@ fn even_moves(seed: u64) -> List<Move> {
 
 test "so it does in a thousand busy surveys" {
   expect_side_shots_keep_their_angles(even_moves(u64(each(0..500))), each(false, true))
+}
+
+test "a point is marked if a leg of an unadjusted loop has any effect on it" {
+  moves = even_moves(u64(each(0..500)))
+  (raw, sights) = wander(moves, 1.0)
+  reduced = reduction.reduce(raw, Limits {})
+  in_doubt = review.review(reduced, Tolerance {}).in_doubt
+  for outcome in reduced.outcomes.filter(each => not each.is_adjusted) {
+    for leg in outcome.free_legs {
+      var other_moves = copy moves
+      edit changed = other_moves[sights[leg.course].move]
+      changed.slip += if changed.slip > 0 { -1 } else { 1 }
+      other = reduction.reduce(wander(other_moves, 1.0).0, Limits {})
+      for _, point in reduced.network.points {
+        course = point.source.course() else continue
+        expect in_doubt[course] or other.position(point) == reduced.position(point)
+      }
+    }
+  }
 }
 
 const example: [u8] = embed "../examples/elm.rw5"

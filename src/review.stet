@@ -1,4 +1,5 @@
 // Looks for blunders that no loop would show, and for the points that a bad loop puts in doubt.
+import ./adjustment { Outcome }
 import ./angles { Angle, Seconds }
 import ./book { Unused }
 import ./geometry { Length, Vector }
@@ -127,18 +128,43 @@ fn uses_rise(reduced: Reduction, index: Size) -> Bool {
   }
 }
 
+// Doubt passes from a course to those that stand on it or are oriented by it, and from any course
+// of an adjusted loop to all that the loop moved. Those may be earlier ones, so one pass won't do.
 fn find_doubts(reduced: Reduction) -> List<Bool> {
-  var in_doubt = List.filled(reduced.rays.size, false)
-  for outcome in reduced.outcomes {
-    if outcome.is_adjusted { continue }
-    for leg in outcome.free_legs { in_doubt[leg.course] = true }
+  courses = reduced.network.courses
+  var pending = reduced.outcomes
+    .filter(outcome => not outcome.is_adjusted)
+    .flat_map(outcome => outcome.free_legs.map(leg => leg.course))
+  if pending.is_empty() { return List.filled(courses.size, false) }
+
+  // The courses are numbered first, and then the loops.
+  var dependents = List.filled(courses.size + reduced.outcomes.size, List<Size>())
+  for index, course in courses {
+    for earlier in depends_on(course) { dependents[earlier].push(index) }
   }
 
-  for index, course in reduced.network.courses {
-    if depends_on(course).any(earlier => in_doubt[earlier]) { in_doubt[index] = true }
+  for index, outcome in reduced.outcomes {
+    if not outcome.is_adjusted { continue }
+    turned = (outcome.balance?.bearings else []).map(bearing => bearing.course)
+    var inputs = outcome.circuit.legs.map(leg => leg.course) + turned
+    if known_line(outcome, courses) is some(course) { inputs.push(course) }
+    for input in inputs { dependents[input].push(courses.size + index) }
+    dependents[courses.size + index] = outcome.free_legs.map(leg => leg.course) + turned
   }
 
+  var in_doubt = List.filled(dependents.size, false)
+  while pending.pop() is some(next) {
+    if not replace(edit in_doubt[next], true) { pending.extend(dependents[next]) }
+  }
+
+  in_doubt.truncate(courses.size)
   in_doubt
+}
+
+// The course that the loop's angles were balanced against, if they were and it's a measured one.
+fn known_line(outcome: Outcome, courses: [Course]) -> Size? {
+  if outcome.balance is none { return none }
+  (try courses[try outcome.circuit.closing_angle].known_direction).course()
 }
 
 fn depends_on(course: Course) -> List<Size> {

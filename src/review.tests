@@ -46,3 +46,9 @@ test "whatever stands on an unadjusted loop, or is oriented by it, is in doubt" 
     == [true, true, true, true, true, false, true, true]
   expect not reviewed(square("100") + from_one).in_doubt.has(true)
 }
+
+test "so is a loop that's adjusted to fit an unadjusted one, and what stands on that" {
+  tie = "OC,OP1\nBK,BPA\nTR,FPx,AR45,HD70.71\nSS,FPa,AR0,HD1\nOC,OPx\nBK,BP1\nSS,FPb,AR0,HD1\n"
+    + "TR,FP3,AR180,HD70.715"
+  expect reviewed(square("101") + tie).in_doubt[4..] == [true, false, true, true]
+}
