@@ -360,6 +360,13 @@ test "a point is marked if a leg of an unadjusted loop has any effect on it" {
       edit changed = other_moves[sights[leg.course].move]
       changed.slip += if changed.slip > 0 { -1 } else { 1 }
       other = reduction.reduce(wander(other_moves, 1.0).0, Limits {})
+
+      // If that tips a loop over its limit or back, it's rightly handled another way.
+      if other.outcomes.map(each => each.is_adjusted)
+          != reduced.outcomes.map(each => each.is_adjusted) {
+        continue
+      }
+
       for _, point in reduced.network.points {
         course = point.source.course() else continue
         expect in_doubt[course] or other.position(point) == reduced.position(point)
