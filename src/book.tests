@@ -72,6 +72,7 @@ test "lines that don't fit their place are refused" {
   expect refusal(start + "BD,FP2,AR0") == "3: 2 isn't the backsight"
   expect refusal(start + "SS,FP2,AR0,ZE0,SD5") == "3: the sighting is straight up or down"
   expect refusal("MO,UN0\nMO,UN1") == "2: the unit can't change within a file"
+  expect refusal("SP,PN1") == "1: a position needs both N and E"
   expect refusal("MO,EC1") == "1: EC1 needs a unit, given by UN"
   expect refusal("SP,PN1,N 0,E 0\nSP,PN1,N 0,E 1")
     == "2: point 1 was already stored with other coordinates"

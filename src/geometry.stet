@@ -17,7 +17,12 @@ pub fn Vector.negated(self) -> Vector {
   Vector { north: -@north, east: -@east, up: @up.map(up => -up) }
 }
 
-pub fn Vector.minus(self, other: Vector) -> Vector { @plus(other.negated()) }
+pub fn Vector.minus(self, other: Vector) -> Vector {
+  claim result.north == @north - other.north and result.east == @east - other.east
+  claim if @up is some(a) and other.up is some(b) { result.up == a - b } else { result.up is none }
+
+  @plus(other.negated())
+}
 
 pub fn Vector.horizontal_length(self) -> Length { rounded(F64(@north).hypot(F64(@east))) }
 

@@ -213,6 +213,19 @@ test "a check shot that misses needs attention" with scenarios {
   })
 }
 
+test "the report shows held legs, and sightings that have only an angle" with scenarios {
+  angles_only = "SS,FP2,AR359.58\nSS,FPspire,AR10\nSS,FPspire,AR10.0002"
+  with_raw(square("100.03", angles_only).replace("TR,FP3", "SS,FP3"), () => {
+    run = run_command("job -p out")
+    expect run.exit_code == 1 and run.stderr == "fieldbook: job:11: the check shot misses 2\n"
+    expect run.stdout.contains("300.0300 in 3 legs, with 1 more held fixed\n")
+    rows = run.stdout.lines().map(line => line.words().list().join(" "))
+    expect rows.has("12 3 spire 2 10-00-01.0 2.0\" - - - -")
+    expect rows.has("11 3 2 -120.0\" OUTSIDE")
+    expect rows.has("12 3 spire an angle with no distance, which locates nothing")
+  })
+}
+
 test "the report doesn't overwrite the point file" with scenarios {
   with_raw(spur, () => {
     name = each("out", "new")
@@ -238,6 +251,7 @@ test "an alias that can't be right is refused" with scenarios {
       == refusal("--same: the raw file has no point 9")
     expect run_command("job -p out --same {each("3=3", "3=1 --same 3=2", "3=2 --same 2=1")}")
       == refusal("--same: each name can stand for only one point, which isn't an alias itself")
-    expect run_command("job -p out --same 3").stderr.contains("must be two point names")
+    expect run_command("job -p out --same {each("3", "3=", "=1")}").stderr
+      .contains("must be two point names")
   })
 }

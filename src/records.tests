@@ -62,6 +62,7 @@ test "what isn't understood is refused, and never skipped" {
   expect refusal("SS,FP2,AR0,HD5,CE1.2") == "CE1.2: this field isn't supported here"
   expect refusal("MO,AU1") == "AU1: angles in grads aren't supported"
   expect refusal("MO,UN3") == "UN must be 0, 1 or 2"
+  expect refusal("MO,EC2") == "EC must be 0 or 1"
   expect refusal("--note\rOC,OP1") == "lines must end in LF or CR LF"
 }
 
