@@ -378,11 +378,9 @@ fn settle(edit laid: Layout, outcome: Outcome) {
   laid.spread(outcome.free_legs, outcome.shares)
 
   prove if not outcome.is_adjusted { rays.moves_nothing(before, laid.fixes, courses) } by {
-    prove rays.only_hold(traced, before, laid.fixes)
     rays.holding_moves_nothing(traced, before, laid.fixes, courses)
   }
 
-  prove loops.are_distinct(outcome.circuit.legs)
   prove loops.are_distinct(outcome.free_legs)
   prove every axis: Axis {
     misclosure.stays_at(outcome.remaining(axis), outcome.circuit, axis, courses, laid.fixes)

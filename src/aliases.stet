@@ -45,8 +45,6 @@ pub fn apply(aliases: [Alias], edit lines: List<(Int, Record)>) {
 
   prove every name: Text { (originals.get(name) else name) == resolved(aliases, name) }
   for at in 0..lines.size {
-    invariant lines.size == (old lines).size
-    invariant every i in at..lines.size { identical(lines[i], (old lines)[i]) }
     invariant every i in 0..at {
       lines[i].0 == (old lines)[i].0 and is_renamed(aliases, (old lines)[i].1, lines[i].1)
     }

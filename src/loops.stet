@@ -105,11 +105,6 @@ fn loop_from(courses: [Course], closing_leg: Size, target: Source, closing_angle
 
   legs = circuit(closing_leg, target.course(), leg => courses[leg].start.course())
   prove every leg in legs { leg.course < courses.size }
-  prove are_distinct(legs)
-  prove every levels: Levels {
-    legs.sum(leg => levels.rise(leg, leg_before(courses, leg.course)))
-      == levels.of(closing_leg) - levels.of(target.course())
-  }
 
   Loop { legs, closing_leg, target, closing_angle }
 }

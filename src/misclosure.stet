@@ -100,8 +100,6 @@ pub proof fn stays_once_held(
     }
   } by {
     moves_by_shifts(circuit, axis, courses, traced, before, laid, later)
-    prove added_shift(circuit.legs, before, later, axis)
-      == added_shift(circuit.legs, before, after, axis)
   }
 }
 
@@ -138,8 +136,6 @@ proof fn moves_by_shifts(
         == shift_along(leg, after, axis) - shift_along(leg, before, axis)
     }
 
-    prove circuit.legs.sum(leg => moved.rise(leg, loops.leg_before(courses, leg.course)))
-      == added_shift(circuit.legs, before, after, axis)
     prove added_shift(circuit.legs, before, after, axis)
       == moved.of(circuit.closing_leg) - moved.of(circuit.target.course())
   }
@@ -170,7 +166,6 @@ proof fn know_the_same(
 
   if count > 0 {
     know_the_same(count - 1, axis, courses, first, before, second, after)
-    prove is_known(first, count - 1, axis) == is_known(second, count - 1, axis)
   }
 }
 

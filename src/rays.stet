@@ -62,13 +62,7 @@ proof fn agree_before(count: Int, first: [Ray], second: [Ray], courses: [Course]
 
   claim every i in 0..count { first[i] == second[i] }
 
-  if count > 0 {
-    agree_before(count - 1, first, second, courses, fixes)
-    course = courses[count - 1]
-    prove place(first, course.start) == place(second, course.start)
-    prove heading(first, course.backsight) == heading(second, course.backsight)
-    prove first[count - 1] == second[count - 1]
-  }
+  if count > 0 { agree_before(count - 1, first, second, courses, fixes) }
 }
 
 // Whether every point and line is where it was, under the new fixes.
