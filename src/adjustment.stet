@@ -1,5 +1,7 @@
 // Adjusts the loops one after another. Each loop settles all of its legs, whether or not its error
 // is allowed, and a later loop spreads its own error over just the legs that are left.
+part proofs/adjustment
+
 import ./angles
 import ./balancing { Balance }
 import ./closure { Limits, Shift }
@@ -56,6 +58,7 @@ pub fn adjust(courses: [Course], limits: Limits) -> Adjusted {
     }
   }
 
+  // A side shot turns only with its backsight.
   claim if succeeds {
     every i, course in courses {
       if course.shot.purpose == :side {
@@ -160,19 +163,6 @@ pub spec fn is_settled(outcome: Outcome, courses: [Course], fixes: [Fix]) -> Boo
     }
 }
 
-proof fn stays_settled(outcome: Outcome, courses: [Course], before: [Fix], after: [Fix]) {
-  require is_settled(outcome, courses, before),
-    keeps_settled(before, after),
-    before.size == courses.size
-  require every i, course in courses {
-    course.shot.purpose != :side or after[i].shift == before[i].shift
-  }
-
-  claim is_settled(outcome, courses, after)
-
-  prove misclosure.share_legs(outcome.circuit, before, after)
-}
-
 // Whether the course is free to follow its backsight, or is held at its angle from one that's held.
 pub spec fn turns_with_backsight(fixes: [Fix], course: Course, fix: Fix) -> Bool {
   held = fix.azimuth else return true
@@ -184,14 +174,6 @@ pub spec fn turns_with_backsight(fixes: [Fix], course: Course, fix: Fix) -> Bool
 spec fn held_heading(fixes: [Fix], direction: Direction) -> Int? {
   :along(course, is_reversed) = direction else return rays.heading([], direction)
   (try (try fixes.get(course)).azimuth).units + if is_reversed { angles.half_turn.units } else { 0 }
-}
-
-// Whether all that was settled before is as it was.
-spec fn keeps_settled(before: [Fix], after: [Fix]) -> Bool {
-  after.size == before.size and every i, fix in before {
-    (fix.azimuth is none or after[i].azimuth == fix.azimuth)
-      and (fix.shift is none or after[i].shift == fix.shift)
-  }
 }
 
 spec fn are_unshifted(legs: [Step], fixes: [Fix]) -> Bool {
@@ -330,27 +312,7 @@ fn judge(edit laid: Layout, limits: Limits, take circuit: Loop) -> Outcome {
   }
 }
 
-// Whether giving the free legs their shares is all that's left to do.
-spec fn is_ready(outcome: Outcome, laid: Layout) -> Bool {
-  outcome.free_legs
-      == outcome.circuit.legs.filter(leg => is_free_at(leg.course, laid.courses, laid.fixes))
-    and outcome.circuit.closing_leg < laid.traced.size
-    and outcome.shares.size == outcome.free_legs.size
-    and (outcome.is_adjusted or every share in outcome.shares { share == Shift {} })
-    and every axis: Axis {
-      outcome.remaining(axis) == misclosure.plus(
-        misclosure.miss(laid.traced, outcome.circuit, axis),
-        outcome.shares.sum(share => misclosure.shift_part(share, axis)),
-      )
-    }
-}
-
-spec fn is_free_at(leg: Int, courses: [Course], fixes: [Fix]) -> Bool {
-  courses.get(leg) is some(course)
-    and course.shot.purpose != :side
-    and fixes.get(leg)?.shift is none
-}
-
+// Holds all of the loop's legs, and gives the free ones their shares.
 fn settle(edit laid: Layout, outcome: Outcome) {
   proved require outcome.circuit.is_whole(laid.courses), is_ready(outcome, laid)
 
@@ -396,32 +358,6 @@ fn settle(edit laid: Layout, outcome: Outcome) {
       outcome.remaining(axis),
     )
   }
-}
-
-proof fn shares_add_up(
-  outcome: Outcome,
-  axis: Axis,
-  courses: [Course],
-  before: [Fix],
-  after: [Fix],
-) {
-  require outcome.free_legs
-    == outcome.circuit.legs.filter(leg => is_free_at(leg.course, courses, before))
-  require outcome.shares.size == outcome.free_legs.size
-  require every at, leg in outcome.free_legs {
-    misclosure.shift_along(leg, after, axis) == misclosure.shift_part(outcome.shares[at], axis)
-  }
-
-  require every leg in outcome.circuit.legs {
-    is_free_at(leg.course, courses, before)
-      or after.get(leg.course)?.shift == before.get(leg.course)?.shift
-  }
-
-  claim misclosure.added_shift(outcome.circuit.legs, before, after, axis)
-    == outcome.shares.sum(share => misclosure.shift_part(share, axis))
-
-  prove misclosure.added_shift(outcome.circuit.legs, before, after, axis)
-    == misclosure.added_shift(outcome.free_legs, before, after, axis)
 }
 
 // A side shot only ever moves with its station, even if a loop runs through it.

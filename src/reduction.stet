@@ -40,6 +40,17 @@ pub fn reduce(text: Str, limits: Limits, same: [Alias] = []) -> Reduction {
     }
   }
 
+  // It's also at its measured angle from the final backsight, unless a loop had to hold it still.
+  claim if succeeds {
+    every i, course in result.network.courses {
+      if course.shot.purpose == :side {
+        rays.keeps_angle(result.rays, course, result.rays[i])
+          or any outcome in result.outcomes { outcome.circuit.strands(i, course.backsight) }
+      }
+    }
+  }
+
+  // Every closing leg gets a verdict, which follows from that loop's own errors.
   claim if succeeds {
     every i, course in result.network.courses {
       if course.role is :closes(target) {
@@ -51,16 +62,6 @@ pub fn reduce(text: Str, limits: Limits, same: [Alias] = []) -> Reduction {
   claim if succeeds {
     every outcome in result.outcomes {
       adjustment.is_judged(outcome, result.network.courses, limits)
-    }
-  }
-
-  // It's also at its measured angle from the final backsight, unless a loop had to hold it still.
-  claim if succeeds {
-    every i, course in result.network.courses {
-      if course.shot.purpose == :side {
-        rays.keeps_angle(result.rays, course, result.rays[i])
-          or any outcome in result.outcomes { outcome.circuit.strands(i, course.backsight) }
-      }
     }
   }
 
@@ -111,6 +112,14 @@ pub fn reduce(text: Str, limits: Limits, same: [Alias] = []) -> Reduction {
     placed == unadjusted_rays
   } by {
     rays.agree(placed, unadjusted_rays, survey.courses, adjusted.fixes)
+  }
+
+  prove every outcome in adjusted.outcomes {
+    every axis: Axis {
+      misclosure.miss(placed, outcome.circuit, axis) == outcome.remaining(axis)
+    }
+  } by {
+    adjustment.misses_as_settled(outcome, survey.courses, adjusted.fixes, placed)
   }
 
   Reduction {
