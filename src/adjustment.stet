@@ -119,6 +119,29 @@ pub spec fn is_judged(outcome: Outcome, courses: [Course], limits: Limits) -> Bo
   outcome.length.units == length and outcome.is_adjusted == is_allowed
 }
 
+// Whether the first errors are those of the rays under these fixes, and the last is that of the
+// rays once the angles are balanced.
+spec fn has_own_errors(outcome: Outcome, courses: [Course], fixes: [Fix]) -> Bool {
+  opaque
+  (any found: List<Ray> {
+    rays.follow(found, courses, fixes)
+      and is_miss(outcome.measured_error, outcome.circuit, found)
+      and balancing.is_checked(outcome.balance, outcome.circuit, courses, fixes, found)
+  })
+    and any trial: List<Fix> {
+      layout.are_pinned(fixes, trial, outcome.balance?.bearings else [], true)
+        and any tried: List<Ray> {
+          rays.follow(tried, courses, trial) and is_miss(outcome.error, outcome.circuit, tried)
+        }
+    }
+}
+
+spec fn is_miss(error: Vector, circuit: Loop, laid: [Ray]) -> Bool {
+  every axis: Axis {
+    misclosure.part(error, axis) == misclosure.miss(laid, circuit, axis)
+  }
+}
+
 // Whether each free leg's share is its part of the error by length, or nothing if that isn't
 // allowed.
 pub spec fn are_shares_fair(outcome: Outcome, courses: [Course], limits: Limits) -> Bool {
@@ -214,6 +237,9 @@ fn close(edit laid: Layout, limits: Limits, take circuit: Loop) -> Outcome {
     result.circuit == circuit and is_judged(result, laid.courses, limits)
   }
 
+  // Those errors are the loop's own, in the survey as the earlier loops have left it.
+  claim if succeeds { has_own_errors(result, laid.courses, before) }
+
   // Refusing a loop moves nothing anywhere, so the trial of its balanced angles is wholly undone.
   claim if succeeds and not result.is_adjusted {
     are_unshifted(result.free_legs, laid.fixes)
@@ -244,6 +270,7 @@ fn judge(edit laid: Layout, limits: Limits, take circuit: Loop) -> Outcome {
     result.circuit == circuit and is_judged(result, laid.courses, limits)
   }
 
+  claim if succeeds { has_own_errors(result, laid.courses, before) }
   claim if succeeds {
     is_ready(result, laid) and are_shares_fair(result, laid.courses, limits)
   }
@@ -271,6 +298,12 @@ fn judge(edit laid: Layout, limits: Limits, take circuit: Loop) -> Outcome {
   laid.pin(bearings, is_balanced: true)
   laid.trace_through(circuit.closing_leg)
   error = closing_error(laid.traced, circuit)
+  prove balancing.is_checked(balance, circuit, courses, before, found)
+    and is_miss(measured_error, circuit, found)
+  prove rays.follow(found, courses, before)
+  prove layout.are_pinned(before, laid.fixes, bearings, true)
+    and rays.follow(laid.traced, courses, laid.fixes)
+    and is_miss(error, circuit, laid.traced)
   are_angles_allowed = balance?.is_allowed else true
   shifts = if are_angles_allowed { closure.compass_rule(limits, error, lengths) } else { none }
   is_adjusted = shifts is not none
@@ -364,9 +397,7 @@ fn settle(edit laid: Layout, outcome: Outcome) {
 fn is_free(course: Course, fix: Fix) -> Bool { course.shot.purpose != :side and fix.shift is none }
 
 fn closing_error(traced: [Ray], circuit: Loop) -> Vector {
-  claim every axis: Axis {
-    misclosure.part(result, axis) == misclosure.miss(traced, circuit, axis)
-  }
+  claim is_miss(result, circuit, traced)
 
   rays.position(traced, :end_of(circuit.closing_leg)).minus(rays.position(traced, circuit.target))
 }

@@ -27,13 +27,7 @@ pub fn balance(
       and found.angle_count == found.bearings.size
   }
 
-  // The error is the turn from the known line to the same line as it was measured. It's only left
-  // unchecked if an earlier loop has used that angle, or the line's two ends are in one place.
-  claim if succeeds and circuit.closing_angle is some(last) and fixes[last].azimuth is none {
-    courses[last].known_direction is some(known)
-      and result?.error == rays.azimuth_of(traced, known)
-        .map(line => angles.turn_between(line, traced[last].azimuth))
-  }
+  claim if succeeds { is_checked(result, circuit, courses, fixes, traced) }
 
   // It turns no side shot, and no course that an earlier loop has settled.
   claim if succeeds and result is some(found) {
@@ -64,6 +58,26 @@ pub fn balance(
     is_allowed: shares is not none,
     bearings: turn(free, shares else List.filled(free.size, 0), traced),
   }
+}
+
+// Whether the error is the turn from the known line to the same line as it was measured. A closing
+// angle only goes unchecked if an earlier loop has used it, or the line's two ends are in one
+// place.
+pub spec fn is_checked(
+  found: Balance?,
+  circuit: Loop,
+  courses: [Course],
+  fixes: [Fix],
+  traced: [Ray],
+) -> Bool {
+  last = circuit.closing_angle else return found is none
+  if fixes.get(last)?.azimuth is not none { return found is none }
+  known = courses.get(last)?.known_direction else return false
+  expected = rays.heading(traced, known) else return found is none
+  found is some(balance)
+    and traced.get(last) is some(ray)
+    and -angles.half_turn <= balance.error < angles.half_turn
+    and (expected + balance.error.units - ray.azimuth.units) % angles.full_turn.units == 0
 }
 
 pub spec fn is_loose(course: Int, courses: [Course], fixes: [Fix]) -> Bool {

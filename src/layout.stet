@@ -30,20 +30,29 @@ pub fn Layout.trace_through(edit self, last: Size) {
 // Sets each bearing's course to its balanced azimuth, or back to its measured one.
 pub fn Layout.pin(edit self, bearings: [Bearing], is_balanced: Bool) {
   claim identical(@courses, old @courses) and @traced.size <= (old @traced).size
-  claim every i, fix in @fixes {
-    fix.shift == (old @fixes)[i].shift
+  claim are_pinned(old @fixes, @fixes, bearings, is_balanced)
+
+  for bearing in bearings {
+    @fixes[bearing.course].azimuth = bearing.azimuth(is_balanced)
+    @traced.truncate(bearing.course)
+  }
+}
+
+pub spec fn are_pinned(
+  before: [Fix],
+  after: [Fix],
+  bearings: [Bearing],
+  is_balanced: Bool,
+) -> Bool {
+  after.size == before.size and every i, fix in after {
+    fix.shift == before[i].shift
       and if any bearing in bearings { bearing.course == i } {
         any bearing in bearings {
           bearing.course == i and fix.azimuth == bearing.azimuth(is_balanced)
         }
       } else {
-        fix.azimuth == (old @fixes)[i].azimuth
+        fix.azimuth == before[i].azimuth
       }
-  }
-
-  for bearing in bearings {
-    @fixes[bearing.course].azimuth = bearing.azimuth(is_balanced)
-    @traced.truncate(bearing.course)
   }
 }
 
