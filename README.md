@@ -59,23 +59,63 @@ and the report marks each point that rests on that loop.
 
 ## What's proved, and what's tested
 
-Proved, for every input:
+Each of these is proved for every input on which the program finishes. That it never crashes is only
+tested, on damaged files.
+
+**Angles and averages**
 
 - An angle's text reads as exactly the degrees, minutes and seconds written. It's refused just when
   it's malformed, too precise, above 360°, or has sixty or more minutes or seconds.
-- The mean of circle readings is their true average, taken the short way from the first, and lies
-  among them.
-- Given a loop's error and its legs, the error is accepted just when it's within the limits. The
-  shares then cancel it exactly, and each is proportional to within a millionth of a unit or second.
-  To the same precision, no leg's share exceeds what the ratio allows for its own length.
-- A loop that's reported as unadjusted gives its legs no share of its error in position or height.
-- Every shot starts from the final position of the point that it was linked to as its station. A side
-  shot takes no share of any error in position or height, so it ends at its measured offset from there.
+- A shot is the average of all of its setup's sightings of that target, in angle, distance and rise.
+  The angle is taken the short way from the first reading, and lies among the readings.
 
-Checked on every run: each adjusted loop still closes exactly once all the loops are done.
+Only tested: splitting a line into fields, reading other numbers, and reducing a sighting for its
+face, backsight reading, slope, scale and curvature.
 
-Only tested: reading lines and fields, reducing faces and slopes, the trigonometry, averaging
-distances, linking shots to their stations and backsights, finding loops and their errors, carrying
-and undoing balanced angles, the check shots, both output files, and leaving the raw file alone.
-Generated surveys are compared with a textbook reduction and with the true positions that they were
-made from. No file from a real instrument has been tried.
+**Loops**
+
+- Every closing leg gets a verdict. Its loop is adjusted just when its errors in angle, position and
+  height are all within their limits. Those errors are measured on the survey as the earlier loops
+  left it, and the last two with the loop's angles balanced.
+- In the final coordinates, an adjusted loop closes exactly, however loops overlap. Each leg that
+  takes a share takes one in proportion to its length, and no more than the ratio allows for that
+  length, both to within a millionth of a unit. The shares of an error in angle are equal, to within a
+  millionth of a second, and cancel it.
+- Leaving a loop unadjusted moves no point and turns no line, so the trial balancing of its angles is
+  undone. In the final coordinates it still misses by exactly what was measured.
+- Each unadjusted loop gets a warning with its line. Once both outputs are written, the exit code is 0
+  just when every loop was adjusted and no repeat or check shot was found to be outside its limit.
+
+Only tested: which sightings count as closing legs and closing angles, the order of the loops, which
+legs and angles can take a share, turning the angles' shares into azimuths, judging repeats and check
+shots, marking the points that rest on an unadjusted loop, and the text of the report.
+
+**Points**
+
+- Every shot starts from the final position of the point that it names as its station.
+- A side shot ends at its measured distance and rise from there, and at its measured angle from the
+  final backsight. The angle isn't promised for a side shot that's a leg of a loop, unless its
+  backsight is a given azimuth, a line of control, or another leg of that loop. NOTES.md says why.
+- A spur, or any other shot that's neither a loop's leg nor one of its angles, keeps its measured
+  angle, distance and rise.
+- The point file has one row for each point, with its name and its final position.
+- Every SP line's point is control, at the position that was read from that line. Any other control
+  point is at the position read from one of its OC lines. No adjustment moves either kind.
+
+Only tested: the trigonometry, which line a backsight's azimuth comes from, which OC lines give
+control, and rounding a coordinate to four decimals. The proofs take those as they are.
+
+**Nothing lost**
+
+- Only blank lines, notes and JB lines are skipped. Every observation line becomes a sighting, and
+  every sighting is part of a shot. Every shot locates a point, closes a loop or its angles, reads the
+  backsight, or is listed as a check.
+- Nothing is saved to a path until it has been seen not to lead to the raw file.
+
+Only tested: that each number on a line counts. For every kind of sighting, changing its angle, zenith
+or distance either changes the output, or the report says that it wasn't used or locates nothing. The
+report doesn't mention `HI` and `HR` where no height comes of them, or `BS`, `BC` and an OC line's
+coordinates where something better is known.
+
+Generated surveys are also compared with a textbook reduction, with one bad loop among good ones, and
+with the true positions that they were made from. No file from a real instrument has been tried.
