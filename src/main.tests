@@ -1,5 +1,4 @@
 // These tests run the real main on a simulated machine.
-import arrays
 import server/scenarios { CommandResult, check_all_or_nothing, read_file, run_command, write_file }
 import ./estates { Blunder, Lot }
 import ./model
@@ -47,10 +46,11 @@ fn coordinate_text(value: Coordinate) -> Text {
 }
 
 test "a control point's row has the very digits that the file gave" (
-  position: [Coordinate; 3],
+  position: (Coordinate, Coordinate, Coordinate),
   is_stored: Bool,
 ) with scenarios {
-  [north, east, up] = arrays.map(position, value => coordinate_text(value))
+  (north, east, up) =
+    (coordinate_text(position.0), coordinate_text(position.1), coordinate_text(position.2))
   fields = "1,N {north},E {east},EL{up},--6\" PIPE, BENT"
   given = if is_stored { "SP,PN{fields}" } else { "OC,OP{fields}" }
 
