@@ -168,3 +168,21 @@ test "a side shot that's a leg of a loop is held still, so that the loop closes"
   expect survey.verdicts() == [true]
   expect survey.at("3") == (100.013332, 100) and survey.at("4") == (100.013332, 0)
 }
+
+test "a check shot doesn't turn a later setup that backsights along its line" {
+  pin = "OC,OP1\nBK,BP3\nSS,FPpin,AR45,HD50"
+  check = each("", "SS,FP1,AR180,HD10", "SS,FP1,AR45.0050,HD141.42", "SS,FP1,AR45.0050")
+  expect reduced(square("100", check) + pin).at("pin") == (0, 50)
+}
+
+// The crew runs `earlier` on point 4, leaves for a spur, and comes back to close the square. Its
+// angles miss by 55 seconds, which is too much for the loop, but not for a check shot.
+fn square_after_a_visit(earlier: Str) -> Text {
+  square("100", "OC,OP4\nBK,BP3\nTR,FP5,AR200,HD30\n{earlier}\nOC,OP5\nBK,BP4")
+    + "OC,OP1\nBK,BP4\nTR,FPA,AR0.0055"
+}
+
+test "a check shot along the closing leg doesn't hide the loop's error in angle" {
+  survey = reduced(square_after_a_visit(each("", "SS,FP1,AR90,HD100", "SS,FP1,AR90")))
+  expect survey.verdicts() == [false] and survey.outcomes[0].balance?.error == 55
+}
