@@ -375,6 +375,24 @@ test "a point is marked if a leg of an unadjusted loop has any effect on it" {
   }
 }
 
+test "a survey has the same points and loop errors without its check shots" {
+  raw = wander(even_moves(u64(each(0..500))), 0.2).0
+  has_distances = each(true, false)
+  var checked = "", unchecked = "", located: List<Text> = ["FP0", "FP1"]
+  for line in raw.lines() {
+    target = line.split(',').list()[1]
+    is_check = line.starts_with("SS") and located.has(target)
+    checked += "{if is_check and not has_distances { line.cut_text(",ZE").0 } else { line }}\n"
+    if not is_check { unchecked += "{line}\n" }
+    if line.contains(",SD") { located.push_unique(target) }
+  }
+
+  (found, expected) = (reduction.reduce(checked, Limits {}), reduction.reduce(unchecked, Limits {}))
+  expect point_file.text(found) == point_file.text(expected)
+  expect found.outcomes.map(each => (each.error, each.balance?.error, each.is_adjusted))
+    == expected.outcomes.map(each => (each.error, each.balance?.error, each.is_adjusted))
+}
+
 const example: [u8] = embed "../examples/elm.rw5"
 
 test "a damaged file is reduced or refused, and never crashes" (damage: [(u16, u8?); 2]) {
