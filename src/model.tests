@@ -184,6 +184,7 @@ data Sight {
   distance: F64,
   rise: F64,
   is_new_side_shot: Bool,
+  is_check_shot: Bool,
 }
 
 // Returns the raw file, and its sightings.
@@ -222,6 +223,7 @@ fn wander(moves: [Move], slip_scale: F64) -> (Text, List<Sight>) {
       distance,
       rise,
       is_new_side_shot: is_new and move.kind == :side,
+      is_check_shot: not is_new and move.kind == :side,
     })
   }
 
@@ -287,7 +289,7 @@ fn final_backsights(sights: [Sight], reduced: reduction.Reduction) -> List<F64> 
       }
     )
 
-    if to != back and not lines.has((from, to)) {
+    if to != back and not sight.is_check_shot and not lines.has((from, to)) {
       lines[(from, to)] = F64(reduced.rays[index].azimuth) / 3600.0
       lines[(to, from)] = lines[(from, to)] + 180.0
     }

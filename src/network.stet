@@ -222,6 +222,11 @@ fn Builder.add_course(edit self, take course: Course) {
   index = @courses.size
   out: Line = (course.station, course.shot.target)
   back: Line = (course.shot.target, course.station)
+  if @gives_direction(course) {
+    @directions[out] = :along(index, false)
+    @directions[back] = :along(index, true)
+  }
+
   if course.role is :locates {
     @points[course.shot.target] = Point {
       source: :end_of(index),
@@ -234,10 +239,12 @@ fn Builder.add_course(edit self, take course: Course) {
     @legs.add(back)
   }
 
-  if not course.is_to_backsight and not @directions.has(out) {
-    @directions[out] = :along(index, false)
-    @directions[back] = :along(index, true)
-  }
-
   @courses.push(course)
+}
+
+// Whether later setups take this line's azimuth from this course.
+fn Builder.gives_direction(self, course: Course) -> Bool {
+  is_only_a_check = course.shot.purpose == :side and @points.has(course.shot.target)
+  if course.is_to_backsight or is_only_a_check { return false }
+  not @directions.has((course.station, course.shot.target))
 }
