@@ -186,3 +186,10 @@ test "a check shot along the closing leg doesn't hide the loop's error in angle"
   survey = reduced(square_after_a_visit(each("", "SS,FP1,AR90,HD100", "SS,FP1,AR90")))
   expect survey.verdicts() == [false] and survey.outcomes[0].balance?.error == 55
 }
+
+test "an earlier pointing along the closing leg isn't taken for the closing angle" {
+  pointing = each("TR,FP1,AR90", "BK,BP5\nTR,FP1,AR250")
+  survey = reduced(square_after_a_visit(pointing))
+  expect survey.verdicts() == [false]
+  expect survey.outcomes[0].balance is some(found) and found.error == 55 and found.angle_count == 5
+}
