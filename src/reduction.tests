@@ -1,4 +1,5 @@
 import ./geometry { Length }
+import ./model
 import ./surveys { square }
 
 fn reduced(raw: Str) -> Reduction { reduce(raw, Limits {}) }
@@ -193,3 +194,32 @@ test "an earlier pointing along the closing leg isn't taken for the closing angl
   expect survey.verdicts() == [false]
   expect survey.outcomes[0].balance is some(found) and found.error == 55 and found.angle_count == 5
 }
+
+type Slip = Int where -20 <= it <= 20
+
+// Each station may have had an earlier visit, on which the crew only pointed along the next leg.
+test "pointing along any legs beforehand changes neither a loop's errors nor its points" (
+  stations: [(Slip, Slip?); 4],
+  is_side_shot: Bool,
+) {
+  var plain = "SP,PN0,N 0,E 0\n", visited = copy plain
+  for i, (slip, earlier_slip) in stations {
+    setup = "OC,OP{i}\nBK,BP{if i == 0 { "A,BS0" } else { "{i - 1}" }}\n"
+    if earlier_slip is some(earlier) {
+      kind = if is_side_shot { "SS" } else { "TR" }
+      visited += "{setup}{kind},FP{(i + 1) % 4},AR{right_angle(earlier)}\nBK,BS0\n"
+    }
+
+    leg = "{setup}TR,FP{(i + 1) % 4},AR{right_angle(slip)},HD100\n"
+    plain += leg
+    visited += leg
+  }
+
+  closing = "OC,OP0\nBK,BP3\nTR,FPA,AR0.0020"
+  (found, expected) = (reduced(visited + closing), reduced(plain + closing))
+  expect found.verdicts() == expected.verdicts()
+  expect found.outcomes[0].balance?.error == expected.outcomes[0].balance?.error
+  expect ["1", "2", "3"].all(name => found.at(name) == expected.at(name))
+}
+
+fn right_angle(slip: Slip) -> Text { model.packed(90.0 + F64(slip) / 3600.0) }
