@@ -49,7 +49,8 @@
 - An OC line's coordinates are ignored if the point is control, or has had a distance measured to it.
 - A backsight's azimuth is the first of these that exists: between two control points, first given or
   measured along that line, between computed positions, or the BK line's BS. A side shot to a point
-  that's already located doesn't count as measuring its line.
+  that's already located doesn't count as measuring its line, and a leg takes over from an earlier
+  pointing along it from the same station.
 - Loops are adjusted and numbered in the order that they began. A later loop never moves an earlier
   one's legs, even if that was left unadjusted, and its limits go by the legs and angles that are left.
 - A loop that hangs from an unadjusted one, or closes on it, can still be adjusted, and its points are

@@ -116,8 +116,9 @@ fn find_closing_angles(courses: [Course]) -> Map<Size, Size> {
     if course.shot.purpose != :traverse or course.is_to_backsight { continue }
     known = course.known_direction else continue
 
-    // The leg may run along such a line itself, as when it returns from the first backsight.
-    if is_known_before(known, index) { found[index] = index }
+    // The leg may run along such a line itself, as when it returns from the first backsight. But
+    // an earlier sighting from its own station says nothing about the angles at the others.
+    if is_known_before(known, index) and known is not :along(_, false) { found[index] = index }
 
     // Or the crew sets up at its far end, and turns the angle from it or to it.
     for (leg_line, other_line) in [(course.backsight, known), (known, course.backsight)] {

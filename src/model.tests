@@ -270,10 +270,12 @@ test "however loops overlap, control stays put and side shots keep their distanc
 }
 
 // Each sighting's final backsight azimuth, by the order of preference in NOTES.md. It takes from
-// the program only the final points, and the final azimuth of a line that was measured earlier.
+// the program only the final points, which sightings are legs, and the final azimuth of a line that
+// was measured earlier.
 fn final_backsights(sights: [Sight], reduced: reduction.Reduction) -> List<F64> {
   points = unrounded_points(reduced)
   var lines = Map<(Int, Int), F64>(), located: List<Int> = [0, 1], backsights = List<F64>()
+  var sighted = Set<(Int, Int)>()
   for index, sight in sights {
     (from, back, to) = (sight.station, sight.backsight, sight.target)
     if not located.has(back) and not lines.has((from, back)) {
@@ -289,7 +291,10 @@ fn final_backsights(sights: [Sight], reduced: reduction.Reduction) -> List<F64> 
       }
     )
 
-    if to != back and not sight.is_check_shot and not lines.has((from, to)) {
+    is_leg = reduced.network.courses[index].role is :locates | :closes(_)
+    is_preferred = not lines.has((from, to)) or (is_leg and sighted.has((from, to)))
+    if to != back and not sight.is_check_shot and is_preferred {
+      sighted.add((from, to))
       lines[(from, to)] = F64(reduced.rays[index].azimuth) / 3600.0
       lines[(to, from)] = lines[(from, to)] + 180.0
     }

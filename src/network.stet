@@ -143,7 +143,7 @@ type Line = (Text, Text)
 type Builder {
   points: Map<Text, Point> = Map(),
   courses: List<Course> = [],
-  directions: Map<Line, Direction> = Map(),  // the first one found for each line, both ways
+  directions: Map<Line, Direction> = Map(),  // of each line that has one, both ways
   legs: Set<Line> = Set(),  // the lines that locate a point or close a loop, both ways
 }
   claim is_ordered(@courses) and is_linked(@points, @courses)
@@ -246,5 +246,8 @@ fn Builder.add_course(edit self, take course: Course) {
 fn Builder.gives_direction(self, course: Course) -> Bool {
   is_only_a_check = course.shot.purpose == :side and @points.has(course.shot.target)
   if course.is_to_backsight or is_only_a_check { return false }
-  not @directions.has((course.station, course.shot.target))
+  earlier = @directions.get((course.station, course.shot.target)) else return true
+
+  // A leg takes over from a mere pointing along it, so that a loop's angles run through its legs.
+  course.role is :locates | :closes(_) and earlier is :along(_, false)
 }
