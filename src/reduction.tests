@@ -223,3 +223,15 @@ test "pointing along any legs beforehand changes neither a loop's errors nor its
 }
 
 fn right_angle(slip: Slip) -> Text { model.packed(90.0 + F64(slip) / 3600.0) }
+
+test "a closing angle is checked even if it's a leg of an earlier loop" {
+  // From 3 the crew points at 4, runs a triangle, and closes its angles with the square's next leg.
+  (closing, is_allowed) = each(("216.530163", false), ("216.525163", true))
+  triangle = "TR,FP4,AR90\nTR,FPx,AR180,HD30\nOC,OPx\nBK,BP3\nTR,FPy,AR270,HD40\nOC,OPy\nBK,BPx\n"
+    + "TR,FP3,AR323.074837,HD50\nOC,OP3\nBK,BPy\nTR,FP4,AR{closing},"
+  survey = reduced(square("100").replace("TR,FP4,AR90,", triangle))
+  expect survey.verdicts() == [true, is_allowed]
+  expect survey.outcomes[1].balance is some(found)
+    and found.angle_count == 5
+    and found.error == if is_allowed { 40 } else { 50 }
+}
