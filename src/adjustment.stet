@@ -126,7 +126,7 @@ spec fn has_own_errors(outcome: Outcome, courses: [Course], fixes: [Fix]) -> Boo
   (any found: List<Ray> {
     rays.follow(found, courses, fixes)
       and is_miss(outcome.measured_error, outcome.circuit, found)
-      and balancing.is_checked(outcome.balance, outcome.circuit, courses, fixes, found)
+      and balancing.is_checked(outcome.balance, outcome.circuit, courses, found)
   })
     and any trial: List<Fix> {
       layout.are_pinned(fixes, trial, outcome.balance?.bearings else [], true)
@@ -298,7 +298,7 @@ fn judge(edit laid: Layout, limits: Limits, take circuit: Loop) -> Outcome {
   laid.pin(bearings, is_balanced: true)
   laid.trace_through(circuit.closing_leg)
   error = closing_error(laid.traced, circuit)
-  prove balancing.is_checked(balance, circuit, courses, before, found)
+  prove balancing.is_checked(balance, circuit, courses, found)
     and is_miss(measured_error, circuit, found)
   prove rays.follow(found, courses, before)
   prove layout.are_pinned(before, laid.fixes, bearings, true)

@@ -27,7 +27,7 @@ pub fn balance(
       and found.angle_count == found.bearings.size
   }
 
-  claim if succeeds { is_checked(result, circuit, courses, fixes, traced) }
+  claim if succeeds { is_checked(result, circuit, courses, traced) }
 
   // It turns no side shot, and no course that an earlier loop has settled.
   claim if succeeds and result is some(found) {
@@ -61,17 +61,9 @@ pub fn balance(
 }
 
 // Whether the error is the turn from the known line to the same line as it was measured. A closing
-// angle only goes unchecked if an earlier loop has used it, or the line's two ends are in one
-// place.
-pub spec fn is_checked(
-  found: Balance?,
-  circuit: Loop,
-  courses: [Course],
-  fixes: [Fix],
-  traced: [Ray],
-) -> Bool {
+// angle only goes unchecked if the line's two ends are in one place.
+pub spec fn is_checked(found: Balance?, circuit: Loop, courses: [Course], traced: [Ray]) -> Bool {
   last = circuit.closing_angle else return found is none
-  if fixes.get(last)?.azimuth is not none { return found is none }
   known = courses.get(last)?.known_direction else return false
   expected = rays.heading(traced, known) else return found is none
   found is some(balance)
