@@ -14,7 +14,8 @@ pub fn Bearing.azimuth(self, is_balanced: Bool) -> Angle {
   if is_balanced { @balanced } else { @measured }
 }
 
-// Returns none if the loop has no closing angle, or an earlier loop has used it.
+// Returns none if the loop has no closing angle. If an earlier loop holds that angle's course, the
+// error can't be spread, so it's only judged, and there are no bearings.
 pub fn balance(
   courses: [Course],
   limits: Limits,
@@ -24,7 +25,9 @@ pub fn balance(
 ) -> Balance? {
   claim if succeeds and result is some(found) {
     found.is_allowed == closure.is_aligned(found.error, found.angle_count, limits.angle)
-      and found.angle_count == found.bearings.size
+      and circuit.closing_angle is some(closing)
+      and found.bearings.size
+        == if fixes.get(closing)?.azimuth is none { found.angle_count } else { 0 }
   }
 
   claim if succeeds { is_checked(result, circuit, courses, traced) }
@@ -38,19 +41,17 @@ pub fn balance(
   }
 
   last = try circuit.closing_angle
-  if fixes[last].azimuth is not none { return none }
   known = courses[last].known_direction else panic("a closing angle ends on a known line")
   expected = try rays.azimuth_of(traced, known)
   error = angles.turn_between(expected, traced[last].azimuth)
 
-  path = loops.circuit(
-    last,
-    unsettled_course(known, fixes),
-    course => unsettled_course(courses[course].backsight, fixes),
-  )
+  if fixes[last].azimuth is not none {
+    angle_count = angles_between(known, last, courses, line => line.course()).size
+    is_allowed = closure.balance_angles(limits, error, angle_count) is not none
+    return Balance { angle_count, error, is_allowed, bearings: [] }
+  }
 
-  // A side shot takes no share, and is left to follow its backsight.
-  free = path.filter(step => courses[step.course].shot.purpose != :side)
+  free = angles_between(known, last, courses, line => unsettled_course(line, fixes))
   shares = closure.balance_angles(limits, error, free.size)
   Balance {
     angle_count: free.size,
@@ -77,6 +78,20 @@ pub spec fn is_loose(course: Int, courses: [Course], fixes: [Fix]) -> Bool {
     and found.shot.purpose != :side
     and fixes.get(course) is some(fix)
     and fix.azimuth is none
+}
+
+// The angles that lead from a known line to the course `last`. They are followed back for as long
+// as `source` finds the course that a line's azimuth came from.
+fn angles_between(
+  known: Direction,
+  last: Size,
+  courses: [Course],
+  source: fn(Direction) -> Size?,
+) -> List<Step> {
+  path = loops.circuit(last, source(known), course => source(courses[course].backsight))
+
+  // A side shot takes no share, and is left to follow its backsight.
+  path.filter(step => courses[step.course].shot.purpose != :side)
 }
 
 // The chain of angles stops at a settled azimuth, as it does at a given one.

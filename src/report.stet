@@ -109,7 +109,7 @@ fn loop_section(number: Int, outcome: Outcome, courses: [Course], limits: Limits
 
   if outcome.balance is some(balance) {
     rows.push(["Angle error", angle_error(balance, limits)])
-    if balance.is_allowed {
+    if balance.is_allowed and not balance.bearings.is_empty() {
       rows.push(["Before balancing", position_error(outcome.measured_error, outcome.length)])
     }
   } else {
