@@ -235,3 +235,11 @@ test "a closing angle is checked even if it's a leg of an earlier loop" {
     and found.angle_count == 5
     and found.error == if is_allowed { 40 } else { 50 }
 }
+
+test "a backsight across the loop doesn't make the angle that only orients it take a share" {
+  raw = square("100")
+    .replace("BK,BP2\nTR,FP4,AR90", "BK,BP1\nTR,FP4,AR45.0009")
+    .replace("FP1,AR90", "FP1,AR90.0009")
+  survey = reduced(raw + "OC,OP1\nBK,BP4\nTR,FP2,AR90.0009")
+  expect survey.verdicts() == [true] and survey.is_true_square()
+}
