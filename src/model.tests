@@ -1,6 +1,8 @@
 // Whole raw files, generated and checked against two plain models: the textbook's reduction of one
 // loop, and the true positions that the sightings were made from. Neither calls the program's code.
 import random
+import ./angles
+import ./balancing
 import ./closure { Limits }
 import ./geometry
 import ./point_file
@@ -398,6 +400,31 @@ test "a survey has the same points and loop errors without its check shots" {
   expect point_file.text(found) == point_file.text(expected)
   expect found.outcomes.map(each => (each.error, each.balance?.error, each.is_adjusted))
     == expected.outcomes.map(each => (each.error, each.balance?.error, each.is_adjusted))
+}
+
+test "balancing changes each of a loop's angles by an equal share, and closes them" {
+  reduced = reduction.reduce(wander(even_moves(u64(each(0..1000))), 0.2).0, Limits {})
+  courses = reduced.network.courses
+  for outcome in reduced.outcomes {
+    // Each loop is tried as if it came first.
+    var fixes = List.filled(courses.size, rays.Fix {})
+    balance = balancing.balance(courses, Limits {}, outcome.circuit, fixes, reduced.unadjusted_rays)
+      else continue
+    if not balance.is_allowed { continue }
+    for bearing in balance.bearings { fixes[bearing.course].azimuth = bearing.balanced }
+    laid = rays.trace(courses, fixes)
+    share = F64(balance.error.abs()) / F64(balance.angle_count)
+    for bearing in balance.bearings {
+      course = courses[bearing.course]
+      backsight = rays.azimuth_of(laid, course.backsight) else panic("the marks are apart")
+      change = angles.turn_between(course.shot.angle, angles.wrap(bearing.balanced - backsight))
+      expect F64(change.abs()).is_near(share, 0.000002)
+    }
+
+    last = outcome.circuit.closing_angle else panic("it has a balance")
+    known = courses[last].known_direction else panic("it's a closing angle")
+    expect rays.azimuth_of(laid, known) == laid[last].azimuth
+  }
 }
 
 const example: [u8] = embed "../examples/elm.rw5"
