@@ -53,6 +53,8 @@
   pointing along it from the same station.
 - Loops are adjusted and numbered in the order that they began. A later loop never moves an earlier
   one's legs, even if that was left unadjusted, and its limits go by the legs and angles that are left.
+- If one of a loop's backsights comes from computed positions, the angles taken up to the locating of
+  its two ends take no share, and don't count toward the limit.
 - If an earlier loop has settled a loop's closing angle, the error in angle is judged over all of its
   angles, but isn't spread.
 - A loop that hangs from an unadjusted one, or closes on it, can still be adjusted, and its points are

@@ -90,8 +90,18 @@ fn angles_between(
 ) -> List<Step> {
   path = loops.circuit(last, source(known), course => source(courses[course].backsight))
 
+  // Turning a course that leads to a computed backsight would swing that backsight too.
+  first = path.map(step => first_course_after(courses[step.course].backsight)).max()
+    else panic("the path has its last course")
+
   // A side shot takes no share, and is left to follow its backsight.
-  path.filter(step => courses[step.course].shot.purpose != :side)
+  path.filter(step => step.course >= first and courses[step.course].shot.purpose != :side)
+}
+
+// For an azimuth from positions, the first course that comes after both of them were located.
+fn first_course_after(direction: Direction) -> Int {
+  :between(from, to) = direction else return 0
+  max(from.course() else -1, to.course() else -1) + 1
 }
 
 // The chain of angles stops at a settled azimuth, as it does at a given one.
