@@ -52,3 +52,14 @@ test "so is a loop that's adjusted to fit an unadjusted one, and what stands on 
     + "TR,FP3,AR180,HD70.715"
   expect reviewed(square("101") + tie).in_doubt[4..] == [true, false, true, true]
 }
+
+test "so is a side shot that's a leg of the loop, since the blunder may be there" {
+  raw = square("100").replace("TR,FP2,AR90,HD100", "SS,FP2,AR90,HD110")
+  expect reviewed(raw + "OC,OP2\nBK,BP1\nSS,FPs,AR10,HD5").in_doubt == List.filled(5, true)
+}
+
+test "so is what's oriented by one of its angles, if they are what missed" {
+  (closing, is_in_doubt) = each(("1", true), ("0", false))
+  raw = square("101").replace("TR,FP2,", "TR,FPspire,AR0\nBK,BPspire\nSS,FPs,AR10,HD5\nTR,FP2,")
+  expect reviewed(raw + "OC,OP1\nBK,BP4\nTR,FPA,AR{closing}").in_doubt[1] == is_in_doubt
+}
