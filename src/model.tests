@@ -427,6 +427,29 @@ test "balancing changes each of a loop's angles by an equal share, and closes th
   }
 }
 
+test "wherever a blunder is in a loop, every point that it puts wrong is marked" {
+  exact = even_moves(u64(each(0..100))).map(move => Move { ..move, slip: 0 })
+  for course, sight in wander(exact, 0.0).1 {
+    var moves = copy exact
+    moves[sight.move].slip = 40
+    reduced = reduction.reduce(wander(moves, 100.0).0, Limits {})
+    is_caught = reduced.outcomes.any(outcome => {
+      is_leg = outcome.circuit.legs.any(leg => leg.course == course)
+      is_angle = outcome.balance is some(balance)
+        and balance.bearings.any(bearing => bearing.course == course)
+      not outcome.is_adjusted and (is_leg or is_angle)
+    })
+
+    if not is_caught { continue }
+    in_doubt = review.review(reduced, Tolerance {}).in_doubt
+    for name, spot in unrounded_points(reduced) {
+      located_by = reduced.network.points[name].source.course() else continue
+      truth = true_spot(name.to_int() else panic("marks are numbered"))
+      expect in_doubt[located_by] or spot.is_near(truth, 0.0002)
+    }
+  }
+}
+
 const example: [u8] = embed "../examples/elm.rw5"
 
 test "a damaged file is reduced or refused, and never crashes" (damage: [(u16, u8?); 2]) {
