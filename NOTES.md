@@ -57,6 +57,8 @@
   its two ends take no share, and don't count toward the limit.
 - If an earlier loop has settled a loop's closing angle, the error in angle is judged over all of its
   angles, but isn't spread.
+- A point rests on an unadjusted loop if it depends on one of its legs, even a side shot, or on one of
+  its angles when those miss. A leg that it holds fixed doesn't count if an adjusted loop has it too.
 - A loop that hangs from an unadjusted one, or closes on it, can still be adjusted, and its points are
   still marked.
 - Coordinates may be up to 1,000,000,000 either way, distances and heights up to 100,000, and the scale

@@ -132,9 +132,7 @@ fn uses_rise(reduced: Reduction, index: Size) -> Bool {
 // of an adjusted loop to all that the loop moved. Those may be earlier ones, so one pass won't do.
 fn find_doubts(reduced: Reduction) -> List<Bool> {
   courses = reduced.network.courses
-  var pending = reduced.outcomes
-    .filter(outcome => not outcome.is_adjusted)
-    .flat_map(outcome => outcome.free_legs.map(leg => leg.course))
+  var pending = suspects(reduced.outcomes)
   if pending.is_empty() { return List.filled(courses.size, false) }
 
   // The courses are numbered first, and then the loops.
@@ -159,6 +157,26 @@ fn find_doubts(reduced: Reduction) -> List<Bool> {
 
   in_doubt.truncate(courses.size)
   in_doubt
+}
+
+// The courses where an unadjusted loop's blunder may be. A leg that it holds fixed is cleared only
+// if an adjusted loop runs through it too.
+fn suspects(outcomes: [Outcome]) -> List<Size> {
+  var cleared = Set<Size>(), found = List<Size>()
+  for outcome in outcomes {
+    if outcome.is_adjusted { cleared.extend(outcome.circuit.legs.map(leg => leg.course)) }
+  }
+
+  for outcome in outcomes {
+    if outcome.is_adjusted { continue }
+    found += outcome.free_legs.map(leg => leg.course)
+    found += outcome.circuit.legs.map(leg => leg.course).filter(leg => not cleared.has(leg))
+    if outcome.balance is some(balance) and not balance.is_allowed {
+      found += balance.bearings.map(bearing => bearing.course)
+    }
+  }
+
+  found
 }
 
 // The course that the loop's angles were balanced against, if they were and it's a measured one.
