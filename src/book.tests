@@ -77,3 +77,17 @@ test "lines that don't fit their place are refused" {
   expect refusal("SP,PN1,N 0,E 0\nSP,PN1,N 0,E 1")
     == "2: point 1 was already stored with other coordinates"
 }
+
+test "a position or an azimuth that's typed in twice has to be the same" {
+  expect refusal(start + "BK,BPA,BS100")
+    == "3: the line from 1 to A was already given another azimuth"
+  expect refusal(start + "OC,OP1,{each("N 5000,E 0,EL10", "N 0,E 1", "N 0,E 0,EL11")}")
+    == "3: point 1 was already occupied with other coordinates"
+  expect refusal(start + each(start, "OC,OP1,N 0,E 0", "BK,BPA", "BK,BPB,BS100")) == "accepted"
+}
+
+test "but once a point has been measured, the collector may fill in its own figures" {
+  expect refusal(start + "BD,FPA,AR0,HD5\nBK,BPA,BS0.0001") == "accepted"
+  expect refusal(start + "TR,FP2,AR0,HD5\nOC,OP2\nBK,BP1\nTR,FP1,AR0,HD5.01\nOC,OP1,N -0.01,E 0")
+    == "accepted"
+}
