@@ -126,3 +126,31 @@ test "the report says which reading wasn't used, and why" {
 
     """)
 }
+
+test "every figure that the crew typed counts, however often and wherever it's repeated" {
+  typed = ["OC,OP1,N 10,E 20,EL30", "BK,BPA,BS40"]
+  between = each(
+    "",
+    "SS,FP2,AR5,ZE89,SD9",
+    "BK,BPB,BS7\nSS,FP2,AR5,ZE89,SD9",
+    "TR,FP2,AR5,ZE89,SD9\nOC,OP2\nBK,BP1\nBD,FP1,AR0\nSS,FP4,AR5,HD9",
+  )
+  lines: List<Text> = [
+    "LS,HI1,HR1",
+    typed[0],
+    typed[1],
+    between,
+    typed[0],
+    typed[1],
+    "SS,FP3,AR50,ZE89,SD9",
+  ]
+  output = written(lines.join("\n"))
+  for index in [1, 2, 4, 5] {
+    for code in ["N ", "E ", "EL", "BS"] {
+      if not lines[index].contains(",{code}") { continue }
+      var changed = copy lines
+      changed[index] = nudged(lines[index], code)
+      expect (written(changed.join("\n")) catch _ { "refused" }) != output
+    }
+  }
+}
