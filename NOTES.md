@@ -46,7 +46,9 @@
   after its BK line, are listed in the report under NOT USED. They don't change the exit code.
 - A point has no elevation unless its station has one, and the sighting has a zenith, HI and HR.
 - An SP point is control wherever its line stands. Storing it again with other coordinates is refused.
-- An OC line's coordinates are ignored if the point is control, or has had a distance measured to it.
+- An OC line's coordinates are ignored if the point has an SP line, or has had a distance measured to
+  it. Otherwise they have to agree with its first ones, though EL may be left out.
+- While a backsight has no position, a second, different BS to it from the same station is refused.
 - A backsight's azimuth is the first of these that exists: between two control points, first given or
   measured along that line, between computed positions, or the BK line's BS. A side shot to a point
   that's already located doesn't count as measuring its line, and a leg takes over from an earlier

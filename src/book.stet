@@ -191,7 +191,9 @@ type Reader {
   controls: Map<Text, Control>,
   setups: List<Setup> = [],
   unused: List<Unused> = [],
-  ranged: Set<Text> = Set(),  // the points that a distance has been measured to
+  ranged: Set<Text> = Set(),                   // the points that a distance has been measured to
+  assumed: Set<Text> = Set(),                  // the control points that an OC line gave
+  azimuths: Map<(Text, Text), Angle> = Map(),  // from a station to a backsight with no position
   station: Text? = none,
   round: Round? = none,
   unit: Unit? = none,
@@ -225,7 +227,7 @@ fn Reader.add(edit self, line: Int, record: Record) {
   match record {
     :mode(mode) => @set_mode(line, mode)
     :stored_point(_) => {}
-    :occupy(point) => @occupy(point)
+    :occupy(point) => @occupy(line, point)
     :backsight(backsight) => @begin_round(line, backsight)
     :heights(heights) => {
       @instrument_height = heights.instrument else @instrument_height
@@ -246,15 +248,21 @@ fn Reader.set_mode(edit self, line: Int, mode: records.Mode) {
   if @corrects_curvature and @unit is none { fail refused(line, "EC1 needs a unit, given by UN") }
 }
 
-fn Reader.occupy(edit self, point: Point) {
+fn Reader.occupy(edit self, line: Int, point: Point) {
   @end_round()
   @station = point.name
 
   // For a point that's already known, the collector only repeats its own unadjusted coordinates.
-  if point.position is some(position)
-      and not @controls.has(point.name)
-      and not @ranged.has(point.name) {
+  position = point.position else return
+  if @ranged.has(point.name) { return }
+  first = @controls.get(point.name)?.position else {
     @controls[point.name] = Control { position, description: point.description }
+    @assumed.add(point.name)
+    return
+  }
+
+  if @assumed.has(point.name) and first != Vector { ..position, up: position.up else first.up } {
+    fail refused(line, "point {point.name} was already occupied with other coordinates")
   }
 }
 
@@ -262,10 +270,22 @@ fn Reader.begin_round(edit self, line: Int, backsight: Backsight) {
   @end_round()
   station = @checked_station(line, backsight.station)
   if backsight.target == station { fail refused(line, "a station can't be its own backsight") }
+  @note_azimuth(line, station, backsight)
 
   setup = Setup { line, station, backsight: backsight.target, azimuth: backsight.azimuth }
   if not (@setups.last() is some(last) and last.is_continued_by(setup)) { @setups.push(setup) }
   @round = Round { circle: backsight.circle else 0 }
+}
+
+// A collector can't compute the azimuth to a point with no position, so the crew typed it. If they
+// typed two, there's no telling which is right.
+fn Reader.note_azimuth(edit self, line: Int, station: Text, backsight: Backsight) {
+  target = backsight.target else return
+  azimuth = backsight.azimuth else return
+  if @controls.has(target) or @ranged.has(target) { return }
+  if @azimuths.get_or_insert((station, target), azimuth) != azimuth {
+    fail refused(line, "the line from {station} to {target} was already given another azimuth")
+  }
 }
 
 // A crew takes another round by repeating the BK line, usually with the circle advanced.

@@ -13,7 +13,8 @@ test "a setup takes the best direction there is, whatever its BS says" {
   expect backsight_of("BK,BP2,BS77") == :along(0, false)
   expect backsight_of("OC,OP2\nBK,BP1,BS77") == :along(0, true)
   expect backsight_of("OC,OP2\nBK,BP9,BS77") == :between(:end_of(0), monument)
-  expect backsight_of("BK,BP2\nBK,BPA,BS77") == :given(36_000)
+  expect backsight_of("BK,BP2\nBK,BPA") == :given(36_000)
+  expect backsight_of("BD,FPA,AR0,HD5\nBK,BP2\nBK,BPA,BS77") == :given(36_000)
   expect backsight_of("BK,BPB,BS1") == :given(3600)
   expect backsight_of("BK,BS1") == :given(3600)
 }
