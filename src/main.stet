@@ -67,7 +67,18 @@ fn run(options: Options) -> u8 {
       and result == if report.is_all_allowed(reduced, found) { 0 } else { 1 }
   }
 
-  // What goes to the point file is the text of the raw file's own reduction.
+  // The loops and the checks are judged by the limits that the user gave.
+  claim before reduction.reduce(_, limits, _) {
+    limits.ratio == options.ratio
+      and limits.height_ratio == options.height_ratio
+      and limits.angle == options.angle
+  }
+
+  claim before review.review(_, tolerance) {
+    tolerance.angle == options.angle_spread and tolerance.distance == options.distance_spread
+  }
+
+  // What goes to the point file is the text of that reduction.
   claim if succeeds {
     last reduction.reduce(_, _, _) returned reduced and any write(path, text) returned _ {
       path == options.points.path() and text == point_file.text(reduced)
