@@ -14,7 +14,21 @@
   that comes from computed positions does. Is that the right rule to give way?
 - **Does a side shot turn with its station, as well as move?** It does when a loop's angles are
   balanced, since it keeps its angle from the backsight, and when its backsight's azimuth comes from
-  adjusted coordinates. Otherwise it moves by exactly as much as its station.
+  adjusted coordinates. Otherwise it moves by exactly as much as its station. So a shot aimed at its
+  backsight can miss that point's final coordinates by the leg's share of the error. The alternative
+  is to orient every setup again from the adjusted coordinates.
+- **Should a traverse take over a point that a side shot located first?** Today the first distance
+  locates it. So a rough side shot to a later station splits a good loop in two, and can put both
+  outside the limit. The alternative is to treat the side shot as a check, which moves it apart from
+  its station.
+- **Should an OC line's coordinates be compared with the measured ones?** They are taken for the
+  collector's own, and ignored however far off they are, as is a BS along a line that's known. So a
+  monument has to be on an SP line for a traverse to close on it. The alternative is a warning.
+- **Should heights be carried through control that has no elevation?** Today they stop there, so the
+  points beyond it have none. The alternative is to give it the elevation that was measured.
+- **Which backsight reading does a sighting in one face use?** Today it's the mean of both faces, so
+  half of their difference stays in the angle: 20 seconds is 0.1 in 1,000. The alternative is the
+  reading in its own face.
 
 ## Rules that must always hold
 

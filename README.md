@@ -50,7 +50,8 @@ and `90.6` is refused.
 ## How loops are adjusted
 
 A loop closes when a traverse sighting reaches a point that's already located: its own start, other
-control, or another station. A side shot to such a point is only a check, and moves nothing.
+control, or another station. A side shot to such a point is only a check, and moves nothing. A
+traverse sighting closes no loop if it's to the backsight, along a leg, or from control to control.
 
 If the crew then sets up on that point and takes a traverse sighting along a known line, that's the
 closing angle, and its error is shared equally among the angles. The error in position and height is
@@ -69,14 +70,17 @@ tested, on damaged files.
 - A shot is the average of all of its setup's sightings of that target, in angle, distance and rise.
   The angle is taken the short way from the first reading, and lies among the readings.
 
-Only tested: splitting a line into fields, reading other numbers, and reducing a sighting for its
-face, backsight reading, slope, scale and curvature.
+Only tested: splitting a line into fields, reading other numbers, which lines are side shots, which
+setup a sighting belongs to, and reducing it for its face, backsight reading, slope, scale and
+curvature.
 
 **Loops**
 
 - Every closing leg gets a verdict. Its loop is adjusted just when its errors in angle, position and
-  height are all within their limits. Those errors are measured on the survey as the earlier loops
-  left it, and the last two with the loop's angles balanced.
+  height are all within the options' limits. Those errors are measured on the survey as the earlier
+  loops left it, and the last two with the loop's angles balanced.
+- A closing angle that was found is checked, even if an earlier loop has settled it, unless its known
+  line has both ends in one place.
 - In the final coordinates, an adjusted loop closes exactly, however loops overlap. Each leg that
   takes a share takes one in proportion to its length, and no more than the ratio allows for that
   length, both to within a millionth of a unit. The shares of an error in angle are equal, to within a
@@ -94,8 +98,10 @@ shots, marking the points that rest on an unadjusted loop, and the text of the r
 
 - Every shot starts from the final position of the point that it names as its station.
 - A side shot ends at its measured distance and rise from there, and at its measured angle from the
-  final backsight. The angle isn't promised for a side shot that's a leg of a loop, unless its
-  backsight is a given azimuth, a line of control, or another leg of that loop. NOTES.md says why.
+  backsight's final azimuth. Along a leg, that's the balanced azimuth, which can differ a little from
+  the one between the leg's final coordinates. The angle isn't promised for a side shot that's a leg
+  of a loop, unless its backsight is a given azimuth, a line of control, or another leg of that loop.
+  NOTES.md says why.
 - A spur, or any other shot that's neither a loop's leg nor one of its angles, keeps its measured
   angle, distance and rise.
 - The point file has one row for each point, with its name and its final position.
@@ -103,7 +109,8 @@ shots, marking the points that rest on an unadjusted loop, and the text of the r
   point is at the position read from one of its OC lines. No adjustment moves either kind.
 
 Only tested: the trigonometry, which line a backsight's azimuth comes from, which OC lines give
-control, and rounding a coordinate to four decimals. The proofs take those as they are.
+control, refusing a position or an azimuth that contradicts an earlier one, and rounding a coordinate
+to four decimals. The proofs take those as they are.
 
 **Nothing lost**
 
@@ -114,8 +121,8 @@ control, and rounding a coordinate to four decimals. The proofs take those as th
 
 Only tested: that each number on a line counts. For every kind of sighting, changing its angle, zenith
 or distance either changes the output, or the report says that it wasn't used or locates nothing. The
-report doesn't mention `HI` and `HR` where no height comes of them, or `BS`, `BC` and an OC line's
-coordinates where something better is known.
+report doesn't mention `HI` and `HR` where no height comes of them, `BS` and `BC` where something
+better is known, or an OC line's coordinates for a point that was stored or measured.
 
 Generated surveys are also compared with a textbook reduction, with one bad loop among good ones, and
 with the true positions that they were made from. No file from a real instrument has been tried.
