@@ -74,7 +74,10 @@ fn compare(reduced: Reduction, index: Size, is_closing_angle: Bool) -> Differenc
     )
   }
 
-  if course.role is :closes(_) or is_closing_angle or course.shot.purpose == :backsight {
+  if is_closing_angle or course.shot.purpose == :backsight { return none }
+
+  // Its loop checks a closing leg, but not against an earlier pointing from the same station.
+  if course.role is :closes(_) and course.known_direction is not some(:along(_, false)) {
     return none
   }
 

@@ -63,3 +63,10 @@ test "so is what's oriented by one of its angles, if they are what missed" {
   raw = square("101").replace("TR,FP2,", "TR,FPspire,AR0\nBK,BPspire\nSS,FPs,AR10,HD5\nTR,FP2,")
   expect reviewed(raw + "OC,OP1\nBK,BP4\nTR,FPA,AR{closing}").in_doubt[1] == is_in_doubt
 }
+
+test "a closing leg is compared with its station's earlier pointing along it" {
+  raw = square("100").replace("TR,FP2,", "TR,FP3,AR46\nTR,FP2,")
+  found = reviewed(raw + "OC,OP1\nBK,BPA\nTR,FP3,AR45,HD141.421")
+  expect found.checks.map(check => (check.difference, check.is_allowed))
+    == [(:nothing_to_compare, true), (:direction(-3600), false)]
+}
