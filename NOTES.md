@@ -26,9 +26,6 @@
   monument has to be on an SP line for a traverse to close on it. The alternative is a warning.
 - **Should heights be carried through control that has no elevation?** Today they stop there, so the
   points beyond it have none. The alternative is to give it the elevation that was measured.
-- **Which backsight reading does a sighting in one face use?** Today it's the mean of both faces, so
-  half of their difference stays in the angle: 20 seconds is 0.1 in 1,000. The alternative is the
-  reading in its own face.
 
 ## Rules that must always hold
 
@@ -40,12 +37,16 @@
 5. Every side observation, and every other dependent point, moves with the station that it was taken
    from. A control point never moves.
 6. No observation is dropped in silence, and the raw file is never overwritten.
+7. Where the backsight is read in both faces, a steady difference between the faces moves no point and
+   changes no loop's verdict.
 
 ## Other rules
 
 - Sightings are averaged within one setup. Consecutive BK lines with the same station and backsight
   are rounds of one setup, each with its own circle reading. A later visit's sighting is a check.
 - A crew that advances the circle has to repeat the BK line. A missing BC is zero.
+- Repeated sightings are averaged, and their spread is judged, on their angles from the backsight. The
+  BD and BR readings themselves are compared across both faces, so their spread shows the difference.
 - If a setup has both side and traverse sightings of a point, their average is a traverse sighting.
 - Sightings that disagree are still averaged, and are flagged.
 - A distance back along a leg is a check, and isn't averaged with the forward one.

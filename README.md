@@ -47,6 +47,10 @@ It's the part of the RW5 format shown here. Any other line or field is refused, 
 Angles are DDD.MMSS, with up to six more digits for a fraction of a second. So `90.3` is 90°30′00″,
 and `90.6` is refused.
 
+A round is what follows one BK line. A sighting's angle is turned from the mean of its round's BD or BR
+readings in its own face. If the round has none in that face, those in the other serve, and with
+neither, `BC` does.
+
 ## How loops are adjusted
 
 A loop closes when a traverse sighting reaches a point that's already located: its own start, other

@@ -3,7 +3,7 @@
 import ./aliases { Alias }
 import ./angles { Angle }
 import ./geometry { Length, Vector }
-import ./records { Backsight, Observation, Point, Purpose, Record, Unit }
+import ./records { Backsight, Face, Observation, Point, Purpose, Record, Unit }
 
 pub data Book {
   unit: Unit?,
@@ -27,6 +27,7 @@ pub data Sighting {
   line: Int,
   purpose: Purpose,
   target: Text,
+  face: Face,
   angle: Angle,  // to the right of the backsight
   distance: Length?,
   rise: Length?,             // from the station's mark to the target's
@@ -186,6 +187,36 @@ spec fn are_given(controls: Map<Text, Control>, lines: [(Int, Record)]) -> Bool 
 // The sightings that follow one BK line. Their angles are still circle readings, since the
 // backsight may be read again after them.
 data Round { circle: Angle, sightings: List<Sighting> = [] }
+
+// What the circle read on the backsight, in each face and over both.
+data Zeros { direct: Angle, reversed: Angle, overall: Angle }
+
+// If one face has no reading, the overall mean is the other's.
+fn Round.zeros(self) -> Zeros {
+  readings = @sightings.filter(each => each.purpose == :backsight)
+  overall = mean_angle(readings) else @circle
+  Zeros {
+    direct: mean_angle(readings.filter(each => each.face == :direct)) else overall,
+    reversed: mean_angle(readings.filter(each => each.face == :reversed)) else overall,
+    overall,
+  }
+}
+
+fn mean_angle(readings: [Sighting]) -> Angle? {
+  if readings.is_empty() { none } else { angles.mean(readings.map(each => each.angle)) }
+}
+
+// Turning a sighting in its own face cancels the difference between the faces. The backsight's
+// readings keep that difference, so that the report shows it.
+fn Zeros.angle_to(self, sighting: Sighting) -> Angle {
+  zero = match (sighting.purpose, sighting.face) {
+    (:backsight, _) => @overall
+    (:side | :traverse, :direct) => @direct
+    (:side | :traverse, :reversed) => @reversed
+  }
+
+  angles.wrap(sighting.angle - zero)
+}
 
 type Reader {
   controls: Map<Text, Control>,
@@ -352,6 +383,7 @@ fn Reader.reduce(self, line: Int, observation: Observation) -> Sighting {
     line,
     purpose: observation.purpose,
     target: observation.target,
+    face: observation.face,
     angle: if observation.face == :reversed {
       angles.opposite(observation.circle)
     } else {
@@ -386,9 +418,8 @@ fn Reader.end_round(edit self) {
   claim every line: Int { not (old self).has_seen(line) or has_sighting(@setups, line) }
 
   round = @round.take() else return
-  readings = round.sightings.filter(each => each.purpose == :backsight).map(each => each.angle)
-  zero = if readings.is_empty() { round.circle } else { angles.mean(readings) }
-  if readings.size == round.sightings.size {
+  zeros = round.zeros()
+  if round.sightings.all(each => each.purpose == :backsight) {
     for lone in round.sightings {
       @unused.push(Unused { line: lone.line, reason: :no_foresight })
     }
@@ -396,7 +427,7 @@ fn Reader.end_round(edit self) {
 
   edit setup = @setups[@setups.size - 1]
   for sighting in take round.sightings {
-    angle = angles.wrap(sighting.angle - zero)
+    angle = zeros.angle_to(sighting)
     setup.sightings.push(Sighting { ..sighting, angle })
   }
 }

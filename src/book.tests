@@ -16,9 +16,9 @@ test "angles are taken from the backsight's circle reading" {
   expect angles_of("BK,BPA,BC350\nSS,FP2,AR20") == ["30-00-00.0"]
 }
 
-test "readings of the backsight take the place of BC, and both faces agree" {
+test "readings of the backsight take the place of BC, each for its own face" {
   expect angles_of("BD,FPA,AR0.0002\nFD,FP2,AR30.0003\nFR,FP2,AR210.0009\nBR,FPA,AR180.0006")
-    == ["359-59-58.0", "29-59-59.0", "30-00-05.0", "0-00-02.0"]
+    == ["359-59-58.0", "30-00-01.0", "30-00-03.0", "0-00-02.0"]
 }
 
 test "a repeated backsight line continues the setup, and another one starts a new setup" {
