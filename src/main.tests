@@ -453,3 +453,153 @@ test "the backsight's own readings are still compared across both faces" with sc
     }
   })
 }
+
+test "an OC line that contradicts a measured point is listed" with scenarios {
+  raw = """
+    SP,PN1,N 1000,E 1000,EL100
+    OC,OP1
+    BK,OP1,BPA,BS0.0000,BC0.0000
+    LS,HI5,HR5
+    TR,OP1,FP2,AR90.0000,ZE90.0000,SD400
+    OC,OP2,N 1000,E 1405,EL100
+    BK,OP2,BP1,BC0.0000
+    SS,OP2,FP3,AR90.0000,ZE90.0000,SD50
+    """
+  expected = """
+    FIELD BOOK REDUCTION
+      Raw file  job
+      Unit      not stated
+      Points    3
+      Loops     none, so nothing was adjusted
+
+    NOT USED
+      Line  Reading
+         6  position, which is off by N +0.0000, E +5.0000, EL +0.0000
+
+    CORRECTIONS
+      Point  Located by        Moved N  Moved E  Moved EL
+      1      control
+      2      traverse from 1   +0.0000  +0.0000   +0.0000
+      3      side shot from 2  +0.0000  +0.0000   +0.0000
+
+    """
+  with_raw(raw, () => {
+    expect run_command("job -p out") == CommandResult { stdout: expected }
+  })
+}
+
+test "a figure is listed only if it's off by more than the spread" with scenarios {
+  raw = """
+    SP,PN1,N 1000,E 1000,EL100
+    SP,PN2,N 2000,E 1000
+    OC,OP1,N 1000.05,E 1000,EL99.95
+    OC,OP1,N 1000.04,E 999.96
+    OC,OP1,N 1000,E 1000,EL99.9499
+    OC,OP2,N 2000,E 1000,EL7
+    BK,OP2,BP1,BS180.0100,BC0.0000
+    SS,OP2,FP3,AR90.0000,HD50
+    BK,OP2,BP1,BS179.5859,BC0.0000
+    SS,OP2,FP4,AR270.0000,HD50
+    """
+  expected = """
+    FIELD BOOK REDUCTION
+      Raw file  job
+      Unit      not stated
+      Points    4
+      Loops     none, so nothing was adjusted
+
+    NOT USED
+      Line  Reading
+         4  position, which is off by N +0.0400, E -0.0400
+         5  position, which is off by N +0.0000, E +0.0000, EL -0.0501
+         9  BS, since the backsight's azimuth is 180-00-00.0
+
+    CORRECTIONS
+      Point  Located by        Moved N  Moved E  Moved EL
+      1      control
+      2      control
+      3      side shot from 2  +0.0000  +0.0000         -
+      4      side shot from 2  +0.0000  +0.0000         -
+
+    """
+  with_raw(raw, () => {
+    expect run_command("job -p out --distance-spread 0.05") == CommandResult { stdout: expected }
+  })
+}
+
+test "an OC line may agree with either the unadjusted position or the final one" with scenarios {
+  raw = """
+    SP,PN1,N 1000,E 1000
+    SP,PN3,N 1000,E 3000.16
+    OC,OP1
+    BK,OP1,BPA,BS0.0000,BC0.0000
+    TR,OP1,FP2,AR90.0000,HD1000
+    OC,OP2,N 1000,E 2000
+    OC,OP2,N 1000,E 2000.08
+    OC,OP2,N 1000,E 2000.04
+    BK,OP2,BP1,BS270.0000,BC0.0000
+    TR,OP2,FP3,AR180.0000,HD1000
+    """
+  expected = """
+    FIELD BOOK REDUCTION
+      Raw file  job
+      Unit      not stated
+      Points    3
+      Loops     1 adjusted, 0 left unadjusted
+
+    LOOP 1: ADJUSTED
+      Route          1 - 2 - 3
+      Closed on      line 10
+      Length         2000.0000 in 2 legs
+      Angle error    not checked, for lack of a closing angle
+      Closing error  0.1600 (N +0.0000, E -0.1600), 1:12,500, within 1:10,000
+      Height error   not checked, for lack of heights
+
+    NOT USED
+      Line  Reading
+         8  position, which is off by N +0.0000, E -0.0400
+
+    CORRECTIONS
+      Point  Located by       Moved N  Moved E  Moved EL
+      1      control
+      3      control
+      2      traverse from 1  +0.0000  +0.0800         -
+
+    """
+  with_raw(raw, () => {
+    expect run_command("job -p out") == CommandResult { stdout: expected }
+  })
+}
+
+test "a later round's BS that contradicts the first is listed" with scenarios {
+  raw = """
+    SP,PN1,N 1000,E 1000
+    OC,OP1
+    BK,OP1,BP2,BS10.0000,BC0.0000
+    BD,OP1,FP2,AR0.0000,HD100
+    BK,OP1,BP2,BS100.0000,BC0.0000
+    SS,OP1,FP3,AR90.0000,HD10
+    """
+  expected = """
+    FIELD BOOK REDUCTION
+      Raw file  job
+      Unit      not stated
+      Points    3
+      Loops     none, so nothing was adjusted
+
+    NOT USED
+      Line  Reading
+         4  AR, since nothing but the backsight was sighted after its BK line
+         5  BS, since the backsight's azimuth is 10-00-00.0
+
+    CORRECTIONS
+      Point  Located by        Moved N  Moved E  Moved EL
+      1      control
+      2      backsight from 1  +0.0000  +0.0000         -
+      3      side shot from 1  +0.0000  +0.0000         -
+
+    """
+  with_raw(raw, () => {
+    expect run_command("job -p out") == CommandResult { stdout: expected }
+  })
+}
