@@ -511,6 +511,68 @@ test "a steady difference between the faces moves no point, and changes no loop'
   expect found.outcomes == expected.outcomes
 }
 
+// The line and the first word of each of the report's rows under NOT USED.
+fn listed_as_unused(reduced: reduction.Reduction, tolerance: Tolerance) -> List<(Int, Text)> {
+  output = report.text("job", reduced, review.review(reduced, tolerance), Limits {})
+  rest = output.cut_text("\nNOT USED\n").1 else return []
+  rest.cut_text("\n\n").0.lines()[1..].map(row => {
+    words = row.cut(',').0.words().list()
+    (words[0].to_int() else panic("a row begins with its line"), "{words[1]}")
+  })
+}
+
+fn seconds_apart(first: F64, second: F64) -> F64 {
+  ((first - second + 180.0).floor_mod(360.0) - 180.0).abs() * 3600.0
+}
+
+// After each sighting, the crew types its station's position and its backsight's azimuth again,
+// starting from either the unadjusted figures or the final ones.
+test "a position or an azimuth is listed just when the survey contradicts it, and moves nothing" {
+  seed = u64(each(0..300))
+  (plain, sights) = wander(even_moves(seed), 0.3)
+  unadjusted = reduction.reduce(plain, Limits { ratio: 1_000_000_000, angle: 0 })
+  final = reduction.reduce(plain, Limits {})
+  points = [unrounded_points(unadjusted), unrounded_points(final)]
+  backsights = [final_backsights(sights, unadjusted), final_backsights(sights, final)]
+
+  var rng = random.new(seed), located: List<Int> = [0, 1], expected = List<(Int, Text)>()
+  var lines: List<Text> = plain.lines()[..3].map(line => "{line}")
+  for index, sight in sights {
+    lines += plain.lines()[3 + 4 * index..][..4].map(line => "{line}")
+    if backsights.all(found => seconds_apart(found[index], as_written(sight.given_azimuth)) > 2.0) {
+      expected.push((lines.size - 1, "BS"))
+    }
+
+    if final.rays[index].end is not none { located.push_unique(sight.target) }
+
+    station = "{sight.station}"
+    near = points[rng.below(2)][station].onward(
+      F64(rng.below(360)),
+      [0.0, 0.004, 0.006, 5.0][rng.below(4)],
+    )
+    spot = Spot { ..near, up: near.up + [0.0, 0.0, 0.0045, -0.0055][rng.below(4)] }
+    lines.push(
+      "OC,OP{station},N {spot.north.to_fixed(6)},E {spot.east.to_fixed(6)},EL{spot.up.to_fixed(6)}"
+    )
+    if not points.any(found => found[station].is_near(spot, 0.005)) {
+      expected.push((lines.size, "position"))
+    }
+
+    // A second azimuth to a point with no position is refused, as book.tests shows.
+    if not located.has(sight.backsight) { continue }
+    if rng.below(2) == 0 { lines.push("BK,BS0") }
+    azimuth = backsights[rng.below(2)][index] + [0.0, 1.5, -2.5, 648_000.0][rng.below(4)] / 3600.0
+    lines.push("BK,BP{sight.backsight},BS{packed(azimuth)}")
+    if backsights.all(found => seconds_apart(found[index], azimuth) > 2.0) {
+      expected.push((lines.size, "BS"))
+    }
+  }
+
+  typed = reduction.reduce(lines.join("\n"), Limits {})
+  expect point_file.text(typed) == point_file.text(final)
+  expect listed_as_unused(typed, Tolerance { angle: 2, distance: 0.005 }) == expected
+}
+
 const example: [u8] = embed "../examples/elm.rw5"
 
 test "a damaged file is reduced or refused, and never crashes" (damage: [(u16, u8?); 2]) {
