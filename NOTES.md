@@ -21,9 +21,11 @@
   locates it. So a rough side shot to a later station splits a good loop in two, and can put both
   outside the limit. The alternative is to treat the side shot as a check, which moves it apart from
   its station.
-- **Should an OC line's coordinates be compared with the measured ones?** They are taken for the
-  collector's own, and ignored however far off they are, as is a BS along a line that's known. So a
-  monument has to be on an SP line for a traverse to close on it. The alternative is a warning.
+- **What if a BS that's used disagrees with where its backsight is located later?** Say a BS orients
+  station 1 on a mark with no position, and another station then locates that mark in a different
+  direction from 1. The BS is still that line's azimuth, and points rest on it, so it isn't listed
+  under NOT USED. Unless a loop or a check shot runs along the line, nothing reports the difference.
+  If rule 8 is meant to cover this, the report needs a new kind of row, perhaps among the check shots.
 - **Should heights be carried through control that has no elevation?** Today they stop there, so the
   points beyond it have none. The alternative is to give it the elevation that was measured.
 
@@ -39,6 +41,8 @@
 6. No observation is dropped in silence, and the raw file is never overwritten.
 7. Where the backsight is read in both faces, a steady difference between the faces moves no point and
    changes no loop's verdict.
+8. A position or an azimuth in the file that the survey contradicts, by more than the spread allowed,
+   is refused or listed.
 
 ## Other rules
 
@@ -64,6 +68,8 @@
 - An OC line's coordinates are ignored if the point has an SP line, or has had a distance measured to
   it. Otherwise they have to agree with its first ones, though EL may be left out.
 - While a backsight has no position, a second, different BS to it from the same station is refused.
+- A BS is never listed if its backsight ends in the same place as the station, since that line has no
+  azimuth. A sighting from such a setup is refused.
 - A backsight's azimuth is the first of these that exists: between two control points, first given or
   measured along that line, between computed positions, or the BK line's BS. A side shot to a point
   that's already located doesn't count as measuring its line, and a leg takes over from an earlier

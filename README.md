@@ -16,7 +16,7 @@ description, with no header. Without `--report`, the report is printed.
 | `--ratio N` | 10000 | A loop may miss by 1 in N of its length |
 | `--height-ratio N` | 5000 | The same, in height |
 | `--angle SECONDS` | 20 | A loop's angles may miss by this times the square root of their number |
-| `--angle-spread SECONDS` | 60 | Repeated sightings and check shots may differ by this angle |
+| `--angle-spread SECONDS` | 60 | Repeated sightings, check shots and ignored figures may differ by this angle |
 | `--distance-spread LENGTH` | 0.03 | And by this distance, in the file's unit |
 | `--same NEW=OLD` | | Two names are one point, as when a loop from 1 closes on 6. It can be repeated |
 
@@ -50,6 +50,13 @@ and `90.6` is refused.
 A round is what follows one BK line. A sighting's angle is turned from the mean of its round's BD or BR
 readings in its own face. If the round has none in that face, those in the other serve, and with
 neither, `BC` does.
+
+An OC line's coordinates are ignored for a point that was stored or measured, and so is a `BS` along a
+line that's known. Such a figure moves nothing and leaves the exit code alone. But the report lists it
+under NOT USED if it's too far from both the final figure and the one that there would be if no loop
+were adjusted. Too far is more than `--distance-spread`, horizontally or in height, or more than
+`--angle-spread`. Heights are compared only where both have one. The row gives the line's coordinates
+less the final ones, or the backsight's final azimuth.
 
 ## How loops are adjusted
 
@@ -125,8 +132,8 @@ to four decimals. The proofs take those as they are.
 
 Only tested: that each number on a line counts. For every kind of sighting, changing its angle, zenith
 or distance either changes the output, or the report says that it wasn't used or locates nothing. The
-report doesn't mention `HI` and `HR` where no height comes of them, `BS` and `BC` where something
-better is known, or an OC line's coordinates for a point that was stored or measured.
+report doesn't mention `HI` and `HR` where no height comes of them, `BC` where the backsight was
+read, or an ignored `BS` or position that agrees with the survey.
 
 Generated surveys are also compared with a textbook reduction, with one bad loop among good ones, and
 with the true positions that they were made from. No file from a real instrument has been tried.

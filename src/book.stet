@@ -9,6 +9,7 @@ pub data Book {
   unit: Unit?,
   controls: Map<Text, Control>,
   setups: List<Setup>,
+  figures: List<Figure>,
   unused: List<Unused>,
 }
 
@@ -35,15 +36,22 @@ pub data Sighting {
   description: Text,
 }
 
+// An OC line's position or a BK line's azimuth. It's kept even if something better is known, so
+// that it can be compared with the survey.
+pub data Figure { line: Int, value: Stated }
+
+pub type Stated = position(point: Text, Vector) | azimuth(setup: Size, Angle)
+
 // A reading that has no effect on any result, and so has to be listed in the report.
 pub data Unused { line: Int, reason: Reason }
 
-pub table Reason | message: Str {
-  no_distance    | "ZE, since the line has no distance"
-  no_heights     | "ZE, since HI and HR aren't both set"
-  no_elevation   | "ZE, since there's no elevation to carry or to check"
-  no_foresight   | "AR, since nothing but the backsight was sighted after its BK line"
-}
+pub type Reason =
+  | no_distance
+  | no_heights
+  | no_elevation
+  | no_foresight
+  | other_position(off_by: Vector)  // the line's figures less the final ones
+  | other_azimuth(final: Angle)
 
 pub data Problem { line: Int, message: Text }
 
@@ -100,6 +108,7 @@ pub fn read(text: Str, same: [Alias] = []) -> Book {
     unit: reader.unit,
     controls: take reader.controls,
     setups: take reader.setups,
+    figures: take reader.figures,
     unused: take reader.unused,
   }
 }
@@ -221,6 +230,7 @@ fn Zeros.angle_to(self, sighting: Sighting) -> Angle {
 type Reader {
   controls: Map<Text, Control>,
   setups: List<Setup> = [],
+  figures: List<Figure> = [],
   unused: List<Unused> = [],
   ranged: Set<Text> = Set(),                   // the points that a distance has been measured to
   assumed: Set<Text> = Set(),                  // the control points that an OC line gave
@@ -283,8 +293,10 @@ fn Reader.occupy(edit self, line: Int, point: Point) {
   @end_round()
   @station = point.name
 
-  // For a point that's already known, the collector only repeats its own unadjusted coordinates.
   position = point.position else return
+  @figures.push(Figure { line, value: :position(point.name, position) })
+
+  // For a point that's already known, these may be just the collector's own coordinates.
   if @ranged.has(point.name) { return }
   first = @controls.get(point.name)?.position else {
     @controls[point.name] = Control { position, description: point.description }
@@ -306,6 +318,9 @@ fn Reader.begin_round(edit self, line: Int, backsight: Backsight) {
   setup = Setup { line, station, backsight: backsight.target, azimuth: backsight.azimuth }
   if not (@setups.last() is some(last) and last.is_continued_by(setup)) { @setups.push(setup) }
   @round = Round { circle: backsight.circle else 0 }
+  if backsight.azimuth is some(azimuth) {
+    @figures.push(Figure { line, value: :azimuth(@setups.size - 1, azimuth) })
+  }
 }
 
 // A collector can't compute the azimuth to a point with no position, so the crew typed it. If they

@@ -5,7 +5,12 @@ import ./book { Book, Setup, refused }
 import ./geometry { Vector }
 import ./shots { Shot }
 
-pub data Network { points: Map<Text, Point>, courses: List<Course> }
+pub data Network {
+  points: Map<Text, Point>,
+  courses: List<Course>,
+  backsights: List<Direction>,  // for each setup, even one with no sightings
+}
+
 pub data Point { source: Source, description: Text }
 
 // Where a point's position comes from.
@@ -134,7 +139,11 @@ pub fn build(raw: Book) -> Network {
   }
 
   for setup in raw.setups { builder.add_setup(setup) }
-  Network { points: take builder.points, courses: take builder.courses }
+  Network {
+    points: take builder.points,
+    courses: take builder.courses,
+    backsights: take builder.backsights,
+  }
 }
 
 // A line's two ends, from and to.
@@ -143,6 +152,7 @@ type Line = (Text, Text)
 type Builder {
   points: Map<Text, Point> = Map(),
   courses: List<Course> = [],
+  backsights: List<Direction> = [],
   directions: Map<Line, Direction> = Map(),  // of each line that has one, both ways
   legs: Set<Line> = Set(),  // the lines that locate a point or close a loop, both ways
 }
@@ -160,6 +170,7 @@ fn Builder.add_setup(edit self, setup: Setup) {
   station = setup.station
   start = @source(station) else fail refused(setup.line, "station {station} has no position yet")
   backsight = @orient(setup)
+  @backsights.push(backsight)
   for shot in take shots.average(setup.sightings) {
     course = Course {
       station,

@@ -1,7 +1,7 @@
 // From the text of a raw file to everything that's written about it.
 import ./adjustment { Outcome }
 import ./aliases { Alias }
-import ./book { Unused }
+import ./book { Figure, Unused }
 import ./closure { Limits, Shift }
 import ./geometry { Vector }
 import ./layout
@@ -16,6 +16,7 @@ pub data Reduction {
   rays: List<Ray>,
   unadjusted_rays: List<Ray>,
   outcomes: List<Outcome>,
+  figures: List<Figure>,
   unused: List<Unused>,  // as far as the raw file alone shows
 }
 
@@ -128,6 +129,7 @@ pub fn reduce(text: Str, limits: Limits, same: [Alias] = []) -> Reduction {
     rays: placed,
     unadjusted_rays,
     outcomes: adjusted.outcomes,
+    figures: raw.figures,
     unused: raw.unused,
   }
 }

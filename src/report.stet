@@ -3,7 +3,7 @@ import unicode
 import ./adjustment { Outcome }
 import ./angles { Seconds }
 import ./balancing { Balance }
-import ./book { Problem }
+import ./book { Problem, Reason }
 import ./closure { Limits }
 import ./geometry { Length, Vector, length_text }
 import ./network { Course }
@@ -189,19 +189,32 @@ fn check_section(reduced: Reduction, found: Review) -> Text {
 
 fn difference_text(check: Check) -> Text {
   match check.difference {
-    :position(miss) => {
-      height = miss.up.map(up => ", EL {signed(up)}") else ""
-      "N {signed(miss.north)}, E {signed(miss.east)}{height}"
-    }
+    :position(miss) => offset_text(miss)
     :direction(turn) => signed_seconds(turn)
     :nothing_to_compare => "an angle with no distance, which locates nothing"
   }
 }
 
+fn offset_text(offset: Vector) -> Text {
+  height = offset.up.map(up => ", EL {signed(up)}") else ""
+  "N {signed(offset.north)}, E {signed(offset.east)}{height}"
+}
+
 fn unused_section(found: Review) -> Text {
   var rows: List<List<Text>> = [["Line", "Reading"]]
-  for unused in found.unused { rows.push(["{unused.line}", unused.reason.message]) }
+  for unused in found.unused { rows.push(["{unused.line}", reason_text(unused.reason)]) }
   section("NOT USED", [:right], rows)
+}
+
+fn reason_text(reason: Reason) -> Text {
+  match reason {
+    :no_distance => "ZE, since the line has no distance"
+    :no_heights => "ZE, since HI and HR aren't both set"
+    :no_elevation => "ZE, since there's no elevation to carry or to check"
+    :no_foresight => "AR, since nothing but the backsight was sighted after its BK line"
+    :other_position(off_by) => "position, which is off by {offset_text(off_by)}"
+    :other_azimuth(final) => "BS, since the backsight's azimuth is {angles.dms_text(final)}"
+  }
 }
 
 fn shot_cells(course: Course) -> List<Text> {

@@ -1,7 +1,7 @@
 // Looks for blunders that no loop would show, and for the points that a bad loop puts in doubt.
 import ./adjustment { Outcome }
 import ./angles { Angle, Seconds }
-import ./book { Unused }
+import ./book { Figure, Reason, Unused }
 import ./geometry { Length, Vector }
 import ./network { Course, Direction, Source }
 import ./rays
@@ -62,7 +62,12 @@ pub fn review(reduced: Reduction, tolerance: Tolerance) -> Review {
     })
   }
 
-  Review { repeats, checks, unused: find_unused(reduced), in_doubt: find_doubts(reduced) }
+  Review {
+    repeats,
+    checks,
+    unused: find_unused(reduced, tolerance),
+    in_doubt: find_doubts(reduced),
+  }
 }
 
 // Returns none for a course that isn't a check.
@@ -98,9 +103,17 @@ fn Tolerance.allows_spread(self, shot: Shot) -> Bool {
 fn Tolerance.allows(self, difference: Difference, shot: Shot) -> Bool {
   match difference {
     :position(miss) => max(miss.horizontal_length(), (miss.up else 0).abs()) <= @at_target(shot)
-    :direction(turn) => turn.abs() <= @angle
+    :direction(turn) => @allows_turn(turn)
     :nothing_to_compare => true
   }
+}
+
+fn Tolerance.allows_turn(self, turn: Seconds) -> Bool { turn.abs() <= @angle }
+
+// Squares are compared, so that an offset just past the limit isn't decided by rounding.
+fn Tolerance.allows_offset(self, offset: Vector) -> Bool {
+  (north, east, limit) = (i128(offset.north.units), i128(offset.east.units), i128(@distance.units))
+  north * north + east * east <= limit * limit and (offset.up else 0).abs() <= @distance
 }
 
 // An error of angle moves the target by more, the farther away it is.
@@ -108,14 +121,41 @@ fn Tolerance.at_target(self, shot: Shot) -> Length {
   @distance + geometry.rounded(F64(shot.distance else 0) * geometry.radians(@angle))
 }
 
-fn find_unused(reduced: Reduction) -> List<Unused> {
+fn find_unused(reduced: Reduction, tolerance: Tolerance) -> List<Unused> {
   var unused = copy reduced.unused
   for index, course in reduced.network.courses {
     if uses_rise(reduced, index) { continue }
     for line in course.shot.rise_only_lines { unused.push(Unused { line, reason: :no_elevation }) }
   }
 
+  for figure in reduced.figures {
+    reason = contradiction(reduced, figure, tolerance) else continue
+    unused.push(Unused { line: figure.line, reason })
+  }
+
   unused.sorted_by(each => each.line)
+}
+
+// A collector may have filled a figure in from the unadjusted survey, and the crew from the final
+// one, so it need only agree with either. A figure that was used agrees with both.
+fn contradiction(reduced: Reduction, figure: Figure, tolerance: Tolerance) -> Reason? {
+  match figure.value {
+    :position(name, stated) => {
+      source = reduced.network.points[name].source
+      off_by = stated.minus(rays.position(reduced.rays, source))
+      agrees = tolerance.allows_offset(off_by)
+        or tolerance.allows_offset(stated.minus(rays.position(reduced.unadjusted_rays, source)))
+      if agrees { none } else { :other_position(off_by) }
+    }
+    :azimuth(setup, stated) => {
+      backsight = reduced.network.backsights[setup]
+      final = try rays.azimuth_of(reduced.rays, backsight)
+      agrees = tolerance.allows_turn(angles.turn_between(final, stated))
+        or (rays.azimuth_of(reduced.unadjusted_rays, backsight) is some(unadjusted)
+          and tolerance.allows_turn(angles.turn_between(unadjusted, stated)))
+      if agrees { none } else { :other_azimuth(final) }
+    }
+  }
 }
 
 // A rise needs an elevation to start from, and to check a point it needs one there too.

@@ -77,7 +77,7 @@ const every_kind = """
   BK,BPA,BS10,BC5
   LS,HI1.5,HR2
   TR,FP2,AR50,ZE89,SD100
-  OC,OP2,N 57,E 82,EL11
+  OC,OP2,N 57.35,E 81.9,EL11.25
   BK,BP1,BS235,BC0
   BD,FP1,AR0.0002,ZE91,SD100
   FD,FP3,AR90,ZE88,HD60
@@ -88,8 +88,7 @@ const every_kind = """
   SS,FP4,AR20,ZE93,HD15
   """
 
-// NOTES.md and README.md say why each of these gives way to something better.
-test "only what a collector fills in by itself is ever ignored" {
+test "only a BC that gives way to readings of the backsight is ever ignored" {
   output = written(every_kind)
   var ignored = List<Text>()
   for index, line in every_kind.lines() {
@@ -101,7 +100,7 @@ test "only what a collector fills in by itself is ever ignored" {
     }
   }
 
-  expect ignored == ["4:N", "4:E", "4:EL", "8:N", "8:E", "8:EL", "9:BS", "9:BC"]
+  expect ignored == ["9:BC"]
   expect not output.contains("NOT USED")
 }
 
