@@ -2,32 +2,11 @@
 
 ## Open questions about the spec
 
-- **Which raw format?** The spec names none. Its setup, backsight and observation lines with packed
-  angles match the RW5 files of field data collectors, so the program reads the part of RW5 that
-  README.md lists. No file from the county's crews was at hand to try.
-- **What is the allowed error?** The spec gives no figure. The defaults are 1:10,000 in position,
-  1:5,000 in height, and 20 seconds times the square root of the number of angles. Each is an option.
-- **What if the crew sets up on a side shot, and a loop runs through it?** The spec says that every
-  side observation moves with its station, so that leg takes no share of the closing error. A leg
-  has to be recorded as a traverse sighting to take one. The leg's azimuth is also held from then on,
-  or the loop couldn't close exactly. So it doesn't turn if its backsight moves afterward, as one
-  that comes from computed positions does. Is that the right rule to give way?
-- **Does a side shot turn with its station, as well as move?** It does when a loop's angles are
-  balanced, since it keeps its angle from the backsight, and when its backsight's azimuth comes from
-  adjusted coordinates. Otherwise it moves by exactly as much as its station. So a shot aimed at its
-  backsight can miss that point's final coordinates by the leg's share of the error. The alternative
-  is to orient every setup again from the adjusted coordinates.
-- **Should a traverse take over a point that a side shot located first?** Today the first distance
-  locates it. So a rough side shot to a later station splits a good loop in two, and can put both
-  outside the limit. The alternative is to treat the side shot as a check, which moves it apart from
-  its station.
 - **What if a BS that's used disagrees with where its backsight is located later?** Say a BS orients
   station 1 on a mark with no position, and another station then locates that mark in a different
   direction from 1. The BS is still that line's azimuth, and points rest on it, so it isn't listed
   under NOT USED. Unless a loop or a check shot runs along the line, nothing reports the difference.
   If rule 8 is meant to cover this, the report needs a new kind of row, perhaps among the check shots.
-- **Should heights be carried through control that has no elevation?** Today they stop there, so the
-  points beyond it have none. The alternative is to give it the elevation that was measured.
 
 ## Rules that must always hold
 
@@ -46,6 +25,16 @@
 
 ## Other rules
 
+- The raw format is the part of RW5 that README.md lists.
+- The default limits are 1:10,000 in position, 1:5,000 in height, and 20 seconds times the square root
+  of the number of angles.
+- A side shot that's a loop's leg takes no share of the closing error. Its azimuth is held from then
+  on, or the loop couldn't close exactly, so it doesn't turn if its backsight moves afterward.
+- Any other side shot turns with a balanced backsight, and with one whose azimuth comes from adjusted
+  coordinates. Setups aren't oriented again from adjusted coordinates, so a shot aimed at its backsight
+  can miss that point's final coordinates by the leg's share of the error.
+- The first distance to a point locates it, even a side shot's, since a crew may mean to close on it.
+- Heights stop at control that has no elevation.
 - Sightings are averaged within one setup. Consecutive BK lines with the same station and backsight
   are rounds of one setup, each with its own circle reading. A later visit's sighting is a check.
 - A crew that advances the circle has to repeat the BK line. A missing BC is zero.

@@ -69,6 +69,12 @@ closing angle, and its error is shared equally among the angles. The error in po
 then shared by length (the compass rule). If any of the three is outside its limit, none is spread,
 and the report marks each point that rests on that loop.
 
+The first distance to a point locates it, even a side shot's, since a crew may mean to close on it. So
+a rough shot to a later station needs a name of its own, or it can split a good loop in two.
+
+A monument to close on needs an SP line, since coordinates on its OC line come too late. Heights stop
+at control that has no elevation, so the points beyond it have none.
+
 ## What's proved, and what's tested
 
 Each of these is proved for every input on which the program finishes. That it never crashes is only
