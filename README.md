@@ -134,6 +134,10 @@ to four decimals. The proofs take those as they are.
 - Only blank lines, notes and JB lines are skipped. Every observation line becomes a sighting, and
   every sighting is part of a shot. Every shot locates a point, closes a loop or its angles, reads the
   backsight, or is listed as a check.
+- Every OC line's position and every BK line's azimuth is kept as it was read. The review lists its
+  line as not used if it's too far from both the unadjusted survey and the final one, unless the
+  backsight ends on top of its station. Matching it to its point or its setup's backsight, and printing
+  the row, are only tested.
 - Nothing is saved to a path until it has been seen not to lead to the raw file.
 
 Only tested: that each number on a line counts. For every kind of sighting, changing its angle, zenith

@@ -94,11 +94,19 @@ pub fn read(text: Str, same: [Alias] = []) -> Book {
     }
   }
 
+  // Every OC line's position and every BK line's azimuth is kept as a figure.
+  claim if succeeds {
+    every index, line in text.lines() {
+      if records.parse(line) returns some(record) { has_figure(result.figures, index + 1, record) }
+    }
+  }
+
   var lines = parse_lines(text)
   aliases.apply(same, edit lines)
   var reader = Reader { controls: stored_points(lines) }
   for at, (line, record) in lines {
     invariant every done in lines[..at] { done.1 is not :observation(_) or reader.has_seen(done.0) }
+    invariant every done in lines[..at] { has_figure(reader.figures, done.0, done.1) }
 
     reader.add(line, record)
   }
@@ -116,6 +124,19 @@ pub fn read(text: Str, same: [Alias] = []) -> Book {
 pub spec fn has_sighting(setups: [Setup], line: Int) -> Bool {
   any setup in setups {
     any sighting in setup.sightings { sighting.line == line }
+  }
+}
+
+// Whether the line's position or azimuth is among the figures, if it has one.
+spec fn has_figure(figures: [Figure], line: Int, record: Record) -> Bool {
+  match record {
+    :occupy(point) => point.position is not some(position) or any figure in figures {
+      figure.line == line and figure.value is :position(_, kept) and kept == position
+    }
+    :backsight(backsight) => backsight.azimuth is not some(azimuth) or any figure in figures {
+      figure.line == line and figure.value is :azimuth(_, kept) and kept == azimuth
+    }
+    :mode(_) | :stored_point(_) | :heights(_) | :observation(_) => true
   }
 }
 
@@ -253,6 +274,10 @@ fn Reader.add(edit self, line: Int, record: Record) {
   claim if succeeds and record is :observation(_) { @has_seen(line) }
   claim if succeeds {
     every seen: Int { not (old self).has_seen(seen) or @has_seen(seen) }
+  }
+
+  claim if succeeds {
+    (old @figures).is_prefix_of(@figures) and has_figure(@figures, line, record)
   }
 
   // A control point is never changed, and only an OC line adds one.
@@ -429,7 +454,7 @@ fn Reader.curvature(self, distance: F64) -> F64 {
 }
 
 fn Reader.end_round(edit self) {
-  claim @round is none and identical(@controls, old @controls)
+  claim @round is none and identical(@controls, old @controls) and @figures == old @figures
   claim every line: Int { not (old self).has_seen(line) or has_sighting(@setups, line) }
 
   round = @round.take() else return

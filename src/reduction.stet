@@ -32,6 +32,18 @@ pub fn reduce(text: Str, limits: Limits, same: [Alias] = []) -> Reduction {
     }
   }
 
+  // No figure is lost, and "unadjusted" is the survey just as it was measured.
+  claim if succeeds {
+    book.read(text, same) returns raw and result.figures == raw.figures
+  }
+
+  claim if succeeds {
+    result.unadjusted_rays.size == result.network.courses.size
+      and every i, course in result.network.courses {
+        rays.is_laid(result.unadjusted_rays, course, Fix {}, result.unadjusted_rays[i])
+      }
+  }
+
   // Every course starts from its station's final position, and a side shot ends just as far from
   // there as was measured.
   claim if succeeds {

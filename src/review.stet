@@ -1,10 +1,10 @@
 // Looks for blunders that no loop would show, and for the points that a bad loop puts in doubt.
 import ./adjustment { Outcome }
 import ./angles { Angle, Seconds }
-import ./book { Figure, Reason, Unused }
+import ./book { Figure, Reason, Stated, Unused }
 import ./geometry { Length, Vector }
-import ./network { Course, Direction, Source }
-import ./rays
+import ./network { Course, Direction, Network, Source }
+import ./rays { Ray }
 import ./reduction { Reduction }
 import ./shots { Shot }
 
@@ -43,6 +43,9 @@ pub fn review(reduced: Reduction, tolerance: Tolerance) -> Review {
     course.shot.sighting_count <= 1 or any repeat in result.repeats { repeat.course == i }
   }
 
+  // Every figure that the survey contradicts is listed.
+  claim are_listed(reduced.figures, result.unused, reduced, tolerance)
+
   closing_angles = Set.of(
     reduced.outcomes
       .filter(each => each.balance is not none)
@@ -67,6 +70,50 @@ pub fn review(reduced: Reduction, tolerance: Tolerance) -> Review {
     checks,
     unused: find_unused(reduced, tolerance),
     in_doubt: find_doubts(reduced),
+  }
+}
+
+spec fn are_listed(
+  figures: [Figure],
+  rows: [Unused],
+  reduced: Reduction,
+  tolerance: Tolerance,
+) -> Bool {
+  every figure in figures {
+    if is_contradicted(figure, reduced, tolerance) {
+      any row in rows { row.line == figure.line }
+    }
+  }
+}
+
+// A backsight that ends up on top of its station has no azimuth to contradict anything.
+spec fn is_contradicted(figure: Figure, reduced: Reduction, tolerance: Tolerance) -> Bool {
+  has_final = figure.value is not :azimuth(setup, _)
+    or (reduced.network.backsights.get(setup) is some(backsight)
+      and rays.heading(reduced.rays, backsight) is not none)
+  has_final
+    and not fits(figure.value, reduced.network, reduced.unadjusted_rays, tolerance)
+    and not fits(figure.value, reduced.network, reduced.rays, tolerance)
+}
+
+// Whether the figure is within the spread allowed of where these rays put its point or its line.
+spec fn fits(value: Stated, survey: Network, laid: [Ray], tolerance: Tolerance) -> Bool {
+  match value {
+    :position(name, stated) => {
+      point = survey.points.get(name) else return false
+      found = rays.place(laid, point.source) else return false
+      north = stated.north.units - found.north.units
+      east = stated.east.units - found.east.units
+      limit = tolerance.distance.units
+      north * north + east * east <= limit * limit
+        and if stated.up is some(a) and found.up is some(b) { -limit <= a.units - b.units <= limit }
+    }
+    :azimuth(setup, stated) => {
+      backsight = survey.backsights.get(setup) else return false
+      found = rays.heading(laid, backsight) else return false
+      turn = (stated.units - found).floor_mod(angles.full_turn.units)
+      min(turn, angles.full_turn.units - turn) <= tolerance.angle.units
+    }
   }
 }
 
@@ -122,13 +169,17 @@ fn Tolerance.at_target(self, shot: Shot) -> Length {
 }
 
 fn find_unused(reduced: Reduction, tolerance: Tolerance) -> List<Unused> {
+  claim are_listed(reduced.figures, result, reduced, tolerance)
+
   var unused = copy reduced.unused
   for index, course in reduced.network.courses {
     if uses_rise(reduced, index) { continue }
     for line in course.shot.rise_only_lines { unused.push(Unused { line, reason: :no_elevation }) }
   }
 
-  for figure in reduced.figures {
+  for at, figure in reduced.figures {
+    invariant are_listed(reduced.figures[..at], unused, reduced, tolerance)
+
     reason = contradiction(reduced, figure, tolerance) else continue
     unused.push(Unused { line: figure.line, reason })
   }
@@ -139,6 +190,8 @@ fn find_unused(reduced: Reduction, tolerance: Tolerance) -> List<Unused> {
 // A collector may have filled a figure in from the unadjusted survey, and the crew from the final
 // one, so it need only agree with either. A figure that was used agrees with both.
 fn contradiction(reduced: Reduction, figure: Figure, tolerance: Tolerance) -> Reason? {
+  claim (result is not none) == is_contradicted(figure, reduced, tolerance)
+
   match figure.value {
     :position(name, stated) => {
       source = reduced.network.points[name].source
