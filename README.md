@@ -86,10 +86,13 @@ tested, on damaged files.
   it's malformed, too precise, above 360°, or has sixty or more minutes or seconds.
 - A shot is the average of all of its setup's sightings of that target, in angle, distance and rise.
   The angle is taken the short way from the first reading, and lies among the readings.
+- In a round that reads its backsight in both faces, a steady difference between the faces' circle
+  readings changes the angle of no side or traverse sighting.
 
 Only tested: splitting a line into fields, reading other numbers, which lines are side shots, which
-setup a sighting belongs to, and reducing it for its face, backsight reading, slope, scale and
-curvature.
+face, round and setup a sighting belongs to, what serves when a face has no backsight reading, that
+the faces' difference goes on to move no point and change no verdict, and reducing for slope, scale
+and curvature.
 
 **Loops**
 

@@ -1,5 +1,7 @@
 // A whole raw file, as control points and setups. Every sighting is reduced here to an angle from
 // the backsight, a horizontal distance and a rise.
+part proofs/book
+
 import ./aliases { Alias }
 import ./angles { Angle }
 import ./geometry { Length, Vector }
@@ -223,6 +225,11 @@ data Zeros { direct: Angle, reversed: Angle, overall: Angle }
 
 // If one face has no reading, the overall mean is the other's.
 fn Round.zeros(self) -> Zeros {
+  spec direct = readings_in(@sightings, :direct)
+  spec reversed = readings_in(@sightings, :reversed)
+  claim direct.is_empty() or result.direct == angles.mean(direct)
+  claim reversed.is_empty() or result.reversed == angles.mean(reversed)
+
   readings = @sightings.filter(each => each.purpose == :backsight)
   overall = mean_angle(readings) else @circle
   Zeros {
