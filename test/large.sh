@@ -24,3 +24,20 @@ grep -q '20001 adjusted, 0 left unadjusted' large.txt
 # The far corner takes half of the error of 2, and its side shots go with it.
 grep -qx '10000,500000.0000,500001.0000,,' large.csv
 grep -qx 's10000-5,500000.0000,499996.0000,,' large.csv
+
+# The same job with each backsight read in both faces, and with wrong figures on every setup but the
+# first. They are all listed, and no point moves.
+awk -F, '
+  NR > 3 && $1 == "OC" { print $0 ",N -7,E -7"; next }
+  NR > 3 && $1 == "BK" {
+    back = substr($2, 3)
+    print "BK,BP" back ",BS33\nBD,FP" back ",AR0\nBR,FP" back ",AR180.0020"
+    next
+  }
+  { print }
+' large.rw5 > typed.rw5
+
+"$PROGRAM" typed.rw5 --points typed.csv --report typed.txt
+cmp large.csv typed.csv
+test "$(grep -c 'position, which is off by' typed.txt)" -eq 59999
+test "$(grep -c 'BS, since' typed.txt)" -eq 59999
