@@ -464,6 +464,13 @@ fn Reader.end_round(edit self) {
   claim @round is none and identical(@controls, old @controls) and @figures == old @figures
   claim every line: Int { not (old self).has_seen(line) or has_sighting(@setups, line) }
 
+  // The setup gains just the round's sightings, each turned from that round's zeros.
+  claim if old @round is some(ended) and (old @setups).last() is some(before) {
+    @setups.last()?.sightings
+      == before.sightings
+        + ended.sightings.map(each => Sighting { ..each, angle: ended.zeros().angle_to(each) })
+  }
+
   round = @round.take() else return
   zeros = round.zeros()
   if round.sightings.all(each => each.purpose == :backsight) {
