@@ -19,7 +19,7 @@
    from. A control point never moves.
 6. No observation is dropped in silence, and the raw file is never overwritten.
 7. Where the backsight is read in both faces, a steady difference between the faces moves no point and
-   changes no loop's verdict.
+   changes no loop's verdict. Each round has to read both for itself.
 8. A position or an azimuth in the file that the survey contradicts, by more than the spread allowed,
    is refused or listed.
 
@@ -57,8 +57,8 @@
 - An OC line's coordinates are ignored if the point has an SP line, or has had a distance measured to
   it. Otherwise they have to agree with its first ones, though EL may be left out.
 - While a backsight has no position, a second, different BS to it from the same station is refused.
-- A BS is never listed if its backsight ends in the same place as the station, since that line has no
-  azimuth. A sighting from such a setup is refused.
+- A BS isn't listed if its backsight's azimuth would come from two final positions that are the same,
+  since there's none to compare it with.
 - A backsight's azimuth is the first of these that exists: between two control points, first given or
   measured along that line, between computed positions, or the BK line's BS. A side shot to a point
   that's already located doesn't count as measuring its line, and a leg takes over from an earlier

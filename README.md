@@ -72,8 +72,8 @@ and the report marks each point that rests on that loop.
 The first distance to a point locates it, even a side shot's, since a crew may mean to close on it. So
 a rough shot to a later station needs a name of its own, or it can split a good loop in two.
 
-A monument to close on needs an SP line, since coordinates on its OC line come too late. Heights stop
-at control that has no elevation, so the points beyond it have none.
+A monument to close on needs an SP line, since an OC line's coordinates are ignored once the point has
+been measured. Heights stop at control that has no elevation, so the points beyond it have none.
 
 ## What's proved, and what's tested
 
@@ -91,8 +91,8 @@ tested, on damaged files.
 
 Only tested: splitting a line into fields, reading other numbers, which lines are side shots, which
 face, round and setup a sighting belongs to, what serves when a face has no backsight reading, that
-the faces' difference goes on to move no point and change no verdict, and reducing for slope, scale
-and curvature.
+the faces' difference goes on to move no point and change no verdict, and reducing for a reversed
+telescope's half turn, slope, scale and curvature.
 
 **Loops**
 
