@@ -2,11 +2,9 @@
 
 ## Open questions about the spec
 
-- **What if a BS that's used disagrees with where its backsight is located later?** Say a BS orients
-  station 1 on a mark with no position, and another station then locates that mark in a different
-  direction from 1. The BS is still that line's azimuth, and points rest on it, so it isn't listed
-  under NOT USED. Unless a loop or a check shot runs along the line, nothing reports the difference.
-  If rule 8 is meant to cover this, the report needs a new kind of row, perhaps among the check shots.
+- **Which field does an edit mean, on a raw line that gives its code twice?** For now it means both.
+  They are replaced by the one new field, or both removed, and Was shows both. Otherwise such a line
+  could only be skipped, or would keep a value that nobody chose.
 
 ## Rules that must always hold
 
@@ -17,11 +15,15 @@
 4. A loop outside the allowed error is reported, and none of its error is spread.
 5. Every side observation, and every other dependent point, moves with the station that it was taken
    from. A control point never moves.
-6. No observation is dropped in silence, and the raw file is never overwritten.
+6. No observation is dropped in silence, and neither the raw file nor the edits file is ever
+   overwritten.
 7. Where the backsight is read in both faces, a steady difference between the faces moves no point and
    changes no loop's verdict. Each round has to read both for itself.
-8. A position or an azimuth in the file that the survey contradicts, by more than the spread allowed,
-   is refused or listed.
+8. An ignored position or azimuth that the survey contradicts, by more than the spread allowed, is
+   refused or listed.
+9. An edited run gives the same points, verdicts and exit code as a raw file changed that way by hand.
+10. Every edit is refused or shown in the report.
+11. Naming a suspect moves no point and changes no verdict.
 
 ## Other rules
 
@@ -73,6 +75,17 @@
   its angles when those miss. A leg that it holds fixed doesn't count if an adjusted loop has it too.
 - A loop that hangs from an unadjusted one, or closes on it, can still be adjusted, and its points are
   still marked.
+- A suspect is tried on the survey as the earlier loops left it, so their legs don't turn with a
+  suspect angle. A backsight from computed positions does turn, if the angle moves its ends.
+- If an earlier loop has settled a loop's closing angle, no angle would take a share, so none is tried.
+- A leg is cleared of suspicion by any adjusted loop that has it, even a later one. A leg that's a side
+  shot is tried like any other, and a row names its ends in the order that they were measured.
+- An edit can't change a description. It may restate a field or a kind, and is listed like any other.
+- An edit can remove a field with any code, but can only set one whose code is two capitals, or N or E.
+  Its value is checked with the rest of the line, so a bad one refuses the raw line, as edited.
+- HR in a raw sighting is still refused, unless an edit replaces or removes it.
+- All the bad edits are named together, and of two that clash, the later one. The raw file's lines
+  aren't checked until there are none.
 - Coordinates may be up to 1,000,000,000 either way, distances and heights up to 100,000, and the scale
   factor from 0.9 to 1.1. Lengths are kept to six decimals and printed to four.
 - Curvature uses a radius of 6,371 km and a refraction coefficient of 0.14, and changes only heights.
