@@ -4,6 +4,7 @@ part proofs/adjustment
 
 import ./angles
 import ./balancing { Balance }
+import ./blunders { Suspect }
 import ./closure { Limits, Shift }
 import ./geometry { Length, Vector }
 import ./layout { Layout }
@@ -23,7 +24,8 @@ pub data Outcome {
   balance: Balance?,
   error: Vector,  // what is left once the angles are balanced
   is_adjusted: Bool,
-  shares: List<Shift>,  // for each free leg, in the loop's direction of travel
+  shares: List<Shift>,       // for each free leg, in the loop's direction of travel
+  suspects: List<Suspect>?,  // as far as this loop alone shows
 }
 
 pub fn adjust(courses: [Course], limits: Limits) -> Adjusted {
@@ -304,6 +306,8 @@ fn judge(edit laid: Layout, limits: Limits, take circuit: Loop) -> Outcome {
   prove layout.are_pinned(before, laid.fixes, bearings, true)
     and rays.follow(laid.traced, courses, laid.fixes)
     and is_miss(error, circuit, laid.traced)
+  length = lengths.sum()
+  suspects = blunders.explain(laid, limits, circuit, balance, error, length)
   are_angles_allowed = balance?.is_allowed else true
   shifts = if are_angles_allowed { closure.compass_rule(limits, error, lengths) } else { none }
   is_adjusted = shifts is not none
@@ -336,12 +340,13 @@ fn judge(edit laid: Layout, limits: Limits, take circuit: Loop) -> Outcome {
   Outcome {
     circuit,
     free_legs,
-    length: lengths.sum(),
+    length,
     measured_error,
     balance,
     error,
     is_adjusted,
     shares,
+    suspects,
   }
 }
 

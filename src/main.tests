@@ -603,3 +603,125 @@ test "a later round's BS that contradicts the first is listed" with scenarios {
     expect run_command("job -p out") == CommandResult { stdout: expected }
   })
 }
+
+fn failed_loop(line: Int, number: Int) -> Text {
+  "fieldbook: job:{line}: loop {number} is outside the allowed error, and was left unadjusted\n"
+}
+
+test "a wrong distance is named" with scenarios {
+  expected = """
+    FIELD BOOK REDUCTION
+      Raw file  job
+      Unit      US survey feet
+      Points    9
+      Loops     0 adjusted, 1 left unadjusted
+
+    NEEDS ATTENTION
+      line 26: loop 1 is outside the allowed error, and was left unadjusted
+
+    LOOP 1: NOT ADJUSTED
+      Route             1 - 2 - 3 - 4 - 1
+      Closed on         line 26
+      Length            1646.7096 in 4 legs
+      Angle error       +14.0" in 5 angles, within 44.7"
+      Before balancing  9.0143 (N -0.8684, E +8.9724), 1:182
+      Closing error     9.0279 (N -0.8786, E +8.9850), 1:182, OUTSIDE 1:10,000
+      Height error      +0.0494, 1:33,363, within 1:5,000
+      Suspect           line 18, distance 3 to 4, too short by 9.0279, leaving 0.0184
+
+    REPEATED SIGHTINGS
+      Line  From  To  Times        Angle  Spread  Distance  Spread    Rise  Spread
+         8  1     2       2  260-53-37.0    6.0"  393.6920  0.0039  3.4154  0.0115
+
+    CHECK SHOTS
+      Line  From  To  Observed less computed
+        17  3     2   N -0.0072, E -0.0007, EL -0.0078
+
+    CORRECTIONS
+      Point  Located by        Moved N  Moved E  Moved EL
+      1      control
+      2      traverse from 1   +0.0000  +0.0000   +0.0000  rests on an unadjusted loop
+      101    side shot from 1  +0.0000  +0.0000   +0.0000
+      3      traverse from 2   +0.0000  +0.0000   +0.0000  rests on an unadjusted loop
+      102    side shot from 2  +0.0000  +0.0000   +0.0000  rests on an unadjusted loop
+      4      traverse from 3   +0.0000  +0.0000   +0.0000  rests on an unadjusted loop
+      103    side shot from 3  +0.0000  +0.0000   +0.0000  rests on an unadjusted loop
+      5      traverse from 3   +0.0000  +0.0000   +0.0000  rests on an unadjusted loop
+      104    side shot from 5  +0.0000  +0.0000   +0.0000  rests on an unadjusted loop
+
+    """
+  with_raw(elm_raw.utf8_lossy().replace("SD454.684", "SD445.684"), () => {
+    expect run_command("job -p out")
+      == CommandResult { exit_code: 1, stdout: expected, stderr: failed_loop(26, 1) }
+  })
+}
+
+test "a leg of an adjusted loop isn't a suspect" with scenarios {
+  raw = """
+    SP,PN1,N 1000,E 1000,EL50
+    SP,PN9,N 500,E 1000
+    OC,OP1
+    BK,OP1,BP9,BC0
+    TR,OP1,FP2,AR180,HD400
+    OC,OP2
+    BK,OP2,BP1,BC0
+    TR,OP2,FP3,AR270,HD300
+    OC,OP3
+    BK,OP3,BP2,BC0
+    TR,OP3,FP4,AR270,HD400
+    OC,OP4
+    BK,OP4,BP3,BC0
+    TR,OP4,FP1,AR270,HD300
+    OC,OP2
+    BK,OP2,BP1,BC0
+    TR,OP2,FP5,AR180,HD200
+    OC,OP5
+    BK,OP5,BP2,BC0
+    TR,OP5,FP6,AR270,HD302
+    OC,OP6
+    BK,OP6,BP5,BC0
+    TR,OP6,FP3,AR270,HD200.01
+    """
+  expected = """
+    FIELD BOOK REDUCTION
+      Raw file  job
+      Unit      not stated
+      Points    7
+      Loops     1 adjusted, 1 left unadjusted
+
+    NEEDS ATTENTION
+      line 23: loop 2 is outside the allowed error, and was left unadjusted
+
+    LOOP 1: ADJUSTED
+      Route          1 - 2 - 3 - 4 - 1
+      Closed on      line 14
+      Length         1400.0000 in 4 legs
+      Angle error    not checked, for lack of a closing angle
+      Closing error  0.0000 (N +0.0000, E +0.0000), exact, within 1:10,000
+      Height error   not checked, for lack of heights
+
+    LOOP 2: NOT ADJUSTED
+      Route          2 - 5 - 6 - 3 - 2
+      Closed on      line 23
+      Length         702.0100 in 3 legs, with 1 more held fixed
+      Angle error    not checked, for lack of a closing angle
+      Closing error  2.0000 (N -0.0100, E +2.0000), 1:351, OUTSIDE 1:10,000
+      Height error   not checked, for lack of heights
+      Suspect        line 20, distance 5 to 6, too long by 2.0000, leaving 0.0100
+
+    CORRECTIONS
+      Point  Located by       Moved N  Moved E  Moved EL
+      1      control
+      9      control
+      2      traverse from 1  +0.0000  +0.0000         -
+      3      traverse from 2  +0.0000  +0.0000         -
+      4      traverse from 3  +0.0000  +0.0000         -
+      5      traverse from 2  +0.0000  +0.0000         -  rests on an unadjusted loop
+      6      traverse from 5  +0.0000  +0.0000         -  rests on an unadjusted loop
+
+    """
+  with_raw(raw, () => {
+    expect run_command("job -p out")
+      == CommandResult { exit_code: 1, stdout: expected, stderr: failed_loop(23, 2) }
+  })
+}

@@ -3,6 +3,7 @@ import unicode
 import ./adjustment { Outcome }
 import ./angles { Seconds }
 import ./balancing { Balance }
+import ./blunders { Suspect }
 import ./book { Problem, Reason }
 import ./closure { Limits }
 import ./geometry { Length, Vector, length_text }
@@ -21,7 +22,8 @@ pub fn text(raw_name: Str, reduced: Reduction, found: Review, limits: Limits) ->
   }
 
   for index, outcome in reduced.outcomes {
-    sections.push(loop_section(index + 1, outcome, reduced.network.courses, limits))
+    suspects = found.suspects[index]
+    sections.push(loop_section(index + 1, outcome, suspects, reduced.network.courses, limits))
   }
 
   if not found.repeats.is_empty() { sections.push(repeat_section(reduced, found)) }
@@ -94,7 +96,13 @@ fn heading(raw_name: Str, reduced: Reduction) -> Text {
   )
 }
 
-fn loop_section(number: Int, outcome: Outcome, courses: [Course], limits: Limits) -> Text {
+fn loop_section(
+  number: Int,
+  outcome: Outcome,
+  suspects: List<Suspect>?,
+  courses: [Course],
+  limits: Limits,
+) -> Text {
   legs = outcome.circuit.legs.size
   held = legs - outcome.free_legs.size
   held_note = if held == 0 { "" } else { ", with {held} more held fixed" }
@@ -123,11 +131,27 @@ fn loop_section(number: Int, outcome: Outcome, courses: [Course], limits: Limits
       + allowance("1:{limits.ratio.with_commas()}", is_close),
   ])
   rows.push(["Height error", height_error(outcome, limits)])
+  if suspects is some(named) {
+    if named.is_empty() { rows.push(["Suspect", "no single angle or distance"]) }
+    for suspect in named {
+      rows.push(["Suspect", suspect_text(suspect, courses[suspect.course])])
+    }
+  }
+
   section(
     "LOOP {number}: {if outcome.is_adjusted { "ADJUSTED" } else { "NOT ADJUSTED" }}",
     [],
     rows,
   )
+}
+
+fn suspect_text(suspect: Suspect, course: Course) -> Text {
+  ends = "{course.station} to {course.shot.target}"
+  blunder = match suspect.blunder {
+    :distance(excess) => "distance {ends}, too {if excess < 0 { "short" } else { "long" }} by {length_text(excess.abs())}"
+  }
+
+  "line {course.shot.line}, {blunder}, leaving {length_text(suspect.left)}"
 }
 
 fn angle_error(balance: Balance, limits: Limits) -> Text {

@@ -1,6 +1,7 @@
 // Looks for blunders that no loop would show, and for the points that a bad loop puts in doubt.
 import ./adjustment { Outcome }
 import ./angles { Angle, Seconds }
+import ./blunders { Suspect }
 import ./book { Figure, Reason, Stated, Unused }
 import ./geometry { Length, Vector }
 import ./network { Course, Direction, Network, Source }
@@ -17,8 +18,9 @@ pub data Tolerance { angle: AngleTolerance = 60, distance: DistanceTolerance = 0
 pub data Review {
   repeats: List<Repeat>,
   checks: List<Check>,
-  unused: List<Unused>,  // in the order of the raw file
-  in_doubt: List<Bool>,  // for each course, whether it depends on an unadjusted loop
+  unused: List<Unused>,            // in the order of the raw file
+  in_doubt: List<Bool>,            // for each course, whether it depends on an unadjusted loop
+  suspects: List<List<Suspect>?>,  // for each loop, in the order of the raw file
 }
 
 pub data Repeat { course: Size, is_allowed: Bool }
@@ -70,6 +72,7 @@ pub fn review(reduced: Reduction, tolerance: Tolerance) -> Review {
     checks,
     unused: find_unused(reduced, tolerance),
     in_doubt: find_doubts(reduced),
+    suspects: find_suspects(reduced),
   }
 }
 
@@ -228,7 +231,7 @@ fn uses_rise(reduced: Reduction, index: Size) -> Bool {
 // of an adjusted loop to all that the loop moved. Those may be earlier ones, so one pass won't do.
 fn find_doubts(reduced: Reduction) -> List<Bool> {
   courses = reduced.network.courses
-  var pending = suspects(reduced.outcomes)
+  var pending = doubted_courses(reduced.outcomes)
   if pending.is_empty() { return List.filled(courses.size, false) }
 
   // The courses are numbered first, and then the loops.
@@ -257,12 +260,9 @@ fn find_doubts(reduced: Reduction) -> List<Bool> {
 
 // The courses where an unadjusted loop's blunder may be. A leg that it holds fixed is cleared only
 // if an adjusted loop runs through it too.
-fn suspects(outcomes: [Outcome]) -> List<Size> {
-  var cleared = Set<Size>(), found = List<Size>()
-  for outcome in outcomes {
-    if outcome.is_adjusted { cleared.extend(outcome.circuit.legs.map(leg => leg.course)) }
-  }
-
+fn doubted_courses(outcomes: [Outcome]) -> List<Size> {
+  cleared = adjusted_legs(outcomes)
+  var found = List<Size>()
   for outcome in outcomes {
     if outcome.is_adjusted { continue }
     found += outcome.free_legs.map(leg => leg.course)
@@ -273,6 +273,25 @@ fn suspects(outcomes: [Outcome]) -> List<Size> {
   }
 
   found
+}
+
+fn adjusted_legs(outcomes: [Outcome]) -> Set<Size> {
+  var legs = Set<Size>()
+  for outcome in outcomes {
+    if outcome.is_adjusted { legs.extend(outcome.circuit.legs.map(leg => leg.course)) }
+  }
+
+  legs
+}
+
+// An adjusted loop vouches for its legs' distances, even if it came after the loop that failed.
+fn find_suspects(reduced: Reduction) -> List<List<Suspect>?> {
+  cleared = adjusted_legs(reduced.outcomes)
+  reduced.outcomes.map(outcome => {
+    (try outcome.suspects)
+      .filter(each => not cleared.has(each.course))
+      .sorted_by(each => reduced.network.courses[each.course].shot.line)
+  })
 }
 
 // The course that the loop's angles were balanced against, if they were and it's a measured one.

@@ -1,0 +1,57 @@
+import ./reduction
+import ./report
+import ./review { Tolerance }
+import ./surveys { square }
+
+// What the report's Suspect rows say.
+fn rows(raw: Str, limits: Limits = Limits {}) -> List<Text> {
+  reduced = reduction.reduce(raw, limits)
+  output = report.text("job", reduced, review.review(reduced, Tolerance {}), limits)
+  output.lines().filter_map(line => line.strip_prefix("  Suspect")).map(row => "{row.trim()}")
+}
+
+const no_suspect = "no single angle or distance"
+
+test "every leg along the closing error is a suspect" {
+  expect rows(square("101")) == [
+    "line 7, distance 2 to 3, too short by 1.0000, leaving 0.0000",
+    "line 14, distance 4 to 1, too long by 1.0000, leaving 0.0000",
+  ]
+}
+
+test "a leg that was measured against the loop's direction is named that way, and in line order" {
+  expect rows(square("100").replace("TR,FP2", "TR,FP4,AR0,HD101\nTR,FP2")) == [
+    "line 4, distance 1 to 4, too long by 1.0000, leaving 0.0000",
+    "line 8, distance 2 to 3, too short by 1.0000, leaving 0.0000",
+  ]
+}
+
+test "the ratio has to allow what's left, over the reported length" {
+  // The side shot is no part of that length, which is 300.
+  raw = square("99.97")
+    .replace("TR,FP2,AR90,HD100", "SS,FP2,AR90,HD105")
+    .replace("FP4,AR90,HD100", "FP4,AR90,HD100.03")
+  expect rows(raw) == [
+    "line 4, distance 1 to 2, too long by 4.9700, leaving 0.0300",
+    "line 10, distance 3 to 4, too short by 4.9700, leaving 0.0300",
+  ]
+  expect rows(raw, Limits { ratio: 10_001 }) == [no_suspect]
+}
+
+test "a suspect's line is its shot's first" {
+  expect rows(square("101") + "SS,FPs,AR1,HD1\nTR,FP1,AR90,HD101")[1].starts_with("line 14, ")
+}
+
+test "a leg is cleared by a later loop that's adjusted, and not by one that isn't" {
+  // The triangle 2 - x - 3 shares the leg from 2 to 3.
+  triangle = "OC,OP2\nBK,BP1\nTR,FPx,AR180,HD75\nOC,OPx\nBK,BP2\nTR,FP3,AR53.074837,HD"
+  expect rows(square("101") + triangle + "125").map(row => row.first_bytes(7)) == ["line 14"]
+  expect rows(square("101") + triangle + "126").map(row => row.first_bytes(7))
+    == ["line 7,", "line 14", "line 20"]
+}
+
+test "a leg that an unadjusted loop holds fixed is still tried" {
+  triangle = "OC,OP2\nBK,BP1\nTR,FPx,AR180,HD75\nOC,OPx\nBK,BP2\nTR,FP3,AR53.074837,HD125"
+  raw = square("100").replace("FP3,AR90,HD100", "FP3,AR90,HD102") + triangle
+  expect rows(raw).count(row => row.starts_with("line 7, distance 2 to 3, too long by 2.0000")) == 2
+}
