@@ -7,8 +7,9 @@ import ./rays { Fix, Ray }
 
 pub data Balance { angle_count: Size, error: Seconds, is_allowed: Bool, bearings: List<Bearing> }
 
-// A course's azimuth before and after. They are the same if the error isn't allowed.
-pub data Bearing { course: Size, measured: Angle, balanced: Angle }
+// A course's azimuth before and after. They are the same if the error isn't allowed. It's backward
+// if its angle turns the known line, and so counts against the error.
+pub data Bearing { course: Size, is_forward: Bool, measured: Angle, balanced: Angle }
 
 pub fn Bearing.azimuth(self, is_balanced: Bool) -> Angle {
   if is_balanced { @balanced } else { @measured }
@@ -121,6 +122,7 @@ fn turn(path: [Step], turns: [Seconds], traced: [Ray]) -> List<Bearing> {
     measured = traced[step.course].azimuth
     bearings.push(Bearing {
       course: step.course,
+      is_forward: step.is_forward,
       measured,
       balanced: angles.wrap(measured + change),
     })

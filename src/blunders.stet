@@ -1,16 +1,18 @@
 // Looks for the one wrong figure that would explain a loop's error.
+import ./angles { Seconds }
 import ./balancing { Balance }
 import ./closure { Limits }
 import ./geometry { Length, Vector }
 import ./layout { Layout }
 import ./loops { Loop, Step }
 import ./rays { Ray }
+import ./swing { Swing }
 
 // `left` is the size of the closing error that would remain without the blunder.
 pub data Suspect { course: Size, blunder: Blunder, left: Length }
 
 // By how much the figure is too large.
-pub type Blunder = distance(Length)
+pub type Blunder = angle(Seconds) | distance(Length)
 
 // Returns none if the loop's angles and its closing error are both allowed. `laid` is the survey in
 // which that error was measured.
@@ -22,10 +24,30 @@ pub fn explain(
   error: Vector,
   length: Length,
 ) -> List<Suspect>? {
-  if balance?.is_allowed == false or closure.allows_position(limits, error, length) { return none }
-  circuit.legs
-    .map(leg => try_distance(leg, laid.traced[leg.course], error))
-    .filter(each => closure.allows_position(limits, Vector { north: each.left, east: 0 }, length))
+  trials = if balance is some(found) and not found.is_allowed {
+    try_angles(laid, circuit, found, error)
+  } else if not closure.allows_position(limits, error, length) {
+    circuit.legs.map(leg => try_distance(leg, laid.traced[leg.course], error))
+  } else {
+    return none
+  }
+
+  trials.filter(
+    each => closure.allows_position(limits, Vector { north: each.left, east: 0 }, length)
+  )
+}
+
+fn try_angles(laid: Layout, circuit: Loop, balance: Balance, error: Vector) -> List<Suspect> {
+  if balance.bearings.is_empty() { return [] }
+  swing = Swing(laid, circuit, balance.bearings, error)
+  balance.bearings.map(bearing => {
+    excess = if bearing.is_forward { balance.error } else { -balance.error }
+    Suspect {
+      course: bearing.course,
+      blunder: :angle(excess),
+      left: swing.left(bearing.course, -excess),
+    }
+  })
 }
 
 // A wrong distance only makes the loop miss along its own leg.

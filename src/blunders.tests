@@ -55,3 +55,31 @@ test "a leg that an unadjusted loop holds fixed is still tried" {
   raw = square("100").replace("FP3,AR90,HD100", "FP3,AR90,HD102") + triangle
   expect rows(raw).count(row => row.starts_with("line 7, distance 2 to 3, too long by 2.0000")) == 2
 }
+
+test "a wrong angle is found whatever its size, and whichever way the closing angle is turned" {
+  closing = each("BK,BP4\nTR,FP2,AR90", "BK,BP2\nTR,FP4,AR270", "BK,BP4\nTR,FPA,AR0")
+  (angle, blunder) =
+    each(("90.02", "large by 0-02"), ("9", "small by 81-00"), ("269", "large by 179-00"))
+  expect rows(square("100").replace("FP4,AR90", "FP4,AR{angle}") + "OC,OP1\n{closing}")
+    == ["line 10, angle at 3 to 4, too {blunder}-00.0, leaving 0.0000"]
+}
+
+test "with no closing angle, a wrong angle isn't found, and may pass for a wrong distance" {
+  expect rows(square("100").replace("FP3,AR90", "FP3,AR91")) == [
+    "line 7, distance 2 to 3, too long by 1.7452, leaving 0.0152",
+    "line 14, distance 4 to 1, too short by 1.7452, leaving 0.0152",
+  ]
+}
+
+test "a side shot's angle takes no share, so it isn't tried, but it turns with those that are" {
+  raw = square("100").replace("TR,FP4", "SS,FP4") + "OC,OP1\nBK,BP4\nTR,FPA,AR0"
+  expect rows(raw.replace("FP4,AR90", "FP4,AR91")) == [no_suspect]
+  expect rows(raw.replace("FP3,AR90", "FP3,AR91"))
+    == ["line 7, angle at 2 to 3, too large by 1-00-00.0, leaving 0.0000"]
+}
+
+test "no angle is tried if an earlier loop has settled the closing angle" {
+  triangle = "TR,FP4,AR90\nTR,FPx,AR180,HD30\nOC,OPx\nBK,BP3\nTR,FPy,AR270,HD40\nOC,OPy\nBK,BPx\n"
+    + "TR,FP3,AR323.074837,HD50\nOC,OP3\nBK,BPy\nTR,FP4,AR216.530163,"
+  expect rows(square("100").replace("TR,FP4,AR90,", triangle)) == [no_suspect]
+}

@@ -148,7 +148,14 @@ fn loop_section(
 fn suspect_text(suspect: Suspect, course: Course) -> Text {
   ends = "{course.station} to {course.shot.target}"
   blunder = match suspect.blunder {
-    :distance(excess) => "distance {ends}, too {if excess < 0 { "short" } else { "long" }} by {length_text(excess.abs())}"
+    :angle(excess) => {
+      way = if excess < 0 { "small" } else { "large" }
+      "angle at {ends}, too {way} by {angles.dms_text(excess.abs())}"
+    }
+    :distance(excess) => {
+      way = if excess < 0 { "short" } else { "long" }
+      "distance {ends}, too {way} by {length_text(excess.abs())}"
+    }
   }
 
   "line {course.shot.line}, {blunder}, leaving {length_text(suspect.left)}"

@@ -289,7 +289,7 @@ fn find_suspects(reduced: Reduction) -> List<List<Suspect>?> {
   cleared = adjusted_legs(reduced.outcomes)
   reduced.outcomes.map(outcome => {
     (try outcome.suspects)
-      .filter(each => not cleared.has(each.course))
+      .filter(each => each.blunder is :angle(_) or not cleared.has(each.course))
       .sorted_by(each => reduced.network.courses[each.course].shot.line)
   })
 }
