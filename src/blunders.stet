@@ -40,13 +40,10 @@ pub fn explain(
 fn try_angles(laid: Layout, circuit: Loop, balance: Balance, error: Vector) -> List<Suspect> {
   if balance.bearings.is_empty() { return [] }
   swing = Swing(laid, circuit, balance.bearings, error)
-  balance.bearings.map(bearing => {
+  balance.bearings.filter_map(bearing => {
     excess = if bearing.is_forward { balance.error } else { -balance.error }
-    Suspect {
-      course: bearing.course,
-      blunder: :angle(excess),
-      left: swing.left(bearing.course, -excess),
-    }
+    left = try swing.left(bearing.course, -excess)
+    Suspect { course: bearing.course, blunder: :angle(excess), left }
   })
 }
 

@@ -48,6 +48,12 @@ pub fn Direction.course(self) -> Size? {
   if self is :along(course, _) { course } else { none }
 }
 
+// The courses that this one stands on or is oriented by.
+pub fn Course.depends_on(self) -> List<Size> {
+  far_end = if @backsight is :between(_, to) { to.course() } else { @backsight.course() }
+  [@start.course(), far_end].filter_map(earlier => earlier)
+}
+
 pub spec fn Source.is_before(self, index: Int) -> Bool {
   self is not :end_of(course) or course < index
 }

@@ -237,7 +237,7 @@ fn find_doubts(reduced: Reduction) -> List<Bool> {
   // The courses are numbered first, and then the loops.
   var dependents = List.filled(courses.size + reduced.outcomes.size, List<Size>())
   for index, course in courses {
-    for earlier in depends_on(course) { dependents[earlier].push(index) }
+    for earlier in course.depends_on() { dependents[earlier].push(index) }
   }
 
   for index, outcome in reduced.outcomes {
@@ -298,14 +298,4 @@ fn find_suspects(reduced: Reduction) -> List<List<Suspect>?> {
 fn known_line(outcome: Outcome, courses: [Course]) -> Size? {
   if outcome.balance is none { return none }
   (try courses[try outcome.circuit.closing_angle].known_direction).course()
-}
-
-fn depends_on(course: Course) -> List<Size> {
-  far_end = if course.backsight is :between(_, to) {
-    to.course()
-  } else {
-    course.backsight.course()
-  }
-
-  [course.start.course(), far_end].filter_map(earlier => earlier)
 }
