@@ -18,13 +18,29 @@ pub fn Fields.new(text: Str) -> Fields {
   for untrimmed in coded.split(',') {
     field = untrimmed.trim()
     if field.is_empty() { continue }
-    head = field.first_bytes(2)
-    code = head.trim()  // Northing and easting have a letter and a space.
+    (code, value) = code_and_value(field)
     if values.has(code) { fail bad_line("{code} is given twice") }
-    values[code] = field[head.size..].trim()
+    values[code] = value
   }
 
   Fields { values, description: (description else "").trim() }
+}
+
+pub fn code_and_value(field: Str) -> (Str, Str) {
+  head = field.first_bytes(2)
+  (head.trim(), field[head.size..].trim())  // Northing and easting have a letter and a space.
+}
+
+// Takes the fields with this code out of what follows a line's kind. Returns the rest as it was
+// written, and any that were taken out.
+pub fn without(text: Str, code: Str) -> (Text, Text?) {
+  coded = text.cut_text(",--").0
+  var kept = List<Str>(), taken = List<Str>()
+  for field in coded.split(',') {
+    if code_and_value(field.trim()).0 == code { taken.push(field.trim()) } else { kept.push(field) }
+  }
+
+  (kept.join(",") + text[coded.size..], if taken.is_empty() { none } else { taken.join(",") })
 }
 
 pub fn Fields.finish(self) {

@@ -77,9 +77,9 @@ pub fn parse(line: Str) -> Record? {
 
   // In a file whose lines end in CR alone, a comment would otherwise hide all that follows it.
   if text.has('\r') { fail bad_line("lines must end in LF or CR LF") }
-  kind = text.cut(',').0
-  if text.is_empty() or text.starts_with("--") or kind == "JB" { return none }
+  if is_ignored(line) { return none }
 
+  kind = text.cut(',').0
   var given = Fields(text[kind.size..])
   record: Record = match kind {
     "MO" => :mode(read_mode(edit given))
@@ -98,6 +98,11 @@ pub fn parse(line: Str) -> Record? {
 
   given.finish()
   record
+}
+
+pub fn is_ignored(line: Str) -> Bool {
+  text = line.trim()
+  text.is_empty() or text.starts_with("--") or text.cut(',').0 == "JB"
 }
 
 fn read_mode(edit given: Fields) -> Mode {
