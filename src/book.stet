@@ -4,6 +4,7 @@ part proofs/book
 
 import ./aliases { Alias }
 import ./angles { Angle }
+import ./edits { Edits, unedited }
 import ./geometry { Length, Vector }
 import ./records { Backsight, Face, Observation, Point, Purpose, Record, Unit }
 
@@ -64,11 +65,11 @@ pub fn refused(line: Int, take message: Text) -> Refused {
   Refused { problems: [Problem { line, message }] }
 }
 
-pub fn read(text: Str, same: [Alias] = []) -> Book {
+pub fn read(text: Str, same: [Alias] = [], edited: Edits = unedited) -> Book {
   // Every stored point is control, just where its line puts it.
   claim if succeeds {
-    every line in text.lines() {
-      if records.parse(line) returns some(:stored_point(point)) {
+    every index, line in text.lines() {
+      if edited.record(index + 1, line) returns some(:stored_point(point)) {
         point.position is not none
           and result.controls.get(aliases.resolved(same, point.name))?.position == point.position
       }
@@ -78,8 +79,8 @@ pub fn read(text: Str, same: [Alias] = []) -> Book {
   // And no point is control unless some SP or OC line gives it that position.
   claim if succeeds {
     every name, control in result.controls {
-      any line in text.lines() {
-        records.parse(line) returns some(record)
+      any index, line in text.lines() {
+        edited.record(index + 1, line) returns some(record)
           and record.point() is some(point)
           and aliases.resolved(same, point.name) == name
           and point.position == control.position
@@ -90,7 +91,7 @@ pub fn read(text: Str, same: [Alias] = []) -> Book {
   // Every line that observes something becomes a sighting.
   claim if succeeds {
     every index, line in text.lines() {
-      if records.parse(line) returns some(:observation(_)) {
+      if edited.record(index + 1, line) returns some(:observation(_)) {
         has_sighting(result.setups, index + 1)
       }
     }
@@ -99,11 +100,13 @@ pub fn read(text: Str, same: [Alias] = []) -> Book {
   // Every OC line's position and every BK line's azimuth is kept as a figure.
   claim if succeeds {
     every index, line in text.lines() {
-      if records.parse(line) returns some(record) { has_figure(result.figures, index + 1, record) }
+      if edited.record(index + 1, line) returns some(record) {
+        has_figure(result.figures, index + 1, record)
+      }
     }
   }
 
-  var lines = parse_lines(text)
+  var lines = parse_lines(text, edited)
   aliases.apply(same, edit lines)
   var reader = Reader { controls: stored_points(lines) }
   for at, (line, record) in lines {
@@ -143,10 +146,10 @@ spec fn has_figure(figures: [Figure], line: Int, record: Record) -> Bool {
 }
 
 // Reports all the bad lines together, so that they can be mended in one sitting.
-fn parse_lines(text: Str) -> List<(Int, Record)> {
+fn parse_lines(text: Str, edited: Edits) -> List<(Int, Record)> {
   claim if succeeds {
     every index, line in text.lines() {
-      records.parse(line) returns parsed
+      edited.record(index + 1, line) returns parsed
         and (parsed is not some(record)
           or any found in result { found.0 == index + 1 and identical(found.1, record) })
     }
@@ -154,8 +157,8 @@ fn parse_lines(text: Str) -> List<(Int, Record)> {
 
   claim if succeeds {
     every found in result {
-      any line in text.lines() {
-        records.parse(line) returns some(record) and identical(found.1, record)
+      any index, line in text.lines() {
+        edited.record(index + 1, line) returns some(record) and identical(found.1, record)
       }
     }
   }
@@ -164,13 +167,13 @@ fn parse_lines(text: Str) -> List<(Int, Record)> {
   for index, line in text.lines() {
     invariant if problems.is_empty() {
       every i in 0..index {
-        records.parse(text.lines()[i]) returns parsed
+        edited.record(i + 1, text.lines()[i]) returns parsed
           and (parsed is not some(record)
             or any found in lines { found.0 == i + 1 and identical(found.1, record) })
       }
     }
 
-    parsed = records.parse(line) catch e {
+    parsed = edited.record(index + 1, line) catch e {
       problems.push(Problem { line: index + 1, message: e.message })
       continue
     }

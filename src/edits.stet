@@ -50,13 +50,14 @@ fn Edits.add(edit self, line: Str, raw_lines: [Str]) {
   raw = raw_lines.get(number - 1) else fail bad_line("the raw file has no line {number}")
   if records.is_ignored(raw) { fail bad_line("line {number} is blank, a note or a JB line") }
 
-  before = @lines.get(number) else EditedLine { text: raw.trim() }
-  if before.changes.any(other => other.clashes_with(correction.change)) {
+  edit edited = @lines.get_or_insert(number, EditedLine { text: raw.trim() })
+  if edited.changes.any(other => other.clashes_with(correction.change)) {
     fail bad_line("this clashes with an earlier edit to line {number}")
   }
 
-  (text, was) = apply(correction, before.text)
-  @lines[number] = EditedLine { text, changes: before.changes + [correction.change] }
+  (text, was) = apply(correction, edited.text)
+  edited.text = text
+  edited.changes.push(correction.change)
   @made.push(Made { correction, was })
 }
 

@@ -5,6 +5,7 @@ import system
 import ./aliases { Alias, BadAlias }
 import ./book { Problem, Refused }
 import ./closure { AngleLimit, Limits, Ratio }
+import ./edits { Edits }
 import ./point_file
 import ./reduction { Reduction }
 import ./report
@@ -17,13 +18,26 @@ claim before io.save_or_print(out, _) {
   }
 }
 
+// Or to the edits file.
+claim before io.save_or_print(out, _) {
+  out is not some(path) or any cli.read<Options>(_, _, _, _, _) returned options {
+    options.edits.first() is not some(file) or any io.is_same_file(input, output) returned false {
+      input == file.path() and output == path
+    }
+  }
+}
+
 claim never uses files except [files.read, io.save_or_print]
+
+// If the option's last value won, as is usual, the other file's edits would be lost in silence.
+type EditsFile = List<cli.File> where it.size <= 1, "can only be given once"
 
 // Reduces a survey's raw file to coordinates, and reports its errors.
 data Options {
   raw: cli.File,
   points: cli.File,  // write the point file here
   report: cli.File?,  // write the report here, and not to standard output
+  edits: EditsFile,  // correct the raw file's lines as this file says
   same: List<Alias>,  // treat point NEW as point OLD
   ratio: Ratio = 10_000,  // allow a loop an error of 1 in N
   height_ratio: Ratio = 5000,  // allow a loop an error in height of 1 in N
@@ -36,6 +50,7 @@ Options is cli.Cli {
   raw as "RAW",
   points as "-p --points FILE",
   report as "-r --report FILE",
+  edits as "--edits FILE",
   same as "--same NEW=OLD",
   angle as "--angle SECONDS",
   angle_spread as "--angle-spread SECONDS",
@@ -68,7 +83,7 @@ fn run(options: Options) -> u8 {
   }
 
   // The loops and the checks are judged by the limits that the user gave.
-  claim before reduction.reduce(_, limits, _) {
+  claim before reduction.reduce(_, limits, _, _) {
     limits.ratio == options.ratio
       and limits.height_ratio == options.height_ratio
       and limits.angle == options.angle
@@ -80,7 +95,7 @@ fn run(options: Options) -> u8 {
 
   // What goes to the point file is the text of that reduction.
   claim if succeeds {
-    last reduction.reduce(_, _, _) returned reduced and any write(path, text) returned _ {
+    last reduction.reduce(_, _, _, _) returned reduced and any write(path, text) returned _ {
       path == options.points.path() and text == point_file.text(reduced)
     }
   }
@@ -88,7 +103,7 @@ fn run(options: Options) -> u8 {
   reduced = read_and_reduce(options) catch io.Error(e) { fail failure(exit_refused, e.unquoted()) }
   found = review.review(reduced, options.tolerance())
   warnings = report.warnings(reduced, found)
-  print_messages(options.locate(warnings))
+  print_messages(warnings.map(warning => locate(options.raw, warning)))
   report_text = report.text(options.raw.text(), reduced, found, options.limits())
   write_outputs(options, point_file.text(reduced), report_text) catch io.Error(e) {
     fail failure(exit_not_written, e.unquoted())
@@ -100,11 +115,13 @@ fn run(options: Options) -> u8 {
 fn read_and_reduce(options: Options) -> Reduction {
   refuse_shared_files(options)
 
-  // Older collectors write Latin-1 in notes and descriptions.
-  text = io.reader(options.raw.path()).read_all().utf8_lossy()
-  reduced = reduction.reduce(text, options.limits(), options.same) catch e {
+  text = read_text(options.raw)
+  edited = if options.edits.first() is some(file) { read_edits(file, text) } else { edits.unedited }
+  reduced = reduction.reduce(text, options.limits(), options.same, edited) catch e {
     messages: List<Text> = match e {
-      Refused(refused) => options.locate(refused.problems)
+      Refused(refused) => refused.problems.map(problem => {
+        locate(options.raw, problem) + if edited.has(problem.line) { " (as edited)" } else { "" }
+      })
       BadAlias(bad) => ["--same: {bad.message}"]
     }
 
@@ -119,6 +136,16 @@ fn read_and_reduce(options: Options) -> Reduction {
   reduced
 }
 
+// Older collectors write Latin-1 in notes and descriptions.
+fn read_text(file: cli.File) -> Text { io.reader(file.path()).read_all().utf8_lossy() }
+
+fn read_edits(file: cli.File, raw: Str) -> Edits {
+  edits.read(read_text(file), raw) catch Refused(refused) {
+    messages = refused.problems.map(problem => locate(file, problem))
+    fail Failure { exit_code: exit_refused, messages }
+  }
+}
+
 // The points go first, so that a reader who closes the report's pipe early still gets them.
 fn write_outputs(options: Options, points: Str, report_text: Str) {
   write(options.points.path(), points)
@@ -129,18 +156,26 @@ fn write_outputs(options: Options, points: Str, report_text: Str) {
 }
 
 fn refuse_shared_files(options: Options) {
-  raw = options.raw.path()
-  points = options.points.path()
-  if io.is_same_file(raw, points) { fail failure(exit_refused, "--points names the raw file") }
+  refuse_overwriting(options, options.raw.path(), "raw")
+  if options.edits.first() is some(file) { refuse_overwriting(options, file.path(), "edits") }
   report_path = options.report?.path() else return
-  if io.is_same_file(raw, report_path) { fail failure(exit_refused, "--report names the raw file") }
-  if io.is_same_file(points, report_path) {
+  if io.is_same_file(options.points.path(), report_path) {
     fail failure(exit_refused, "--points and --report name the same file")
   }
 }
 
-fn Options.locate(self, problems: [Problem]) -> List<Text> {
-  problems.map(problem => "{@raw.text()}:{problem.line}: {problem.message}")
+fn refuse_overwriting(options: Options, input: Path, title: Str) {
+  if io.is_same_file(input, options.points.path()) {
+    fail failure(exit_refused, "--points names the {title} file")
+  }
+
+  if options.report?.path() is some(report_path) and io.is_same_file(input, report_path) {
+    fail failure(exit_refused, "--report names the {title} file")
+  }
+}
+
+fn locate(file: cli.File, problem: Problem) -> Text {
+  "{file.text()}:{problem.line}: {problem.message}"
 }
 
 fn print_messages(messages: [Text]) {

@@ -873,3 +873,150 @@ test "a loop may have two suspects, or none, or no row if only its height fails"
     expect run_command("job -p out") == CommandResult { exit_code: 1, stdout: expected, stderr }
   })
 }
+
+// Runs the job with these edits.
+fn run_edited(text: Str, options: Str = "") -> CommandResult {
+  write_file("fixes", text)
+  run_command("job -p out --edits fixes {options}")
+}
+
+test "edits mend lines that would be refused, and are listed after what needs attention"
+    with scenarios {
+  raw = """
+    SP,PN1,N 1000,E 1000
+    SP,PN9,N 500,E 1000
+    GPS,PN9
+    LS,HI5,HR5
+    OC,OP1
+    BK,OP1,BP9,BC0
+    SS,OP1,FP3,AR216,HD499
+    TR,OP1,FP2,AR179.6000,ZE90,SD400
+    OC,OP2
+    BK,OP2,BP1,BC0
+    SS,OP2,FP3,AR270,ZE90,SD300,CE0
+    OC,OP3
+    BK,OP3,BP2,BC0
+    TR,OP3,FP4,AR270,ZE90,SD400
+    OC,OP4
+    BK,OP4,BP3,BC0
+    SS,OP4,FP1,AR270,ZE90,SD301
+    """
+  fixes = """
+    8,AR180.0000,--sixty minutes
+    3,skip,--no GPS here
+    11,TR,--a traverse leg
+    11,CE,--empty reading
+    17,TR,--the closing leg
+    7,FP3R,--rough shot
+    1,EL50,--from the bench list
+    """
+  expected = """
+    FIELD BOOK REDUCTION
+      Raw file  job
+      Unit      not stated
+      Points    6
+      Loops     0 adjusted, 1 left unadjusted
+
+    NEEDS ATTENTION
+      line 17: loop 1 is outside the allowed error, and was left unadjusted
+
+    EDITS
+      Line  Was         Now         Reason
+         1  -           EL50        from the bench list
+         3  GPS,PN9     skip        no GPS here
+         7  FP3         FP3R        rough shot
+         8  AR179.6000  AR180.0000  sixty minutes
+        11  SS          TR          a traverse leg
+        11  CE0         -           empty reading
+        17  SS          TR          the closing leg
+
+    LOOP 1: NOT ADJUSTED
+      Route          1 - 2 - 3 - 4 - 1
+      Closed on      line 17
+      Length         1401.0000 in 4 legs
+      Angle error    not checked, for lack of a closing angle
+      Closing error  1.0000 (N +0.0000, E -1.0000), 1:1,401, OUTSIDE 1:10,000
+      Height error   +0.0000, exact, within 1:5,000
+      Suspect        line 11, distance 2 to 3, too short by 1.0000, leaving 0.0000
+      Suspect        line 17, distance 4 to 1, too long by 1.0000, leaving 0.0000
+
+    CORRECTIONS
+      Point  Located by        Moved N  Moved E  Moved EL
+      1      control
+      9      control
+      3R     side shot from 1  +0.0000  +0.0000         -
+      2      traverse from 1   +0.0000  +0.0000   +0.0000  rests on an unadjusted loop
+      3      traverse from 2   +0.0000  +0.0000   +0.0000  rests on an unadjusted loop
+      4      traverse from 3   +0.0000  +0.0000   +0.0000  rests on an unadjusted loop
+
+    """
+  with_raw(raw, () => {
+    expect run_edited(fixes)
+      == CommandResult { exit_code: 1, stdout: expected, stderr: failed_loop(17, 1) }
+    expect read_file("job") == raw and read_file("fixes") == fixes
+  })
+}
+
+const one_shot = """
+  SP,PN1,N 1000,E 1000,EL50
+  SP,PN9,N 500,E 1000
+  OC,OP1
+  BK,OP1,BP9,BC0
+  SS,OP1,FP2,AR90,HD100
+  """
+
+test "a message that refuses an edited line says so, whenever it's refused" with scenarios {
+  (change, message) = each(
+    ("5,AR90.6000", "5: AR90.6000: the minutes must be below 60 (as edited)"),
+    ("5,FP1", "5: a station can't sight itself (as edited)"),
+    ("4,BP8", "4: the backsight has no position yet, so BS must give its azimuth (as edited)"),
+    ("4,skip", "5: this setup has no BK line yet"),
+    ("2,N 1000", "4: the backsight has the same position as the station"),
+  )
+  with_raw(one_shot, () => {
+    expect run_edited("{change},--from the paper book\n") == refusal("job:{message}")
+    expect read_file("out") == "earlier"
+  })
+}
+
+test "a bad edit is named by its own file and line, and nothing is written" with scenarios {
+  with_raw(one_shot, () => {
+    expect run_edited("5,HD110,--from the paper book\n5,HD101,--measured again\n", "-r report")
+      == refusal("fixes:2: this clashes with an earlier edit to line 5")
+    expect read_file("out") == "earlier" and read_file("report") is none
+  })
+}
+
+test "an edits file that can't be read is refused, and so is a second one" with scenarios {
+  with_raw(one_shot, () => {
+    expect run_command("job -p out --edits gone") == refusal("gone: no such file or folder")
+    expect run_command("job -p gone --edits gone") == refusal("gone: no such file or folder")
+    write_file("more", "")
+    twice = run_edited("5,HD110,--misread", "--edits more")
+    expect twice.exit_code == 2 and twice.stderr.contains("can only be given once")
+    expect read_file("out") == "earlier" and read_file("gone") is none
+  })
+}
+
+test "the edits file is never overwritten" with scenarios {
+  with_raw(one_shot, () => {
+    expect run_edited("--none", "-p ./fixes") == refusal("--points names the edits file")
+    expect run_edited("--none", "-r ./fixes") == refusal("--report names the edits file")
+    expect read_file("fixes") == "--none" and read_file("out") == "earlier"
+  })
+}
+
+test "a file with no edits in it changes nothing" with scenarios {
+  with_raw(spur, () => {
+    expect run_edited(each("", "--none yet\n\n")) == run_command("job -p out")
+  })
+}
+
+test "edits come before aliases" with scenarios {
+  with_raw(square("100"), () => {
+    run = run_edited("14,FP6,--the crew's name for it", "--same 6=1")
+    expect run.exit_code == 0 and run.stdout.contains("1 adjusted")
+    expect run_edited("3,BPB,--renamed", "--same A=4")
+      == refusal("--same: the raw file has no point A")
+  })
+}

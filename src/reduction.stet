@@ -3,6 +3,7 @@ import ./adjustment { Outcome }
 import ./aliases { Alias }
 import ./book { Figure, Unused }
 import ./closure { Limits, Shift }
+import ./edits { Edits, Made, unedited }
 import ./geometry { Vector }
 import ./layout
 import ./misclosure { Axis }
@@ -12,6 +13,7 @@ import ./records { Unit }
 
 pub data Reduction {
   unit: Unit?,
+  edits: List<Made>,
   network: Network,
   rays: List<Ray>,
   unadjusted_rays: List<Ray>,
@@ -20,21 +22,26 @@ pub data Reduction {
   unused: List<Unused>,  // as far as the raw file alone shows
 }
 
-pub fn reduce(text: Str, limits: Limits, same: [Alias] = []) -> Reduction {
+pub fn reduce(
+  text: Str,
+  limits: Limits,
+  same: [Alias] = [],
+  edited: Edits = unedited,
+) -> Reduction {
   // The names lead to the right rays, and control is just what the raw file gave.
   claim if succeeds {
     network.is_linked(result.network.points, result.network.courses)
   }
 
   claim if succeeds {
-    book.read(text, same) returns raw and every name: Text {
+    book.read(text, same, edited) returns raw and every name: Text {
       network.given(result.network.points, name) == raw.controls.get(name)?.position
     }
   }
 
   // No figure is lost, and "unadjusted" is the survey just as it was measured.
   claim if succeeds {
-    book.read(text, same) returns raw and result.figures == raw.figures
+    book.read(text, same, edited) returns raw and result.figures == raw.figures
   }
 
   claim if succeeds {
@@ -116,7 +123,7 @@ pub fn reduce(text: Str, limits: Limits, same: [Alias] = []) -> Reduction {
     }
   }
 
-  raw = book.read(text, same)
+  raw = book.read(text, same, edited)
   survey = network.build(raw)
   unadjusted_rays = rays.trace(survey.courses, List.filled(survey.courses.size, Fix {}))
   adjusted = adjustment.adjust(survey.courses, limits)
@@ -137,6 +144,7 @@ pub fn reduce(text: Str, limits: Limits, same: [Alias] = []) -> Reduction {
 
   Reduction {
     unit: raw.unit,
+    edits: edited.made,
     network: survey,
     rays: placed,
     unadjusted_rays,

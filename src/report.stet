@@ -6,6 +6,7 @@ import ./balancing { Balance }
 import ./blunders { Suspect }
 import ./book { Problem, Reason }
 import ./closure { Limits }
+import ./edits { Change, Made }
 import ./geometry { Length, Vector, length_text }
 import ./network { Course }
 import ./reduction { Reduction }
@@ -21,6 +22,7 @@ pub fn text(raw_name: Str, reduced: Reduction, found: Review, limits: Limits) ->
     )
   }
 
+  if not reduced.edits.is_empty() { sections.push(edit_section(reduced.edits)) }
   for index, outcome in reduced.outcomes {
     suspects = found.suspects[index]
     sections.push(loop_section(index + 1, outcome, suspects, reduced.network.courses, limits))
@@ -94,6 +96,24 @@ fn heading(raw_name: Str, reduced: Reduction) -> Text {
       ["Loops", loops],
     ],
   )
+}
+
+fn edit_section(made: [Made]) -> Text {
+  titles: List<Text> = ["Line", "Was", "Now", "Reason"]
+  section("EDITS", [:right], [titles] + made.map(each => edit_cells(each)))
+}
+
+fn edit_cells(made: Made) -> List<Text> {
+  correction = made.correction
+  ["{correction.line}", made.was else "-", change_text(correction.change), correction.reason]
+}
+
+fn change_text(change: Change) -> Text {
+  match change {
+    :skip => "skip"
+    :kind(written) | :set(_, written) => written
+    :remove(_) => "-"
+  }
 }
 
 fn loop_section(

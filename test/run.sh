@@ -27,6 +27,14 @@ ln -s job.rw5 link
 expect_exit 2 "$PROGRAM" job.rw5 --points link
 expect_text err 'names the raw file'
 
+printf '3,HD7,--misread\n' > fixes
+expect_exit 0 "$PROGRAM" job.rw5 --points job.csv --edits fixes
+expect_text job.csv '2,10.0000,27.0000,,PIN'
+
+ln fixes hard-link
+expect_exit 2 "$PROGRAM" job.rw5 --points hard-link --edits fixes
+expect_text err 'names the edits file'
+
 expect_exit 2 "$PROGRAM" missing --points job.csv
 expect_text err 'no such file or folder'
 
