@@ -418,13 +418,13 @@ fn Reader.reduce(self, line: Int, observation: Observation) -> Sighting {
     :horizontal(level, zenith) => {
       distance = geometry.rounded(F64(level) * @scale_factor)
       if zenith is some(angle) {
-        rise = @rise(F64(level), geometry.height_at(F64(level), angle))
+        rise = @rise(F64(level), geometry.height_at(F64(level), angle), observation.rod)
       }
     }
     :slope(slope, zenith) => {
       level = F64(slope) * geometry.radians(zenith).sin().abs()
       distance = geometry.rounded(level * @scale_factor)
-      rise = @rise(level, F64(slope) * geometry.radians(zenith).cos())
+      rise = @rise(level, F64(slope) * geometry.radians(zenith).cos(), observation.rod)
     }
   }
 
@@ -447,9 +447,9 @@ fn Reader.reduce(self, line: Int, observation: Observation) -> Sighting {
 }
 
 // From mark to mark, for a line of sight that climbs by `vertical`.
-fn Reader.rise(self, level: F64, vertical: F64) -> Length? {
+fn Reader.rise(self, level: F64, vertical: F64, own_rod: Length?) -> Length? {
   instrument = try @instrument_height
-  rod = try @rod_height
+  rod = try (own_rod else @rod_height)
   instrument + geometry.rounded(vertical + @curvature(level)) - rod
 }
 

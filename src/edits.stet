@@ -41,7 +41,7 @@ pub fn Edits.has(self, number: Int) -> Bool { @lines.has(number) }
 // What the raw line with this number says once it's edited.
 pub fn Edits.record(self, number: Int, line: Str) -> Record? {
   edited = @lines.get(number) else return records.parse(line)
-  records.parse(edited.text)
+  records.parse(edited.text, edited.changes.any(change => change is :set("HR", _)))
 }
 
 fn Edits.add(edit self, line: Str, raw_lines: [Str]) {

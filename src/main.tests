@@ -1020,3 +1020,117 @@ test "edits come before aliases" with scenarios {
       == refusal("--same: the raw file has no point A")
   })
 }
+
+test "edits that mend a loop need no attention" with scenarios {
+  raw = """
+    JB,NMELM STREET,DT01-08-2027
+    --A made-up lot survey: one loop of four stations, with side shots and a spur.
+    MO,AD0,UN2,SF1.00000000,EC0,EO0.0,AU0
+    SP,PN1,N 5000.0000,E 5000.0000,EL100.000,--BRASS CAP
+    OC,OP1
+    BK,OP1,BPMARK,BS180.0000,BC0.0000
+    LS,HI5.10,HR5.00
+    FD,OP1,FP2,AR260.5340,ZE89.3106,SD393.704,--HUB
+    FR,OP1,FP2,AR80.5334,ZE270.2900,SD393.708
+    SS,OP1,FP101,AR239.4703,ZE89.1748,SD40.737,--HYDRANT
+    OC,OP2
+    BK,OP2,BP1,BC0.0000
+    --rod raised for the hedge
+    TR,OP2,FP3,AR104.2332,ZE89.0950,SD351.078,--HUB
+    --rod back down
+    SS,OP2,FP102,AR152.2434,ZE89.2922,SD65.081,--IRON PIN
+    OC,OP3
+    BK,OP3,BP2,BC0.0000
+    BD,OP3,FP2,AR0.0000,ZE90.4718,SD351.081
+    TR,OP3,FP4,AR90.1106,ZE90.2643,SD445.684,--NAIL
+    SS,OP3,FP103,AR220.4059,ZE89.1322,SD55.295,--IRON PIN, BENT
+    SS,OP3,FP103,AR220.4059,HD31.2
+    TR,OP3,FP5,AR214.5308,ZE89.1730,SD246.742,--SPUR
+    OC,OP5
+    BK,OP5,BP3,BC0.0000
+    SS,OP5,FP104,AR110.1952,ZE89.1415,SD37.574,--FENCE CORNER
+    OC,OP4
+    BK,OP4,BP3,BC0.0000
+    TR,OP4,FP1,AR80.3355,ZE90.3621,SD456.332
+    --The closing angle
+    OC,OP1
+    BK,OP1,BP4,BC0.0000
+    TR,OP1,FPMARK,AR183.5804
+    """
+  fixes = """
+    --Checked against the paper book
+    20,SD454.684,--digits swapped
+
+    14,HR5.50,--rod raised, and not keyed in
+    22,skip,--hit a car
+    """
+  expected = """
+    FIELD BOOK REDUCTION
+      Raw file  job
+      Unit      US survey feet
+      Points    9
+      Loops     1 adjusted, 0 left unadjusted
+
+    EDITS
+      Line  Was                             Now        Reason
+        14  -                               HR5.50     rod raised, and not keyed in
+        20  SD445.684                       SD454.684  digits swapped
+        22  SS,OP3,FP103,AR220.4059,HD31.2  skip       hit a car
+
+    LOOP 1: ADJUSTED
+      Route             1 - 2 - 3 - 4 - 1
+      Closed on         line 29
+      Length            1655.7094 in 4 legs
+      Angle error       +14.0" in 5 angles, within 44.7"
+      Before balancing  0.0171 (N -0.0104, E +0.0137), 1:96,554
+      Closing error     0.0336 (N -0.0209, E +0.0263), 1:49,285, within 1:10,000
+      Height error      -0.0201, 1:82,238, within 1:5,000
+
+    REPEATED SIGHTINGS
+      Line  From  To  Times        Angle  Spread  Distance  Spread    Rise  Spread
+         8  1     2       2  260-53-37.0    6.0"  393.6920  0.0039  3.4154  0.0115
+
+    CHECK SHOTS
+      Line  From  To  Observed less computed
+        19  3     2   N -0.0027, E -0.0062, EL -0.0030
+
+    CORRECTIONS
+      Point  Located by        Moved N  Moved E  Moved EL
+      1      control
+      2      traverse from 1   +0.0103  -0.0071   +0.0048
+      101    side shot from 1  +0.0000  +0.0000   +0.0000
+      3      traverse from 2   +0.0156  -0.0222   +0.0091
+      102    side shot from 2  +0.0110  -0.0076   +0.0048
+      4      traverse from 3   +0.0029  -0.0311   +0.0146
+      103    side shot from 3  +0.0166  -0.0232   +0.0091
+      5      traverse from 3   +0.0199  -0.0273   +0.0091
+      104    side shot from 5  +0.0194  -0.0282   +0.0091
+
+    """
+  with_raw(raw, () => {
+    expect run_edited(fixes) == CommandResult { stdout: expected }
+  })
+}
+
+const two_pins = "OC,OP1,N 0,E 0,EL50\nBK,BS0\nLS,HI5,HR5\nSS,FP2,AR0,ZE90,SD1\nSS,FP3,AR0,ZE90,HD2"
+
+test "HR on a sighting is for it alone, and on an LS line it's for all that follow" with scenarios {
+  (line, second, third) = each((3, 49, 49), (4, 49, 50), (5, 50, 49))
+  with_raw(two_pins, () => {
+    expect run_edited("{line},HR6,--rod raised").exit_code == 0
+    expect read_file("out")?.lines()[1..]
+      == ["2,1.0000,0.0000,{second}.0000,", "3,2.0000,0.0000,{third}.0000,"]
+  })
+}
+
+test "HR is still refused where no edit may give it" with scenarios {
+  unsupported = "HR6: this field isn't supported here"
+  with_raw(two_pins.replace("SD1", "SD1,HR6"), () => {
+    expect run_command("job -p out") == refusal("job:4: {unsupported}")
+    expect run_edited("4,SD2,--misread") == refusal("job:4: {unsupported} (as edited)")
+    expect run_edited("4,HR,--stray\n2,HR6,--raised") == refusal("job:2: {unsupported} (as edited)")
+    expect run_edited("4,HRsix,--raised")
+      == refusal("job:4: HR must be a number from -100000 to 100000, and not six (as edited)")
+    expect run_edited("4,HR7,--raised").stdout.contains("4  HR6  HR7  raised\n")
+  })
+}

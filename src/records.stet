@@ -52,11 +52,13 @@ pub data Observation {
   face: Face,
   circle: Angle,
   range: Range,
+  rod: Length? = none,  // its height for this sighting alone
   description: Text,
 }
 
-// Returns none for a line that holds no measurement.
-pub fn parse(line: Str) -> Record? {
+// Returns none for a line that holds no measurement. A sighting can only have an HR of its own if
+// an edit gave it one.
+pub fn parse(line: Str, has_own_rod: Bool = false) -> Record? {
   spec first_field = line.trim().cut(',').0
   claim if succeeds {
     (result is none)
@@ -81,7 +83,7 @@ pub fn parse(line: Str) -> Record? {
 
   kind = text.cut(',').0
   var given = Fields(text[kind.size..])
-  record: Record = match kind {
+  var record: Record = match kind {
     "MO" => :mode(read_mode(edit given))
     "SP" => :stored_point(read_point(edit given, "PN"))
     "OC" => :occupy(read_point(edit given, "OP"))
@@ -94,6 +96,10 @@ pub fn parse(line: Str) -> Record? {
     "BD" => :observation(read_observation(edit given, :backsight, :direct))
     "BR" => :observation(read_observation(edit given, :backsight, :reversed))
     else => fail bad_line("{kind.first_chars(20)} isn't a supported kind of line")
+  }
+
+  if has_own_rod and edit record is :observation(observation) {
+    observation.rod = read_rod(edit given)
   }
 
   given.finish()
@@ -158,11 +164,10 @@ fn read_backsight(edit given: Fields) -> Backsight {
 }
 
 fn read_heights(edit given: Fields) -> Heights {
-  Heights {
-    instrument: given.length("HI", -max_distance, max_distance),
-    rod: given.length("HR", -max_distance, max_distance),
-  }
+  Heights { instrument: given.length("HI", -max_distance, max_distance), rod: read_rod(edit given) }
 }
+
+fn read_rod(edit given: Fields) -> Length? { given.length("HR", -max_distance, max_distance) }
 
 fn read_observation(edit given: Fields, purpose: Purpose, stated_face: Face?) -> Observation {
   zenith = given.angle("ZE")
