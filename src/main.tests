@@ -1,5 +1,6 @@
 // These tests run the real main on a simulated machine.
 import server/scenarios { CommandResult, check_all_or_nothing, read_file, run_command, write_file }
+import ./by_hand
 import ./estates { Blunder, Lot }
 import ./model
 import ./surveys { square }
@@ -1132,5 +1133,27 @@ test "HR is still refused where no edit may give it" with scenarios {
     expect run_edited("4,HRsix,--raised")
       == refusal("job:4: HR must be a number from -100000 to 100000, and not six (as edited)")
     expect run_edited("4,HR7,--raised").stdout.contains("4  HR6  HR7  raised\n")
+  })
+}
+
+fn verdicts(run: CommandResult) -> List<Text> {
+  run.stdout.lines().filter(line => line.starts_with("LOOP")).map(line => "{line}")
+}
+
+test "an edited run is like that of a file changed by hand, and lists every edit" with scenarios {
+  set_time_limit(120s)
+  raw = elm_raw.utf8_lossy()
+  drawn = by_hand.draw(raw, u64(each(0..400)))
+  with_raw(raw, () => {
+    write_file("hand", drawn.by_hand)
+    write_file("hand.csv", "earlier")
+    (run, expected) = (run_edited(drawn.edits), run_command("hand -p hand.csv"))
+    expect run.exit_code == expected.exit_code and verdicts(run) == verdicts(expected)
+    expect read_file("out") == read_file("hand.csv")
+    expect read_file("job") == raw and read_file("fixes") == drawn.edits
+    if run.exit_code == 2 { return }
+
+    listed = (run.stdout.cut_text("\nEDITS\n").1 else "Line").cut_text("\n\n").0.lines()[1..]
+    expect listed.map(row => row.words().list().join(" ")) == drawn.rows
   })
 }
