@@ -43,7 +43,9 @@ pub fn adjust(courses: [Course], limits: Limits) -> Adjusted {
   }
 
   claim if succeeds {
-    every outcome in result.outcomes { is_judged(outcome, courses, limits) }
+    every outcome in result.outcomes {
+      is_judged(outcome, courses, limits) and outcome.has_sound_suspects(limits)
+    }
   }
 
   // No side shot is given a share of any loop's error.
@@ -119,6 +121,10 @@ pub spec fn is_judged(outcome: Outcome, courses: [Course], limits: Limits) -> Bo
     and closure.is_close(outcome.error, length, limits.ratio)
     and closure.is_level(outcome.error, length, limits.height_ratio)
   outcome.length.units == length and outcome.is_adjusted == is_allowed
+}
+
+pub spec fn Outcome.has_sound_suspects(self, limits: Limits) -> Bool {
+  blunders.are_sound(@suspects, limits, @circuit, @balance, @error, @length)
 }
 
 // Whether the first errors are those of the rays under these fixes, and the last is that of the
@@ -239,6 +245,8 @@ fn close(edit laid: Layout, limits: Limits, take circuit: Loop) -> Outcome {
     result.circuit == circuit and is_judged(result, laid.courses, limits)
   }
 
+  claim if succeeds { result.has_sound_suspects(limits) }
+
   // Those errors are the loop's own, in the survey as the earlier loops have left it.
   claim if succeeds { has_own_errors(result, laid.courses, before) }
 
@@ -271,6 +279,8 @@ fn judge(edit laid: Layout, limits: Limits, take circuit: Loop) -> Outcome {
   claim if succeeds {
     result.circuit == circuit and is_judged(result, laid.courses, limits)
   }
+
+  claim if succeeds { result.has_sound_suspects(limits) }
 
   claim if succeeds { has_own_errors(result, laid.courses, before) }
   claim if succeeds {

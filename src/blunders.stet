@@ -24,6 +24,18 @@ pub fn explain(
   error: Vector,
   length: Length,
 ) -> List<Suspect>? {
+  claim are_sound(result, limits, circuit, balance, error, length)
+
+  // No leg that would explain a closing error is passed over.
+  claim if result is some(named) and balance?.is_allowed != false {
+    every leg in circuit.legs {
+      laid.traced.get(leg.course) is some(ray)
+        and if try_distance(leg, ray, error).left.units * limits.ratio <= length.units {
+          named.has(try_distance(leg, ray, error))
+        }
+    }
+  }
+
   trials = if balance is some(found) and not found.is_allowed {
     try_angles(laid, circuit, found, error)
   } else if not closure.allows_position(limits, error, length) {
@@ -35,6 +47,32 @@ pub fn explain(
   trials.filter(
     each => closure.allows_position(limits, Vector { north: each.left, east: 0 }, length)
   )
+}
+
+// Whether there's a search just if the angles or the closing error are outside their limit, and it
+// names only figures of the kind that failed, which leave no more than the ratio allows.
+pub spec fn are_sound(
+  suspects: List<Suspect>?,
+  limits: Limits,
+  circuit: Loop,
+  balance: Balance?,
+  error: Vector,
+  length: Length,
+) -> Bool {
+  opaque
+  are_angles_out = balance?.is_allowed == false
+  named =
+    suspects else return not are_angles_out and closure.is_close(error, length.units, limits.ratio)
+  (are_angles_out or not closure.is_close(error, length.units, limits.ratio))
+    and every suspect in named {
+      suspect.left.units * limits.ratio <= length.units and match suspect.blunder {
+        :angle(excess) => are_angles_out
+          and balance is some(found)
+          and (excess == found.error or excess.units == -found.error.units)
+          and any bearing in found.bearings { bearing.course == suspect.course }
+        :distance(_) => not are_angles_out and circuit.has_leg(suspect.course)
+      }
+    }
 }
 
 fn try_angles(laid: Layout, circuit: Loop, balance: Balance, error: Vector) -> List<Suspect> {

@@ -23,9 +23,38 @@ pub const unedited = Edits {}
 
 // Reports all the bad edits together, by their lines in `text`.
 pub fn read(text: Str, raw: Str) -> Edits {
+  // Every edit is refused or made, and none is made that the file doesn't have.
+  claim if succeeds {
+    every line in text.lines() {
+      parse(line) returns parsed
+        and (parsed is not some(correction)
+          or any made in result.made { made.correction == correction })
+    }
+  }
+
+  claim if succeeds {
+    every made in result.made {
+      any line in text.lines() {
+        parse(line) returns some(correction) and made.correction == correction
+      }
+    }
+  }
+
+  // No raw line is changed without an edit to show for it.
+  claim if succeeds { result.are_all_shown() }
+
   raw_lines = raw.lines()
   var edits = Edits {}, problems = List<Problem>()
   for index, line in text.lines() {
+    invariant if problems.is_empty() { edits.are_all_shown() }
+    invariant if problems.is_empty() {
+      every done in text.lines()[..index] {
+        parse(done) returns parsed
+          and (parsed is not some(correction)
+            or any made in edits.made { made.correction == correction })
+      }
+    }
+
     edits.add(line, raw_lines) catch e {
       problems.push(Problem { line: index + 1, message: e.message })
     }
@@ -36,10 +65,20 @@ pub fn read(text: Str, raw: Str) -> Edits {
   edits
 }
 
+spec fn Edits.are_all_shown(self) -> Bool {
+  every number: Int {
+    @lines.has(number) == any made in @made { made.correction.line == number }
+  }
+}
+
 pub fn Edits.has(self, number: Int) -> Bool { @lines.has(number) }
 
 // What the raw line with this number says once it's edited.
 pub fn Edits.record(self, number: Int, line: Str) -> Record? {
+  claim if succeeds and not @lines.has(number) {
+    records.parse(line) returns record and identical(result, record)
+  }
+
   edited = @lines.get(number) else return records.parse(line)
   records.parse(edited.text, edited.changes.any(change => change is :set("HR", _)))
 }
@@ -101,6 +140,12 @@ fn is_changeable_kind(kind: Str) -> Bool { kind == "TR" or kind == "SS" }
 
 // Returns none for a blank line or a note.
 fn parse(line: Str) -> Edit? {
+  claim if succeeds {
+    (result is none) == (line.trim().is_empty() or line.trim().starts_with("--"))
+  }
+
+  claim if succeeds and result is some(correction) { not correction.reason.is_empty() }
+
   text = line.trim()
 
   // In a file whose lines end in CR alone, a note or a reason would hide all that follows it.

@@ -113,6 +113,14 @@ fn run(options: Options) -> u8 {
 }
 
 fn read_and_reduce(options: Options) -> Reduction {
+  // If there's an edits file, the survey is reduced with its edits, and carries them to the report.
+  claim if succeeds and not options.edits.is_empty() {
+    last edits.read(_, _) returned found
+      and last reduction.reduce(_, _, _, used) returned _
+      and identical(used, found)
+      and result.edits == found.made
+  }
+
   refuse_shared_files(options)
 
   text = read_text(options.raw)

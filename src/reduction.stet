@@ -39,6 +39,8 @@ pub fn reduce(
     }
   }
 
+  claim if succeeds { result.edits == edited.made }
+
   // No figure is lost, and "unadjusted" is the survey just as it was measured.
   claim if succeeds {
     book.read(text, same, edited) returns raw and result.figures == raw.figures
@@ -83,6 +85,10 @@ pub fn reduce(
     every outcome in result.outcomes {
       adjustment.is_judged(outcome, result.network.courses, limits)
     }
+  }
+
+  claim if succeeds {
+    every outcome in result.outcomes { outcome.has_sound_suspects(limits) }
   }
 
   // An adjusted loop closes exactly, and any other still misses by just what was measured.

@@ -48,6 +48,9 @@ pub fn review(reduced: Reduction, tolerance: Tolerance) -> Review {
   // Every figure that the survey contradicts is listed.
   claim are_listed(reduced.figures, result.unused, reduced, tolerance)
 
+  // A loop's suspects are all kept, but for the distances that some adjusted loop has.
+  claim are_sifted(reduced.outcomes, result.suspects)
+
   closing_angles = Set.of(
     reduced.outcomes
       .filter(each => each.balance is not none)
@@ -74,6 +77,24 @@ pub fn review(reduced: Reduction, tolerance: Tolerance) -> Review {
     in_doubt: find_doubts(reduced),
     suspects: find_suspects(reduced),
   }
+}
+
+spec fn are_sifted(outcomes: [Outcome], kept: [List<Suspect>?]) -> Bool {
+  kept.size == outcomes.size and every i, outcome in outcomes {
+    if outcome.suspects is some(tried) {
+      kept[i] is some(named) and every suspect: Suspect {
+        named.has(suspect)
+          == (tried.has(suspect)
+            and not (suspect.blunder is :distance(_) and is_cleared(suspect.course, outcomes)))
+      }
+    } else {
+      kept[i] is none
+    }
+  }
+}
+
+spec fn is_cleared(leg: Int, outcomes: [Outcome]) -> Bool {
+  any outcome in outcomes { outcome.is_adjusted and outcome.circuit.has_leg(leg) }
 }
 
 spec fn are_listed(
@@ -276,6 +297,8 @@ fn doubted_courses(outcomes: [Outcome]) -> List<Size> {
 }
 
 fn adjusted_legs(outcomes: [Outcome]) -> Set<Size> {
+  claim every leg: Size { result.has(leg) == is_cleared(leg, outcomes) }
+
   var legs = Set<Size>()
   for outcome in outcomes {
     if outcome.is_adjusted { legs.extend(outcome.circuit.legs.map(leg => leg.course)) }
@@ -286,6 +309,8 @@ fn adjusted_legs(outcomes: [Outcome]) -> Set<Size> {
 
 // An adjusted loop vouches for its legs' distances, even if it came after the loop that failed.
 fn find_suspects(reduced: Reduction) -> List<List<Suspect>?> {
+  claim are_sifted(reduced.outcomes, result)
+
   cleared = adjusted_legs(reduced.outcomes)
   reduced.outcomes.map(outcome => {
     (try outcome.suspects)
