@@ -41,3 +41,21 @@ awk -F, '
 cmp large.csv typed.csv
 test "$(grep -c 'position, which is off by' typed.txt)" -eq 59999
 test "$(grep -c 'BS, since' typed.txt)" -eq 59999
+
+# The same job again with every level distance mistyped and a stray line after it, and edits that
+# mend them all from the last to the first.
+awk -F, '
+  $NF ~ /^HD/ {
+    print $0 "9\nGPS,PN0"
+    print ++line "," $NF ",--mistyped" > "forward.txt"
+    print ++line ",skip,--stray" > "forward.txt"
+    next
+  }
+  { print; line++ }
+' large.rw5 > damaged.rw5
+sort -rn forward.txt > edits.txt
+
+"$PROGRAM" damaged.rw5 --edits edits.txt --points mended.csv --report mended.txt
+cmp large.csv mended.csv
+test "$(grep -c 'mistyped$' mended.txt)" -eq 180000
+test "$(grep -c 'stray$' mended.txt)" -eq 180000
