@@ -21,7 +21,7 @@ claim before io.save_or_print(out, _) {
 // Or to the edits file.
 claim before io.save_or_print(out, _) {
   out is not some(path) or any cli.read<Options>(_, _, _, _, _) returned options {
-    options.edits.first() is not some(file) or any io.is_same_file(input, output) returned false {
+    options.edits is not some(file) or any io.is_same_file(input, output) returned false {
       input == file.path() and output == path
     }
   }
@@ -29,15 +29,12 @@ claim before io.save_or_print(out, _) {
 
 claim never uses files except [files.read, io.save_or_print]
 
-// If the option's last value won, as is usual, the other file's edits would be lost in silence.
-type EditsFile = List<cli.File> where it.size <= 1, "can only be given once"
-
 // Reduces a survey's raw file to coordinates, and reports its errors.
 data Options {
   raw: cli.File,
   points: cli.File,  // write the point file here
   report: cli.File?,  // write the report here, and not to standard output
-  edits: EditsFile,  // correct the raw file's lines as this file says
+  edits: cli.File?,  // correct the raw file's lines as this file says
   same: List<Alias>,  // treat point NEW as point OLD
   ratio: Ratio = 10_000,  // allow a loop an error of 1 in N
   height_ratio: Ratio = 5000,  // allow a loop an error in height of 1 in N
@@ -114,7 +111,7 @@ fn run(options: Options) -> u8 {
 
 fn read_and_reduce(options: Options) -> Reduction {
   // If there's an edits file, the survey is reduced with its edits, and carries them to the report.
-  claim if succeeds and not options.edits.is_empty() {
+  claim if succeeds and options.edits is not none {
     last edits.read(_, _) returned found
       and last reduction.reduce(_, _, _, used) returned _
       and identical(used, found)
@@ -123,8 +120,13 @@ fn read_and_reduce(options: Options) -> Reduction {
 
   refuse_shared_files(options)
 
-  text = read_text(options.raw)
-  edited = if options.edits.first() is some(file) { read_edits(file, text) } else { edits.unedited }
+  text = read_text(options.raw.path())
+  edited = if options.edits is some(file) {
+    read_edits(file, read_text(file.path()), text)
+  } else {
+    edits.unedited
+  }
+
   reduced = reduction.reduce(text, options.limits(), options.same, edited) catch e {
     messages: List<Text> = match e {
       Refused(refused) => refused.problems.map(problem => {
@@ -145,10 +147,10 @@ fn read_and_reduce(options: Options) -> Reduction {
 }
 
 // Older collectors write Latin-1 in notes and descriptions.
-fn read_text(file: cli.File) -> Text { io.reader(file.path()).read_all().utf8_lossy() }
+fn read_text(path: Path) -> Text { io.reader(path).read_all().utf8_lossy() }
 
-fn read_edits(file: cli.File, raw: Str) -> Edits {
-  edits.read(read_text(file), raw) catch Refused(refused) {
+fn read_edits(file: cli.File, text: Str, raw: Str) -> Edits {
+  edits.read(text, raw) catch Refused(refused) {
     messages = refused.problems.map(problem => locate(file, problem))
     fail Failure { exit_code: exit_refused, messages }
   }
@@ -165,7 +167,7 @@ fn write_outputs(options: Options, points: Str, report_text: Str) {
 
 fn refuse_shared_files(options: Options) {
   refuse_overwriting(options, options.raw.path(), "raw")
-  if options.edits.first() is some(file) { refuse_overwriting(options, file.path(), "edits") }
+  if options.edits is some(file) { refuse_overwriting(options, file.path(), "edits") }
   report_path = options.report?.path() else return
   if io.is_same_file(options.points.path(), report_path) {
     fail failure(exit_refused, "--points and --report name the same file")
@@ -192,8 +194,20 @@ fn print_messages(messages: [Text]) {
 
 fn write(path: Path?, text: Str) { io.save_or_print(path, add => add(text)) }
 
+fn times_given(option: Str) -> Int {
+  arguments = Env.args()
+  options_end = arguments.find_where(each => each == "--") else arguments.size
+  arguments[..options_end].count(each => each.cut('=').0 == option)
+}
+
 fn main() -> u8 {
   options = cli.read<Options>("fieldbook") catch e { return cli.report(e) }
+
+  // An option's last value wins, which would lose the other file's edits in silence.
+  if times_given("--edits") > 1 {
+    return cli.report(cli.invalid("fieldbook", "--edits can only be given once"))
+  }
+
   run(options) catch e {
     print_messages(e.messages)
     e.exit_code

@@ -993,7 +993,7 @@ test "an edits file that can't be read is refused, and so is a second one" with 
     expect run_command("job -p out --edits gone") == refusal("gone: no such file or folder")
     expect run_command("job -p gone --edits gone") == refusal("gone: no such file or folder")
     write_file("more", "")
-    twice = run_edited("5,HD110,--misread", "--edits more")
+    twice = run_edited("5,HD110,--misread", each("--edits more", "--edits=more"))
     expect twice.exit_code == 2 and twice.stderr.contains("can only be given once")
     expect read_file("out") == "earlier" and read_file("gone") is none
   })
