@@ -90,6 +90,11 @@ fn run(options: Options) -> u8 {
     tolerance.angle == options.angle_spread and tolerance.distance == options.distance_spread
   }
 
+  // The report is given every edit that the survey was reduced with.
+  claim before report.text(_, shown, _, _) {
+    last read_and_reduce(_) returned reduced and shown.edits == reduced.edits
+  }
+
   // What goes to the point file is the text of that reduction.
   claim if succeeds {
     last reduction.reduce(_, _, _, _) returned reduced and any write(path, text) returned _ {
