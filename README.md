@@ -18,13 +18,14 @@ description, with no header. Without `--report`, the report is printed.
 | `--angle SECONDS` | 20 | A loop's angles may miss by this times the square root of their number |
 | `--angle-spread SECONDS` | 60 | Repeated sightings, check shots and ignored figures may differ by this angle |
 | `--distance-spread LENGTH` | 0.03 | And by this distance, in the file's unit |
+| `--edits FILE` | | The office's [corrections](#edits) to the raw file. It can be given only once |
 | `--same NEW=OLD` | | Two names are one point, as when a loop from 1 closes on 6. It can be repeated |
 
 | Exit code | Meaning |
 |-|-|
 | 0 | Both files were written, and everything is within its limit |
 | 1 | Both were written, but something is outside its limit. The report begins with what |
-| 2 | The command line or the raw file was refused. A refused raw file changes no output |
+| 2 | The command line, the raw file or the edits were refused. A refused input changes no output |
 | 3 | An output couldn't be written. The points go first, so the report may be an older one |
 
 ## The raw file
@@ -58,6 +59,9 @@ were adjusted. Too far is more than `--distance-spread`, horizontally or in heig
 `--angle-spread`. Heights are compared only where both have one. The row gives the line's coordinates
 less the final ones, or the backsight's final azimuth.
 
+That covers only ignored figures. A `BS` that's used isn't compared with where its mark is located
+later.
+
 ## How loops are adjusted
 
 A loop closes when a traverse sighting reaches a point that's already located: its own start, other
@@ -74,6 +78,49 @@ a rough shot to a later station needs a name of its own, or it can split a good 
 
 A monument to close on needs an SP line, since an OC line's coordinates are ignored once the point has
 been measured. Heights stop at control that has no elevation, so the points beyond it have none.
+
+## Finding a blunder
+
+An unadjusted loop's section ends with a `Suspect` row for each figure that would explain it alone, in
+line order. The line is the shot's first.
+
+    Suspect  line 13, angle at 2 to 3, too large by 0-09-14.0, leaving 0.0409
+    Suspect  line 18, distance 3 to 4, too short by 9.0279, leaving 0.0184
+
+If the loop's angle error is outside its limit, the whole error is taken out of each angle that would
+have taken a share, in turn. Otherwise, if its closing error is outside, each leg that no adjusted loop
+has is tried: the error's part along the leg is the blunder, and its part across is what's left. A
+figure is a suspect if `--ratio` allows the closing error that's left, over the reported length.
+
+With no suspect, the row reads `no single angle or distance`. A loop that fails only in height has no
+row. Naming a suspect changes nothing, so check it against the paper book before you edit it. Parallel
+legs explain the same error.
+
+Finding a wrong angle needs a closing angle. Without one, only distances are tried, and a wrong angle
+can even pass for one of those.
+
+## Edits
+
+The raw file is the county's record, so corrections go in a file of their own, given by `--edits`. Each
+line has a raw line's number, one change and a reason. Blank lines and `--` notes are ignored.
+
+| Edit | Change |
+|-|-|
+| `22,skip,--hit a car` | The line counts as blank |
+| `18,SD454.684,--digits swapped` | The field replaces the one with that code, or is added |
+| `11,CE,--empty reading` | A code with no value removes the field |
+| `14,HR5.50,--rod raised` | On a sighting, the rod height for that sighting alone |
+| `17,TR,--the closing leg` | `TR` or `SS`, on a line of either kind, is its new kind |
+
+Edits come before a line is checked, and before `--same`, so they can mend a line that would be refused.
+Every other rule then applies, with the raw file's line numbers, and a message that refuses an edited
+line ends with `(as edited)`. The report lists each edit under EDITS, with what it replaced. Making one
+doesn't itself need attention.
+
+An edit is refused, and named as `FILE:LINE`, if it's malformed or has no reason, if it's to a blank
+line, a note, a JB line or a line past the end, or if it removes a field that isn't there. So are two
+changes to one field or kind, and `skip` with another change to its line. An edits file that can't be
+read, or that an output names, is refused too.
 
 ## What's proved, and what's tested
 
@@ -114,6 +161,28 @@ Only tested: which sightings count as closing legs and closing angles, the order
 legs and angles can take a share, turning the angles' shares into azimuths, judging repeats and check
 shots, marking the points that rest on an unadjusted loop, and the text of the report.
 
+**Suspects**
+
+- A loop is searched just when its angle error or its closing error is outside the limit. If it's the
+  angles, each suspect is one that was found to take a share, and is off by the whole error. Otherwise
+  each is a leg of the loop that no adjusted loop has.
+- The ratio allows what each suspect is said to leave.
+- The search changes no verdict and moves no point, since all that's proved of loops holds with it.
+
+Only tested: working out a distance's blunder and what a figure leaves, which way it's off, that no
+figure is missing from the report, and the rows' order and text. On drawn surveys, the suspects are
+compared with a slow model that lays the whole survey out again for each angle.
+
+**Edits**
+
+- Only blank lines and notes are skipped in an edits file. If it isn't refused, every other line is an
+  edit with a reason, and is in the list that the report is given. That list has no other edit.
+- A raw line is read as it stands unless that list has an edit to it.
+
+Only tested: reading an edit, changing its line, which edits are refused, `(as edited)`, and printing
+the list. So is that an edited run matches a file changed by hand, on drawn edits. Wherever this page
+proves something about a raw line, it's the line as edited.
+
 **Points**
 
 - Every shot starts from the final position of the point that it names as its station.
@@ -141,7 +210,7 @@ to four decimals. The proofs take those as they are.
   line as not used if it's too far from both the unadjusted survey and the final one, unless the
   backsight ends on top of its station. Matching it to its point or its setup's backsight, and printing
   the row, are only tested.
-- Nothing is saved to a path until it has been seen not to lead to the raw file.
+- Nothing is saved to a path until it has been seen not to lead to the raw file or the edits file.
 
 Only tested: that each number on a line counts. For every kind of sighting, changing its angle, zenith
 or distance either changes the output, or the report says that it wasn't used or locates nothing. The
