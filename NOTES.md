@@ -2,9 +2,10 @@
 
 ## Open questions about the spec
 
-- **Which field does an edit mean, on a raw line that gives its code twice?** For now it means both.
-  They are replaced by the one new field, or both removed, and Was shows both. Otherwise such a line
-  could only be skipped, or would keep a value that nobody chose.
+- **What should happen when readings or edits follow a Ctrl-Z,** as when two downloads were joined, or
+  a stray mark fell inside one? Ending the file there would drop them in silence, against rules 6 and
+  10. So for now that file is refused, and the first such line is named. No edit can mend it, so the
+  office would have to reduce a copy without the mark.
 
 ## Rules that must always hold
 
@@ -24,6 +25,9 @@
 9. An edited run gives the same points, verdicts and exit code as a raw file changed that way by hand.
 10. Every edit is refused or shown in the report.
 11. Naming a suspect moves no point and changes no verdict.
+12. A download gives the same points, report and exit code with Ctrl-Z and its padding as without them.
+    Readings and edits aren't padding.
+13. A file with no Ctrl-Z is read whole.
 
 ## Other rules
 
@@ -83,6 +87,8 @@
 - An edit can't change a description. It may restate a field or a kind, and is listed like any other.
 - An edit can remove a field with any code, but can only set one whose code is two capitals, or N or E.
   Its value is checked with the rest of the line, so a bad one refuses the raw line, as edited.
+- If a raw line gives a code twice, an edit to that code means both. They are replaced by the one new
+  field, or both removed, and Was shows both.
 - HR in a raw sighting is still refused, unless an edit replaces or removes it.
 - All the bad edits are named together, and of two that clash, the later one. The raw file's lines
   aren't checked until there are none.
@@ -90,6 +96,11 @@
   factor from 0.9 to 1.1. Lengths are kept to six decimals and printed to four.
 - Curvature uses a radius of 6,371 km and a refraction coefficient of 0.14, and changes only heights.
 - A file has one unit. A file with no points is refused.
+- After a raw file's first Ctrl-Z, a reading is a field for a point, a coordinate, an angle, a distance
+  or a height whose value begins with a number, as in `FP2` or `AR90.3000`, even on a damaged line.
+- After an edits file's, an edit is text with `,--`, or with a number, a comma and then `skip` or a
+  code. In either file, a note is padding, and so is all else, however long.
+- Readings or edits after a Ctrl-Z are refused before that file's other lines are checked.
 - A byte that isn't UTF-8 becomes U+FFFD in a description, and is refused in a point's name.
 - If `--points` and `--report` name one file that doesn't exist yet, the run is refused only after the
   points have been written there.
