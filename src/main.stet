@@ -6,7 +6,9 @@ import ./aliases { Alias, BadAlias }
 import ./book { Problem, Refused }
 import ./closure { AngleLimit, Limits, Ratio }
 import ./edits { Edits }
+import ./end_mark
 import ./point_file
+import ./records
 import ./reduction { Reduction }
 import ./report
 import ./review { AngleTolerance, DistanceTolerance, Tolerance }
@@ -125,7 +127,8 @@ fn read_and_reduce(options: Options) -> Reduction {
 
   refuse_shared_files(options)
 
-  text = read_text(options.raw.path())
+  download = read_text(options.raw.path())
+  text = raw_text(options.raw, download)
   edited = if options.edits is some(file) {
     read_edits(file, read_text(file.path()), text)
   } else {
@@ -154,11 +157,19 @@ fn read_and_reduce(options: Options) -> Reduction {
 // Older collectors write Latin-1 in notes and descriptions.
 fn read_text(path: Path) -> Text { io.reader(path).read_all().utf8_lossy() }
 
+fn raw_text(file: cli.File, download: Str) -> Str {
+  // Whatever follows, this is refused for having no points.
+  if download.get(0) == end_mark.mark { return "" }
+  end_mark.strip(download, records.has_reading) catch Refused(e) { fail bad_file(file, e) }
+}
+
 fn read_edits(file: cli.File, text: Str, raw: Str) -> Edits {
-  edits.read(text, raw) catch Refused(refused) {
-    messages = refused.problems.map(problem => locate(file, problem))
-    fail Failure { exit_code: exit_refused, messages }
-  }
+  edits.read(text, raw) catch Refused(e) { fail bad_file(file, e) }
+}
+
+fn bad_file(file: cli.File, refused: Refused) -> Failure {
+  messages = refused.problems.map(problem => locate(file, problem))
+  Failure { exit_code: exit_refused, messages }
 }
 
 // The points go first, so that a reader who closes the report's pipe early still gets them.

@@ -1157,3 +1157,170 @@ test "an edited run is like that of a file changed by hand, and lists every edit
     expect listed.map(row => row.words().list().join(" ")) == drawn.rows
   })
 }
+
+const ctrl_z = "\u{1a}"
+
+// The last line has no line ending.
+fn lot_7(last_lines: Str) -> Text {
+  start = """
+    JB,NMLOT 7
+    SP,PN1,N 5000,E 5000,EL100,--CAP
+    OC,OP1
+    BK,OP1,BP9,BS0.0000,BC0.0000
+    LS,HI5.0,HR5.0
+    """
+  "{start}\n{last_lines}".replace("\n", "\r\n")
+}
+
+fn lot_7_loop(last_distance: Str) -> Text {
+  lines = """
+    TR,OP1,FP2,AR0.0000,ZE90.0000,SD300.000
+    OC,OP2
+    BK,OP2,BP1,BC0.0000
+    TR,OP2,FP3,AR270.0000,ZE90.0000,SD400.000
+    OC,OP3
+    BK,OP3,BP2,BC0.0000
+    TR,OP3,FP1,AR323.0748,ZE90.0000,SD{last_distance}
+    """
+  lot_7(lines)
+}
+
+const shot_101 = "SS,OP1,FP101,AR90.0000,ZE90.0000,SD50.000"
+
+const lot_7_adjusted = """
+  LOOP 1: ADJUSTED
+    Route          1 - 2 - 3 - 1
+    Closed on      line 12
+    Length         1200.0240 in 3 legs
+    Angle error    not checked, for lack of a closing angle
+    Closing error  0.0240 (N -0.0151, E -0.0187), 1:49,965, within 1:10,000
+    Height error   +0.0000, exact, within 1:5,000
+
+  CORRECTIONS
+    Point  Located by       Moved N  Moved E  Moved EL
+    1      control
+    2      traverse from 1  +0.0038  +0.0047   +0.0000
+    3      traverse from 2  +0.0088  +0.0109   +0.0000
+
+  """
+
+test "Ctrl-Z may begin a line" with scenarios {
+  heading = """
+    FIELD BOOK REDUCTION
+      Raw file  job
+      Unit      not stated
+      Points    3
+      Loops     1 adjusted, 0 left unadjusted
+    """
+  with_raw(lot_7_loop("500.024") + "\r\n{ctrl_z}", () => {
+    expect run_command("job -p out") == CommandResult { stdout: "{heading}\n\n{lot_7_adjusted}" }
+  })
+}
+
+test "Ctrl-Z is no part of a number" with scenarios {
+  stdout = """
+    FIELD BOOK REDUCTION
+      Raw file  job
+      Unit      not stated
+      Points    3
+      Loops     0 adjusted, 1 left unadjusted
+
+    NEEDS ATTENTION
+      line 12: loop 1 is outside the allowed error, and was left unadjusted
+
+    LOOP 1: NOT ADJUSTED
+      Route          1 - 2 - 3 - 1
+      Closed on      line 12
+      Length         1209.0000 in 3 legs
+      Angle error    not checked, for lack of a closing angle
+      Closing error  9.0000 (N -5.4007, E -7.1995), 1:134, OUTSIDE 1:10,000
+      Height error   +0.0000, exact, within 1:5,000
+      Suspect        line 12, distance 3 to 1, too long by 9.0000, leaving 0.0009
+
+    CORRECTIONS
+      Point  Located by       Moved N  Moved E  Moved EL
+      1      control
+      2      traverse from 1  +0.0000  +0.0000   +0.0000  rests on an unadjusted loop
+      3      traverse from 2  +0.0000  +0.0000   +0.0000  rests on an unadjusted loop
+
+    """
+  with_raw(lot_7_loop("509.000") + ctrl_z.repeat(5) + "\u{0}".repeat(4) + "\r\n", () => {
+    expect run_command("job -p out")
+      == CommandResult { exit_code: 1, stdout, stderr: failed_loop(12, 1) }
+  })
+}
+
+test "Ctrl-Z and its noise are no part of a name or a description" with scenarios {
+  stdout = """
+    FIELD BOOK REDUCTION
+      Raw file  job
+      Unit      not stated
+      Points    2
+      Loops     none, so nothing was adjusted
+
+    CORRECTIONS
+      Point  Located by        Moved N  Moved E  Moved EL
+      1      control
+      101    side shot from 1  +0.0000  +0.0000   +0.0000
+
+    """
+  (ending, description) = each(("", ""), (",--PIN", "PIN"))
+  raw = lot_7("SS,OP1,AR90.0000,ZE90.0000,SD50.000,FP101{ending}").replace("\r", "")
+  with_raw("{raw}{ctrl_z}{ctrl_z}\r\n\u{0}\u{0}~~#\r\n{ctrl_z}", () => {
+    expect run_command("job -p out") == CommandResult { stdout }
+    expect read_file("out")?.lines().last() == "101,5000.0000,5050.0000,100.0000,{description}"
+  })
+}
+
+test "the text before Ctrl-Z is checked under its own line number" with scenarios {
+  with_raw(lot_7("{shot_101}\nSS,OP1,FP102,HD60.000,AR180.6000{ctrl_z}"), () => {
+    expect run_command("job -p out") == refusal("job:7: AR180.6000: the minutes must be below 60")
+  })
+}
+
+test "a file with nothing before Ctrl-Z has no points" with scenarios {
+  with_raw(ctrl_z + each("", "{ctrl_z}\u{0}\r\n", spur), () => {
+    expect run_command("job -p out") == refusal("job: it has no points")
+    expect read_file("out") == "earlier"
+  })
+}
+
+test "a line that has only Ctrl-Z or padding can't be edited" with scenarios {
+  line = each(7, 8)
+  with_raw(lot_7("{shot_101}\n{ctrl_z}\n~~#\n"), () => {
+    expect run_edited("{line},skip,--end mark\n")
+      == refusal("fixes:1: the raw file has no line {line}")
+  })
+}
+
+// All that a run gives for this raw file.
+fn outcome_of(raw: [u8]) -> (CommandResult, Text?) {
+  write_file("job", raw)
+  write_file("out", "earlier")
+  (run_command("job -p out"), read_file("out"))
+}
+
+const paddings: List<List<u8>> = [[26], [0], [13], [10], [13, 10], ['~', '~', '#'], ['7'], [0xff]]
+
+type Padding = Int where 0 <= it < 8
+
+test "a download that's cut anywhere reads the same with Ctrl-Z and padding as without" (
+  size: u16,
+  padding: List<Padding>,
+) with scenarios {
+  whole = concat([elm_raw.utf8_lossy().replace("\n", "\r\n"), "SS,FP9,AR1,HD1,--20", [0xe2]])
+  raw = whole[..whole.size - Int(size) % (whole.size + 1)]
+  with_raw("", () => {
+    padded = concat([raw, ctrl_z, padding.flat_map(kind => paddings[kind])])
+    expect outcome_of(padded) == outcome_of(raw)
+  })
+}
+
+test "a download that's joined on after Ctrl-Z is refused, and nothing is written" with scenarios {
+  (padding, line) = each(("", 6), ("\u{0}~~#", 6), ("\r\n{ctrl_z}\r\nJB,NMLOT 8\r\n", 9))
+  with_raw(lot_7(shot_101) + ctrl_z + padding + "SS,OP1,FP102,AR180,HD60\r\n", () => {
+    expect run_command("job -p out")
+      == refusal("job:{line}: this has data, but Ctrl-Z ended the file on line 6")
+    expect read_file("out") == "earlier"
+  })
+}

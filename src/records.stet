@@ -111,6 +111,20 @@ pub fn is_ignored(line: Str) -> Bool {
   text.is_empty() or text.starts_with("--") or text.cut(',').0 == "JB"
 }
 
+const reading_codes: List<Text> = [
+  "PN", "OP", "BP", "FP", "N", "E", "EL", "BS", "BC", "AR", "ZE", "SD", "HD", "HI", "HR",
+]
+
+const number_prefix = ascii_set("+-.")
+
+// Tells survey data from noise. It goes by the fields, since the line may be damaged or cut short.
+pub fn has_reading(line: Str) -> Bool {
+  not is_ignored(line) and line.split(',').any(field => {
+    (code, value) = fields.code_and_value(field.trim())
+    reading_codes.has(code) and value.trim_chars(number_prefix).get(0) is some('0'..='9')
+  })
+}
+
 fn read_mode(edit given: Fields) -> Mode {
   require_zero(edit given, "AD", "azimuths from south")
   require_zero(edit given, "AU", "angles in grads")
