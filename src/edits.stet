@@ -170,11 +170,24 @@ fn parse_change(text: Str) -> Change {
   if is_changeable_kind(text) { return :kind(text) }
   (code, value) = fields.code_and_value(text)
   if value.is_empty() { return :remove(code) }
-  if code == "N"
-      or code == "E"
-      or (code.size == 2 and code.bytes.all(letter => letter is 'A'..='Z')) {
-    return :set(code, text)
+  if is_code(code) { return :set(code, text) }
+  fail bad_line("{text}: a change is skip, TR, SS or a field, such as FP3A or N 5000")
+}
+
+fn is_code(code: Str) -> Bool {
+  code == "N" or code == "E" or (code.size == 2 and code.bytes.all(letter => letter is 'A'..='Z'))
+}
+
+// Tells an edit from noise, even one that has lost its number or its reason.
+pub fn has_edit(line: Str) -> Bool {
+  if line.trim().starts_with("--") { return false }
+  if line.contains(",--") { return true }
+  var follows_number = false
+  for untrimmed in line.split(',') {
+    part = untrimmed.trim()
+    if follows_number and (part == "skip" or is_code(fields.code_and_value(part).0)) { return true }
+    follows_number = part.bytes.last() is some('0'..='9')
   }
 
-  fail bad_line("{text}: a change is skip, TR, SS or a field, such as FP3A or N 5000")
+  false
 }

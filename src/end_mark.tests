@@ -1,4 +1,5 @@
 import ./book { Refused }
+import ./edits
 import ./records
 
 // The line that's refused, if any.
@@ -49,4 +50,16 @@ test "wherever a stray mark falls, no later field is lost in silence" {
   for at in 0..=last_field + 1 {
     expect lost_line("{raw[..at]}\u{1a}{raw[at..]}", records.has_reading) is not none
   }
+}
+
+test "noise and notes after an edits file's mark are padding" {
+  noise = each("~~#", "12", "1,2", "7,x~", "~,AB", "\u{fffd}", "--5,skip,--no")
+  expect strip("5,TR,--a\u{1a}{each("", "\u{0}", "\r\n")}{noise}", edits.has_edit) == "5,TR,--a"
+}
+
+test "an edit after the mark is refused, even if it's damaged or follows noise" {
+  lead = each("", "~~#,", "\u{0}", "\u{feff}", "\u{1a}", "--note\r", "--note\u{1a}")
+  line = each("6,HD7,--x", "6,hd,--x", ",HD7,--x", "6,skip", "6 , N 5", "6,TR", "6,HD7,why")
+  expect lost_line("5,TR,--a\u{1a}{lead}{line}", edits.has_edit) == 1
+  expect lost_line("\u{1a}\r\n\n{lead}{line}", edits.has_edit) == 3
 }

@@ -164,7 +164,7 @@ fn raw_text(file: cli.File, download: Str) -> Str {
 }
 
 fn read_edits(file: cli.File, text: Str, raw: Str) -> Edits {
-  edits.read(text, raw) catch Refused(e) { fail bad_file(file, e) }
+  edits.read(end_mark.strip(text, edits.has_edit), raw) catch Refused(e) { fail bad_file(file, e) }
 }
 
 fn bad_file(file: cli.File, refused: Refused) -> Failure {

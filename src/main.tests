@@ -1324,3 +1324,66 @@ test "a download that's joined on after Ctrl-Z is refused, and nothing is writte
     expect read_file("out") == "earlier"
   })
 }
+
+test "the edits file may end in Ctrl-Z, and may change the text before the raw file's"
+    with scenarios {
+  heading = """
+    FIELD BOOK REDUCTION
+      Raw file  job
+      Unit      not stated
+      Points    3
+      Loops     1 adjusted, 0 left unadjusted
+
+    EDITS
+      Line  Was        Now        Reason
+        12  SD509.000  SD500.024  from the paper book
+    """
+  with_raw(lot_7_loop("509.000") + "{ctrl_z}\r\n", () => {
+    expect run_edited("12,SD500.024,--from the paper book" + ctrl_z.repeat(3))
+      == CommandResult { stdout: "{heading}\n\n{lot_7_adjusted}" }
+  })
+}
+
+test "a skipped last line is shown without Ctrl-Z" with scenarios {
+  stdout = """
+    FIELD BOOK REDUCTION
+      Raw file  job
+      Unit      not stated
+      Points    2
+      Loops     none, so nothing was adjusted
+
+    EDITS
+      Line  Was                                               Now   Reason
+         7  SS,OP1,FP102,AR180.0000,ZE90.0000,SD60.000,--CAR  skip  hit a car
+
+    CORRECTIONS
+      Point  Located by        Moved N  Moved E  Moved EL
+      1      control
+      101    side shot from 1  +0.0000  +0.0000   +0.0000
+
+    """
+  raw = lot_7("{shot_101}\nSS,OP1,FP102,AR180.0000,ZE90.0000,SD60.000,--CAR{ctrl_z}{ctrl_z}")
+  with_raw(raw, () => {
+    expect run_edited("7,skip,--hit a car\r\n{ctrl_z}\r\n") == CommandResult { stdout }
+  })
+}
+
+test "an edits file that's cut anywhere reads the same with Ctrl-Z and padding as without"
+    with scenarios {
+  whole = "--Ann\r\n5,HD110,--misread\r\n"
+  fixes = whole[..each(0..=whole.size)]
+  with_raw(one_shot, () => {
+    expected = (run_edited(fixes), read_file("out"))
+    write_file("out", "earlier")
+    expect (run_edited("{fixes}{ctrl_z}\u{0}\r\n~~#{ctrl_z}"), read_file("out")) == expected
+  })
+}
+
+test "an edit that's added after Ctrl-Z is refused, and nothing is written" with scenarios {
+  first = each("", "5,AR91,--misread")
+  with_raw(one_shot, () => {
+    expect run_edited("{first}{ctrl_z}\r\n5,HD110,--added later\r\n")
+      == refusal("fixes:2: this has data, but Ctrl-Z ended the file on line 1")
+    expect read_file("out") == "earlier"
+  })
+}
