@@ -6,6 +6,12 @@ pub const mark: Ascii = 26
 // Padding may be any noise. But if two files were joined, or a stray mark fell inside one, what
 // follows is data, and ending there would lose it in silence.
 pub fn strip(text: Str, is_data: fn(Str) -> Bool) -> Str {
+  claim if succeeds { is_before_mark(result, text) }
+
+  // It's refused just when the end would hide data.
+  claim fails
+    == (text.cut(mark).1 is some(rest) and any line in rest.lines() { has_data(line, is_data) })
+
   (body, some(padding)) = text.cut(mark) else return text
   mark_line = body.count("\n") + 1
   for offset, line in padding.lines() {
@@ -18,6 +24,13 @@ pub fn strip(text: Str, is_data: fn(Str) -> Bool) -> Str {
   }
 
   body
+}
+
+// Whether `body` is all that comes before the first mark, or the whole text if there's none.
+pub spec fn is_before_mark(body: Str, text: Str) -> Bool {
+  body.bytes.is_prefix_of(text.bytes)
+    and not body.bytes.has(26)
+    and (body.size == text.size or text.bytes[body.size] == 26)
 }
 
 // A note ends at a CR or at another mark, so that it can't hide what follows.

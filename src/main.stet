@@ -125,6 +125,22 @@ fn read_and_reduce(options: Options) -> Reduction {
       and result.edits == found.made
   }
 
+  // Each file is read up to its first Ctrl-Z, and no further.
+  claim before reduction.reduce(body, _, _, _) {
+    any read_text(path) returned whole {
+      path == options.raw.path() and end_mark.is_before_mark(body, whole)
+    }
+  }
+
+  claim before edits.read(body, raw) {
+    (any read_text(path) returned whole {
+      path == options.edits?.path() and end_mark.is_before_mark(body, whole)
+    })
+      and any read_text(path) returned whole {
+        path == options.raw.path() and end_mark.is_before_mark(raw, whole)
+      }
+  }
+
   refuse_shared_files(options)
 
   download = read_text(options.raw.path())
