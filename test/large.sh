@@ -59,3 +59,24 @@ sort -rn forward.txt > edits.txt
 cmp large.csv mended.csv
 test "$(grep -c 'mistyped$' mended.txt)" -eq 180000
 test "$(grep -c 'stray$' mended.txt)" -eq 180000
+
+# Both files again, with Ctrl-Z and megabytes of padding straight after their last lines' text.
+pad() {
+  printf '%s\032' "$(cat "$1")" > padded
+  head -c 1000000 /dev/zero >> padded
+  awk 'BEGIN { for (i = 0; i < 200000; i++) printf "\032~~#\r\n" }' >> padded
+  mv padded "$1"
+}
+
+pad damaged.rw5
+pad edits.txt
+"$PROGRAM" damaged.rw5 --edits edits.txt --points padded.csv --report padded.txt
+cmp mended.csv padded.csv
+cmp mended.txt padded.txt
+
+# One sighting beyond all of that padding is still noticed.
+echo 'SS,FPlate,AR0,HD1' >> damaged.rw5
+code=0
+"$PROGRAM" damaged.rw5 --edits edits.txt --points padded.csv 2> err || code=$?
+test "$code" -eq 2
+grep -q 'damaged.rw5:680001: this has data, but Ctrl-Z ended the file on line 480001' err
