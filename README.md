@@ -45,6 +45,12 @@ It's the part of the RW5 format shown here. Any other line or field is refused, 
 | `MO,UN2,SF1.0,EC0` | The unit (0 feet, 1 meters, 2 US survey feet), scale factor, and whether to correct for curvature. `AD`, `AU` and `EO` have to be 0 |
 | `JB,…` `--note` | Ignored |
 
+Ctrl-Z (byte 26) ends the file, whether it begins a line or comes straight after the last line's text.
+The mark is ignored, and so is its padding: more marks, zero bytes, line endings or noise such as `~~#`.
+A file with nothing before the mark has no points, and is refused. If readings such as `AR90.3000`
+follow the mark, as when two downloads were joined, the file is refused so that they aren't lost, and
+the first such line is named.
+
 Angles are DDD.MMSS, with up to six more digits for a fraction of a second. So `90.3` is 90°30′00″,
 and `90.6` is refused.
 
@@ -102,7 +108,8 @@ can even pass for one of those.
 ## Edits
 
 The raw file is the county's record, so corrections go in a file of their own, given by `--edits`. Each
-line has a raw line's number, one change and a reason. Blank lines and `--` notes are ignored.
+line has a raw line's number, one change and a reason. Blank lines and `--` notes are ignored. This
+file may end in Ctrl-Z and padding too, but it's refused if an edit follows the mark.
 
 | Edit | Change |
 |-|-|
@@ -120,12 +127,21 @@ doesn't itself need attention.
 An edit is refused, and named as `FILE:LINE`, if it's malformed or has no reason, if it's to a blank
 line, a note, a JB line or a line past the end, or if it removes a field that isn't there. So are two
 changes to one field or kind, and `skip` with another change to its line. An edits file that can't be
-read, or that an output names, is refused too.
+read, or that an output names, is refused too. A raw line that has only Ctrl-Z or padding is past the
+end.
 
 ## What's proved, and what's tested
 
 Each of these is proved for every input on which the program finishes. That it never crashes is only
 tested, on damaged files.
+
+**The end of a file**
+
+- The survey and its edits are read from just the text before each file's first Ctrl-Z, or from all of
+  it if there's none. The rest of this section speaks of that text.
+
+Only tested: that a file with readings or edits after the mark is refused, that one with only padding
+isn't, and that it then gives the same output as without the mark.
 
 **Angles and averages**
 
