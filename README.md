@@ -133,7 +133,8 @@ end.
 ## What's proved, and what's tested
 
 Each of these is proved for every input on which the program finishes. That it never crashes is only
-tested, on damaged files.
+tested, on damaged files. That `--same` renames the right sightings is only tested too. A shot, here, is
+all of one setup's sightings of one target.
 
 **The end of a file**
 
@@ -141,14 +142,15 @@ tested, on damaged files.
   it if there's none. The rest of this section speaks of that text.
 
 Only tested: that a file with readings or edits after the mark is refused, that one with only padding
-isn't, and that it then gives the same output as without the mark.
+isn't, and that it then gives the same output as without the mark. A mark inside the file's last number
+cuts that number short, with no warning.
 
 **Angles and averages**
 
 - An angle's text reads as exactly the degrees, minutes and seconds written. It's refused just when
   it's malformed, too precise, above 360°, or has sixty or more minutes or seconds.
-- A shot is the average of all of its setup's sightings of that target, in angle, distance and rise.
-  The angle is taken the short way from the first reading, and lies among the readings.
+- A shot's angle, distance and rise are the averages of all of its sightings. The angle is taken the
+  short way from the first reading, and lies among the readings.
 - In a round that reads its backsight in both faces, a steady difference between the faces' circle
   readings changes the angle of no side or traverse sighting.
 
@@ -161,21 +163,28 @@ telescope's half turn, slope, scale and curvature.
 
 - Every closing leg gets a verdict. Its loop is adjusted just when its errors in angle, position and
   height are all within the options' limits. Those errors are measured on the survey as the earlier
-  loops left it, and the last two with the loop's angles balanced.
+  loops left it, and the last two with the loop's angles balanced. A loop with no closing angle, or no
+  heights, is judged on the rest.
 - A closing angle that was found is checked, even if an earlier loop has settled it, unless its known
   line has both ends in one place.
-- In the final coordinates, an adjusted loop closes exactly, however loops overlap. Each leg that
-  takes a share takes one in proportion to its length, and no more than the ratio allows for that
-  length, both to within a millionth of a unit. The shares of an error in angle are equal, to within a
-  millionth of a second, and cancel it.
+- In the final coordinates, an adjusted loop closes exactly in position, and in height if it has
+  heights, however loops overlap.
+- Each leg that takes a share takes one in proportion to its length, and no more than the ratio allows
+  for that length, both to within a millionth of a unit.
+- An error in angle is split into shares that are equal, to within a millionth of a second, and cancel
+  it. That the lines are then turned by those shares is only tested.
 - Leaving a loop unadjusted moves no point and turns no line, so the trial balancing of its angles is
   undone. In the final coordinates it still misses by exactly what was measured.
 - Each unadjusted loop gets a warning with its line. Once both outputs are written, the exit code is 0
   just when every loop was adjusted and no repeat or check shot was found to be outside its limit.
 
 Only tested: which sightings count as closing legs and closing angles, the order of the loops, which
-legs and angles can take a share, turning the angles' shares into azimuths, judging repeats and check
-shots, marking the points that rest on an unadjusted loop, and the text of the report.
+legs and angles can take a share and so count toward the limits, judging repeats and check shots,
+marking the points that rest on an unadjusted loop, and the text of the report.
+
+Exit code 0 doesn't prove that every check shot agrees with the point file. One with no distance can
+pass although it misses, if its line was sighted or given a `BS` earlier. [REVIEWS.md](REVIEWS.md) has
+that bug.
 
 **Suspects**
 
@@ -203,10 +212,8 @@ proves something about a raw line, it's the line as edited.
 
 - Every shot starts from the final position of the point that it names as its station.
 - A side shot ends at its measured distance and rise from there, and at its measured angle from the
-  backsight's final azimuth. Along a leg, that's the balanced azimuth, which can differ a little from
-  the one between the leg's final coordinates. The angle isn't promised for a side shot that's a leg
-  of a loop, unless its backsight is a given azimuth, a line of control, or another leg of that loop.
-  NOTES.md says why.
+  backsight's final azimuth. The angle isn't promised for a side shot that's a leg of a loop, unless
+  its backsight is a given azimuth, a line of control, or another leg of that loop. NOTES.md says why.
 - A spur, or any other shot that's neither a loop's leg nor one of its angles, keeps its measured
   angle, distance and rise.
 - The point file has one row for each point, with its name and its final position.
@@ -217,15 +224,20 @@ Only tested: the trigonometry, which line a backsight's azimuth comes from, whic
 control, refusing a position or an azimuth that contradicts an earlier one, and rounding a coordinate
 to four decimals. The proofs take those as they are.
 
+A backsight's final azimuth needn't be the one between its final coordinates. Along an adjusted leg,
+the two can differ a little. If it comes from a `BS`, or from an earlier sighting with no distance, they
+can differ by any amount, with no warning.
+
 **Nothing lost**
 
 - Only blank lines, notes and JB lines are skipped. Every observation line becomes a sighting, and
   every sighting is part of a shot. Every shot locates a point, closes a loop or its angles, reads the
-  backsight, or is listed as a check.
-- Every OC line's position and every BK line's azimuth is kept as it was read. The review lists its
-  line as not used if it's too far from both the unadjusted survey and the final one, unless the
-  backsight ends on top of its station. Matching it to its point or its setup's backsight, and printing
-  the row, are only tested.
+  backsight, or is listed as a check. A shot with no distance may be listed without being compared
+  with anything, even if its target is located later.
+- Every OC line's position and every BK line's azimuth is kept as it was read. It's picked for NOT USED
+  if it's too far from both the unadjusted survey and the final one, unless the backsight ends on top
+  of its station. Matching it to its point or its setup's backsight, and printing the row, are only
+  tested.
 - Nothing is saved to a path until it has been seen not to lead to the raw file or the edits file.
 
 Only tested: that each number on a line counts. For every kind of sighting, changing its angle, zenith
