@@ -1387,3 +1387,16 @@ test "an edit that's added after Ctrl-Z is refused, and nothing is written" with
     expect read_file("out") == "earlier"
   })
 }
+
+// The raw files of two jobs, which share a folder.
+const first_job = "SP,PN1,N 0,E 0\nOC,OP1\nBK,BPM,BS0\nSS,FP2,AR90,HD50\n"
+const second_job = "SP,PN1,N 0,E 0\nOC,OP1\nBK,BPM,BS0\nSS,FP7,AR10,HD25\n"
+
+test "another job's raw file is never overwritten" with scenarios {
+  with_raw("", () => {
+    write_file("a.rw5", first_job)
+    write_file("b.rw5", second_job)
+    expect run_command("-p a.rw5 b.rw5") == refusal("--points names a raw file")
+    expect read_file("a.rw5") == first_job and read_file("b.rw5") == second_job
+  })
+}
