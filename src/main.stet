@@ -1,5 +1,6 @@
 // The command line, the files and the exit codes.
 import cli
+import file_details
 import io
 import system
 import ./aliases { Alias, BadAlias }
@@ -29,7 +30,19 @@ claim before io.save_or_print(out, _) {
   }
 }
 
+// Nothing is saved under a raw file's name, whether that's given or a link leads to it.
+claim before io.save_or_print(out, _) {
+  out is not some(path)
+    or (not ends_in_rw5(path) and any file_details.resolve_link(link) returned target {
+      link == path and not ends_in_rw5(target)
+    })
+}
+
 claim never uses files except [files.read, io.save_or_print]
+
+spec fn ends_in_rw5(path: Path) -> Bool {
+  path.name()?.bytes is some([.., '.', 'r' | 'R', 'w' | 'W', '5'])
+}
 
 // Reduces a survey's raw file to coordinates, and reports its errors.
 data Options {
