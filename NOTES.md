@@ -28,6 +28,7 @@
 12. A download gives the same points, report and exit code with Ctrl-Z and its padding as without them.
     Readings and edits aren't padding.
 13. A file with no Ctrl-Z is read whole.
+14. Nothing is ever saved under a name that ends in `.rw5`, even through a link.
 
 ## Other rules
 
@@ -103,4 +104,6 @@
 - Readings or edits after a Ctrl-Z are refused before that file's other lines are checked.
 - A byte that isn't UTF-8 becomes U+FFFD in a description, and is refused in a point's name.
 - If `--points` and `--report` name one file that doesn't exist yet, the run is refused only after the
-  points have been written there.
+  points have been written there. If it ends in `.rw5`, nothing is written.
+- An output is refused for ending in `.rw5` only if nothing else refuses the run, and `--points` is
+  named before `--report`.

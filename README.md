@@ -28,6 +28,9 @@ description, with no header. Without `--report`, the report is printed.
 | 2 | The command line, the raw file or the edits were refused. A refused input changes no output |
 | 3 | An output couldn't be written. The points go first, so the report may be an older one |
 
+An output whose name ends in `.rw5`, in any capitals, is refused whether or not it exists, and so is a
+link to such a name. Another job's raw file isn't protected under any other ending.
+
 ## The raw file
 
 It's the part of the RW5 format shown here. Any other line or field is refused, with its line number.
@@ -239,6 +242,9 @@ can differ by any amount, with no warning.
   of its station. Matching it to its point or its setup's backsight, and printing the row, are only
   tested.
 - Nothing is saved to a path until it has been seen not to lead to the raw file or the edits file.
+- Nothing is saved under a name that ends in `.rw5`, in any capitals, and where a link leads is looked
+  up and held to the same rule first. That such a run exits with 2 and saves neither output is only
+  tested.
 
 Only tested: that each number on a line counts. For every kind of sighting, changing its angle, zenith
 or distance either changes the output, or the report says that it wasn't used or locates nothing. The

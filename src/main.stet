@@ -30,12 +30,19 @@ claim before io.save_or_print(out, _) {
   }
 }
 
-// Nothing is saved under a raw file's name, whether that's given or a link leads to it.
+// Nothing is saved under a raw file's name.
+claim before io.save_or_print(out, _) { out is not some(path) or not ends_in_rw5(path) }
+
+// Or through a link, until it has been seen to lead to another name, or to be one that no save
+// follows.
 claim before io.save_or_print(out, _) {
   out is not some(path)
-    or (not ends_in_rw5(path) and any file_details.resolve_link(link) returned target {
+    or (any file_details.resolve_link(link) returned target {
       link == path and not ends_in_rw5(target)
     })
+    or any file_details.resolve_link(link) failed e {
+      link == path and e.reason is :denied | :not_folder
+    }
 }
 
 claim never uses files except [files.read, io.save_or_print]
@@ -118,6 +125,10 @@ fn run(options: Options) -> u8 {
   }
 
   reduced = read_and_reduce(options) catch io.Error(e) { fail failure(exit_refused, e.unquoted()) }
+
+  // This comes after the other refusals, which say more.
+  refuse_raw_names(options) catch io.Error(e) { fail failure(exit_not_written, e.unquoted()) }
+
   found = review.review(reduced, options.tolerance())
   warnings = report.warnings(reduced, found)
   print_messages(warnings.map(warning => locate(options.raw, warning)))
@@ -214,9 +225,11 @@ fn refuse_shared_files(options: Options) {
   refuse_overwriting(options, options.raw.path(), "raw")
   if options.edits is some(file) { refuse_overwriting(options, file.path(), "edits") }
   report_path = options.report?.path() else return
-  if io.is_same_file(options.points.path(), report_path) {
-    fail failure(exit_refused, "--points and --report name the same file")
-  }
+  if io.is_same_file(options.points.path(), report_path) { fail shared_output() }
+}
+
+fn shared_output() -> Failure {
+  failure(exit_refused, "--points and --report name the same file")
 }
 
 fn refuse_overwriting(options: Options, input: Path, title: Str) {
@@ -227,6 +240,44 @@ fn refuse_overwriting(options: Options, input: Path, title: Str) {
   if options.report?.path() is some(report_path) and io.is_same_file(input, report_path) {
     fail failure(exit_refused, "--report names the {title} file")
   }
+}
+
+// Another job's raw file is known only by its name.
+fn refuse_raw_names(options: Options) {
+  (points_path, report_path) = (options.points.path(), options.report?.path())
+  option = if leads_to_raw_name(points_path) {
+    "--points"
+  } else if report_path is some(path) and leads_to_raw_name(path) {
+    "--report"
+  } else {
+    return
+  }
+
+  if report_path is some(path) and is_same_place(points_path, path) { fail shared_output() }
+  fail failure(exit_refused, "{option} names a raw file")
+}
+
+// Unlike `io.is_same_file`, this can tell before the file exists.
+fn is_same_place(first: Path, second: Path) -> Bool {
+  (one, other) = (destination(first), destination(second))
+  (io.is_within(one, other) and io.is_within(other, one)) catch io.Error {
+    reason: :denied | :not_folder,
+    ..,
+  } {
+    false
+  }
+}
+
+fn leads_to_raw_name(path: Path) -> Bool { has_raw_name(path) or has_raw_name(destination(path)) }
+
+// Saving to a link replaces the file that it leads to. Where a save can't follow the path, it
+// either prints, as for a link to standard output, or fails with a message of its own.
+fn destination(path: Path) -> Path {
+  file_details.resolve_link(path) catch io.Error { reason: :denied | :not_folder, .. } { path }
+}
+
+fn has_raw_name(path: Path) -> Bool {
+  path.name() is some(name) and name.bytes.lower_ascii().ends_with(".rw5")
 }
 
 fn locate(file: cli.File, problem: Problem) -> Text {

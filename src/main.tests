@@ -1400,3 +1400,49 @@ test "another job's raw file is never overwritten" with scenarios {
     expect read_file("a.rw5") == first_job and read_file("b.rw5") == second_job
   })
 }
+
+test "no output may end in .rw5, in any capitals, whether or not it exists" with scenarios {
+  name = each("b.", "jobs/b.", ".") + each("rw5", "RW5", "Rw5", "rW5")
+  (arguments, option) = each(
+    ("-p {name} -r out", "--points"),
+    ("-p {name} -r c.rw5", "--points"),
+    ("-p out -r {name}", "--report"),
+  )
+  before = each(none, some(second_job))
+
+  // The loop fails, but a refused run doesn't warn of that.
+  with_raw(square("101"), () => {
+    if before is some(raw) { write_file(name, raw) }
+    expect run_command("job {arguments}") == refusal("{option} names a raw file")
+    expect read_file(name) == before
+      and read_file("out") == "earlier"
+      and read_file("c.rw5") is none
+  })
+}
+
+test "any other ending is allowed" with scenarios {
+  name = each("a.rw5.csv", "arw5", "rw5", "a.rw", "a.rw55", "old.rw5/points")
+  with_raw(spur, () => {
+    write_file(name, "earlier")
+    expect run_command("job -p {name}").exit_code == 0
+    expect read_file(name) == spur_points
+  })
+}
+
+test "any other refusal comes before that of a raw file's name" with scenarios {
+  (arguments, message) = each(
+    ("a.rw5 -p ./a.rw5", "--points names the raw file"),
+    ("a.rw5 -p new.rw5 -r a.rw5", "--report names the raw file"),
+    ("job -p a.rw5 --edits a.rw5", "--points names the edits file"),
+    ("a.rw5 -p new.rw5 -r ./new.rw5", "--points and --report name the same file"),
+    ("gone -p new.rw5", "gone: no such file or folder"),
+    ("job -p new.rw5", "job: it has no points"),
+    ("out -p new.rw5", "out:1: earlier isn't a supported kind of line"),
+    ("a.rw5 -p new.rw5 --same 8=1", "--same: the raw file has no point 8"),
+  )
+  with_raw("", () => {
+    write_file("a.rw5", first_job)
+    expect run_command(arguments) == refusal(message)
+    expect read_file("a.rw5") == first_job and read_file("new.rw5") is none
+  })
+}

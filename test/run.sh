@@ -27,6 +27,28 @@ ln -s job.rw5 link
 expect_exit 2 "$PROGRAM" job.rw5 --points link
 expect_text err 'names the raw file'
 
+# A save follows links, so they mustn't lead to another job's raw file, or to a new one.
+cp job.rw5 other.rw5
+ln -s other.rw5 near
+ln -s near far
+ln -s new.RW5 dangling
+expect_exit 2 "$PROGRAM" job.rw5 --points far
+expect_text err '--points names a raw file'
+expect_exit 2 "$PROGRAM" job.rw5 --points unwritten.csv --report dangling
+expect_text err '--report names a raw file'
+cmp job.rw5 other.rw5
+test ! -e new.RW5
+test ! -e unwritten.csv
+
+# Other links still work, and the points are still saved before a report that can't be.
+ln -s linked.csv points-link
+ln -s /dev/stdout printed
+expect_exit 0 "$PROGRAM" job.rw5 --points points-link --report printed
+diff expected linked.csv
+expect_text out 'FIELD BOOK REDUCTION'
+expect_exit 3 "$PROGRAM" job.rw5 --points first.csv --report expected/report
+diff expected first.csv
+
 printf '3,HD7,--misread\n' > fixes
 expect_exit 0 "$PROGRAM" job.rw5 --points job.csv --edits fixes
 expect_text job.csv '2,10.0000,27.0000,,PIN'
