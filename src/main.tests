@@ -1446,3 +1446,103 @@ test "any other refusal comes before that of a raw file's name" with scenarios {
     expect read_file("a.rw5") == first_job and read_file("new.rw5") is none
   })
 }
+
+fn missed_check(line: Int, target: Str) -> Text {
+  "fieldbook: job:{line}: the check shot misses {target}\n"
+}
+
+test "an earlier pointing doesn't hide a check shot that misses" with scenarios {
+  raw = """
+    SP,PN1,N 0,E 0
+    OC,OP1
+    BK,BPM,BS0
+    SS,FP3,AR45
+    TR,FP2,AR0,HD300
+    OC,OP2
+    BK,BP1
+    TR,FP3,AR270,HD310
+    OC,OP3
+    BK,BP2
+    SS,FP1,AR315
+    """
+  stdout = """
+    FIELD BOOK REDUCTION
+      Raw file  job
+      Unit      not stated
+      Points    3
+      Loops     none, so nothing was adjusted
+
+    NEEDS ATTENTION
+      line 4: the check shot misses 3
+      line 11: the check shot misses 1
+
+    CHECK SHOTS
+      Line  From  To  Observed less computed
+         4  1     3   -3381.1"                OUTSIDE
+        11  3     1   -3381.1"                OUTSIDE
+
+    CORRECTIONS
+      Point  Located by       Moved N  Moved E  Moved EL
+      1      control
+      2      traverse from 1  +0.0000  +0.0000         -
+      3      traverse from 2  +0.0000  +0.0000         -
+
+    """
+  stderr = missed_check(4, "3") + missed_check(11, "1")
+  with_raw(raw, () => {
+    expect run_command("job -p out") == CommandResult { exit_code: 1, stdout, stderr }
+  })
+}
+
+test "nor does an earlier BS, which the check shot also has to agree with" with scenarios {
+  raw = """
+    SP,PN1,N 0,E 0
+    OC,OP1
+    BK,BP3,BS45
+    TR,FP2,AR315,HD300
+    OC,OP2
+    BK,BP1
+    TR,FP3,AR270,HD310
+    OC,OP3
+    BK,BP2
+    SS,FP1,AR315
+    OC,OP1
+    BK,BP6,BS225
+    TR,FP5,AR316,HD300
+    OC,OP5
+    BK,BP1
+    TR,FP6,AR270,HD300
+    OC,OP6
+    BK,BP5
+    SS,FP1,AR315
+    """
+  stdout = """
+    FIELD BOOK REDUCTION
+      Raw file  job
+      Unit      not stated
+      Points    5
+      Loops     none, so nothing was adjusted
+
+    NEEDS ATTENTION
+      line 10: the check shot misses 1
+      line 19: the check shot misses 1
+
+    CHECK SHOTS
+      Line  From  To  Observed less computed
+        10  3     1   -3381.1"                OUTSIDE
+        19  6     1   +3600.0"                OUTSIDE
+
+    CORRECTIONS
+      Point  Located by       Moved N  Moved E  Moved EL
+      1      control
+      2      traverse from 1  +0.0000  +0.0000         -
+      3      traverse from 2  +0.0000  +0.0000         -
+      5      traverse from 1  +0.0000  +0.0000         -
+      6      traverse from 5  +0.0000  +0.0000         -
+
+    """
+  stderr = missed_check(10, "1") + missed_check(19, "1")
+  with_raw(raw, () => {
+    expect run_command("job -p out") == CommandResult { exit_code: 1, stdout, stderr }
+  })
+}
