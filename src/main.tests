@@ -1546,3 +1546,103 @@ test "nor does an earlier BS, which the check shot also has to agree with" with 
     expect run_command("job -p out") == CommandResult { exit_code: 1, stdout, stderr }
   })
 }
+
+test "a wrong pointing is checked once its target is located" with scenarios {
+  raw = """
+    SP,PN1,N 0,E 0
+    OC,OP1
+    BK,BPM,BS0
+    SS,FP3,AR55
+    TR,FP2,AR0,HD300
+    OC,OP2
+    BK,BP1
+    TR,FP3,AR270,HD300
+    OC,OP3
+    BK,BP1
+    SS,FP4,AR180,HD100
+    """
+  stdout = """
+    FIELD BOOK REDUCTION
+      Raw file  job
+      Unit      not stated
+      Points    4
+      Loops     none, so nothing was adjusted
+
+    NEEDS ATTENTION
+      line 4: the check shot misses 3
+
+    CHECK SHOTS
+      Line  From  To  Observed less computed
+         4  1     3   +36000.0"               OUTSIDE
+
+    CORRECTIONS
+      Point  Located by        Moved N  Moved E  Moved EL
+      1      control
+      2      traverse from 1   +0.0000  +0.0000         -
+      3      traverse from 2   +0.0000  +0.0000         -
+      4      side shot from 3  +0.0000  +0.0000         -
+
+    """
+  stderr = missed_check(4, "3")
+  with_raw(raw, () => {
+    expect run_command("job -p out") == CommandResult { exit_code: 1, stdout, stderr }
+  })
+}
+
+test "pointings are compared with the adjusted points, and may be off by just the spread"
+    with scenarios {
+  raw = """
+    SP,PN1,N 0,E 0
+    OC,OP1
+    BK,BPM,BS0
+    SS,FPSPIRE,AR10
+    SS,FP7,AR225.0100
+    SS,FP4,AR45
+    TR,FP6,AR180,HD100
+    TR,FP2,AR0,HD300
+    OC,OP2
+    BK,BP1
+    TR,FP3,AR270,HD400
+    SS,FP4,AR270,HD300
+    SS,FP1,AR0
+    OC,OP3
+    BK,BP2
+    TR,FP1,AR323.0748,HD500.024
+    OC,OP6
+    BK,BP1
+    SS,FP7,AR270,HD100
+    """
+  stdout = """
+    FIELD BOOK REDUCTION
+      Raw file  job
+      Unit      not stated
+      Points    6
+      Loops     1 adjusted, 0 left unadjusted
+
+    LOOP 1: ADJUSTED
+      Route          1 - 2 - 3 - 1
+      Closed on      line 16
+      Length         1200.0240 in 3 legs
+      Angle error    not checked, for lack of a closing angle
+      Closing error  0.0240 (N -0.0151, E -0.0187), 1:49,965, within 1:10,000
+      Height error   not checked, for lack of heights
+
+    CHECK SHOTS
+      Line  From  To     Observed less computed
+         4  1     SPIRE  an angle with no distance, which locates nothing
+         5  1     7      +60.0"
+         6  1     4      -0.3"
+        13  2     1      -3.2"
+
+    CORRECTIONS
+      Point  Located by        Moved N  Moved E  Moved EL
+      1      control
+      6      traverse from 1   +0.0000  +0.0000         -
+      2      traverse from 1   +0.0038  +0.0047         -
+      3      traverse from 2   +0.0088  +0.0109         -
+      4      side shot from 2  +0.0038  +0.0047         -
+      7      side shot from 6  +0.0000  +0.0000         -
+
+    """
+  with_raw(raw, () => { expect run_command("job -p out") == CommandResult { stdout } })
+}
