@@ -53,8 +53,18 @@ pub fn rounded(length: F64) -> Length {
 }
 
 // Lengths are printed to four decimals.
-pub fn length_text(length: Length) -> Text {
-  (PrintedLength.from_decimal(length, :half_up) else panic("fewer places always fit")).text()
+pub fn length_text(length: Length) -> Text { printed(length).text() }
+
+// A position's northing and easting, as someone who reads the point file has them.
+pub fn Vector.as_printed(self) -> Vector {
+  Vector {
+    north: Length.units(100 * printed(@north).units),
+    east: Length.units(100 * printed(@east).units),
+  }
+}
+
+fn printed(length: Length) -> PrintedLength {
+  PrintedLength.from_decimal(length, :half_up) else panic("fewer places always fit")
 }
 
 type PrintedLength = Decimal(4)

@@ -647,9 +647,11 @@ fn listed_as_unused(reduced: reduction.Reduction, tolerance: Tolerance) -> List<
   })
 }
 
-fn seconds_apart(first: F64, second: F64) -> F64 {
-  ((first - second + 180.0).floor_mod(360.0) - 180.0).abs() * 3600.0
+fn seconds_turned(from: F64, to: F64) -> F64 {
+  ((to - from + 180.0).floor_mod(360.0) - 180.0) * 3600.0
 }
+
+fn seconds_apart(first: F64, second: F64) -> F64 { seconds_turned(first, second).abs() }
 
 // After each sighting, the crew types its station's position and its backsight's azimuth again,
 // starting from either the unadjusted figures or the final ones.
@@ -697,6 +699,45 @@ test "a position or an azimuth is listed just when the survey contradicts it, an
   typed = reduction.reduce(lines.join("\n"), Limits {})
   expect point_file.text(typed) == point_file.text(final)
   expect listed_as_unused(typed, Tolerance { angle: 2, distance: 0.005 }) == expected
+}
+
+// It takes from the program the final points and azimuths, and which sightings are closing angles.
+test "a pointing shows the larger of its misses from the final points and an earlier azimuth" {
+  (raw, sights) = wander(even_moves(u64(each(0..500))), each(0.3, 3.0))
+  reduced = reduction.reduce(raw, Limits {})
+  points = unrounded_points(reduced)
+  checks = review.review(reduced, Tolerance {}).checks
+  for index, sight in sights {
+    course = reduced.network.courses[index]
+    is_closing = reduced.outcomes.any(outcome => outcome.circuit.closing_angle == index)
+    if course.shot.distance is not none or is_closing { continue }
+
+    var azimuths = List<F64>()
+    if points.get("{sight.target}") is some(target) {
+      azimuths.push(points["{sight.station}"].azimuth_to(target))
+    }
+
+    if course.known_direction is some(known)
+        and rays.azimuth_of(reduced.rays, known) is some(earlier) {
+      azimuths.push(F64(earlier) / 3600.0)
+    }
+
+    check = checks.first_where(each => each.course == index) else panic("a pointing is listed")
+    observed = F64(reduced.rays[index].azimuth) / 3600.0
+    misses = azimuths.map(azimuth => seconds_turned(azimuth, observed))
+    worst = misses.max_by(miss => miss.abs()) else {
+      expect check.difference == :nothing_to_compare and check.is_allowed
+      continue
+    }
+
+    :direction(turn) = check.difference else panic("line {course.shot.line} isn't compared")
+
+    // Near the limit, the point file's rounding may decide, as review.tests shows.
+    if (worst.abs() - 60.0).abs() < 0.5 { continue }
+    expect F64(turn).abs().is_near(worst.abs(), 0.00001)
+    expect misses.any(miss => miss.is_near(F64(turn), 0.00001))
+    expect check.is_allowed == (worst.abs() <= 60.0)
+  }
 }
 
 const example: [u8] = embed "../examples/elm.rw5"

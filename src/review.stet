@@ -41,6 +41,11 @@ pub fn review(reduced: Reduction, tolerance: Tolerance) -> Review {
       or any check in result.checks { check.course == i }
   }
 
+  // No check shot that has no distance is allowed if the point file contradicts it.
+  claim every check in result.checks {
+    if check.is_allowed { fits_point_file(reduced, check.course, tolerance) }
+  }
+
   claim every i, course in reduced.network.courses {
     course.shot.sighting_count <= 1 or any repeat in result.repeats { repeat.course == i }
   }
@@ -77,6 +82,27 @@ pub fn review(reduced: Reduction, tolerance: Tolerance) -> Review {
     in_doubt: find_doubts(reduced),
     suspects: find_suspects(reduced),
   }
+}
+
+// For a shot with no distance, whether it's within the spread allowed of the azimuth between the
+// point file's rows for its two ends, if they give one.
+spec fn fits_point_file(reduced: Reduction, index: Int, tolerance: Tolerance) -> Bool {
+  course = reduced.network.courses.get(index) else return false
+  if course.role is not :points_at { return true }
+  from = printed_place(reduced, course.station) else return true
+  to = printed_place(reduced, course.shot.target) else return true
+  computed = to.minus(from).azimuth() else return true
+  reduced.rays.get(index) is some(ray) and is_aimed(ray.azimuth, computed.units, tolerance)
+}
+
+spec fn printed_place(reduced: Reduction, name: Text) -> Vector? {
+  (try rays.place(reduced.rays, (try reduced.network.points.get(name)).source)).as_printed()
+}
+
+// Whether two directions are within the spread allowed, the short way.
+spec fn is_aimed(direction: Angle, other_units: Int, tolerance: Tolerance) -> Bool {
+  turn = (direction.units - other_units).floor_mod(angles.full_turn.units)
+  min(turn, angles.full_turn.units - turn) <= tolerance.angle.units
 }
 
 spec fn are_sifted(outcomes: [Outcome], kept: [List<Suspect>?]) -> Bool {
@@ -135,8 +161,7 @@ spec fn fits(value: Stated, survey: Network, laid: [Ray], tolerance: Tolerance) 
     :azimuth(setup, stated) => {
       backsight = survey.backsights.get(setup) else return false
       found = rays.heading(laid, backsight) else return false
-      turn = (stated.units - found).floor_mod(angles.full_turn.units)
-      min(turn, angles.full_turn.units - turn) <= tolerance.angle.units
+      is_aimed(stated, found, tolerance)
     }
   }
 }
