@@ -29,6 +29,8 @@
     Readings and edits aren't padding.
 13. A file with no Ctrl-Z is read whole.
 14. Nothing is ever saved under a name that ends in `.rw5`, even through a link.
+15. With exit code 0, every check shot that has no distance agrees with the point file within the angle
+    spread, wherever that gives its line an azimuth.
 
 ## Other rules
 
@@ -56,7 +58,11 @@
 - 360.0000 reads as zero, and a distance of zero means that none was measured.
 - A zenith beside HD gives a rise, as one beside SD does. There, or with no distance, a zenith of zero
   means that none was measured.
-- A sighting with no distance locates nothing, and is listed with the check shots.
+- A check shot with no distance is compared with coordinates to six decimals. But if that and any
+  earlier azimuth pass, and the point file's four decimals put it outside the spread, as they can on a
+  very short line, its row shows that miss. Its target is on top of the station if the point file gives
+  them the same northing and easting.
+- If such a shot is one of an adjusted loop's angles, it's compared as it was balanced.
 - A zenith that gives neither a distance nor a height, and a backsight reading with no other sighting
   after its BK line, are listed in the report under NOT USED. They don't change the exit code.
 - A point has no elevation unless its station has one, and the sighting has a zenith, HI and HR.

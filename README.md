@@ -88,6 +88,17 @@ a rough shot to a later station needs a name of its own, or it can split a good 
 A monument to close on needs an SP line, since an OC line's coordinates are ignored once the point has
 been measured. Heights stop at control that has no elevation, so the points beyond it have none.
 
+## Check shots with no distance
+
+A sighting with no distance is a check shot, unless it's a backsight reading or a closing angle. It's
+compared with the azimuth between the final coordinates of its ends, wherever in the file its target is
+located. If its line already had an azimuth, from a `BS` or an earlier sighting, it's compared with that
+too. The row shows the larger difference, or on a tie the one from the coordinates. Beyond
+`--angle-spread`, it's OUTSIDE and needs attention.
+
+A target that's never located, or that ends on top of the station, gives no azimuth. If there's no
+earlier one either, the row says that the angle locates nothing.
+
 ## Finding a blunder
 
 An unadjusted loop's section ends with a `Suspect` row for each figure that would explain it alone, in
@@ -182,12 +193,16 @@ telescope's half turn, slope, scale and curvature.
   just when every loop was adjusted and no repeat or check shot was found to be outside its limit.
 
 Only tested: which sightings count as closing legs and closing angles, the order of the loops, which
-legs and angles can take a share and so count toward the limits, judging repeats and check shots,
-marking the points that rest on an unadjusted loop, and the text of the report.
+legs and angles can take a share and so count toward the limits, judging repeats, marking the
+points that rest on an unadjusted loop, and the text of the report.
 
-Exit code 0 doesn't prove that every check shot agrees with the point file. One with no distance can
-pass although it misses, if its line was sighted or given a `BS` earlier. [REVIEWS.md](REVIEWS.md) has
-that bug.
+**Check shots**
+
+- With exit code 0, every check shot that has no distance is within `--angle-spread` of the azimuth
+  between its ends, as their coordinates are rounded for the point file, wherever those give one.
+
+Only tested: that a good one passes, the comparison with an earlier azimuth, which difference the row
+shows, and judging a check shot that has a distance.
 
 **Suspects**
 
@@ -229,14 +244,14 @@ to four decimals. The proofs take those as they are.
 
 A backsight's final azimuth needn't be the one between its final coordinates. Along an adjusted leg,
 the two can differ a little. If it comes from a `BS`, or from an earlier sighting with no distance, they
-can differ by any amount, with no warning.
+can differ by any amount. That sighting is then a check shot that misses, but a `BS` gets no warning.
 
 **Nothing lost**
 
 - Only blank lines, notes and JB lines are skipped. Every observation line becomes a sighting, and
   every sighting is part of a shot. Every shot locates a point, closes a loop or its angles, reads the
   backsight, or is listed as a check. A shot with no distance may be listed without being compared
-  with anything, even if its target is located later.
+  with anything, if the point file gives its line no azimuth.
 - Every OC line's position and every BK line's azimuth is kept as it was read. It's picked for NOT USED
   if it's too far from both the unadjusted survey and the final one, unless the backsight ends on top
   of its station. Matching it to its point or its setup's backsight, and printing the row, are only

@@ -67,7 +67,7 @@ pub fn review(reduced: Reduction, tolerance: Tolerance) -> Review {
       repeats.push(Repeat { course: index, is_allowed: tolerance.allows_spread(course.shot) })
     }
 
-    difference = compare(reduced, index, closing_angles.has(index)) else continue
+    difference = compare(reduced, index, closing_angles.has(index), tolerance) else continue
     checks.push(Check {
       course: index,
       difference,
@@ -167,7 +167,12 @@ spec fn fits(value: Stated, survey: Network, laid: [Ray], tolerance: Tolerance) 
 }
 
 // Returns none for a course that isn't a check.
-fn compare(reduced: Reduction, index: Size, is_closing_angle: Bool) -> Difference? {
+fn compare(
+  reduced: Reduction,
+  index: Size,
+  is_closing_angle: Bool,
+  tolerance: Tolerance,
+) -> Difference? {
   course = reduced.network.courses[index]
   if course.role is :checks(target) {
     return :position(
@@ -176,18 +181,46 @@ fn compare(reduced: Reduction, index: Size, is_closing_angle: Bool) -> Differenc
   }
 
   if is_closing_angle or course.shot.purpose == :backsight { return none }
+  if course.role is :points_at {
+    turn = pointing_miss(reduced, index, tolerance) else return :nothing_to_compare
+    return :direction(turn)
+  }
 
   // Its loop checks a closing leg, but not against an earlier pointing from the same station.
   if course.role is :closes(_) and course.known_direction is not some(:along(_, false)) {
     return none
   }
 
-  if course.known_direction is some(known)
-      and rays.azimuth_of(reduced.rays, known) is some(expected) {
-    return :direction(angles.turn_between(expected, reduced.rays[index].azimuth))
-  }
+  :direction(try turn_from_earlier(reduced, index))
+}
 
-  if course.role is :points_at { :nothing_to_compare } else { none }
+// The larger of a pointing's turns from the final coordinates and from an earlier azimuth.
+fn pointing_miss(reduced: Reduction, index: Size, tolerance: Tolerance) -> Seconds? {
+  (course, observed) = (reduced.network.courses[index], reduced.rays[index].azimuth)
+  earlier = turn_from_earlier(reduced, index)
+  target = reduced.network.points.get(course.shot.target) else return earlier
+  (from, to) = (reduced.position(reduced.network.points[course.station]), reduced.position(target))
+  as_printed = turn_from_line(from.as_printed(), to.as_printed(), observed) else return earlier
+  exact = turn_from_line(from, to, observed) else panic("ends that print apart are apart")
+  larger = if earlier is some(turn) and turn.abs() > exact.abs() { turn } else { exact }
+
+  // Rounding turns a short line by many seconds, and the point file is what gets staked out.
+  if tolerance.allows_turn(larger) and not tolerance.allows_turn(as_printed) {
+    as_printed
+  } else {
+    larger
+  }
+}
+
+// Returns none if the line's ends are in one place.
+fn turn_from_line(from: Vector, to: Vector, observed: Angle) -> Seconds? {
+  angles.turn_between(try to.minus(from).azimuth(), observed)
+}
+
+// Returns none if the course's line had no azimuth before it was taken.
+fn turn_from_earlier(reduced: Reduction, index: Size) -> Seconds? {
+  known = try reduced.network.courses[index].known_direction
+  angles.turn_between(try rays.azimuth_of(reduced.rays, known), reduced.rays[index].azimuth)
 }
 
 fn Tolerance.allows_spread(self, shot: Shot) -> Bool {

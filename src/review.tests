@@ -68,7 +68,53 @@ test "a closing leg is compared with its station's earlier pointing along it" {
   raw = square("100").replace("TR,FP2,", "TR,FP3,AR46\nTR,FP2,")
   found = reviewed(raw + "OC,OP1\nBK,BPA\nTR,FP3,AR45,HD141.421")
   expect found.checks.map(check => (check.difference, check.is_allowed))
-    == [(:nothing_to_compare, true), (:direction(-3600), false)]
+    == [(:direction(3600), false), (:direction(-3600), false)]
+}
+
+const on_one = "SP,PN1,N 0,E 0\nOC,OP1\nBK,BPM,BS0\n"
+
+fn verdicts(raw: Str) -> List<(Difference, Bool)> {
+  reviewed(raw).checks.map(check => (check.difference, check.is_allowed))
+}
+
+test "a pointing is compared with its target, however that gets its position later" {
+  later = each(
+    "SP,PN3,N 100,E 0",
+    "OC,OP3,N 100,E 0",
+    "OC,OP2,N 50,E 0\nBK,BP1\n{each("SS", "TR")},FP3,AR180,HD50",
+  )
+  (angle, turn, is_allowed) = each(("0.01", 60, true), ("359.5859", -61, false))
+  expect verdicts("{on_one}{each("SS", "TR", "FD")},FP3,AR{angle}\n{later}")
+    == [(:direction(Seconds(turn)), is_allowed)]
+}
+
+test "of two differences that are the same size, the one from the coordinates is shown" {
+  // The BS puts 3 at 0-00-40, and the coordinates put it due north.
+  (angle, turn) = each(("0.0019", -21), ("0.0020", 20), ("0.0021", 21))
+  raw =
+    "{on_one}BK,BP3,BS0.0040\nBK,BPM\nSS,FP3,AR{angle}\nOC,OP2,N 50,E 0\nBK,BS0\nSS,FP3,AR0,HD50"
+  expect verdicts(raw) == [(:direction(Seconds(turn)), true)]
+}
+
+test "a target on top of the station, in the point file, gives no azimuth to compare with" {
+  (earlier, difference) =
+    each(("", Difference.nothing_to_compare), ("BK,BP3,BS10\nBK,BPM\n", :direction(5)))
+  back = "OC,OP2,N 50,E 0\nBK,BP1\nSS,FP3,AR0,HD{each("50", "50.000001", "49.99996")}"
+  expect verdicts("{on_one}{earlier}SS,FP3,AR10.0005\n{back}") == [(difference, true)]
+}
+
+test "a pointing that only the point file's rounding puts outside the spread shows that miss" {
+  // The target is 82.5 seconds right of north, and it's printed as due north.
+  (angle, turn, is_allowed) =
+    each(("0.01", Seconds(-22.505918), true), ("0.0101", Seconds(61), false))
+  expect verdicts("{on_one}SS,FP3,AR{angle}\nSP,PN3,N 0.1,E 0.00004")
+    == [(:direction(turn), is_allowed)]
+}
+
+test "a backsight reading isn't compared with its mark, but a side shot to the backsight is" {
+  later = "\nOC,OP2,N 0,E 50\nBK,BS90\nSS,FPM,AR0,HD50"
+  expect verdicts("{on_one}BD,FPM,AR0{later}").is_empty()
+  expect verdicts("{on_one}SS,FPM,AR0{later}") == [(:direction(-324_000), false)]
 }
 
 fn unused_reasons(raw: Str) -> List<Reason> { reviewed(raw).unused.map(each => each.reason) }
