@@ -1646,3 +1646,53 @@ test "pointings are compared with the adjusted points, and may be off by just th
     """
   with_raw(raw, () => { expect run_command("job -p out") == CommandResult { stdout } })
 }
+
+test "a BC that the backsight's readings contradict is listed, after any BS" with scenarios {
+  raw = """
+    SP,PN1,N 0,E 0
+    SP,PN9,N 1000,E 0
+    SP,PN8,N 0,E 1000
+    SP,PN7,N -1000,E 0
+    SP,PN6,N 0,E -1000
+    OC,OP1
+    BK,BP9,BC0
+    SS,FP2,AR90,HD500
+    BD,FP9,AR0.1000
+    BK,BP8,BC0.0030
+    BD,FP8,AR359.5930
+    SS,FP3,AR45,HD50
+    BK,BP7,BS10,BC90
+    BR,FP7,AR270.0101
+    SS,FP4,AR135,HD50
+    BK,BP6
+    BD,FP6,AR30
+    SS,FP5,AR75,HD50
+    """
+  stdout = """
+    FIELD BOOK REDUCTION
+      Raw file  job
+      Unit      not stated
+      Points    9
+      Loops     none, so nothing was adjusted
+
+    NOT USED
+      Line  Reading
+         7  BC, since the backsight was read at 0-10-00.0
+        13  BS, since the backsight's azimuth is 180-00-00.0
+        13  BC, since the backsight was read at 90-01-01.0
+
+    CORRECTIONS
+      Point  Located by        Moved N  Moved E  Moved EL
+      1      control
+      9      control
+      8      control
+      7      control
+      6      control
+      2      side shot from 1  +0.0000  +0.0000         -
+      3      side shot from 1  +0.0000  +0.0000         -
+      4      side shot from 1  +0.0000  +0.0000         -
+      5      side shot from 1  +0.0000  +0.0000         -
+
+    """
+  with_raw(raw, () => { expect run_command("job -p out") == CommandResult { stdout } })
+}
