@@ -701,6 +701,45 @@ test "a position or an azimuth is listed just when the survey contradicts it, an
   expect listed_as_unused(typed, Tolerance { angle: 2, distance: 0.005 }) == expected
 }
 
+// One round, whose circle was set to `zero` degrees. Its BC and its readings of the backsight are
+// off from that by so many seconds.
+data Round { zero: u8, circle: Slip?, direct: List<Slip>, reversed: List<Slip>, has_shot: Bool }
+
+test "a BC is listed just when its round's readings contradict it, and they still replace it" (
+  rounds: [Round; 3],
+) {
+  var lines: List<Text> = ["SP,PN1,N 0,E 0", "OC,OP1"], without_circles = copy lines
+  var expected = List<(Int, Text)>()
+  for index, round in rounds {
+    zero = F64(round.zero)
+    circle = round.circle.map(slip => ",BC{packed(zero + F64(slip) / 3600.0)}") else ""
+    readings = if round.direct.is_empty() { round.reversed } else { round.direct }
+    lines.push("BK,BPM,BS0{circle}")
+    without_circles.push("BK,BPM,BS0{if readings.is_empty() { circle } else { "" }}")
+    if round.circle is some(slip)
+        and (readings.sum() - slip * readings.size).abs() > 10 * readings.size {
+      expected.push((lines.size, "BC"))
+    }
+
+    var sightings =
+      round.reversed.map(slip => "BR,FPM,AR{packed(zero + 180.0 + F64(slip) / 3600.0)}")
+    if round.has_shot { sightings.push("SS,FPs{index},AR90,HD500") }
+    sightings += round.direct.map(slip => "BD,FPM,AR{packed(zero + F64(slip) / 3600.0)}")
+    lines += sightings
+    without_circles += sightings
+  }
+
+  (found, plain) = (
+    reduction.reduce(lines.join("\n"), Limits {}),
+    reduction.reduce(without_circles.join("\n"), Limits {}),
+  )
+  tolerance = Tolerance { angle: 10 }
+  expect listed_as_unused(found, tolerance).filter(row => row.1 != "AR") == expected
+  expect point_file.text(found) == point_file.text(plain)
+  expect report.warnings(found, review.review(found, tolerance))
+    == report.warnings(plain, review.review(plain, tolerance))
+}
+
 // It takes from the program the final points and azimuths, and which sightings are closing angles.
 test "a pointing shows the larger of its misses from the final points and an earlier azimuth" {
   (raw, sights) = wander(even_moves(u64(each(0..500))), each(0.3, 3.0))
