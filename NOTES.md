@@ -20,7 +20,7 @@
    overwritten.
 7. Where the backsight is read in both faces, a steady difference between the faces moves no point and
    changes no loop's verdict. Each round has to read both for itself.
-8. An ignored position or azimuth that the survey contradicts, by more than the spread allowed, is
+8. An ignored position, azimuth or BC that the survey contradicts, by more than the spread allowed, is
    refused or listed.
 9. An edited run gives the same points, verdicts and exit code as a raw file changed that way by hand.
 10. Every edit is refused or shown in the report.
@@ -46,7 +46,8 @@
 - Heights stop at control that has no elevation.
 - Sightings are averaged within one setup. Consecutive BK lines with the same station and backsight
   are rounds of one setup, each with its own circle reading. A later visit's sighting is a check.
-- A crew that advances the circle has to repeat the BK line. A missing BC is zero.
+- A crew that advances the circle has to repeat the BK line. A missing BC is zero, but is never listed
+  under NOT USED. A line's BC row follows its BS row.
 - Repeated sightings are averaged, and their spread is judged, on their angles from the backsight. The
   BD and BR readings themselves are compared across both faces, so their spread shows the difference.
 - If a setup has both side and traverse sightings of a point, their average is a traverse sighting.

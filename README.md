@@ -68,6 +68,10 @@ were adjusted. Too far is more than `--distance-spread`, horizontally or in heig
 `--angle-spread`. Heights are compared only where both have one. The row gives the line's coordinates
 less the final ones, or the backsight's final azimuth.
 
+A `BC` that readings replaced is listed there too, if it's more than `--angle-spread` from the mean of
+its round's BD readings, or with none, of its BR readings less half a turn. The row gives that mean. The
+instrument may have been bumped, but the readings are still used, and the exit code is left alone.
+
 That covers only ignored figures. A `BS` that's used isn't compared with where its mark is located
 later.
 
@@ -256,6 +260,8 @@ can differ by any amount. That sighting is then a check shot that misses, but a 
   if it's too far from both the unadjusted survey and the final one, unless the backsight ends on top
   of its station. Matching it to its point or its setup's backsight, and printing the row, are only
   tested.
+- So is every `BC`, which is picked if it's too far from the backsight reading that's kept with it. That
+  this is the right mean is only tested.
 - Nothing is saved to a path until it has been seen not to lead to the raw file or the edits file.
 - Nothing is saved under a name that ends in `.rw5`, in any capitals, and where a link leads is looked
   up and held to the same rule first. That such a run exits with 2 and saves neither output is only
@@ -263,8 +269,8 @@ can differ by any amount. That sighting is then a check shot that misses, but a 
 
 Only tested: that each number on a line counts. For every kind of sighting, changing its angle, zenith
 or distance either changes the output, or the report says that it wasn't used or locates nothing. The
-report doesn't mention `HI` and `HR` where no height comes of them, `BC` where the backsight was
-read, or an ignored `BS` or position that agrees with the survey.
+report doesn't mention `HI` and `HR` where no height comes of them, or an ignored `BC`, `BS` or
+position that agrees with the survey.
 
 Generated surveys are also compared with a textbook reduction, with one bad loop among good ones, and
 with the true positions that they were made from. No file from a real instrument has been tried.

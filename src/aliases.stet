@@ -65,7 +65,7 @@ pub spec fn resolved(aliases: [Alias], name: Text) -> Text {
   aliases.first_where(alias => alias.name == name)?.original else name
 }
 
-// Whether it's the same kind of line, and any point or azimuth that it gives is the same but for
+// Whether it's the same kind of line, and any point or angle that it states is the same but for
 // names.
 spec fn is_renamed(aliases: [Alias], before: Record, after: Record) -> Bool {
   match before {
@@ -76,7 +76,8 @@ spec fn is_renamed(aliases: [Alias], before: Record, after: Record) -> Bool {
       and now.name == resolved(aliases, was.name)
       and now.position == was.position
     :observation(_) => after is :observation(_)
-    :backsight(was) => after is :backsight(now) and now.azimuth == was.azimuth
+    :backsight(was) =>
+      after is :backsight(now) and now.azimuth == was.azimuth and now.circle == was.circle
     :mode(_) | :heights(_) => after is :mode(_) | :heights(_)
   }
 }

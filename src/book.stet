@@ -39,11 +39,14 @@ pub data Sighting {
   description: Text,
 }
 
-// An OC line's position or a BK line's azimuth. It's kept even if something better is known, so
-// that it can be compared with the survey.
+// An OC line's position, or a BK line's azimuth or circle reading. It's kept even if something
+// better is known, so that it can be compared with the survey.
 pub data Figure { line: Int, value: Stated }
 
-pub type Stated = position(point: Text, Vector) | azimuth(setup: Size, Angle)
+pub type Stated =
+  | position(point: Text, Vector)
+  | azimuth(setup: Size, Angle)
+  | circle(Angle, zero: Angle)  // with what its round's direct sightings were turned from
 
 // A reading that has no effect on any result, and so has to be listed in the report.
 pub data Unused { line: Int, reason: Reason }
@@ -55,6 +58,7 @@ pub type Reason =
   | no_foresight
   | other_position(off_by: Vector)  // the line's figures less the final ones
   | other_azimuth(final: Angle)
+  | other_circle(zero: Angle)
 
 pub data Problem { line: Int, message: Text }
 
@@ -97,11 +101,12 @@ pub fn read(text: Str, same: [Alias] = [], edited: Edits = unedited) -> Book {
     }
   }
 
-  // Every OC line's position and every BK line's azimuth is kept as a figure.
+  // Every OC line's position, and every BK line's azimuth and circle reading, is kept as a figure.
   claim if succeeds {
     every index, line in text.lines() {
       if edited.record(index + 1, line) returns some(record) {
         has_figure(result.figures, index + 1, record)
+          and has_circle(result.figures, index + 1, record)
       }
     }
   }
@@ -112,6 +117,7 @@ pub fn read(text: Str, same: [Alias] = [], edited: Edits = unedited) -> Book {
   for at, (line, record) in lines {
     invariant every done in lines[..at] { done.1 is not :observation(_) or reader.has_seen(done.0) }
     invariant every done in lines[..at] { has_figure(reader.figures, done.0, done.1) }
+    invariant every done in lines[..at] { reader.holds_circle(done.0, done.1) }
 
     reader.add(line, record)
   }
@@ -142,6 +148,13 @@ spec fn has_figure(figures: [Figure], line: Int, record: Record) -> Bool {
       figure.line == line and figure.value is :azimuth(_, kept) and kept == azimuth
     }
     :mode(_) | :stored_point(_) | :heights(_) | :observation(_) => true
+  }
+}
+
+// The same for its circle reading, which only becomes a figure when its round ends.
+spec fn has_circle(figures: [Figure], line: Int, record: Record) -> Bool {
+  record is not :backsight(Backsight { circle: some(circle), .. }) or any figure in figures {
+    figure.line == line and figure.value is :circle(kept, _) and kept == circle
   }
 }
 
@@ -221,7 +234,7 @@ spec fn are_given(controls: Map<Text, Control>, lines: [(Int, Record)]) -> Bool 
 
 // The sightings that follow one BK line. Their angles are still circle readings, since the
 // backsight may be read again after them.
-data Round { circle: Angle, sightings: List<Sighting> = [] }
+data Round { line: Int, circle: Angle?, sightings: List<Sighting> = [] }
 
 // What the circle read on the backsight, in each face and over both.
 data Zeros { direct: Angle, reversed: Angle, overall: Angle }
@@ -230,11 +243,13 @@ data Zeros { direct: Angle, reversed: Angle, overall: Angle }
 fn Round.zeros(self) -> Zeros {
   spec direct = readings_in(@sightings, :direct)
   spec reversed = readings_in(@sightings, :reversed)
-  claim direct.is_empty() or result.direct == angles.mean(direct)
-  claim reversed.is_empty() or result.reversed == angles.mean(reversed)
+  claim direct.is_empty()
+    or (angles.mean(direct) returns _ and result.direct == angles.mean(direct))
+  claim reversed.is_empty()
+    or (angles.mean(reversed) returns _ and result.reversed == angles.mean(reversed))
 
   readings = @sightings.filter(each => each.purpose == :backsight)
-  overall = mean_angle(readings) else @circle
+  overall = mean_angle(readings) else @circle else 0
   Zeros {
     direct: mean_angle(readings.filter(each => each.face == :direct)) else overall,
     reversed: mean_angle(readings.filter(each => each.face == :reversed)) else overall,
@@ -280,6 +295,14 @@ spec fn Reader.has_seen(self, line: Int) -> Bool {
     or (@round is some(round) and any sighting in round.sightings { sighting.line == line })
 }
 
+spec fn Reader.holds_circle(self, line: Int, record: Record) -> Bool {
+  has_circle(@figures, line, record)
+    or (@round is some(round)
+      and record is :backsight(backsight)
+      and round.line == line
+      and round.circle == backsight.circle)
+}
+
 fn Reader.add(edit self, line: Int, record: Record) {
   claim if succeeds and record is :observation(_) { @has_seen(line) }
   claim if succeeds {
@@ -288,6 +311,13 @@ fn Reader.add(edit self, line: Int, record: Record) {
 
   claim if succeeds {
     (old @figures).is_prefix_of(@figures) and has_figure(@figures, line, record)
+  }
+
+  claim if succeeds { @holds_circle(line, record) }
+  claim if succeeds {
+    every seen: Int, earlier: Record {
+      not (old self).holds_circle(seen, earlier) or @holds_circle(seen, earlier)
+    }
   }
 
   // A control point is never changed, and only an OC line adds one.
@@ -352,7 +382,7 @@ fn Reader.begin_round(edit self, line: Int, backsight: Backsight) {
 
   setup = Setup { line, station, backsight: backsight.target, azimuth: backsight.azimuth }
   if not (@setups.last() is some(last) and last.is_continued_by(setup)) { @setups.push(setup) }
-  @round = Round { circle: backsight.circle else 0 }
+  @round = Round { line, circle: backsight.circle }
   if backsight.azimuth is some(azimuth) {
     @figures.push(Figure { line, value: :azimuth(@setups.size - 1, azimuth) })
   }
@@ -464,7 +494,7 @@ fn Reader.curvature(self, distance: F64) -> F64 {
 }
 
 fn Reader.end_round(edit self) {
-  claim @round is none and identical(@controls, old @controls) and @figures == old @figures
+  claim @round is none and identical(@controls, old @controls)
   claim every line: Int { not (old self).has_seen(line) or has_sighting(@setups, line) }
 
   // The setup gains just the round's sightings, each turned from that round's zeros.
@@ -474,8 +504,20 @@ fn Reader.end_round(edit self) {
         + ended.sightings.map(each => Sighting { ..each, angle: ended.zeros().angle_to(each) })
   }
 
+  // The only new figure is the round's BC, if it has one.
+  claim if old @round is some(ended) and ended.circle is some(circle) {
+    @figures
+      == old @figures + [Figure { line: ended.line, value: :circle(circle, ended.zeros().direct) }]
+  } else {
+    @figures == old @figures
+  }
+
   round = @round.take() else return
   zeros = round.zeros()
+  if round.circle is some(circle) {
+    @figures.push(Figure { line: round.line, value: :circle(circle, zeros.direct) })
+  }
+
   if round.sightings.all(each => each.purpose == :backsight) {
     for lone in round.sightings {
       @unused.push(Unused { line: lone.line, reason: :no_foresight })

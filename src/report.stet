@@ -265,6 +265,7 @@ fn reason_text(reason: Reason) -> Text {
     :no_foresight => "AR, since nothing but the backsight was sighted after its BK line"
     :other_position(off_by) => "position, which is off by {offset_text(off_by)}"
     :other_azimuth(final) => "BS, since the backsight's azimuth is {angles.dms_text(final)}"
+    :other_circle(zero) => "BC, since the backsight was read at {angles.dms_text(zero)}"
   }
 }
 

@@ -146,7 +146,8 @@ spec fn is_contradicted(figure: Figure, reduced: Reduction, tolerance: Tolerance
     and not fits(figure.value, reduced.network, reduced.rays, tolerance)
 }
 
-// Whether the figure is within the spread allowed of where these rays put its point or its line.
+// Whether the figure is within the spread allowed of where these rays put its point or its line,
+// or of where the backsight was read.
 spec fn fits(value: Stated, survey: Network, laid: [Ray], tolerance: Tolerance) -> Bool {
   match value {
     :position(name, stated) => {
@@ -163,6 +164,7 @@ spec fn fits(value: Stated, survey: Network, laid: [Ray], tolerance: Tolerance) 
       found = rays.heading(laid, backsight) else return false
       is_aimed(stated, found, tolerance)
     }
+    :circle(stated, zero) => is_aimed(stated, zero.units, tolerance)
   }
 }
 
@@ -289,6 +291,13 @@ fn contradiction(reduced: Reduction, figure: Figure, tolerance: Tolerance) -> Re
         or (rays.azimuth_of(reduced.unadjusted_rays, backsight) is some(unadjusted)
           and tolerance.allows_turn(angles.turn_between(unadjusted, stated)))
       if agrees { none } else { :other_azimuth(final) }
+    }
+    :circle(stated, zero) => {
+      if tolerance.allows_turn(angles.turn_between(zero, stated)) {
+        none
+      } else {
+        :other_circle(zero)
+      }
     }
   }
 }

@@ -88,7 +88,7 @@ const every_kind = """
   SS,FP4,AR20,ZE93,HD15
   """
 
-test "only a BC that gives way to readings of the backsight is ever ignored" {
+test "every number counts, even a BC that gives way to readings of the backsight" {
   output = written(every_kind)
   var ignored = List<Text>()
   for index, line in every_kind.lines() {
@@ -100,7 +100,7 @@ test "only a BC that gives way to readings of the backsight is ever ignored" {
     }
   }
 
-  expect ignored == ["9:BC"]
+  expect ignored.is_empty()
   expect not output.contains("NOT USED")
 }
 
