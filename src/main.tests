@@ -1696,3 +1696,31 @@ test "a BC that the backsight's readings contradict is listed, after any BS" wit
     """
   with_raw(raw, () => { expect run_command("job -p out") == CommandResult { stdout } })
 }
+
+test "a number that Ctrl-Z cuts short is refused, and nothing is written" with scenarios {
+  with_raw(first_job.replace("HD50", "HD5{ctrl_z}0.123,--PIN"), () => {
+    expect run_command("job -p out")
+      == refusal("job:4: this has data, but Ctrl-Z ended the file on line 4")
+    expect read_file("out") == "earlier"
+  })
+}
+
+test "digits on a later line are still padding" with scenarios {
+  stdout = """
+    FIELD BOOK REDUCTION
+      Raw file  job
+      Unit      not stated
+      Points    2
+      Loops     none, so nothing was adjusted
+
+    CORRECTIONS
+      Point  Located by        Moved N  Moved E  Moved EL
+      1      control
+      2      side shot from 1  +0.0000  +0.0000         -
+
+    """
+  with_raw(first_job.replace("HD50\n", "HD50.123{ctrl_z}{ctrl_z}\r\n07~#"), () => {
+    expect run_command("job -p a.rw5.csv") == CommandResult { stdout }
+    expect read_file("a.rw5.csv")?.lines().last() == "2,0.0000,50.1230,,"
+  })
+}
