@@ -33,6 +33,13 @@ pub spec fn is_before_mark(body: Str, text: Str) -> Bool {
     and (body.size == text.size or text.bytes[body.size] == 26)
 }
 
+// Whether the marks that follow `body` have a digit or a decimal point on both sides.
+pub spec fn splits_number(body: Str, text: Str) -> Bool {
+  body.bytes.last() is some('0'..='9' | '.') and any after in body.size + 1..text.size {
+    text.bytes[after] is '0'..='9' | '.' and every at in body.size..after { text.bytes[at] == 26 }
+  }
+}
+
 // A note ends at a CR or at another mark, so that it can't hide what follows.
 fn has_data(line: Str, is_data: fn(Str) -> Bool) -> Bool {
   line.replace("\u{0}", "").split('\r').any(part => part.split(mark).any(is_data))

@@ -149,10 +149,12 @@ fn read_and_reduce(options: Options) -> Reduction {
       and result.edits == found.made
   }
 
-  // Each file is read up to its first Ctrl-Z, and no further.
+  // Each file is read up to its first Ctrl-Z, and no further. The raw file's is never in a number.
   claim before reduction.reduce(body, _, _, _) {
     any read_text(path) returned whole {
-      path == options.raw.path() and end_mark.is_before_mark(body, whole)
+      path == options.raw.path()
+        and end_mark.is_before_mark(body, whole)
+        and not end_mark.splits_number(body, whole)
     }
   }
 
