@@ -2,10 +2,10 @@
 
 ## Open questions about the spec
 
-- **What should happen when readings or edits follow a Ctrl-Z,** as when two downloads were joined, or
-  a stray mark fell inside one? Ending the file there would drop them in silence, against rules 6 and
-  10. So for now that file is refused, and the first such line is named. No edit can mend it, so the
-  office would have to reduce a copy without the mark.
+- **Should a Ctrl-Z between a code and its number be refused too?** A last line that ends
+  `HD<Ctrl-Z>50.123` has no digit before the mark, so the number is padding, and the sighting has no
+  distance. The exit code is 0, the point is missing, and the report says that the angle locates nothing.
+  `EL<Ctrl-Z>100` loses an elevation with no row at all.
 
 ## Rules that must always hold
 
@@ -26,7 +26,8 @@
 10. Every edit is refused or shown in the report.
 11. Naming a suspect moves no point and changes no verdict.
 12. A download gives the same points, report and exit code with Ctrl-Z and its padding as without them.
-    Readings and edits aren't padding.
+    Readings and edits aren't padding, so a file that has any after Ctrl-Z is refused. So is a raw file
+    whose first mark, or run of marks, has a digit or a decimal point on both sides.
 13. A file with no Ctrl-Z is read whole.
 14. Nothing is ever saved under a name that ends in `.rw5`, even through a link.
 15. With exit code 0, every check shot that has no distance agrees with the point file within the angle
@@ -108,7 +109,9 @@
   or a height whose value begins with a number, as in `FP2` or `AR90.3000`, even on a damaged line.
 - After an edits file's, an edit is text with `,--`, or with a number, a comma and then `skip` or a
   code. In either file, a note is padding, and so is all else, however long.
-- Readings or edits after a Ctrl-Z are refused before that file's other lines are checked.
+- Readings or edits after a Ctrl-Z, and a number that it splits, are refused before that file's other
+  lines are checked, so no edit can mend them. If a file has both, the mark's line and the first line of
+  readings are both named.
 - A byte that isn't UTF-8 becomes U+FFFD in a description, and is refused in a point's name.
 - If `--points` and `--report` name one file that doesn't exist yet, the run is refused only after the
   points have been written there. If it ends in `.rw5`, nothing is written.

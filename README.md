@@ -54,6 +54,10 @@ A file with nothing before the mark has no points, and is refused. If readings s
 follow the mark, as when two downloads were joined, the file is refused so that they aren't lost, and
 the first such line is named.
 
+A file is also refused, with the mark's line, if its first mark or run of marks has a digit or a decimal
+point both straight before it and straight after it, as in `HD5<Ctrl-Z>0.123`. Noise that looks like that
+is refused too, even in a note. A download that stops inside a number is read as it stands.
+
 Angles are DDD.MMSS, with up to six more digits for a fraction of a second. So `90.3` is 90°30′00″,
 and `90.6` is refused.
 
@@ -158,10 +162,11 @@ all of one setup's sightings of one target.
 
 - The survey and its edits are read from just the text before each file's first Ctrl-Z, or from all of
   it if there's none. The rest of this section speaks of that text.
+- No survey is reduced from a raw file whose first mark, or run of marks, has a digit or a decimal point
+  on both sides.
 
 Only tested: that a file with readings or edits after the mark is refused, that one with only padding
-isn't, and that it then gives the same output as without the mark. A mark inside the file's last number
-cuts that number short, with no warning.
+isn't, and that it then gives the same output as without the mark.
 
 **Angles and averages**
 

@@ -2,10 +2,14 @@ import ./book { Refused }
 import ./edits
 import ./records
 
-// The line that's refused, if any.
-fn lost_line(text: Str, is_data: fn(Str) -> Bool) -> Int? {
-  _ = strip(text, is_data) catch Refused(e) { return e.problems[0].line }
-  none
+fn strip_raw(text: Str) -> Str { strip(text, records.has_reading, guards_numbers: true) }
+
+fn strip_edits(text: Str) -> Str { strip(text, edits.has_edit, guards_numbers: false) }
+
+// The lines that are refused.
+fn lost_lines(text: Str, strip_file: fn(Str) -> Str fails Refused) -> List<Int> {
+  _ = strip_file(text) catch Refused(e) { return e.problems.map(problem => problem.line) }
+  []
 }
 
 test "noise, notes and JB lines after the mark are padding" {
@@ -20,7 +24,14 @@ test "noise, notes and JB lines after the mark are padding" {
     "--SS,FP2,AR90,HD5",
     "JB,NMLOT 8,DT01-08-2027",
   )
-  expect strip("OC,OP1\u{1a}{each("", "\u{0}", "\r\n")}{noise}", records.has_reading) == "OC,OP1"
+  text = "OC,OP1\u{1a}{each("", "\u{0}", "\r\n")}{noise}"
+
+  // Unless they look like the rest of a number.
+  if text.ends_with("1\u{1a}123,4") {
+    expect lost_lines(text, strip_raw) == [1]
+  } else {
+    expect strip_raw(text) == "OC,OP1"
+  }
 }
 
 test "a reading after the mark is refused, even if it's damaged or follows noise" {
@@ -38,28 +49,51 @@ test "a reading after the mark is refused, even if it's damaged or follows noise
     "GPS,PN1,LA35",
     "S\u{0}S\u{0},\u{0}A\u{0}R\u{0}1\u{0}",
   )
-  expect lost_line("OC,OP1\n\u{1a}{lead}{line}", records.has_reading) == 2
-  expect lost_line("OC,OP1\u{1a}\r\n\n{lead}{line}\n{line}", records.has_reading) == 3
+  expect lost_lines("OC,OP1\n\u{1a}{lead}{line}", strip_raw) == [2]
+  expect lost_lines("OC,OP1\u{1a}\r\n\n{lead}{line}\n{line}", strip_raw) == [3]
 }
 
 const elm_raw: [u8] = embed "../examples/elm.rw5"
 
-test "wherever a stray mark falls, no later field is lost in silence" {
+test "wherever a stray mark falls, no later field or digit is lost in silence" {
   raw = elm_raw.utf8_lossy()
   last_field = raw.bytes.find_last(',') else panic("the example has fields")
-  for at in 0..=last_field + 1 {
-    expect lost_line("{raw[..at]}\u{1a}{raw[at..]}", records.has_reading) is not none
+  for at in 0..raw.trim_end().size {
+    // A mark in that last AR, or straight after it, is left for the line's own check to refuse.
+    if last_field + 1 < at <= last_field + 3 { continue }
+    expect not lost_lines("{raw[..at]}\u{1a}{raw[at..]}", strip_raw).is_empty()
   }
+}
+
+test "marks are refused just when they have a digit or a decimal point on both sides" {
+  (before, after) = (
+    each("0", "9", ".", "/", ":", "-", " ", "D"),
+    each("0", "9", ".", "/", ":", "", ",", "\u{0}5", "\n5"),
+  )
+  text = "OC,OP1\r\n{each("SS,FP2,HD5", "--lot 5")}{before}{"\u{1a}".repeat(each(1, 3))}{after}"
+  numeric: List<Text> = ["0", "9", "."]
+  expect lost_lines(text, strip_raw)
+    == if numeric.has(before) and numeric.has(after) { [2] } else { [] }
+  expect lost_lines(text, strip_edits).is_empty()
+}
+
+test "only the first run of marks can split a number" {
+  expect strip_raw("SS,FP2,HD5\u{1a}~5\u{1a}5") == "SS,FP2,HD5"
+}
+
+test "a split number is named as well as the first line of readings after it" {
+  expect lost_lines("OC,OP1\nSS,FP2,HD5\u{1a}0\n\nSS,FP3,HD5\nOC,OP3", strip_raw) == [2, 4]
+  expect lost_lines("OC,OP1\nSS,FP2,AR9\u{1a}0,HD5\nSS,FP3,HD5", strip_raw) == [2]
 }
 
 test "noise and notes after an edits file's mark are padding" {
   noise = each("~~#", "12", "1,2", "7,x~", "~,AB", "\u{fffd}", "--5,skip,--no")
-  expect strip("5,TR,--a\u{1a}{each("", "\u{0}", "\r\n")}{noise}", edits.has_edit) == "5,TR,--a"
+  expect strip_edits("5,TR,--a\u{1a}{each("", "\u{0}", "\r\n")}{noise}") == "5,TR,--a"
 }
 
 test "an edit after the mark is refused, even if it's damaged or follows noise" {
   lead = each("", "~~#,", "\u{0}", "\u{feff}", "\u{1a}", "--note\r", "--note\u{1a}")
   line = each("6,HD7,--x", "6,hd,--x", ",HD7,--x", "6,skip", "6 , N 5", "6,TR", "6,HD7,why")
-  expect lost_line("5,TR,--a\u{1a}{lead}{line}", edits.has_edit) == 1
-  expect lost_line("\u{1a}\r\n\n{lead}{line}", edits.has_edit) == 3
+  expect lost_lines("5,TR,--a\u{1a}{lead}{line}", strip_edits) == [1]
+  expect lost_lines("\u{1a}\r\n\n{lead}{line}", strip_edits) == [3]
 }

@@ -202,11 +202,15 @@ fn read_text(path: Path) -> Text { io.reader(path).read_all().utf8_lossy() }
 fn raw_text(file: cli.File, download: Str) -> Str {
   // Whatever follows, this is refused for having no points.
   if download.get(0) == end_mark.mark { return "" }
-  end_mark.strip(download, records.has_reading) catch Refused(e) { fail bad_file(file, e) }
+  end_mark.strip(download, records.has_reading, guards_numbers: true) catch Refused(e) {
+    fail bad_file(file, e)
+  }
 }
 
 fn read_edits(file: cli.File, text: Str, raw: Str) -> Edits {
-  edits.read(end_mark.strip(text, edits.has_edit), raw) catch Refused(e) { fail bad_file(file, e) }
+  edits.read(end_mark.strip(text, edits.has_edit, guards_numbers: false), raw) catch Refused(e) {
+    fail bad_file(file, e)
+  }
 }
 
 fn bad_file(file: cli.File, refused: Refused) -> Failure {

@@ -1312,7 +1312,16 @@ test "a download that's cut anywhere reads the same with Ctrl-Z and padding as w
   raw = whole[..whole.size - Int(size) % (whole.size + 1)]
   with_raw("", () => {
     padded = concat([raw, ctrl_z, padding.flat_map(kind => paddings[kind])])
-    expect outcome_of(padded) == outcome_of(raw)
+
+    // Noise that looks like the rest of a number isn't padding.
+    first_noise = padding.first_where(kind => kind != 0).map(kind => paddings[kind][0])
+    if raw.last() is some('0'..='9' | '.') and first_noise == '7' {
+      line = raw.count(byte => byte == '\n') + 1
+      message = "job:{line}: this has data, but Ctrl-Z ended the file on line {line}"
+      expect outcome_of(padded) == (refusal(message), some("earlier"))
+    } else {
+      expect outcome_of(padded) == outcome_of(raw)
+    }
   })
 }
 
@@ -1722,5 +1731,22 @@ test "digits on a later line are still padding" with scenarios {
   with_raw(first_job.replace("HD50\n", "HD50.123{ctrl_z}{ctrl_z}\r\n07~#"), () => {
     expect run_command("job -p a.rw5.csv") == CommandResult { stdout }
     expect read_file("a.rw5.csv")?.lines().last() == "2,0.0000,50.1230,,"
+  })
+}
+
+test "wherever a mark falls in the last distance, no point is put short" with scenarios {
+  field = "HD50.123"
+  at = each(0..=field.size)
+  with_raw(first_job.replace("HD50", "{field[..at]}{ctrl_z}{field[at..]}"), () => {
+    run = run_command("job -p out")
+    if at == field.size {
+      expect run.exit_code == 0 and read_file("out")?.lines().last() == "2,0.0000,50.1230,,"
+    } else if field[..at] == "HD" {
+      // The whole number is taken for noise. NOTES.md asks the owner about this.
+      expect run.exit_code == 0 and run.stdout.contains("an angle with no distance")
+      expect read_file("out") == "1,0.0000,0.0000,,\n"
+    } else {
+      expect run.exit_code == 2 and read_file("out") == "earlier"
+    }
   })
 }
