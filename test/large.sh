@@ -31,7 +31,7 @@ awk -F, '
   NR > 3 && $1 == "OC" { print $0 ",N -7,E -7"; next }
   NR > 3 && $1 == "BK" {
     back = substr($2, 3)
-    print "BK,BP" back ",BS33\nBD,FP" back ",AR0\nBR,FP" back ",AR180.0020"
+    print "BK,BP" back ",BS33,BC1\nBD,FP" back ",AR0\nBR,FP" back ",AR180.0020"
     next
   }
   { print }
@@ -41,6 +41,24 @@ awk -F, '
 cmp large.csv typed.csv
 test "$(grep -c 'position, which is off by' typed.txt)" -eq 59999
 test "$(grep -c 'BS, since' typed.txt)" -eq 59999
+test "$(grep -c 'BC, since the backsight was read at 0-00-00.0' typed.txt)" -eq 59999
+
+# The same job with a pointing along each main leg but the last, to a side shot that the next
+# station locates. Only the one that's a degree off misses, and no point moves.
+awk -F, '
+  { print }
+  $1 == "TR" && $2 ~ /^FP[1-9]/ && $4 == "HD100" {
+    print "SS,FPs" substr($2, 3) "-1,AR" substr($3, 3) + ($2 == "FP7000")
+  }
+' large.rw5 > pointed.rw5
+
+code=0
+"$PROGRAM" pointed.rw5 --points pointed.csv --report pointed.txt 2> err || code=$?
+test "$code" -eq 1
+cmp large.csv pointed.csv
+test "$(grep -c '  s[0-9]*-1  *[-+][0-9.]*"' pointed.txt)" -eq 19999
+test "$(wc -l < err)" -eq 1
+grep -q 'the check shot misses s7000-1' err
 
 # The same job again with every level distance mistyped and a stray line after it, and edits that
 # mend them all from the last to the first.
