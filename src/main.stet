@@ -266,12 +266,9 @@ fn refuse_raw_names(options: Options) {
 // Unlike `io.is_same_file`, this can tell before the file exists.
 fn is_same_place(first: Path, second: Path) -> Bool {
   (one, other) = (destination(first), destination(second))
-  (io.is_within(one, other) and io.is_within(other, one)) catch io.Error {
-    reason: :denied | :not_folder,
-    ..,
-  } {
-    false
-  }
+
+  // This only chooses between two refusals, so a path that can't be looked up needs no third.
+  (io.is_within(one, other) and io.is_within(other, one)) catch _ { false }
 }
 
 fn leads_to_raw_name(path: Path) -> Bool { has_raw_name(path) or has_raw_name(destination(path)) }
