@@ -13,6 +13,7 @@ pub proof fn faces_cancel(round: Round, skewed: Round, difference: Angle) {
     }
   }
 
+  // Each face's readings turn together, and so does their mean.
   readings_turn(round.sightings, skewed.sightings, :direct, difference)
   readings_turn(round.sightings, skewed.sightings, :reversed, difference)
   mean_turns(readings_in(round.sightings, :direct), readings_in(skewed.sightings, :direct), 0)
