@@ -202,8 +202,8 @@ telescope's half turn, slope, scale and curvature.
   just when every loop was adjusted and no repeat or check shot was found to be outside its limit.
 
 Only tested: which sightings count as closing legs and closing angles, the order of the loops, which
-legs and angles can take a share and so count toward the limits, judging repeats, marking the
-points that rest on an unadjusted loop, and the text of the report.
+legs and angles can take a share and so count toward the limits, judging repeats, marking the points that
+rest on an unadjusted loop, and the text of the report.
 
 **Check shots**
 
@@ -211,7 +211,8 @@ points that rest on an unadjusted loop, and the text of the report.
   between its ends, as their coordinates are rounded for the point file, wherever those give one.
 
 Only tested: that a good one passes, the comparison with an earlier azimuth, which difference the row
-shows, and judging a check shot that has a distance.
+shows, and judging a check shot that has a distance. The proof takes the rounding and the trigonometry as
+they are.
 
 **Suspects**
 
@@ -253,7 +254,8 @@ to four decimals. The proofs take those as they are.
 
 A backsight's final azimuth needn't be the one between its final coordinates. Along an adjusted leg,
 the two can differ a little. If it comes from a `BS`, or from an earlier sighting with no distance, they
-can differ by any amount. That sighting is then a check shot that misses, but a `BS` gets no warning.
+can differ by any amount. The sighting is compared with those coordinates, as a check shot, but a `BS`
+that's used isn't.
 
 **Nothing lost**
 
@@ -268,9 +270,9 @@ can differ by any amount. That sighting is then a check shot that misses, but a 
 - So is every `BC`, which is picked if it's too far from the backsight reading that's kept with it. That
   this is the right mean is only tested.
 - Nothing is saved to a path until it has been seen not to lead to the raw file or the edits file.
-- Nothing is saved under a name that ends in `.rw5`, in any capitals, and where a link leads is looked
-  up and held to the same rule first. That such a run exits with 2 and saves neither output is only
-  tested.
+- Nothing is saved under a name that ends in `.rw5`, in any capitals. A link is looked up first, and
+  isn't saved to if it was found to lead to such a name. That such a run exits with 2 and saves neither
+  output, and that other names are allowed, are only tested.
 
 Only tested: that each number on a line counts. For every kind of sighting, changing its angle, zenith
 or distance either changes the output, or the report says that it wasn't used or locates nothing. The

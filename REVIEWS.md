@@ -1,5 +1,9 @@
 # Reviews
 
+Each review describes the program as it was then. Since these two, the first one's bug and its cases 2
+and 3 have been mended, as have the pointing in its case 1 and the second one's case 9. The owner has
+left the other cases as built.
+
 ## 2027-01-09, at 3695bf0
 
 One bug was found. Each input below is a raw file, run with `--points p.csv` and the default limits.
