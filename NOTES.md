@@ -1,12 +1,5 @@
 # Notes
 
-## Open questions about the spec
-
-- **Should a Ctrl-Z between a code and its number be refused too?** A last line that ends
-  `HD<Ctrl-Z>50.123` has no digit before the mark, so the number is padding, and the sighting has no
-  distance. The exit code is 0, the point is missing, and the report says that the angle locates nothing.
-  `EL<Ctrl-Z>100` loses an elevation with no row at all.
-
 ## Rules that must always hold
 
 1. An angle means exactly the degrees, minutes and seconds that were written, and sixty minutes or
@@ -16,21 +9,20 @@
 4. A loop outside the allowed error is reported, and none of its error is spread.
 5. Every side observation, and every other dependent point, moves with the station that it was taken
    from. A control point never moves.
-6. No observation is dropped in silence, and neither the raw file nor the edits file is ever
-   overwritten.
-7. Where the backsight is read in both faces, a steady difference between the faces moves no point and
+6. No observation is dropped in silence. An ignored position, azimuth or BC that the survey contradicts,
+   by more than the spread allowed, is refused or listed.
+7. No output is saved over the raw file or the edits file, or under a name that ends in `.rw5`, even
+   through a link.
+8. Where the backsight is read in both faces, a steady difference between the faces moves no point and
    changes no loop's verdict. Each round has to read both for itself.
-8. An ignored position, azimuth or BC that the survey contradicts, by more than the spread allowed, is
-   refused or listed.
-9. An edited run gives the same points, verdicts and exit code as a raw file changed that way by hand.
-10. Every edit is refused or shown in the report.
-11. Naming a suspect moves no point and changes no verdict.
-12. A download gives the same points, report and exit code with Ctrl-Z and its padding as without them.
-    Readings and edits aren't padding, so a file that has any after Ctrl-Z is refused. So is a raw file
-    whose first mark, or run of marks, has a digit or a decimal point on both sides.
-13. A file with no Ctrl-Z is read whole.
-14. Nothing is ever saved under a name that ends in `.rw5`, even through a link.
-15. With exit code 0, every check shot that has no distance agrees with the point file within the angle
+9. Every edit is refused or shown in the report, and an edited run gives the same points, verdicts and
+   exit code as a raw file changed that way by hand.
+10. Naming a suspect moves no point and changes no verdict.
+11. A file is read up to its first Ctrl-Z, or whole if it has none, and gives the same points, report
+    and exit code with that mark and its padding as without them. Readings and edits aren't padding, so
+    a file that has any after Ctrl-Z is refused. So is a raw file whose first mark, or run of marks, has
+    a digit or a decimal point on both sides.
+12. With exit code 0, every check shot that has no distance agrees with the point file within the angle
     spread, wherever that gives its line an azimuth.
 
 ## Other rules

@@ -56,7 +56,8 @@ the first such line is named.
 
 A file is also refused, with the mark's line, if its first mark or run of marks has a digit or a decimal
 point both straight before it and straight after it, as in `HD5<Ctrl-Z>0.123`. Noise that looks like that
-is refused too, even in a note. A download that stops inside a number is read as it stands.
+is refused too, even in a note. A download that stops inside a number is read as it stands. A mark between
+a code and its number, as in `HD<Ctrl-Z>50.123`, makes that number padding.
 
 Angles are DDD.MMSS, with up to six more digits for a fraction of a second. So `90.3` is 90°30′00″,
 and `90.6` is refused.

@@ -1742,7 +1742,7 @@ test "wherever a mark falls in the last distance, no point is put short" with sc
     if at == field.size {
       expect run.exit_code == 0 and read_file("out")?.lines().last() == "2,0.0000,50.1230,,"
     } else if field[..at] == "HD" {
-      // The whole number is taken for noise. NOTES.md asks the owner about this.
+      // The whole number is taken for noise.
       expect run.exit_code == 0 and run.stdout.contains("an angle with no distance")
       expect read_file("out") == "1,0.0000,0.0000,,\n"
     } else {
