@@ -1750,3 +1750,179 @@ test "wherever a mark falls in the last distance, no point is put short" with sc
     }
   })
 }
+
+// A square that closes on a new name, 0.08 long and 0.1 high.
+const rough_square = """
+  SP,PN1,N 0,E 0,EL10
+  LS,HI5,HR5
+  OC,OP1
+  BK,BPA,BS0
+  TR,FP2,AR90,ZE90,SD100
+  OC,OP2
+  BK,BP1
+  TR,FP3,AR90,ZE90,SD100
+  OC,OP3
+  BK,BP2
+  TR,FP4,AR90,ZE90,SD100
+  OC,OP4
+  BK,BP3
+  LS,HR4.9
+  TR,FP6,AR90,ZE90,SD100.08
+  """
+
+test "a loop that the default ratios fail is adjusted under looser ones" with scenarios {
+  stdout = """
+    FIELD BOOK REDUCTION
+      Raw file  job
+      Unit      not stated
+      Points    4
+      Loops     1 adjusted, 0 left unadjusted
+
+    LOOP 1: ADJUSTED
+      Route          1 - 2 - 3 - 4 - 1
+      Closed on      line 15
+      Length         400.0800 in 4 legs
+      Angle error    not checked, for lack of a closing angle
+      Closing error  0.0800 (N -0.0800, E +0.0000), 1:5,001, within 1:5,000
+      Height error   +0.1000, 1:4,000, within 1:4,000
+
+    CORRECTIONS
+      Point  Located by       Moved N  Moved E  Moved EL
+      1      control
+      2      traverse from 1  +0.0200  +0.0000   -0.0250
+      3      traverse from 2  +0.0400  +0.0000   -0.0500
+      4      traverse from 3  +0.0600  +0.0000   -0.0750
+
+    """
+  with_raw(rough_square, () => {
+    expect run_command("job -p out --same 6=1 -r report")
+      == CommandResult { exit_code: 1, stderr: failed_loop(15, 1) }
+    expect run_command("job -p out --same 6=1 --ratio 5000 --height-ratio 4000")
+      == CommandResult { stdout }
+  })
+}
+
+test "check shots are reduced for scale and curvature, and their idle zeniths are listed"
+    with scenarios {
+  raw = """
+    MO,UN1,SF0.9996,EC1
+    SP,PN1,N 0,E 0,EL100
+    SP,PN2,N 0,E 999.6,EL100
+    SP,PN3,N -99.96,E 0
+    OC,OP1
+    BK,BPM,BS0
+    SS,FP4,AR45,ZE89,HD10
+    LS,HI1.5,HR1.5
+    SS,FP2,AR90,ZE90,SD1000
+    SS,FP3,AR180,ZE89,HD100
+    SS,FPSPIRE,AR10,ZE80
+    """
+  stdout = """
+    FIELD BOOK REDUCTION
+      Raw file  job
+      Unit      meters
+      Points    4
+      Loops     none, so nothing was adjusted
+
+    CHECK SHOTS
+      Line  From  To     Observed less computed
+         9  1     2      N +0.0000, E +0.0000, EL +0.0675
+        10  1     3      N +0.0000, E +0.0000
+        11  1     SPIRE  an angle with no distance, which locates nothing
+
+    NOT USED
+      Line  Reading
+         7  ZE, since HI and HR aren't both set
+        10  ZE, since there's no elevation to carry or to check
+        11  ZE, since the line has no distance
+
+    CORRECTIONS
+      Point  Located by        Moved N  Moved E  Moved EL
+      1      control
+      2      control
+      3      control
+      4      side shot from 1  +0.0000  +0.0000         -
+
+    """
+  with_raw(raw, () => { expect run_command("job -p out") == CommandResult { stdout } })
+}
+
+test "a checked distance also gets the angle's allowance, and a pointing gets just that"
+    with scenarios {
+  raw = """
+    SP,PN1,N 0,E 0
+    OC,OP1
+    BK,BPM,BS0
+    SS,FP2,AR90,HD1000.32
+    SS,FP3,AR270,HD1000.33
+    SS,FP4,AR0.0101
+    SP,PN2,N 0,E 1000
+    SP,PN3,N 0,E -1000
+    SP,PN4,N 0.1,E 0.00004
+    """
+  stdout = """
+    FIELD BOOK REDUCTION
+      Raw file  job
+      Unit      not stated
+      Points    4
+      Loops     none, so nothing was adjusted
+
+    NEEDS ATTENTION
+      line 5: the check shot misses 3
+      line 6: the check shot misses 4
+
+    CHECK SHOTS
+      Line  From  To  Observed less computed
+         4  1     2   N +0.0000, E +0.3200
+         5  1     3   N +0.0000, E -0.3300    OUTSIDE
+         6  1     4   +61.0"                  OUTSIDE
+
+    CORRECTIONS
+      Point  Located by  Moved N  Moved E  Moved EL
+      1      control
+      2      control
+      3      control
+      4      control
+
+    """
+  stderr = missed_check(5, "3") + missed_check(6, "4")
+  with_raw(raw, () => {
+    expect run_command("job -p out") == CommandResult { exit_code: 1, stdout, stderr }
+  })
+}
+
+test "a leading Ctrl-Z is refused before an output that has a raw file's name" with scenarios {
+  with_raw(ctrl_z + first_job, () => {
+    expect run_command("job -p new.rw5") == refusal("job: it has no points")
+  })
+}
+
+test "a mark between a code and its number leaves a sighting with no distance" with scenarios {
+  stdout = """
+    FIELD BOOK REDUCTION
+      Raw file  job
+      Unit      not stated
+      Points    1
+      Loops     none, so nothing was adjusted
+
+    CHECK SHOTS
+      Line  From  To  Observed less computed
+         4  1     2   an angle with no distance, which locates nothing
+
+    CORRECTIONS
+      Point  Located by  Moved N  Moved E  Moved EL
+      1      control
+
+    """
+  with_raw(first_job.replace("HD50", "HD{ctrl_z}50.123"), () => {
+    expect run_command("job -p out") == CommandResult { stdout }
+  })
+}
+
+test "two outputs that name one new file are refused only once the points are in it"
+    with scenarios {
+  with_raw(spur, () => {
+    expect run_command("job -p new -r ./new") == refusal("--points and --report name the same file")
+    expect read_file("new") == spur_points
+  })
+}
