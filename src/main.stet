@@ -3,16 +3,17 @@ import cli
 import file_details
 import io
 import system
-import ./aliases { Alias, BadAlias }
-import ./book { Problem, Refused }
-import ./closure { AngleLimit, Limits, Ratio }
+import ./aliases { BadAlias }
+import ./book { Refused }
+import ./command_line { Options }
 import ./edits { Edits }
 import ./end_mark
+import ./exits { Failure, locate }
 import ./point_file
 import ./records
 import ./reduction { Reduction }
 import ./report
-import ./review { AngleTolerance, DistanceTolerance, Tolerance }
+import ./review
 
 // Nothing is saved to a path until it has been seen not to lead to the raw file.
 claim before io.save_or_print(out, _) {
@@ -51,49 +52,6 @@ spec fn ends_in_rw5(path: Path) -> Bool {
   path.name()?.bytes is some([.., '.', 'r' | 'R', 'w' | 'W', '5'])
 }
 
-// Reduces a survey's raw file to coordinates, and reports its errors.
-data Options {
-  raw: cli.File,
-  points: cli.File,  // write the point file here
-  report: cli.File?,  // write the report here, and not to standard output
-  edits: cli.File?,  // correct the raw file's lines as this file says
-  same: List<Alias>,  // treat point NEW as point OLD
-  ratio: Ratio = 10_000,  // allow a loop an error of 1 in N
-  height_ratio: Ratio = 5000,  // allow a loop an error in height of 1 in N
-  angle: AngleLimit = 20,  // allow a loop this times the root of its number of angles
-  angle_spread: AngleTolerance = 60,  // allow two sightings to differ by this angle
-  distance_spread: DistanceTolerance = 0.03,  // allow them to differ by this distance
-}
-
-Options is cli.Cli {
-  raw as "RAW",
-  points as "-p --points FILE",
-  report as "-r --report FILE",
-  edits as "--edits FILE",
-  same as "--same NEW=OLD",
-  angle as "--angle SECONDS",
-  angle_spread as "--angle-spread SECONDS",
-  distance_spread as "--distance-spread LENGTH"
-}
-
-fn Options.tolerance(self) -> Tolerance {
-  Tolerance { angle: @angle_spread, distance: @distance_spread }
-}
-
-fn Options.limits(self) -> Limits {
-  Limits { ratio: @ratio, height_ratio: @height_ratio, angle: @angle }
-}
-
-const exit_needs_attention: u8 = 1
-const exit_refused: u8 = 2
-const exit_not_written: u8 = 3
-
-type Failure { exit_code: u8, messages: List<Text> }
-
-fn failure(exit_code: u8, take message: Text) -> Failure {
-  Failure { exit_code, messages: [message] }
-}
-
 fn run(options: Options) -> u8 {
   // The exit code is 0 just when every loop was adjusted and nothing else is outside its limit.
   claim if succeeds {
@@ -124,20 +82,20 @@ fn run(options: Options) -> u8 {
     }
   }
 
-  reduced = read_and_reduce(options) catch io.Error(e) { fail failure(exit_refused, e.unquoted()) }
+  reduced = read_and_reduce(options) catch io.Error(e) { fail exits.refusal([e.unquoted()]) }
 
   // This comes after the other refusals, which say more.
-  refuse_raw_names(options) catch io.Error(e) { fail failure(exit_not_written, e.unquoted()) }
+  refuse_raw_names(options) catch io.Error(e) { fail exits.lost_output(e.unquoted()) }
 
   found = review.review(reduced, options.tolerance())
   warnings = report.warnings(reduced, found)
   print_messages(warnings.map(warning => locate(options.raw, warning)))
   report_text = report.text(options.raw.text(), reduced, found, options.limits())
   write_outputs(options, point_file.text(reduced), report_text) catch io.Error(e) {
-    fail failure(exit_not_written, e.unquoted())
+    fail exits.lost_output(e.unquoted())
   }
 
-  if warnings.is_empty() { 0 } else { exit_needs_attention }
+  if warnings.is_empty() { 0 } else { exits.needs_attention }
 }
 
 fn read_and_reduce(options: Options) -> Reduction {
@@ -185,12 +143,12 @@ fn read_and_reduce(options: Options) -> Reduction {
       BadAlias(bad) => ["--same: {bad.message}"]
     }
 
-    fail Failure { exit_code: exit_refused, messages }
+    fail exits.refusal(messages)
   }
 
   // The wrong file, or an empty one, mustn't replace a good point file with nothing.
   if reduced.network.points.is_empty() {
-    fail failure(exit_refused, "{options.raw.text()}: it has no points")
+    fail exits.refusal(["{options.raw.text()}: it has no points"])
   }
 
   reduced
@@ -215,7 +173,7 @@ fn read_edits(file: cli.File, text: Str, raw: Str) -> Edits {
 
 fn bad_file(file: cli.File, refused: Refused) -> Failure {
   messages = refused.problems.map(problem => locate(file, problem))
-  Failure { exit_code: exit_refused, messages }
+  exits.refusal(messages)
 }
 
 // The points go first, so that a reader who closes the report's pipe early still gets them.
@@ -234,17 +192,15 @@ fn refuse_shared_files(options: Options) {
   if io.is_same_file(options.points.path(), report_path) { fail shared_output() }
 }
 
-fn shared_output() -> Failure {
-  failure(exit_refused, "--points and --report name the same file")
-}
+fn shared_output() -> Failure { exits.refusal(["--points and --report name the same file"]) }
 
 fn refuse_overwriting(options: Options, input: Path, title: Str) {
   if io.is_same_file(input, options.points.path()) {
-    fail failure(exit_refused, "--points names the {title} file")
+    fail exits.refusal(["--points names the {title} file"])
   }
 
   if options.report?.path() is some(report_path) and io.is_same_file(input, report_path) {
-    fail failure(exit_refused, "--report names the {title} file")
+    fail exits.refusal(["--report names the {title} file"])
   }
 }
 
@@ -260,7 +216,7 @@ fn refuse_raw_names(options: Options) {
   }
 
   if report_path is some(path) and is_same_place(points_path, path) { fail shared_output() }
-  fail failure(exit_refused, "{option} names a raw file")
+  fail exits.refusal(["{option} names a raw file"])
 }
 
 // Unlike `io.is_same_file`, this can tell before the file exists.
@@ -283,30 +239,14 @@ fn has_raw_name(path: Path) -> Bool {
   path.name() is some(name) and name.bytes.lower_ascii().ends_with(".rw5")
 }
 
-fn locate(file: cli.File, problem: Problem) -> Text {
-  "{file.text()}:{problem.line}: {problem.message}"
-}
-
 fn print_messages(messages: [Text]) {
   for message in messages { Log.line("fieldbook: {system.unquoted_line(message)}") }
 }
 
 fn write(path: Path?, text: Str) { io.save_or_print(path, add => add(text)) }
 
-fn times_given(option: Str) -> Int {
-  arguments = Env.args()
-  options_end = arguments.find_where(each => each == "--") else arguments.size
-  arguments[..options_end].count(each => each.cut('=').0 == option)
-}
-
 fn main() -> u8 {
-  options = cli.read<Options>("fieldbook") catch e { return cli.report(e) }
-
-  // An option's last value wins, which would lose the other file's edits in silence.
-  if times_given("--edits") > 1 {
-    return cli.report(cli.invalid("fieldbook", "--edits can only be given once"))
-  }
-
+  options = command_line.read() catch e { return cli.report(e) }
   run(options) catch e {
     print_messages(e.messages)
     e.exit_code
