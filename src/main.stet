@@ -9,6 +9,7 @@ import ./command_line { Options }
 import ./edits { Edits }
 import ./end_mark
 import ./exits { Failure, locate }
+import ./outputs
 import ./point_file
 import ./records
 import ./reduction { Reduction }
@@ -82,16 +83,28 @@ fn run(options: Options) -> u8 {
     }
   }
 
-  reduced = read_and_reduce(options) catch io.Error(e) { fail exits.refusal([e.unquoted()]) }
+  // The first refusal wins. A raw file's name comes last, since the others say more.
+  reduced = {
+    outputs.refuse_shared_files(options)
+    read_and_reduce(options)
+  } catch io.Error(e) {
+    fail exits.refusal([e.unquoted()])
+  }
 
-  // This comes after the other refusals, which say more.
-  refuse_raw_names(options) catch io.Error(e) { fail exits.lost_output(e.unquoted()) }
+  outputs.refuse_raw_names(options) catch io.Error(e) { fail exits.lost_output(e.unquoted()) }
 
   found = review.review(reduced, options.tolerance())
   warnings = report.warnings(reduced, found)
   print_messages(warnings.map(warning => locate(options.raw, warning)))
   report_text = report.text(options.raw.text(), reduced, found, options.limits())
-  write_outputs(options, point_file.text(reduced), report_text) catch io.Error(e) {
+
+  // The points go first, so that a reader who closes the report's pipe early still gets them. If
+  // both outputs name one new file, that only shows once they are in it.
+  {
+    write(options.points.path(), point_file.text(reduced))
+    outputs.refuse_shared_files(options)
+    write(options.report?.path(), report_text)
+  } catch io.Error(e) {
     fail exits.lost_output(e.unquoted())
   }
 
@@ -124,8 +137,6 @@ fn read_and_reduce(options: Options) -> Reduction {
         path == options.raw.path() and end_mark.is_before_mark(raw, whole)
       }
   }
-
-  refuse_shared_files(options)
 
   download = read_text(options.raw.path())
   text = raw_text(options.raw, download)
@@ -174,69 +185,6 @@ fn read_edits(file: cli.File, text: Str, raw: Str) -> Edits {
 fn bad_file(file: cli.File, refused: Refused) -> Failure {
   messages = refused.problems.map(problem => locate(file, problem))
   exits.refusal(messages)
-}
-
-// The points go first, so that a reader who closes the report's pipe early still gets them.
-fn write_outputs(options: Options, points: Str, report_text: Str) {
-  write(options.points.path(), points)
-
-  // Two names can't be seen to be one file until it exists.
-  refuse_shared_files(options)
-  write(options.report?.path(), report_text)
-}
-
-fn refuse_shared_files(options: Options) {
-  refuse_overwriting(options, options.raw.path(), "raw")
-  if options.edits is some(file) { refuse_overwriting(options, file.path(), "edits") }
-  report_path = options.report?.path() else return
-  if io.is_same_file(options.points.path(), report_path) { fail shared_output() }
-}
-
-fn shared_output() -> Failure { exits.refusal(["--points and --report name the same file"]) }
-
-fn refuse_overwriting(options: Options, input: Path, title: Str) {
-  if io.is_same_file(input, options.points.path()) {
-    fail exits.refusal(["--points names the {title} file"])
-  }
-
-  if options.report?.path() is some(report_path) and io.is_same_file(input, report_path) {
-    fail exits.refusal(["--report names the {title} file"])
-  }
-}
-
-// Another job's raw file is known only by its name.
-fn refuse_raw_names(options: Options) {
-  (points_path, report_path) = (options.points.path(), options.report?.path())
-  option = if leads_to_raw_name(points_path) {
-    "--points"
-  } else if report_path is some(path) and leads_to_raw_name(path) {
-    "--report"
-  } else {
-    return
-  }
-
-  if report_path is some(path) and is_same_place(points_path, path) { fail shared_output() }
-  fail exits.refusal(["{option} names a raw file"])
-}
-
-// Unlike `io.is_same_file`, this can tell before the file exists.
-fn is_same_place(first: Path, second: Path) -> Bool {
-  (one, other) = (destination(first), destination(second))
-
-  // This only chooses between two refusals, so a path that can't be looked up needs no third.
-  (io.is_within(one, other) and io.is_within(other, one)) catch _ { false }
-}
-
-fn leads_to_raw_name(path: Path) -> Bool { has_raw_name(path) or has_raw_name(destination(path)) }
-
-// Saving to a link replaces the file that it leads to. Where a save can't follow the path, it
-// either prints, as for a link to standard output, or fails with a message of its own.
-fn destination(path: Path) -> Path {
-  file_details.resolve_link(path) catch io.Error { reason: :denied | :not_folder, .. } { path }
-}
-
-fn has_raw_name(path: Path) -> Bool {
-  path.name() is some(name) and name.bytes.lower_ascii().ends_with(".rw5")
 }
 
 fn print_messages(messages: [Text]) {
