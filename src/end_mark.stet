@@ -1,25 +1,35 @@
 // Ctrl-Z, the DOS mark for the end of a file, and the padding that a cable transfer puts after it.
 import ./book { Problem, Refused }
+import ./edits
+import ./records
 
-pub const mark: Ascii = 26
+const mark: Ascii = 26
+
+pub type FileKind = raw | edits
 
 // Padding may be any noise. But if two files were joined, or a stray mark fell inside one, what
-// follows is data, and ending there would lose it in silence. With `guards_numbers`, the rest of a
-// number counts as data too.
-pub fn strip(text: Str, is_data: fn(Str) -> Bool, guards_numbers: Bool) -> Str {
+// follows is data, and ending there would lose it in silence. In a raw file, the rest of a number
+// counts as data too.
+pub fn strip(text: Str, kind: FileKind) -> Str {
   claim if succeeds { is_before_mark(result, text) }
-  claim if succeeds and guards_numbers { not splits_number(result, text) }
+  claim if succeeds and kind == :raw { not splits_number(result, text) }
 
-  // It's refused just when the end would hide data.
+  // It's refused just when the end would hide data, unless a raw file has nothing before the mark.
   claim fails
-    == ((guards_numbers and splits_number(text.cut(mark).0, text))
-      or (text.cut(mark).1 is some(rest) and any line in rest.lines() { has_data(line, is_data) }))
+    == ((kind == :raw and splits_number(text.cut(mark).0, text))
+      or (text.cut(mark).1 is some(rest)
+        and (kind == :edits or not text.cut(mark).0.is_empty())
+        and any line in rest.lines() { has_data(line, kind) }))
 
   (body, some(padding)) = text.cut(mark) else return text
+
+  // Whatever follows, such a file will be refused for having no points.
+  if kind == :raw and body.is_empty() { return body }
+
   mark_line = body.count("\n") + 1
   var lost = List<Int>()
-  if guards_numbers and is_in_number(body, padding) { lost.push(mark_line) }
-  if padding.lines().find_where(line => has_data(line, is_data)) is some(offset) {
+  if kind == :raw and is_in_number(body, padding) { lost.push(mark_line) }
+  if padding.lines().find_where(line => has_data(line, kind)) is some(offset) {
     lost.push_unique(mark_line + offset)
   }
 
@@ -49,6 +59,11 @@ pub spec fn splits_number(body: Str, text: Str) -> Bool {
 }
 
 // A note ends at a CR or at another mark, so that it can't hide what follows.
-fn has_data(line: Str, is_data: fn(Str) -> Bool) -> Bool {
-  line.replace("\u{0}", "").split('\r').any(part => part.split(mark).any(is_data))
+fn has_data(line: Str, kind: FileKind) -> Bool {
+  line.replace("\u{0}", "").split('\r').any(part => part.split(mark).any(piece => {
+    match kind {
+      :raw => records.has_reading(piece)
+      :edits => edits.has_edit(piece)
+    }
+  }))
 }

@@ -1,14 +1,6 @@
-import ./book { Refused }
-import ./edits
-import ./records
-
-fn strip_raw(text: Str) -> Str { strip(text, records.has_reading, guards_numbers: true) }
-
-fn strip_edits(text: Str) -> Str { strip(text, edits.has_edit, guards_numbers: false) }
-
 // The lines that are refused.
-fn lost_lines(text: Str, strip_file: fn(Str) -> Str fails Refused) -> List<Int> {
-  _ = strip_file(text) catch Refused(e) { return e.problems.map(problem => problem.line) }
+fn lost_lines(text: Str, kind: FileKind) -> List<Int> {
+  _ = strip(text, kind) catch Refused(e) { return e.problems.map(problem => problem.line) }
   []
 }
 
@@ -28,9 +20,9 @@ test "noise, notes and JB lines after the mark are padding" {
 
   // Unless they look like the rest of a number.
   if text.ends_with("1\u{1a}123,4") {
-    expect lost_lines(text, strip_raw) == [1]
+    expect lost_lines(text, :raw) == [1]
   } else {
-    expect strip_raw(text) == "OC,OP1"
+    expect strip(text, :raw) == "OC,OP1"
   }
 }
 
@@ -49,8 +41,8 @@ test "a reading after the mark is refused, even if it's damaged or follows noise
     "GPS,PN1,LA35",
     "S\u{0}S\u{0},\u{0}A\u{0}R\u{0}1\u{0}",
   )
-  expect lost_lines("OC,OP1\n\u{1a}{lead}{line}", strip_raw) == [2]
-  expect lost_lines("OC,OP1\u{1a}\r\n\n{lead}{line}\n{line}", strip_raw) == [3]
+  expect lost_lines("OC,OP1\n\u{1a}{lead}{line}", :raw) == [2]
+  expect lost_lines("OC,OP1\u{1a}\r\n\n{lead}{line}\n{line}", :raw) == [3]
 }
 
 const elm_raw: [u8] = embed "../examples/elm.rw5"
@@ -58,10 +50,13 @@ const elm_raw: [u8] = embed "../examples/elm.rw5"
 test "wherever a stray mark falls, no later field or digit is lost in silence" {
   raw = elm_raw.utf8_lossy()
   last_field = raw.bytes.find_last(',') else panic("the example has fields")
-  for at in 0..raw.trim_end().size {
+
+  // A mark at the very start leaves nothing, which is refused later for having no points.
+  expect strip("\u{1a}{raw}", :raw).is_empty()
+  for at in 1..raw.trim_end().size {
     // A mark in that last AR, or straight after it, is left for the line's own check to refuse.
     if last_field + 1 < at <= last_field + 3 { continue }
-    expect not lost_lines("{raw[..at]}\u{1a}{raw[at..]}", strip_raw).is_empty()
+    expect not lost_lines("{raw[..at]}\u{1a}{raw[at..]}", :raw).is_empty()
   }
 }
 
@@ -72,28 +67,27 @@ test "marks are refused just when they have a digit or a decimal point on both s
   )
   text = "OC,OP1\r\n{each("SS,FP2,HD5", "--lot 5")}{before}{"\u{1a}".repeat(each(1, 3))}{after}"
   numeric: List<Text> = ["0", "9", "."]
-  expect lost_lines(text, strip_raw)
-    == if numeric.has(before) and numeric.has(after) { [2] } else { [] }
-  expect lost_lines(text, strip_edits).is_empty()
+  expect lost_lines(text, :raw) == if numeric.has(before) and numeric.has(after) { [2] } else { [] }
+  expect lost_lines(text, :edits).is_empty()
 }
 
 test "only the first run of marks can split a number" {
-  expect strip_raw("SS,FP2,HD5\u{1a}~5\u{1a}5") == "SS,FP2,HD5"
+  expect strip("SS,FP2,HD5\u{1a}~5\u{1a}5", :raw) == "SS,FP2,HD5"
 }
 
 test "a split number is named as well as the first line of readings after it" {
-  expect lost_lines("OC,OP1\nSS,FP2,HD5\u{1a}0\n\nSS,FP3,HD5\nOC,OP3", strip_raw) == [2, 4]
-  expect lost_lines("OC,OP1\nSS,FP2,AR9\u{1a}0,HD5\nSS,FP3,HD5", strip_raw) == [2]
+  expect lost_lines("OC,OP1\nSS,FP2,HD5\u{1a}0\n\nSS,FP3,HD5\nOC,OP3", :raw) == [2, 4]
+  expect lost_lines("OC,OP1\nSS,FP2,AR9\u{1a}0,HD5\nSS,FP3,HD5", :raw) == [2]
 }
 
 test "noise and notes after an edits file's mark are padding" {
   noise = each("~~#", "12", "1,2", "7,x~", "~,AB", "\u{fffd}", "--5,skip,--no")
-  expect strip_edits("5,TR,--a\u{1a}{each("", "\u{0}", "\r\n")}{noise}") == "5,TR,--a"
+  expect strip("5,TR,--a\u{1a}{each("", "\u{0}", "\r\n")}{noise}", :edits) == "5,TR,--a"
 }
 
 test "an edit after the mark is refused, even if it's damaged or follows noise" {
   lead = each("", "~~#,", "\u{0}", "\u{feff}", "\u{1a}", "--note\r", "--note\u{1a}")
   line = each("6,HD7,--x", "6,hd,--x", ",HD7,--x", "6,skip", "6 , N 5", "6,TR", "6,HD7,why")
-  expect lost_lines("5,TR,--a\u{1a}{lead}{line}", strip_edits) == [1]
-  expect lost_lines("\u{1a}\r\n\n{lead}{line}", strip_edits) == [3]
+  expect lost_lines("5,TR,--a\u{1a}{lead}{line}", :edits) == [1]
+  expect lost_lines("\u{1a}\r\n\n{lead}{line}", :edits) == [3]
 }

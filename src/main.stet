@@ -1,18 +1,14 @@
-// The command line, the files and the exit codes.
+// The steps of a run, in order, and what it promises about the files that it saves.
 import cli
 import file_details
 import io
 import system
-import ./aliases { BadAlias }
-import ./book { Refused }
 import ./command_line { Options }
-import ./edits { Edits }
-import ./end_mark
-import ./exits { Failure, locate }
+import ./exits
+import ./inputs
 import ./outputs
 import ./point_file
-import ./records
-import ./reduction { Reduction }
+import ./reduction
 import ./report
 import ./review
 
@@ -73,7 +69,7 @@ fn run(options: Options) -> u8 {
 
   // The report is given every edit that the survey was reduced with.
   claim before report.text(_, shown, _, _) {
-    last read_and_reduce(_) returned reduced and shown.edits == reduced.edits
+    last inputs.read_and_reduce(_) returned reduced and shown.edits == reduced.edits
   }
 
   // What goes to the point file is the text of that reduction.
@@ -86,7 +82,7 @@ fn run(options: Options) -> u8 {
   // The first refusal wins. A raw file's name comes last, since the others say more.
   reduced = {
     outputs.refuse_shared_files(options)
-    read_and_reduce(options)
+    inputs.read_and_reduce(options)
   } catch io.Error(e) {
     fail exits.refusal([e.unquoted()])
   }
@@ -95,7 +91,7 @@ fn run(options: Options) -> u8 {
 
   found = review.review(reduced, options.tolerance())
   warnings = report.warnings(reduced, found)
-  print_messages(warnings.map(warning => locate(options.raw, warning)))
+  print_messages(warnings.map(warning => exits.locate(options.raw, warning)))
   report_text = report.text(options.raw.text(), reduced, found, options.limits())
 
   // The points go first, so that a reader who closes the report's pipe early still gets them. If
@@ -109,82 +105,6 @@ fn run(options: Options) -> u8 {
   }
 
   if warnings.is_empty() { 0 } else { exits.needs_attention }
-}
-
-fn read_and_reduce(options: Options) -> Reduction {
-  // If there's an edits file, the survey is reduced with its edits, and carries them to the report.
-  claim if succeeds and options.edits is not none {
-    last edits.read(_, _) returned found
-      and last reduction.reduce(_, _, _, used) returned _
-      and identical(used, found)
-      and result.edits == found.made
-  }
-
-  // Each file is read up to its first Ctrl-Z, and no further. The raw file's is never in a number.
-  claim before reduction.reduce(body, _, _, _) {
-    any read_text(path) returned whole {
-      path == options.raw.path()
-        and end_mark.is_before_mark(body, whole)
-        and not end_mark.splits_number(body, whole)
-    }
-  }
-
-  claim before edits.read(body, raw) {
-    (any read_text(path) returned whole {
-      path == options.edits?.path() and end_mark.is_before_mark(body, whole)
-    })
-      and any read_text(path) returned whole {
-        path == options.raw.path() and end_mark.is_before_mark(raw, whole)
-      }
-  }
-
-  download = read_text(options.raw.path())
-  text = raw_text(options.raw, download)
-  edited = if options.edits is some(file) {
-    read_edits(file, read_text(file.path()), text)
-  } else {
-    edits.unedited
-  }
-
-  reduced = reduction.reduce(text, options.limits(), options.same, edited) catch e {
-    messages: List<Text> = match e {
-      Refused(refused) => refused.problems.map(problem => {
-        locate(options.raw, problem) + if edited.has(problem.line) { " (as edited)" } else { "" }
-      })
-      BadAlias(bad) => ["--same: {bad.message}"]
-    }
-
-    fail exits.refusal(messages)
-  }
-
-  // The wrong file, or an empty one, mustn't replace a good point file with nothing.
-  if reduced.network.points.is_empty() {
-    fail exits.refusal(["{options.raw.text()}: it has no points"])
-  }
-
-  reduced
-}
-
-// Older collectors write Latin-1 in notes and descriptions.
-fn read_text(path: Path) -> Text { io.reader(path).read_all().utf8_lossy() }
-
-fn raw_text(file: cli.File, download: Str) -> Str {
-  // Whatever follows, this is refused for having no points.
-  if download.get(0) == end_mark.mark { return "" }
-  end_mark.strip(download, records.has_reading, guards_numbers: true) catch Refused(e) {
-    fail bad_file(file, e)
-  }
-}
-
-fn read_edits(file: cli.File, text: Str, raw: Str) -> Edits {
-  edits.read(end_mark.strip(text, edits.has_edit, guards_numbers: false), raw) catch Refused(e) {
-    fail bad_file(file, e)
-  }
-}
-
-fn bad_file(file: cli.File, refused: Refused) -> Failure {
-  messages = refused.problems.map(problem => locate(file, problem))
-  exits.refusal(messages)
 }
 
 fn print_messages(messages: [Text]) {
