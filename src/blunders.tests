@@ -1,7 +1,7 @@
 import ./reduction
 import ./report
 import ./review { Tolerance }
-import ./surveys { square }
+import ./tests/support/surveys { square }
 
 // What the report's Suspect rows say.
 fn rows(raw: Str, limits: Limits = Limits {}) -> List<Text> {

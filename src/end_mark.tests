@@ -1,3 +1,5 @@
+import ./tests/support/surveys { elm }
+
 // The lines that are refused.
 fn lost_lines(text: Str, kind: FileKind) -> List<Int> {
   _ = strip(text, kind) catch Refused(e) { return e.problems.map(problem => problem.line) }
@@ -45,18 +47,15 @@ test "a reading after the mark is refused, even if it's damaged or follows noise
   expect lost_lines("OC,OP1\u{1a}\r\n\n{lead}{line}\n{line}", :raw) == [3]
 }
 
-const elm_raw: [u8] = embed "../examples/elm.rw5"
-
 test "wherever a stray mark falls, no later field or digit is lost in silence" {
-  raw = elm_raw.utf8_lossy()
-  last_field = raw.bytes.find_last(',') else panic("the example has fields")
+  last_field = elm.bytes.find_last(',') else panic("the example has fields")
 
   // A mark at the very start leaves nothing, which is refused later for having no points.
-  expect strip("\u{1a}{raw}", :raw).is_empty()
-  for at in 1..raw.trim_end().size {
+  expect strip("\u{1a}{elm}", :raw).is_empty()
+  for at in 1..elm.trim_end().size {
     // A mark in that last AR, or straight after it, is left for the line's own check to refuse.
     if last_field + 1 < at <= last_field + 3 { continue }
-    expect not lost_lines("{raw[..at]}\u{1a}{raw[at..]}", :raw).is_empty()
+    expect not lost_lines("{elm[..at]}\u{1a}{elm[at..]}", :raw).is_empty()
   }
 }
 

@@ -113,7 +113,7 @@ fn print_messages(messages: [Text]) {
 
 fn write(path: Path?, text: Str) { io.save_or_print(path, add => add(text)) }
 
-fn main() -> u8 {
+pub fn main() -> u8 {
   options = command_line.read() catch e { return cli.report(e) }
   run(options) catch e {
     print_messages(e.messages)

@@ -1,35 +1,11 @@
 // These tests run the real main on a simulated machine.
 import server/scenarios { CommandResult, check_all_or_nothing, read_file, run_command, write_file }
-import ./by_hand
-import ./estates { Blunder, Lot }
 import ./model
-import ./surveys { square }
-
-const spur = """
-  SP,PN1,N 1000,E 2000,EL50,--MON, BRASS
-  OC,OP1
-  BK,OP1,BPA,BS0.0000,BC0.0000
-  LS,HI1.5,HR2
-  TR,OP1,FP2,AR90.0000,ZE90.0000,SD100,--HUB
-  OC,OP2
-  BK,OP2,BP1,BC0.0000
-  SS,OP2,FP3,AR90.0000,HD25.5,--TREE
-  """
-
-const spur_points = """
-  1,1000.0000,2000.0000,50.0000,"MON, BRASS"
-  2,1000.0000,2100.0000,49.5000,HUB
-  3,1025.5000,2100.0000,,TREE
-
-  """
-
-// The machine starts with this raw file, and a point file from an earlier run.
-fn with_raw(raw: Text, scene: fn()) {
-  scenarios.run(main, autostart: false, files: [("job", raw), ("out", "earlier")], scene)
-}
-
-fn refusal(message: Str) -> CommandResult {
-  CommandResult { exit_code: 2, stderr: "fieldbook: {message}\n" }
+import ./tests/support/by_hand
+import ./tests/support/command { failed_loop, missed_check, refused_run, run_edited, with_raw }
+import ./tests/support/estates { Blunder, Lot }
+import ./tests/support/surveys {
+  ctrl_z, elm, elm_points, elm_report, first_job, one_shot, spur, spur_points, square,
 }
 
 test "an open traverse and its side shot reach the point file" with scenarios {
@@ -80,7 +56,8 @@ test "a Windows file with a Latin-1 note reads the same" with scenarios {
 test "a refused file names each bad line, and nothing is written" with scenarios {
   with_raw(spur.replace("AR90.0000", "AR89.6000"), () => {
     reason = "AR89.6000: the minutes must be below 60"
-    expect run_command("job --points out") == refusal("job:5: {reason}\nfieldbook: job:8: {reason}")
+    expect run_command("job --points out")
+      == refused_run("job:5: {reason}\nfieldbook: job:8: {reason}")
     expect read_file("out") == "earlier"
   })
 }
@@ -88,22 +65,22 @@ test "a refused file names each bad line, and nothing is written" with scenarios
 test "a backsight on top of the station is refused" with scenarios {
   with_raw("SP,PN1,N 0,E 0\nSP,PN2,N 0,E 0\nOC,OP1\nBK,BP2\nSS,FP3,AR0,HD1", () => {
     expect run_command("job --points out")
-      == refusal("job:4: the backsight has the same position as the station")
+      == refused_run("job:4: the backsight has the same position as the station")
   })
 }
 
 test "a missing or empty raw file is refused" with scenarios {
   with_raw("", () => {
-    expect run_command("gone --points out") == refusal("gone: no such file or folder")
-    expect run_command("job --points out") == refusal("job: it has no points")
+    expect run_command("gone --points out") == refused_run("gone: no such file or folder")
+    expect run_command("job --points out") == refused_run("job: it has no points")
     expect read_file("out") == "earlier"
   })
 }
 
 test "the raw file is never overwritten" with scenarios {
   with_raw(spur, () => {
-    expect run_command("job --points ./job") == refusal("--points names the raw file")
-    expect run_command("job -p out -r ./job") == refusal("--report names the raw file")
+    expect run_command("job --points ./job") == refused_run("--points names the raw file")
+    expect run_command("job -p out -r ./job") == refused_run("--report names the raw file")
     expect read_file("job") == spur
   })
 }
@@ -116,17 +93,13 @@ test "whatever fails, the point file is the old one or the new one" with scenari
   with_raw(spur, () => check_all_or_nothing("job --points out"))
 }
 
-const elm_raw: [u8] = embed "../examples/elm.rw5"
-const elm_points: [u8] = embed "../examples/elm.csv"
-const elm_report: [u8] = embed "../examples/elm.txt"
-
 test "the example gives its point file and its report" with scenarios {
   with_raw("", () => {
-    write_file("elm.rw5", elm_raw)
-    expect run_command("elm.rw5 -p out") == CommandResult { stdout: elm_report.utf8_lossy() }
+    write_file("elm.rw5", elm)
+    expect run_command("elm.rw5 -p out") == CommandResult { stdout: elm_report }
     expect run_command("elm.rw5 -p out -r report") == CommandResult {}
-    expect read_file("out") == elm_points.utf8_lossy()
-    expect read_file("report") == elm_report.utf8_lossy()
+    expect read_file("out") == elm_points
+    expect read_file("report") == elm_report
   })
 }
 
@@ -199,7 +172,7 @@ test "each limit has its option" with scenarios {
     ("--angle-spread 5.9", "8: the sightings of 2 disagree", "0.0115  OUTSIDE\n"),
     ("--distance-spread 0.003", "8: the sightings of 2 disagree", "0.0115  OUTSIDE\n"),
   )
-  with_raw(elm_raw.utf8_lossy(), () => {
+  with_raw(elm, () => {
     run = run_command("job -p out {option}")
     expect run.exit_code == 1 and run.stderr.starts_with("fieldbook: job:{warning}")
     expect run.stdout.contains(outside)
@@ -231,27 +204,27 @@ test "the report doesn't overwrite the point file" with scenarios {
   with_raw(spur, () => {
     name = each("out", "new")
     expect run_command("job -p {name} -r ./{name}")
-      == refusal("--points and --report name the same file")
+      == refused_run("--points and --report name the same file")
     expect read_file("out") == "earlier"
   })
 }
 
 test "a loop that closed on a new name reduces as if it had used the old one" with scenarios {
-  (outward, back) = elm_raw.utf8_lossy().cut_text("OC,OP4")
+  (outward, back) = elm.cut_text("OC,OP4")
   renamed = (back else panic("the example occupies 4")).replace("P1", "P6")
   with_raw("{outward}OC,OP4{renamed}", () => {
     expect run_command("job -p out").stdout.contains("none, so nothing was adjusted")
     expect run_command("job -p out --same 6=1").exit_code == 0
-    expect read_file("out") == elm_points.utf8_lossy()
+    expect read_file("out") == elm_points
   })
 }
 
 test "an alias that can't be right is refused" with scenarios {
   with_raw(spur, () => {
     expect run_command("job -p out --same {each("3=9", "9=1")}")
-      == refusal("--same: the raw file has no point 9")
+      == refused_run("--same: the raw file has no point 9")
     expect run_command("job -p out --same {each("3=3", "3=1 --same 3=2", "3=2 --same 2=1")}")
-      == refusal("--same: each name can stand for only one point, which isn't an alias itself")
+      == refused_run("--same: each name can stand for only one point, which isn't an alias itself")
     expect run_command("job -p out --same {each("3", "3=", "=1")}").stderr
       .contains("must be two point names")
   })
@@ -605,10 +578,6 @@ test "a later round's BS that contradicts the first is listed" with scenarios {
   })
 }
 
-fn failed_loop(line: Int, number: Int) -> Text {
-  "fieldbook: job:{line}: loop {number} is outside the allowed error, and was left unadjusted\n"
-}
-
 test "a wrong distance is named" with scenarios {
   expected = """
     FIELD BOOK REDUCTION
@@ -651,7 +620,7 @@ test "a wrong distance is named" with scenarios {
       104    side shot from 5  +0.0000  +0.0000   +0.0000  rests on an unadjusted loop
 
     """
-  with_raw(elm_raw.utf8_lossy().replace("SD454.684", "SD445.684"), () => {
+  with_raw(elm.replace("SD454.684", "SD445.684"), () => {
     expect run_command("job -p out")
       == CommandResult { exit_code: 1, stdout: expected, stderr: failed_loop(26, 1) }
   })
@@ -768,7 +737,7 @@ test "a wrong angle is named" with scenarios {
       104    side shot from 5  +0.0000  +0.0000   +0.0000  rests on an unadjusted loop
 
     """
-  with_raw(elm_raw.utf8_lossy().replace("AR104.2332", "AR104.3232"), () => {
+  with_raw(elm.replace("AR104.2332", "AR104.3232"), () => {
     expect run_command("job -p out")
       == CommandResult { exit_code: 1, stdout: expected, stderr: failed_loop(26, 1) }
   })
@@ -875,12 +844,6 @@ test "a loop may have two suspects, or none, or no row if only its height fails"
   })
 }
 
-// Runs the job with these edits.
-fn run_edited(text: Str, options: Str = "") -> CommandResult {
-  write_file("fixes", text)
-  run_command("job -p out --edits fixes {options}")
-}
-
 test "edits mend lines that would be refused, and are listed after what needs attention"
     with scenarios {
   raw = """
@@ -958,14 +921,6 @@ test "edits mend lines that would be refused, and are listed after what needs at
   })
 }
 
-const one_shot = """
-  SP,PN1,N 1000,E 1000,EL50
-  SP,PN9,N 500,E 1000
-  OC,OP1
-  BK,OP1,BP9,BC0
-  SS,OP1,FP2,AR90,HD100
-  """
-
 test "a message that refuses an edited line says so, whenever it's refused" with scenarios {
   (change, message) = each(
     ("5,AR90.6000", "5: AR90.6000: the minutes must be below 60 (as edited)"),
@@ -975,7 +930,7 @@ test "a message that refuses an edited line says so, whenever it's refused" with
     ("2,N 1000", "4: the backsight has the same position as the station"),
   )
   with_raw(one_shot, () => {
-    expect run_edited("{change},--from the paper book\n") == refusal("job:{message}")
+    expect run_edited("{change},--from the paper book\n") == refused_run("job:{message}")
     expect read_file("out") == "earlier"
   })
 }
@@ -983,15 +938,15 @@ test "a message that refuses an edited line says so, whenever it's refused" with
 test "a bad edit is named by its own file and line, and nothing is written" with scenarios {
   with_raw(one_shot, () => {
     expect run_edited("5,HD110,--from the paper book\n5,HD101,--measured again\n", "-r report")
-      == refusal("fixes:2: this clashes with an earlier edit to line 5")
+      == refused_run("fixes:2: this clashes with an earlier edit to line 5")
     expect read_file("out") == "earlier" and read_file("report") is none
   })
 }
 
 test "an edits file that can't be read is refused, and so is a second one" with scenarios {
   with_raw(one_shot, () => {
-    expect run_command("job -p out --edits gone") == refusal("gone: no such file or folder")
-    expect run_command("job -p gone --edits gone") == refusal("gone: no such file or folder")
+    expect run_command("job -p out --edits gone") == refused_run("gone: no such file or folder")
+    expect run_command("job -p gone --edits gone") == refused_run("gone: no such file or folder")
     write_file("more", "")
     twice = run_edited("5,HD110,--misread", each("--edits more", "--edits=more"))
     expect twice.exit_code == 2 and twice.stderr.contains("can only be given once")
@@ -1001,8 +956,8 @@ test "an edits file that can't be read is refused, and so is a second one" with 
 
 test "the edits file is never overwritten" with scenarios {
   with_raw(one_shot, () => {
-    expect run_edited("--none", "-p ./fixes") == refusal("--points names the edits file")
-    expect run_edited("--none", "-r ./fixes") == refusal("--report names the edits file")
+    expect run_edited("--none", "-p ./fixes") == refused_run("--points names the edits file")
+    expect run_edited("--none", "-r ./fixes") == refused_run("--report names the edits file")
     expect read_file("fixes") == "--none" and read_file("out") == "earlier"
   })
 }
@@ -1018,7 +973,7 @@ test "edits come before aliases" with scenarios {
     run = run_edited("14,FP6,--the crew's name for it", "--same 6=1")
     expect run.exit_code == 0 and run.stdout.contains("1 adjusted")
     expect run_edited("3,BPB,--renamed", "--same A=4")
-      == refusal("--same: the raw file has no point A")
+      == refused_run("--same: the raw file has no point A")
   })
 }
 
@@ -1127,11 +1082,12 @@ test "HR on a sighting is for it alone, and on an LS line it's for all that foll
 test "HR is still refused where no edit may give it" with scenarios {
   unsupported = "HR6: this field isn't supported here"
   with_raw(two_pins.replace("SD1", "SD1,HR6"), () => {
-    expect run_command("job -p out") == refusal("job:4: {unsupported}")
-    expect run_edited("4,SD2,--misread") == refusal("job:4: {unsupported} (as edited)")
-    expect run_edited("4,HR,--stray\n2,HR6,--raised") == refusal("job:2: {unsupported} (as edited)")
+    expect run_command("job -p out") == refused_run("job:4: {unsupported}")
+    expect run_edited("4,SD2,--misread") == refused_run("job:4: {unsupported} (as edited)")
+    expect run_edited("4,HR,--stray\n2,HR6,--raised")
+      == refused_run("job:2: {unsupported} (as edited)")
     expect run_edited("4,HRsix,--raised")
-      == refusal("job:4: HR must be a number from -100000 to 100000, and not six (as edited)")
+      == refused_run("job:4: HR must be a number from -100000 to 100000, and not six (as edited)")
     expect run_edited("4,HR7,--raised").stdout.contains("4  HR6  HR7  raised\n")
   })
 }
@@ -1142,7 +1098,7 @@ fn verdicts(run: CommandResult) -> List<Text> {
 
 test "an edited run is like that of a file changed by hand, and lists every edit" with scenarios {
   set_time_limit(120s)
-  raw = elm_raw.utf8_lossy()
+  raw = elm
   drawn = by_hand.draw(raw, u64(each(0..400)))
   with_raw(raw, () => {
     write_file("hand", drawn.by_hand)
@@ -1157,8 +1113,6 @@ test "an edited run is like that of a file changed by hand, and lists every edit
     expect listed.map(row => row.words().list().join(" ")) == drawn.rows
   })
 }
-
-const ctrl_z = "\u{1a}"
 
 // The last line has no line ending.
 fn lot_7(last_lines: Str) -> Text {
@@ -1274,13 +1228,14 @@ test "Ctrl-Z and its noise are no part of a name or a description" with scenario
 
 test "the text before Ctrl-Z is checked under its own line number" with scenarios {
   with_raw(lot_7("{shot_101}\nSS,OP1,FP102,HD60.000,AR180.6000{ctrl_z}"), () => {
-    expect run_command("job -p out") == refusal("job:7: AR180.6000: the minutes must be below 60")
+    expect run_command("job -p out")
+      == refused_run("job:7: AR180.6000: the minutes must be below 60")
   })
 }
 
 test "a file with nothing before Ctrl-Z has no points" with scenarios {
   with_raw(ctrl_z + each("", "{ctrl_z}\u{0}\r\n", spur), () => {
-    expect run_command("job -p out") == refusal("job: it has no points")
+    expect run_command("job -p out") == refused_run("job: it has no points")
     expect read_file("out") == "earlier"
   })
 }
@@ -1289,7 +1244,7 @@ test "a line that has only Ctrl-Z or padding can't be edited" with scenarios {
   line = each(7, 8)
   with_raw(lot_7("{shot_101}\n{ctrl_z}\n~~#\n"), () => {
     expect run_edited("{line},skip,--end mark\n")
-      == refusal("fixes:1: the raw file has no line {line}")
+      == refused_run("fixes:1: the raw file has no line {line}")
   })
 }
 
@@ -1308,7 +1263,7 @@ test "a download that's cut anywhere reads the same with Ctrl-Z and padding as w
   size: u16,
   padding: List<Padding>,
 ) with scenarios {
-  whole = concat([elm_raw.utf8_lossy().replace("\n", "\r\n"), "SS,FP9,AR1,HD1,--20", [0xe2]])
+  whole = concat([elm.replace("\n", "\r\n"), "SS,FP9,AR1,HD1,--20", [0xe2]])
   raw = whole[..whole.size - Int(size) % (whole.size + 1)]
   with_raw("", () => {
     padded = concat([raw, ctrl_z, padding.flat_map(kind => paddings[kind])])
@@ -1318,7 +1273,7 @@ test "a download that's cut anywhere reads the same with Ctrl-Z and padding as w
     if raw.last() is some('0'..='9' | '.') and first_noise == '7' {
       line = raw.count(byte => byte == '\n') + 1
       message = "job:{line}: this has data, but Ctrl-Z ended the file on line {line}"
-      expect outcome_of(padded) == (refusal(message), some("earlier"))
+      expect outcome_of(padded) == (refused_run(message), some("earlier"))
     } else {
       expect outcome_of(padded) == outcome_of(raw)
     }
@@ -1329,7 +1284,7 @@ test "a download that's joined on after Ctrl-Z is refused, and nothing is writte
   (padding, line) = each(("", 6), ("\u{0}~~#", 6), ("\r\n{ctrl_z}\r\nJB,NMLOT 8\r\n", 9))
   with_raw(lot_7(shot_101) + ctrl_z + padding + "SS,OP1,FP102,AR180,HD60\r\n", () => {
     expect run_command("job -p out")
-      == refusal("job:{line}: this has data, but Ctrl-Z ended the file on line 6")
+      == refused_run("job:{line}: this has data, but Ctrl-Z ended the file on line 6")
     expect read_file("out") == "earlier"
   })
 }
@@ -1392,20 +1347,18 @@ test "an edit that's added after Ctrl-Z is refused, and nothing is written" with
   first = each("", "5,AR91,--misread")
   with_raw(one_shot, () => {
     expect run_edited("{first}{ctrl_z}\r\n5,HD110,--added later\r\n")
-      == refusal("fixes:2: this has data, but Ctrl-Z ended the file on line 1")
+      == refused_run("fixes:2: this has data, but Ctrl-Z ended the file on line 1")
     expect read_file("out") == "earlier"
   })
 }
 
-// The raw files of two jobs, which share a folder.
-const first_job = "SP,PN1,N 0,E 0\nOC,OP1\nBK,BPM,BS0\nSS,FP2,AR90,HD50\n"
 const second_job = "SP,PN1,N 0,E 0\nOC,OP1\nBK,BPM,BS0\nSS,FP7,AR10,HD25\n"
 
 test "another job's raw file is never overwritten" with scenarios {
   with_raw("", () => {
     write_file("a.rw5", first_job)
     write_file("b.rw5", second_job)
-    expect run_command("-p a.rw5 b.rw5") == refusal("--points names a raw file")
+    expect run_command("-p a.rw5 b.rw5") == refused_run("--points names a raw file")
     expect read_file("a.rw5") == first_job and read_file("b.rw5") == second_job
   })
 }
@@ -1422,7 +1375,7 @@ test "no output may end in .rw5, in any capitals, whether or not it exists" with
   // The loop fails, but a refused run doesn't warn of that.
   with_raw(square("101"), () => {
     if before is some(raw) { write_file(name, raw) }
-    expect run_command("job {arguments}") == refusal("{option} names a raw file")
+    expect run_command("job {arguments}") == refused_run("{option} names a raw file")
     expect read_file(name) == before
       and read_file("out") == "earlier"
       and read_file("c.rw5") is none
@@ -1451,13 +1404,9 @@ test "any other refusal comes before that of a raw file's name" with scenarios {
   )
   with_raw("", () => {
     write_file("a.rw5", first_job)
-    expect run_command(arguments) == refusal(message)
+    expect run_command(arguments) == refused_run(message)
     expect read_file("a.rw5") == first_job and read_file("new.rw5") is none
   })
-}
-
-fn missed_check(line: Int, target: Str) -> Text {
-  "fieldbook: job:{line}: the check shot misses {target}\n"
 }
 
 test "an earlier pointing doesn't hide a check shot that misses" with scenarios {
@@ -1709,7 +1658,7 @@ test "a BC that the backsight's readings contradict is listed, after any BS" wit
 test "a number that Ctrl-Z cuts short is refused, and nothing is written" with scenarios {
   with_raw(first_job.replace("HD50", "HD5{ctrl_z}0.123,--PIN"), () => {
     expect run_command("job -p out")
-      == refusal("job:4: this has data, but Ctrl-Z ended the file on line 4")
+      == refused_run("job:4: this has data, but Ctrl-Z ended the file on line 4")
     expect read_file("out") == "earlier"
   })
 }
@@ -1893,7 +1842,7 @@ test "a checked distance also gets the angle's allowance, and a pointing gets ju
 
 test "a leading Ctrl-Z is refused before an output that has a raw file's name" with scenarios {
   with_raw(ctrl_z + first_job, () => {
-    expect run_command("job -p new.rw5") == refusal("job: it has no points")
+    expect run_command("job -p new.rw5") == refused_run("job: it has no points")
   })
 }
 
@@ -1922,7 +1871,8 @@ test "a mark between a code and its number leaves a sighting with no distance" w
 test "two outputs that name one new file are refused only once the points are in it"
     with scenarios {
   with_raw(spur, () => {
-    expect run_command("job -p new -r ./new") == refusal("--points and --report name the same file")
+    expect run_command("job -p new -r ./new")
+      == refused_run("--points and --report name the same file")
     expect read_file("new") == spur_points
   })
 }

@@ -13,6 +13,7 @@ import ./rays
 import ./reduction
 import ./report
 import ./review { Tolerance }
+import ./tests/support/surveys { elm }
 
 pub data Spot { north: F64, east: F64, up: F64 }
 
@@ -779,10 +780,8 @@ test "a pointing shows the larger of its misses from the final points and an ear
   }
 }
 
-const example: [u8] = embed "../examples/elm.rw5"
-
 test "a damaged file is reduced or refused, and never crashes" (damage: [(u16, u8?); 2]) {
-  var raw = copy example
+  var raw = copy elm.bytes
   for (position, new_byte) in damage {
     index = Int(position) % raw.size
     if new_byte is some(byte) { raw[index] = byte } else { _ = raw.remove(index) }

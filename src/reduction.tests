@@ -1,6 +1,6 @@
 import ./geometry { Length }
 import ./model
-import ./surveys { square }
+import ./tests/support/surveys { square }
 
 fn reduced(raw: Str) -> Reduction { reduce(raw, Limits {}) }
 

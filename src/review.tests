@@ -1,5 +1,5 @@
 import ./closure { Limits }
-import ./surveys { square }
+import ./tests/support/surveys { square }
 
 fn reviewed(raw: Str) -> Review { review(reduction.reduce(raw, Limits {}), Tolerance {}) }
 
