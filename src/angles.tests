@@ -13,7 +13,7 @@ test "an angle packs degrees, minutes and seconds" {
   expect parse("0.2900") == dms(0, 29, 0)
 }
 
-test "missing digits are zeros" {
+test "an angle's missing digits are zeros" {
   expect parse("90") == dms(90, 0, 0)
   expect parse("90.3") == dms(90, 30, 0)
   expect parse("90.304") == dms(90, 30, 40)
@@ -25,7 +25,7 @@ test "sixty minutes or seconds is refused" {
   expect parse(each("12.0060", "12.596", "12.5999")) fails :sixty_seconds
 }
 
-test "anything else that isn't an angle is refused" {
+test "text that's malformed, too precise or too large for an angle is refused" {
   expect parse(each("", ".30", "-1.0000", "+1", "1e2", "1.2.3", "12 30")) fails :malformed
   expect parse(each("360.0001", "361", "99999999999999999999")) fails :too_large
   expect parse("1.00000000001") fails :too_precise

@@ -1,12 +1,10 @@
 import ./reduction
-import ./report
-import ./review { Tolerance }
+import ./tests/support/reports { report_of }
 import ./tests/support/surveys { square }
 
 // What the report's Suspect rows say.
 fn rows(raw: Str, limits: Limits = Limits {}) -> List<Text> {
-  reduced = reduction.reduce(raw, limits)
-  output = report.text("job", reduced, review.review(reduced, Tolerance {}), limits)
+  output = report_of(reduction.reduce(raw, limits), limits)
   output.lines().filter_map(line => line.strip_prefix("  Suspect")).map(row => "{row.trim()}")
 }
 

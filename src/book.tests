@@ -1,15 +1,13 @@
+import ./tests/support/reports { problems_of }
+
 const start = "OC,OP1,N 0,E 0,EL10\nBK,BPA,BS0,BC0\n"
 
 fn sightings(lines: Str) -> List<Sighting> { read(start + lines).setups[0].sightings }
 
 fn angles_of(lines: Str) -> List<Text> { sightings(lines).map(each => angles.dms_text(each.angle)) }
 
-fn refusal(text: Str) -> Text {
-  _ = read(text) catch Refused(e) {
-    return e.problems.map(each => "{each.line}: {each.message}").join("\n")
-  }
-
-  "accepted"
+fn book_problems(text: Str) -> Text {
+  problems_of(() => { _ = read(text) })
 }
 
 test "angles are taken from the backsight's circle reading" {
@@ -32,7 +30,7 @@ test "a slope distance gives a level distance and a rise in either face" {
   expect found.distance == 86.60254 and found.rise == 49.5
 }
 
-test "so does a level distance with a zenith" {
+test "a level distance with a zenith gives a rise in either face" {
   found = sightings("LS,HI1.5,HR2\nSS,FP2,AR0,ZE{each(45, 315)},HD100")[0]
   expect found.distance == 100 and found.rise == 99.5
   expect sightings("LS,HI1.5,HR2\nSS,FP2,AR0,ZE{each(135, 225)},HD100")[0].rise == -100.5
@@ -59,35 +57,37 @@ test "a setup's coordinates are control only for a point that isn't otherwise kn
 }
 
 test "every bad line is reported" {
-  expect refusal("SS,FP2,AR1.6\n\nXX\r\n")
+  expect book_problems("SS,FP2,AR1.6\n\nXX\r\n")
     == "1: AR1.6: the minutes must be below 60\n3: XX isn't a supported kind of line"
 }
 
 test "lines that don't fit their place are refused" {
-  expect refusal("BK,BPA") == "1: an OC line has to come first"
-  expect refusal(start + "OC,OP2\nSS,FP3,AR0") == "4: this setup has no BK line yet"
-  expect refusal(start + "SS,OP2,FP3,AR0") == "3: OP is 2, but the instrument is on 1"
-  expect refusal(start + "SS,FP1,AR0") == "3: a station can't sight itself"
-  expect refusal(start + "BK,BP1") == "3: a station can't be its own backsight"
-  expect refusal(start + "BD,FP2,AR0") == "3: 2 isn't the backsight"
-  expect refusal(start + "SS,FP2,AR0,ZE0,SD5") == "3: the sighting is straight up or down"
-  expect refusal("MO,UN0\nMO,UN1") == "2: the unit can't change within a file"
-  expect refusal("SP,PN1") == "1: a position needs both N and E"
-  expect refusal("MO,EC1") == "1: EC1 needs a unit, given by UN"
-  expect refusal("SP,PN1,N 0,E 0\nSP,PN1,N 0,E 1")
+  expect book_problems("BK,BPA") == "1: an OC line has to come first"
+  expect book_problems(start + "OC,OP2\nSS,FP3,AR0") == "4: this setup has no BK line yet"
+  expect book_problems(start + "SS,OP2,FP3,AR0") == "3: OP is 2, but the instrument is on 1"
+  expect book_problems(start + "SS,FP1,AR0") == "3: a station can't sight itself"
+  expect book_problems(start + "BK,BP1") == "3: a station can't be its own backsight"
+  expect book_problems(start + "BD,FP2,AR0") == "3: 2 isn't the backsight"
+  expect book_problems(start + "SS,FP2,AR0,ZE0,SD5") == "3: the sighting is straight up or down"
+  expect book_problems("MO,UN0\nMO,UN1") == "2: the unit can't change within a file"
+  expect book_problems("SP,PN1") == "1: a position needs both N and E"
+  expect book_problems("MO,EC1") == "1: EC1 needs a unit, given by UN"
+  expect book_problems("SP,PN1,N 0,E 0\nSP,PN1,N 0,E 1")
     == "2: point 1 was already stored with other coordinates"
 }
 
 test "a position or an azimuth that's typed in twice has to be the same" {
-  expect refusal(start + "BK,BPA,BS100")
+  expect book_problems(start + "BK,BPA,BS100")
     == "3: the line from 1 to A was already given another azimuth"
-  expect refusal(start + "OC,OP1,{each("N 5000,E 0,EL10", "N 0,E 1", "N 0,E 0,EL11")}")
+  expect book_problems(start + "OC,OP1,{each("N 5000,E 0,EL10", "N 0,E 1", "N 0,E 0,EL11")}")
     == "3: point 1 was already occupied with other coordinates"
-  expect refusal(start + each(start, "OC,OP1,N 0,E 0", "BK,BPA", "BK,BPB,BS100")) == "accepted"
+  expect book_problems(start + each(start, "OC,OP1,N 0,E 0", "BK,BPA", "BK,BPB,BS100"))
+    == "accepted"
 }
 
-test "but once a point has been measured, the collector may fill in its own figures" {
-  expect refusal(start + "BD,FPA,AR0,HD5\nBK,BPA,BS0.0001") == "accepted"
-  expect refusal(start + "TR,FP2,AR0,HD5\nOC,OP2\nBK,BP1\nTR,FP1,AR0,HD5.01\nOC,OP1,N -0.01,E 0")
-    == "accepted"
+test "once a point has been measured, the collector may fill in its own figures" {
+  expect book_problems(start + "BD,FPA,AR0,HD5\nBK,BPA,BS0.0001") == "accepted"
+  expect book_problems(
+    start + "TR,FP2,AR0,HD5\nOC,OP2\nBK,BP1\nTR,FP1,AR0,HD5.01\nOC,OP1,N -0.01,E 0"
+  ) == "accepted"
 }

@@ -1,3 +1,5 @@
+import ./tests/support/reports { problems_of }
+
 const job = """
   JB,NMELM
   SP,PN1,N 10,E 20,--PIN, BENT
@@ -13,12 +15,8 @@ fn edited(line: Int, changes: [Str]) -> (Text, List<Text?>) {
   (found.lines[line].text, found.made.map(each => each.was))
 }
 
-fn refusal(text: Str) -> Text {
-  _ = read(text, job) catch Refused(e) {
-    return e.problems.map(each => "{each.line}: {each.message}").join("\n")
-  }
-
-  "accepted"
+fn edit_problems(text: Str) -> Text {
+  problems_of(() => { _ = read(text, job) })
 }
 
 test "a field is replaced, added or removed, and the description is left alone" {
@@ -56,32 +54,37 @@ test "a malformed edit is refused" {
     "5,HD6,why",
     "99999999999999999999,skip,--x",
   )
-  expect refusal(line).starts_with("1: an edit is a line's number, one change and a reason")
+  expect edit_problems(line).starts_with("1: an edit is a line's number, one change and a reason")
 }
 
-test "so is a change that's none of the four" {
+test "a change that isn't skip, a kind, a field or a code is refused" {
   change = each("Skip", "hd6", "N5000", "X 5", "454.684", "é5")
-  expect refusal("5,{change},--x")
+  expect edit_problems("5,{change},--x")
     == "1: {change}: a change is skip, TR, SS or a field, such as FP3A or N 5000"
 }
 
-expect refusal(each("5,HD6", "5,skip,--", "5,TR,-- \t")) == "1: an edit needs a reason, after ,--"
+test "an edit with no reason is refused" {
+  expect edit_problems(each("5,HD6", "5,skip,--", "5,TR,-- \t"))
+    == "1: an edit needs a reason, after ,--"
+}
 
-expect refusal(each("--Ann\r5,HD6,--x", "5,HD6,--x\r5,AR1,--y"))
-  == "1: lines must end in LF or CR LF"
+test "an edits file whose lines end in CR alone is refused" {
+  expect edit_problems(each("--Ann\r5,HD6,--x", "5,HD6,--x\r5,AR1,--y"))
+    == "1: lines must end in LF or CR LF"
+}
 
 test "an edit needs a line that says something" {
   ignored = each(1, 3, 4)
-  expect refusal("{ignored},{each("skip", "HD1")},--x")
+  expect edit_problems("{ignored},{each("skip", "HD1")},--x")
     == "1: line {ignored} is blank, a note or a JB line"
   absent = each(0, 7, Int.max_value())
-  expect refusal("{absent},skip,--x") == "1: the raw file has no line {absent}"
+  expect edit_problems("{absent},skip,--x") == "1: the raw file has no line {absent}"
 }
 
 test "only a field that's there can be removed, and only TR and SS can change places" {
   code = each("SD", "HR", "N", "FD")
-  expect refusal("5,{code},--x") == "1: line 5 has no {code} to remove"
-  expect refusal("6,{each("TR", "SS")},--x")
+  expect edit_problems("5,{code},--x") == "1: line 5 has no {code} to remove"
+  expect edit_problems("6,{each("TR", "SS")},--x")
     == "1: line 6 isn't a TR or SS line, so its kind can't change"
 }
 
@@ -97,11 +100,11 @@ test "two edits to a line clash just if they change the same thing, or either sk
   ]
   (first, second) = (each(changes), each(changes))
   does_clash = first.1 == second.1 or first.1 == "all" or second.1 == "all"
-  expect refusal("5,{first.0},--x\n6,skip,--y\n5,{second.0},--z")
+  expect edit_problems("5,{first.0},--x\n6,skip,--y\n5,{second.0},--z")
     == if does_clash { "3: this clashes with an earlier edit to line 5" } else { "accepted" }
 }
 
 test "every bad edit is reported" {
-  expect refusal("9,skip,--x\n5,HD6,--x\n\n5,SD,--x")
+  expect edit_problems("9,skip,--x\n5,HD6,--x\n\n5,SD,--x")
     == "1: the raw file has no line 9\n4: line 5 has no SD to remove"
 }

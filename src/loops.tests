@@ -15,7 +15,7 @@ test "a loop ends where it began, or on other control" {
   expect routes("AB BC CZ ZD DA") == ["ABCZ", "ZDA"]
 }
 
-test "the way in isn't part of the loop" { expect routes("AB BC CD DB") == ["BCDB"] }
+test "the legs that lead to a loop aren't part of it" { expect routes("AB BC CD DB") == ["BCDB"] }
 
 test "two branches that meet make one loop" {
   expect routes("AB BC AE ED CD") == ["ABCDEA"]

@@ -4,6 +4,7 @@ import ./model
 import ./tests/support/by_hand
 import ./tests/support/command { failed_loop, missed_check, refused_run, run_edited, with_raw }
 import ./tests/support/estates { Blunder, Lot }
+import ./tests/support/reports { section_rows }
 import ./tests/support/surveys {
   ctrl_z, elm, elm_points, elm_report, first_job, one_shot, spur, spur_points, square,
 }
@@ -383,7 +384,7 @@ test "a round with no backsight reading in a face uses the other, or else BC" wi
   })
 }
 
-test "the backsight's own readings are still compared across both faces" with scenarios {
+test "the backsight's own readings are compared across both faces" with scenarios {
   raw = """
     SP,PN1,N 1000,E 1000
     SP,PN2,N 2000,E 1000
@@ -1079,7 +1080,7 @@ test "HR on a sighting is for it alone, and on an LS line it's for all that foll
   })
 }
 
-test "HR is still refused where no edit may give it" with scenarios {
+test "HR is refused where no edit may give it" with scenarios {
   unsupported = "HR6: this field isn't supported here"
   with_raw(two_pins.replace("SD1", "SD1,HR6"), () => {
     expect run_command("job -p out") == refused_run("job:4: {unsupported}")
@@ -1092,7 +1093,7 @@ test "HR is still refused where no edit may give it" with scenarios {
   })
 }
 
-fn verdicts(run: CommandResult) -> List<Text> {
+fn loop_titles(run: CommandResult) -> List<Text> {
   run.stdout.lines().filter(line => line.starts_with("LOOP")).map(line => "{line}")
 }
 
@@ -1104,13 +1105,12 @@ test "an edited run is like that of a file changed by hand, and lists every edit
     write_file("hand", drawn.by_hand)
     write_file("hand.csv", "earlier")
     (run, expected) = (run_edited(drawn.edits), run_command("hand -p hand.csv"))
-    expect run.exit_code == expected.exit_code and verdicts(run) == verdicts(expected)
+    expect run.exit_code == expected.exit_code and loop_titles(run) == loop_titles(expected)
     expect read_file("out") == read_file("hand.csv")
     expect read_file("job") == raw and read_file("fixes") == drawn.edits
     if run.exit_code == 2 { return }
 
-    listed = (run.stdout.cut_text("\nEDITS\n").1 else "Line").cut_text("\n\n").0.lines()[1..]
-    expect listed.map(row => row.words().list().join(" ")) == drawn.rows
+    expect section_rows(run.stdout, "EDITS") == drawn.rows
   })
 }
 
@@ -1382,7 +1382,7 @@ test "no output may end in .rw5, in any capitals, whether or not it exists" with
   })
 }
 
-test "any other ending is allowed" with scenarios {
+test "an output may have any ending but .rw5" with scenarios {
   name = each("a.rw5.csv", "arw5", "rw5", "a.rw", "a.rw55", "old.rw5/points")
   with_raw(spur, () => {
     write_file(name, "earlier")
@@ -1452,7 +1452,8 @@ test "an earlier pointing doesn't hide a check shot that misses" with scenarios 
   })
 }
 
-test "nor does an earlier BS, which the check shot also has to agree with" with scenarios {
+test "an earlier BS doesn't hide a check shot that misses, and has to agree with it too"
+    with scenarios {
   raw = """
     SP,PN1,N 0,E 0
     OC,OP1
@@ -1663,7 +1664,7 @@ test "a number that Ctrl-Z cuts short is refused, and nothing is written" with s
   })
 }
 
-test "digits on a later line are still padding" with scenarios {
+test "digits on a line after Ctrl-Z are padding" with scenarios {
   stdout = """
     FIELD BOOK REDUCTION
       Raw file  job

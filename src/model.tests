@@ -13,6 +13,7 @@ import ./rays
 import ./reduction
 import ./report
 import ./review { Tolerance }
+import ./tests/support/reports { report_of, section_rows }
 import ./tests/support/surveys { elm }
 
 pub data Spot { north: F64, east: F64, up: F64 }
@@ -358,7 +359,7 @@ fn even_moves(seed: u64) -> List<Move> {
   })
 }
 
-test "so it does in a thousand busy surveys" {
+test "a side shot keeps its angle from the backsight in a thousand busy surveys" {
   expect_side_shots_keep_their_angles(even_moves(u64(each(0..500))), each(false, true))
 }
 
@@ -573,7 +574,7 @@ fn crisscross(seed: u64, slip_scale: F64) -> Text {
   wander(moves, slip_scale).0 + "OC,OP1\nBK,BP7\nTR,FP0,AR{packed(closing)}"
 }
 
-test "so they are if a wrong angle swings a backsight that's computed from positions" {
+test "the suspects are those that trying every figure finds, if an angle swings a backsight" {
   expect_slow_suspects(crisscross(u64(each(0..300)), each(5.0, 997.0)), Limits { ratio: 1 })
 }
 
@@ -640,9 +641,7 @@ test "a steady difference between the faces moves no point, and changes no loop'
 
 // The line and the first word of each of the report's rows under NOT USED.
 fn listed_as_unused(reduced: reduction.Reduction, tolerance: Tolerance) -> List<(Int, Text)> {
-  output = report.text("job", reduced, review.review(reduced, tolerance), Limits {})
-  rest = output.cut_text("\nNOT USED\n").1 else return []
-  rest.cut_text("\n\n").0.lines()[1..].map(row => {
+  section_rows(report_of(reduced, tolerance: tolerance), "NOT USED").map(row => {
     words = row.cut(',').0.words().list()
     (words[0].to_int() else panic("a row begins with its line"), "{words[1]}")
   })
@@ -788,5 +787,5 @@ test "a damaged file is reduced or refused, and never crashes" (damage: [(u16, u
   }
 
   reduced = reduction.reduce(raw.utf8_lossy(), Limits {}) catch _ { return }
-  expect not report.text("job", reduced, review.review(reduced, Tolerance {}), Limits {}).is_empty()
+  expect not report_of(reduced).is_empty()
 }

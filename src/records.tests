@@ -38,7 +38,7 @@ test "the zenith or the kind of line gives the face" {
   expect observation("BD,FP2,AR0").face == :direct
 }
 
-test "points, backsights, heights and modes" {
+test "SP, OC, BK, LS and MO lines are read into their records" {
   position = Vector { north: 5000, east: -20.5, up: 100 }
   expect parse("SP,PN1,N 5000.0,E -20.5,EL100,--MON")
     == :stored_point(Point { name: "1", position, description: "MON" })

@@ -47,18 +47,18 @@ test "whatever stands on an unadjusted loop, or is oriented by it, is in doubt" 
   expect not reviewed(square("100") + from_one).in_doubt.has(true)
 }
 
-test "so is a loop that's adjusted to fit an unadjusted one, and what stands on that" {
+test "a loop that's adjusted to fit an unadjusted one is in doubt, as is what stands on it" {
   tie = "OC,OP1\nBK,BPA\nTR,FPx,AR45,HD70.71\nSS,FPa,AR0,HD1\nOC,OPx\nBK,BP1\nSS,FPb,AR0,HD1\n"
     + "TR,FP3,AR180,HD70.715"
   expect reviewed(square("101") + tie).in_doubt[4..] == [true, false, true, true]
 }
 
-test "so is a side shot that's a leg of the loop, since the blunder may be there" {
+test "a side shot that's a leg of an unadjusted loop is in doubt" {
   raw = square("100").replace("TR,FP2,AR90,HD100", "SS,FP2,AR90,HD110")
   expect reviewed(raw + "OC,OP2\nBK,BP1\nSS,FPs,AR10,HD5").in_doubt == List.filled(5, true)
 }
 
-test "so is what's oriented by one of its angles, if they are what missed" {
+test "what's oriented by one of a loop's angles is in doubt if those angles missed" {
   (closing, is_in_doubt) = each(("1", true), ("0", false))
   raw = square("101").replace("TR,FP2,", "TR,FPspire,AR0\nBK,BPspire\nSS,FPs,AR10,HD5\nTR,FP2,")
   expect reviewed(raw + "OC,OP1\nBK,BP4\nTR,FPA,AR{closing}").in_doubt[1] == is_in_doubt
@@ -73,7 +73,7 @@ test "a closing leg is compared with its station's earlier pointing along it" {
 
 const on_one = "SP,PN1,N 0,E 0\nOC,OP1\nBK,BPM,BS0\n"
 
-fn verdicts(raw: Str) -> List<(Difference, Bool)> {
+fn judged_checks(raw: Str) -> List<(Difference, Bool)> {
   reviewed(raw).checks.map(check => (check.difference, check.is_allowed))
 }
 
@@ -84,7 +84,7 @@ test "a pointing is compared with its target, however that gets its position lat
     "OC,OP2,N 50,E 0\nBK,BP1\n{each("SS", "TR")},FP3,AR180,HD50",
   )
   (angle, turn, is_allowed) = each(("0.01", 60, true), ("359.5859", -61, false))
-  expect verdicts("{on_one}{each("SS", "TR", "FD")},FP3,AR{angle}\n{later}")
+  expect judged_checks("{on_one}{each("SS", "TR", "FD")},FP3,AR{angle}\n{later}")
     == [(:direction(Seconds(turn)), is_allowed)]
 }
 
@@ -93,28 +93,28 @@ test "of two differences that are the same size, the one from the coordinates is
   (angle, turn) = each(("0.0019", -21), ("0.0020", 20), ("0.0021", 21))
   raw =
     "{on_one}BK,BP3,BS0.0040\nBK,BPM\nSS,FP3,AR{angle}\nOC,OP2,N 50,E 0\nBK,BS0\nSS,FP3,AR0,HD50"
-  expect verdicts(raw) == [(:direction(Seconds(turn)), true)]
+  expect judged_checks(raw) == [(:direction(Seconds(turn)), true)]
 }
 
 test "a target on top of the station, in the point file, gives no azimuth to compare with" {
   (earlier, difference) =
     each(("", Difference.nothing_to_compare), ("BK,BP3,BS10\nBK,BPM\n", :direction(5)))
   back = "OC,OP2,N 50,E 0\nBK,BP1\nSS,FP3,AR0,HD{each("50", "50.000001", "49.99996")}"
-  expect verdicts("{on_one}{earlier}SS,FP3,AR10.0005\n{back}") == [(difference, true)]
+  expect judged_checks("{on_one}{earlier}SS,FP3,AR10.0005\n{back}") == [(difference, true)]
 }
 
 test "a pointing that only the point file's rounding puts outside the spread shows that miss" {
   // The target is 82.5 seconds right of north, and it's printed as due north.
   (angle, turn, is_allowed) =
     each(("0.01", Seconds(-22.505918), true), ("0.0101", Seconds(61), false))
-  expect verdicts("{on_one}SS,FP3,AR{angle}\nSP,PN3,N 0.1,E 0.00004")
+  expect judged_checks("{on_one}SS,FP3,AR{angle}\nSP,PN3,N 0.1,E 0.00004")
     == [(:direction(turn), is_allowed)]
 }
 
 test "a backsight reading isn't compared with its mark, but a side shot to the backsight is" {
   later = "\nOC,OP2,N 0,E 50\nBK,BS90\nSS,FPM,AR0,HD50"
-  expect verdicts("{on_one}BD,FPM,AR0{later}").is_empty()
-  expect verdicts("{on_one}SS,FPM,AR0{later}") == [(:direction(-324_000), false)]
+  expect judged_checks("{on_one}BD,FPM,AR0{later}").is_empty()
+  expect judged_checks("{on_one}SS,FPM,AR0{later}") == [(:direction(-324_000), false)]
 }
 
 fn unused_reasons(raw: Str) -> List<Reason> { reviewed(raw).unused.map(each => each.reason) }

@@ -3,13 +3,11 @@
 import ./closure { Limits }
 import ./point_file
 import ./reduction
-import ./report
-import ./review { Tolerance }
+import ./tests/support/reports { report_of, section_rows }
 
 fn written(raw: Str) -> Text {
   reduced = reduction.reduce(raw, Limits {})
-  found = review.review(reduced, Tolerance {})
-  point_file.text(reduced) + report.text("job", reduced, found, Limits {})
+  point_file.text(reduced) + report_of(reduced)
 }
 
 // Adds one to the first field of the line that has this code.
@@ -22,9 +20,7 @@ fn nudged(line: Str, code: Str) -> Text {
 
 // The rows of one of the report's sections that are about this line.
 fn rows_about(output: Str, title: Str, line: Int) -> Text {
-  rest = output.cut_text("\n{title}\n").1 else return ""
-  rows = rest.cut_text("\n\n").0.lines()
-  rows.filter(row => row.trim().starts_with("{line} ")).join("\n")
+  section_rows(output, title).filter(row => row.starts_with("{line} ")).join("\n")
 }
 
 fn is_said_unused(output: Str, line: Int, code: Str) -> Bool {
