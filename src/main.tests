@@ -1,9 +1,9 @@
 // These tests run the real main on a simulated machine.
 import server/scenarios { CommandResult, check_all_or_nothing, read_file, run_command, write_file }
-import ./model
 import ./tests/support/by_hand
 import ./tests/support/command { failed_loop, missed_check, refused_run, run_edited, with_raw }
 import ./tests/support/estates { Blunder, Lot }
+import ./tests/support/points { read_points }
 import ./tests/support/reports { section_rows }
 import ./tests/support/surveys {
   ctrl_z, elm, elm_points, elm_report, first_job, one_shot, spur, spur_points, square,
@@ -160,7 +160,7 @@ test "one bad loop among good ones is reported, and it alone is left as measured
     marked = run.stdout.lines().filter(line => line.ends_with("rests on an unadjusted loop"))
     expect Set.of(marked.map(line => "{line.trim().cut(' ').0}")) == estate.in_doubt
 
-    points = model.read_points(read_file("out") else "")
+    points = read_points(read_file("out") else "")
     expect points.size == estate.points.size
     for name, expected in estate.points { expect points[name].is_near(expected, 0.0002) }
   })

@@ -1,5 +1,4 @@
-// Whole raw files, generated and checked against two plain models: the textbook's reduction of one
-// loop, and the true positions that the sightings were made from. Neither calls the program's code.
+// Whole raw files, generated and checked against the models in tests/support.
 import random
 import ./adjustment
 import ./angles
@@ -13,66 +12,13 @@ import ./rays
 import ./reduction
 import ./report
 import ./review { Tolerance }
+import ./tests/support/crew { Mark, Move, Slip, even_moves, true_spot, wander }
+import ./tests/support/points { final_backsights, points_in, unrounded_points }
 import ./tests/support/reports { report_of, section_rows }
 import ./tests/support/surveys { elm }
-
-pub data Spot { north: F64, east: F64, up: F64 }
-
-fn Spot.azimuth_to(self, other: Spot) -> F64 {
-  (other.east - @east).atan2(other.north - @north).to_degrees()
+import ./tests/support/textbook {
+  Spot, as_written, packed, range, seconds_apart, seconds_turned, walk,
 }
-
-fn Spot.distance_to(self, other: Spot) -> F64 { (other.east - @east).hypot(other.north - @north) }
-
-pub fn Spot.onward(self, azimuth: F64, distance: F64) -> Spot {
-  turn = azimuth.to_radians()
-  Spot { north: @north + distance * turn.cos(), east: @east + distance * turn.sin(), up: @up }
-}
-
-pub fn Spot.is_near(self, other: Spot, margin: F64) -> Bool {
-  @distance_to(other) <= margin and (@up - other.up).abs() <= margin
-}
-
-// A raw file here holds thousandths of a second, and a long loop adds up what's rounded off.
-fn as_written(degrees: F64) -> F64 { (degrees * 3_600_000.0).round() / 3_600_000.0 }
-
-// DDD.MMSSsss
-pub fn packed(degrees: F64) -> Text {
-  thousandths = (degrees * 3_600_000.0).round().to_int() else panic("an angle is small")
-  all = thousandths.floor_mod(1_296_000_000)
-  "{all / 3_600_000}.{(all / 60_000 % 60).zero_pad(2)}{(all % 60_000).zero_pad(5)}"
-}
-
-pub fn range(distance: F64, rise: F64) -> Text {
-  "ZE{packed(distance.atan2(rise).to_degrees())},SD{distance.hypot(rise).to_fixed(7)}"
-}
-
-fn points_in(reduced: reduction.Reduction) -> Map<Text, Spot> {
-  read_points(point_file.text(reduced))
-}
-
-pub fn read_points(file: Str) -> Map<Text, Spot> {
-  var points = Map<Text, Spot>()
-  for line in file.lines() {
-    cells = line.split(',').list()
-    numbers = cells[1..4].map(cell => cell.to_float() else panic("not a number: {line}"))
-    points[cells[0]] = Spot { north: numbers[0], east: numbers[1], up: numbers[2] }
-  }
-
-  points
-}
-
-fn unrounded_points(reduced: reduction.Reduction) -> Map<Text, Spot> {
-  var points = Map<Text, Spot>()
-  for name, point in reduced.network.points {
-    at = reduced.position(point)
-    points[name] = Spot { north: F64(at.north), east: F64(at.east), up: F64(at.up else 0) }
-  }
-
-  points
-}
-
-type Slip = Int where -40 <= it <= 40
 
 // A station of a loop, and the errors of what's measured from it, in seconds and thousandths.
 data Corner {
@@ -151,92 +97,6 @@ test "one loop agrees with the textbook" (
   }
 }
 
-// Each station in turn, with its backsight's azimuth, and then where the last leg ends.
-pub fn walk(
-  origin: Spot,
-  first_backsight: F64,
-  turns: [F64],
-  lengths: [F64],
-  rises: [F64],
-) -> List<(Spot, F64)> {
-  var stations: List<(Spot, F64)> = [(origin, first_backsight)]
-  for i, turn in turns {
-    (spot, backsight) = stations[i]
-    next = Spot { ..spot.onward(backsight + turn, lengths[i]), up: spot.up + rises[i] }
-    stations.push((next, backsight + turn + 180.0))
-  }
-
-  stations
-}
-
-type Mark = Int where 0 <= it <= 7
-
-fn true_spot(mark: Int) -> Spot {
-  Spot { north: F64(mark * mark * 7 % 11 * 40), east: F64(mark * 60), up: F64(mark % 3) }
-}
-
-type Kind = traverse | side | angle_only | reversed
-
-// A crew that wanders over eight marks in any order, of which 0 and 1 are control.
-data Move { station: Mark, backsight: Mark, target: Mark, kind: Kind, slip: Slip }
-
-// What the crew wrote down for a move. Each is one of the program's courses, in the same order.
-data Sight {
-  move: Int,
-  station: Int,
-  backsight: Int,
-  given_azimuth: F64,
-  target: Int,
-  angle: F64,
-  distance: F64,
-  rise: F64,
-  is_new_side_shot: Bool,
-  is_check_shot: Bool,
-}
-
-// Returns the raw file, and its sightings.
-fn wander(moves: [Move], slip_scale: F64) -> (Text, List<Sight>) {
-  var raw = "SP,PN0,N 0,E 0,EL0\nSP,PN1,N 280,E 60,EL1\nLS,HI2,HR2\n"
-  var located: List<Int> = [0, 1], sights = List<Sight>()
-  for index, move in moves {
-    // Counting back from the newest point makes long traverses likely.
-    station = located[located.size - 1 - move.station / 3 % located.size]
-    if move.backsight == station or move.target == station { continue }
-    (here, target) = (true_spot(station), true_spot(move.target))
-    backsight = here.azimuth_to(true_spot(move.backsight))
-    slip = F64(move.slip) * slip_scale
-    angle = here.azimuth_to(target) - backsight + slip / 3600.0
-    distance = here.distance_to(target) + slip / 1000.0
-    rise = target.up - here.up + slip / 1000.0
-
-    // A setup with no name for its backsight comes between, so that no sightings are averaged.
-    raw += "OC,OP{station}\nBK,BS0\nBK,BP{move.backsight},BS{packed(backsight)}\n"
-    raw += match move.kind {
-      :traverse => "TR,FP{move.target},AR{packed(angle)},{range(distance, rise)}\n"
-      :side => "SS,FP{move.target},AR{packed(angle)},{range(distance, rise)}\n"
-      :angle_only => "TR,FP{move.target},AR{packed(angle)}\n"
-      :reversed => "FR,FP{move.target},AR{packed(angle + 180.0)},{range(-distance, rise)}\n"
-    }
-
-    is_new = move.kind != :angle_only and not located.has(move.target)
-    if is_new { located.push(move.target) }
-    sights.push(Sight {
-      move: index,
-      station,
-      backsight: move.backsight,
-      given_azimuth: backsight,
-      target: move.target,
-      angle,
-      distance,
-      rise,
-      is_new_side_shot: is_new and move.kind == :side,
-      is_check_shot: not is_new and move.kind == :side,
-    })
-  }
-
-  (raw, sights)
-}
-
 test "exact sightings in any order give the true positions" (moves: [Move; 24]) {
   reduced = reduction.reduce(wander(moves, 0.0).0, Limits {})
   expect report.warnings(reduced, review.review(reduced, Tolerance {})).is_empty()
@@ -276,42 +136,6 @@ test "however loops overlap, control stays put and side shots keep their distanc
   }
 }
 
-// Each sighting's final backsight azimuth, by the order of preference in NOTES.md. It takes from
-// the program only the final points, which sightings are legs, and the final azimuth of a line that
-// was measured earlier.
-fn final_backsights(sights: [Sight], reduced: reduction.Reduction) -> List<F64> {
-  points = unrounded_points(reduced)
-  var lines = Map<(Int, Int), F64>(), located: List<Int> = [0, 1], backsights = List<F64>()
-  var sighted = Set<(Int, Int)>()
-  for index, sight in sights {
-    (from, back, to) = (sight.station, sight.backsight, sight.target)
-    if not located.has(back) and not lines.has((from, back)) {
-      lines[(from, back)] = sight.given_azimuth
-      lines[(back, from)] = sight.given_azimuth + 180.0
-    }
-
-    backsights.push(
-      if from + back > 1 and lines.get((from, back)) is some(known) {
-        known
-      } else {
-        points["{from}"].azimuth_to(points["{back}"])
-      }
-    )
-
-    is_leg = reduced.network.courses[index].role is :locates | :closes(_)
-    is_preferred = not lines.has((from, to)) or (is_leg and sighted.has((from, to)))
-    if to != back and not sight.is_check_shot and is_preferred {
-      sighted.add((from, to))
-      lines[(from, to)] = F64(reduced.rays[index].azimuth) / 3600.0
-      lines[(to, from)] = lines[(from, to)] + 180.0
-    }
-
-    if reduced.rays[index].end is not none { located.push_unique(to) }
-  }
-
-  backsights
-}
-
 // Whether a loop had to hold this course still before its backsight had come to rest.
 fn is_held_early(reduced: reduction.Reduction, index: Int) -> Bool {
   var held = Set<Int>()
@@ -345,18 +169,6 @@ test "however loops overlap, a side shot keeps its angle from the backsight" (
   is_rough: Bool,
 ) {
   expect_side_shots_keep_their_angles(moves, is_rough)
-}
-
-// Generated moves lean toward zeros, which the crew skips. These are drawn evenly.
-fn even_moves(seed: u64) -> List<Move> {
-  var rng = random.new(seed)
-  List.filled_by(16, _ => Move {
-    station: rng.below(8),
-    backsight: rng.below(8),
-    target: rng.below(8),
-    kind: Kind.all[rng.below(4)],
-    slip: rng.below(81) - 40,
-  })
 }
 
 test "a side shot keeps its angle from the backsight in a thousand busy surveys" {
@@ -504,8 +316,6 @@ fn miss_of(laid: [rays.Ray], outcome: adjustment.Outcome) -> Spot {
   Spot { north: F64(miss.north), east: F64(miss.east), up: 0.0 }
 }
 
-fn Spot.length(self) -> F64 { @north.hypot(@east) }
-
 fn expect_slow_suspects(raw: Str, limits: Limits) {
   reduced = reduction.reduce(raw, limits)
   courses = reduced.network.courses
@@ -646,12 +456,6 @@ fn listed_as_unused(reduced: reduction.Reduction, tolerance: Tolerance) -> List<
     (words[0].to_int() else panic("a row begins with its line"), "{words[1]}")
   })
 }
-
-fn seconds_turned(from: F64, to: F64) -> F64 {
-  ((to - from + 180.0).floor_mod(360.0) - 180.0) * 3600.0
-}
-
-fn seconds_apart(first: F64, second: F64) -> F64 { seconds_turned(first, second).abs() }
 
 // After each sighting, the crew types its station's position and its backsight's azimuth again,
 // starting from either the unadjusted figures or the final ones.

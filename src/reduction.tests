@@ -1,6 +1,6 @@
 import ./geometry { Length }
-import ./model
 import ./tests/support/surveys { square }
+import ./tests/support/textbook { packed }
 
 fn reduced(raw: Str) -> Reduction { reduce(raw, Limits {}) }
 
@@ -222,7 +222,7 @@ test "pointing along any legs beforehand changes neither a loop's errors nor its
   expect ["1", "2", "3"].all(name => found.at(name) == expected.at(name))
 }
 
-fn right_angle(slip: Slip) -> Text { model.packed(90.0 + F64(slip) / 3600.0) }
+fn right_angle(slip: Slip) -> Text { packed(90.0 + F64(slip) / 3600.0) }
 
 test "a closing angle is checked even if it's a leg of an earlier loop" {
   // From 3 the crew points at 4, runs a triangle, and closes its angles with the square's next leg.

@@ -1,5 +1,5 @@
 // Surveys of several square lots, of which one may have a blunder, with the textbook's answer.
-import ../../model { Spot, packed, range, walk }
+import ./textbook { Spot, packed, range, walk }
 
 // In seconds, or thousandths of a unit. A lot's slips never add up to more than its limits allow.
 type Slip = Int where -4 <= it <= 4
