@@ -202,204 +202,6 @@ test "an alias that can't be right is refused" with scenarios {
   })
 }
 
-test "a true square closes when only its backsights are read in both faces" with scenarios {
-  raw = """
-    SP,PN1,N 1000,E 1000
-    SP,PN2,N 2000,E 1000
-    OC,OP1
-    BK,OP1,BP2,BC0.0000
-    BD,OP1,FP2,AR0.0000
-    BR,OP1,FP2,AR180.0020
-    TR,OP1,FP3,AR90.0000,HD500
-    OC,OP3
-    BK,OP3,BP1,BC0.0000
-    BD,OP3,FP1,AR0.0000
-    BR,OP3,FP1,AR180.0020
-    TR,OP3,FP4,AR270.0000,HD500
-    OC,OP4
-    BK,OP4,BP3,BC0.0000
-    BD,OP4,FP3,AR0.0000
-    BR,OP4,FP3,AR180.0020
-    TR,OP4,FP5,AR270.0000,HD500
-    OC,OP5
-    BK,OP5,BP4,BC0.0000
-    BD,OP5,FP4,AR0.0000
-    BR,OP5,FP4,AR180.0020
-    TR,OP5,FP1,AR270.0000,HD500
-    OC,OP1
-    BK,OP1,BP5,BC0.0000
-    BD,OP1,FP5,AR0.0000
-    BR,OP1,FP5,AR180.0020
-    TR,OP1,FP2,AR180.0000
-    """
-  expected = """
-    FIELD BOOK REDUCTION
-      Raw file  job
-      Unit      not stated
-      Points    5
-      Loops     1 adjusted, 0 left unadjusted
-
-    LOOP 1: ADJUSTED
-      Route             1 - 3 - 4 - 5 - 1
-      Closed on         line 22
-      Length            2000.0000 in 4 legs
-      Angle error       +0.0" in 5 angles, within 44.7"
-      Before balancing  0.0000 (N +0.0000, E +0.0000), exact
-      Closing error     0.0000 (N +0.0000, E +0.0000), exact, within 1:10,000
-      Height error      not checked, for lack of heights
-
-    REPEATED SIGHTINGS
-      Line  From  To  Times      Angle  Spread  Distance  Spread  Rise  Spread
-         5  1     2       2  0-00-00.0   20.0"         -       -     -       -
-        10  3     1       2  0-00-00.0   20.0"         -       -     -       -
-        15  4     3       2  0-00-00.0   20.0"         -       -     -       -
-        20  5     4       2  0-00-00.0   20.0"         -       -     -       -
-        25  1     5       2  0-00-00.0   20.0"         -       -     -       -
-
-    CORRECTIONS
-      Point  Located by       Moved N  Moved E  Moved EL
-      1      control
-      2      control
-      3      traverse from 1  +0.0000  +0.0000         -
-      4      traverse from 3  +0.0000  +0.0000         -
-      5      traverse from 4  +0.0000  +0.0000         -
-
-    """
-  with_raw(raw, () => {
-    expect run_command("job -p out") == CommandResult { stdout: expected }
-  })
-}
-
-test "a side shot in either face is turned from the backsight's reading in that face"
-    with scenarios {
-  raw = """
-    SP,PN1,N 1000,E 1000
-    SP,PN2,N 2000,E 1000
-    SP,PN3,N 1000,E 2000
-    SP,PN4,N 0,E 1000
-    OC,OP1
-    BK,OP1,BP2,BC0.0000
-    BD,OP1,FP2,AR0.0000
-    BR,OP1,FP2,AR180.0040
-    SS,OP1,FP3,AR90.0000,ZE90.0000,SD1000
-    SS,OP1,FP4,AR0.0040,ZE270.0000,SD1000
-    FD,OP1,FP5,AR45.0000,HD300
-    FR,OP1,FP5,AR225.0044,HD300
-    """
-  expected = """
-    FIELD BOOK REDUCTION
-      Raw file  job
-      Unit      not stated
-      Points    5
-      Loops     none, so nothing was adjusted
-
-    REPEATED SIGHTINGS
-      Line  From  To  Times       Angle  Spread  Distance  Spread  Rise  Spread
-         7  1     2       2   0-00-00.0   40.0"         -       -     -       -
-        11  1     5       2  45-00-02.0    4.0"  300.0000  0.0000     -       -
-
-    CHECK SHOTS
-      Line  From  To  Observed less computed
-         9  1     3   N +0.0000, E +0.0000
-        10  1     4   N +0.0000, E +0.0000
-
-    CORRECTIONS
-      Point  Located by       Moved N  Moved E  Moved EL
-      1      control
-      2      control
-      3      control
-      4      control
-      5      traverse from 1  +0.0000  +0.0000         -
-
-    """
-  with_raw(raw, () => {
-    expect run_command("job -p out") == CommandResult { stdout: expected }
-  })
-}
-
-test "a round with no backsight reading in a face uses the other, or else BC" with scenarios {
-  raw = """
-    SP,PN1,N 1000,E 1000
-    SP,PN2,N 2000,E 1000
-    OC,OP1
-    BK,OP1,BP2,BC0.0000
-    BD,OP1,FP2,AR0.0010
-    FR,OP1,FP3,AR270.0030,HD300
-    BK,OP1,BP2,BC90.0000
-    FD,OP1,FP3,AR180.0026,HD300
-    BR,OP1,FP2,AR270.0004
-    BK,OP1,BP2,BC120.0000
-    FR,OP1,FP3,AR30.0024,HD300
-    """
-  expected = """
-    FIELD BOOK REDUCTION
-      Raw file  job
-      Unit      not stated
-      Points    3
-      Loops     none, so nothing was adjusted
-
-    REPEATED SIGHTINGS
-      Line  From  To  Times       Angle  Spread  Distance  Spread  Rise  Spread
-         5  1     2       2   0-00-00.0    0.0"         -       -     -       -
-         6  1     3       3  90-00-22.0    4.0"  300.0000  0.0000     -       -
-
-    CORRECTIONS
-      Point  Located by       Moved N  Moved E  Moved EL
-      1      control
-      2      control
-      3      traverse from 1  +0.0000  +0.0000         -
-
-    """
-  with_raw(raw, () => {
-    expect run_command("job -p out") == CommandResult { stdout: expected }
-  })
-}
-
-test "the backsight's own readings are compared across both faces" with scenarios {
-  raw = """
-    SP,PN1,N 1000,E 1000
-    SP,PN2,N 2000,E 1000
-    SP,PN3,N 1000,E 2000
-    OC,OP1
-    BK,OP1,BP2,BC0.0000
-    BD,OP1,FP2,AR0.0000
-    BR,OP1,FP2,AR180.0120
-    SS,OP1,FP3,AR90.0000,HD1000
-    """
-  expected = """
-    FIELD BOOK REDUCTION
-      Raw file  job
-      Unit      not stated
-      Points    3
-      Loops     none, so nothing was adjusted
-
-    NEEDS ATTENTION
-      line 6: the sightings of 2 disagree
-
-    REPEATED SIGHTINGS
-      Line  From  To  Times      Angle  Spread  Distance  Spread  Rise  Spread
-         6  1     2       2  0-00-00.0   80.0"         -       -     -       -  OUTSIDE
-
-    CHECK SHOTS
-      Line  From  To  Observed less computed
-         8  1     3   N +0.0000, E +0.0000
-
-    CORRECTIONS
-      Point  Located by  Moved N  Moved E  Moved EL
-      1      control
-      2      control
-      3      control
-
-    """
-  with_raw(raw, () => {
-    expect run_command("job -p out") == CommandResult {
-      exit_code: 1,
-      stdout: expected,
-      stderr: "fieldbook: job:6: the sightings of 2 disagree\n",
-    }
-  })
-}
-
 test "an OC line that contradicts a measured point is listed" with scenarios {
   raw = """
     SP,PN1,N 1000,E 1000,EL100

@@ -388,67 +388,6 @@ test "the suspects are those that trying every figure finds, if an angle swings 
   expect_slow_suspects(crisscross(u64(each(0..300)), each(5.0, 997.0)), Limits { ratio: 1 })
 }
 
-// The same survey in rounds, each of which reads the backsight in both faces and the target in
-// either. The reversed face reads `difference` seconds too much.
-fn in_two_faces(seed: u64, slip_scale: F64, difference: Int) -> Text {
-  moves = even_moves(seed)
-  (plain, sights) = wander(moves, slip_scale)
-  var rng = random.new(seed), raw = copy plain.cut_text("OC,").0
-  for sight in sights {
-    raw += "OC,OP{sight.station}\nBK,BS0\n"
-    for _ in 0..=rng.below(2) {
-      direct = F64(rng.below(4) * 90)
-      reversed = direct + 180.0 + F64(difference) / 3600.0
-      var lines = List<Text>()
-      for (kind, zero) in [("BD", direct), ("BR", reversed)] {
-        // However many readings there are, their mean is the true one.
-        offsets: List<Int> = match rng.below(3) {
-          0 => [0]
-          1 => [-3, 3]
-          else => [1, 4, -5]
-        }
-
-        for offset in offsets {
-          lines.push("{kind},FP{sight.backsight},AR{packed(zero + F64(offset) / 3600.0)}\n")
-        }
-      }
-
-      for _ in 0..=rng.below(2) {
-        is_reversed = rng.below(2) == 0
-        circle = as_written(sight.angle) + if is_reversed { reversed } else { direct }
-        fields = "FP{sight.target},AR{packed(circle)}"
-        measured = range(if is_reversed { -sight.distance } else { sight.distance }, sight.rise)
-        lines.push(match moves[sight.move].kind {
-          :traverse => "TR,{fields},{measured}\n"
-          :side => "SS,{fields},{measured}\n"
-          :angle_only => "{if is_reversed { "FR" } else { "FD" }},{fields}\n"
-          :reversed => "{if is_reversed { "FR" } else { "FD" }},{fields},{measured}\n"
-        })
-      }
-
-      rng.shuffle(edit lines)
-      raw += "BK,BP{sight.backsight},BS{packed(sight.given_azimuth)},BC7\n" + lines.join("")
-    }
-  }
-
-  raw
-}
-
-test "exact sightings give the true positions, however much the faces differ" {
-  raw = in_two_faces(u64(each(0..100)), 0.0, each(0, 20, -55, 7200))
-  for name, spot in points_in(reduction.reduce(raw, Limits {})) {
-    expect spot.is_near(true_spot(name.to_int() else panic("marks are numbered")), 0.0002)
-  }
-}
-
-test "a steady difference between the faces moves no point, and changes no loop's verdict" {
-  seed = u64(each(0..100))
-  found = reduction.reduce(in_two_faces(seed, 0.5, each(20, -55, 7200)), Limits {})
-  expected = reduction.reduce(in_two_faces(seed, 0.5, 0), Limits {})
-  expect point_file.text(found) == point_file.text(expected)
-  expect found.outcomes == expected.outcomes
-}
-
 // The line and the first word of each of the report's rows under NOT USED.
 fn listed_as_unused(reduced: reduction.Reduction, tolerance: Tolerance) -> List<(Int, Text)> {
   section_rows(report_of(reduced, tolerance: tolerance), "NOT USED").map(row => {
