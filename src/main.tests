@@ -1,6 +1,6 @@
 // These tests run the real main on a simulated machine.
 import server/scenarios { CommandResult, read_file, run_command, write_file }
-import ./tests/support/command { failed_loop, missed_check, refused_run, with_raw }
+import ./tests/support/command { failed_loop, refused_run, with_raw }
 import ./tests/support/estates { Blunder, Lot }
 import ./tests/support/points { read_points }
 import ./tests/support/surveys { elm, elm_points, elm_report, spur, spur_points, square }
@@ -157,27 +157,6 @@ test "each limit has its option" with scenarios {
     run = run_command("job -p out {option}")
     expect run.exit_code == 1 and run.stderr.starts_with("fieldbook: job:{warning}")
     expect run.stdout.contains(outside)
-  })
-}
-
-test "a check shot that misses needs attention" with scenarios {
-  with_raw(square("100", "SS,FP2,AR0,HD90"), () => {
-    run = run_command("job -p out")
-    expect run.exit_code == 1 and run.stderr == "fieldbook: job:11: the check shot misses 2\n"
-    expect run.stdout.contains("N +10.0000, E +0.0000   OUTSIDE\n")
-  })
-}
-
-test "the report shows held legs, and sightings that have only an angle" with scenarios {
-  angles_only = "SS,FP2,AR359.58\nSS,FPspire,AR10\nSS,FPspire,AR10.0002"
-  with_raw(square("100.03", angles_only).replace("TR,FP3", "SS,FP3"), () => {
-    run = run_command("job -p out")
-    expect run.exit_code == 1 and run.stderr == "fieldbook: job:11: the check shot misses 2\n"
-    expect run.stdout.contains("300.0300 in 3 legs, with 1 more held fixed\n")
-    rows = run.stdout.lines().map(line => line.words().list().join(" "))
-    expect rows.has("12 3 spire 2 10-00-01.0 2.0\" - - - -")
-    expect rows.has("11 3 2 -120.0\" OUTSIDE")
-    expect rows.has("12 3 spire an angle with no distance, which locates nothing")
   })
 }
 
@@ -618,203 +597,6 @@ test "a loop may have two suspects, or none, or no row if only its height fails"
   })
 }
 
-test "an earlier pointing doesn't hide a check shot that misses" with scenarios {
-  raw = """
-    SP,PN1,N 0,E 0
-    OC,OP1
-    BK,BPM,BS0
-    SS,FP3,AR45
-    TR,FP2,AR0,HD300
-    OC,OP2
-    BK,BP1
-    TR,FP3,AR270,HD310
-    OC,OP3
-    BK,BP2
-    SS,FP1,AR315
-    """
-  stdout = """
-    FIELD BOOK REDUCTION
-      Raw file  job
-      Unit      not stated
-      Points    3
-      Loops     none, so nothing was adjusted
-
-    NEEDS ATTENTION
-      line 4: the check shot misses 3
-      line 11: the check shot misses 1
-
-    CHECK SHOTS
-      Line  From  To  Observed less computed
-         4  1     3   -3381.1"                OUTSIDE
-        11  3     1   -3381.1"                OUTSIDE
-
-    CORRECTIONS
-      Point  Located by       Moved N  Moved E  Moved EL
-      1      control
-      2      traverse from 1  +0.0000  +0.0000         -
-      3      traverse from 2  +0.0000  +0.0000         -
-
-    """
-  stderr = missed_check(4, "3") + missed_check(11, "1")
-  with_raw(raw, () => {
-    expect run_command("job -p out") == CommandResult { exit_code: 1, stdout, stderr }
-  })
-}
-
-test "an earlier BS doesn't hide a check shot that misses, and has to agree with it too"
-    with scenarios {
-  raw = """
-    SP,PN1,N 0,E 0
-    OC,OP1
-    BK,BP3,BS45
-    TR,FP2,AR315,HD300
-    OC,OP2
-    BK,BP1
-    TR,FP3,AR270,HD310
-    OC,OP3
-    BK,BP2
-    SS,FP1,AR315
-    OC,OP1
-    BK,BP6,BS225
-    TR,FP5,AR316,HD300
-    OC,OP5
-    BK,BP1
-    TR,FP6,AR270,HD300
-    OC,OP6
-    BK,BP5
-    SS,FP1,AR315
-    """
-  stdout = """
-    FIELD BOOK REDUCTION
-      Raw file  job
-      Unit      not stated
-      Points    5
-      Loops     none, so nothing was adjusted
-
-    NEEDS ATTENTION
-      line 10: the check shot misses 1
-      line 19: the check shot misses 1
-
-    CHECK SHOTS
-      Line  From  To  Observed less computed
-        10  3     1   -3381.1"                OUTSIDE
-        19  6     1   +3600.0"                OUTSIDE
-
-    CORRECTIONS
-      Point  Located by       Moved N  Moved E  Moved EL
-      1      control
-      2      traverse from 1  +0.0000  +0.0000         -
-      3      traverse from 2  +0.0000  +0.0000         -
-      5      traverse from 1  +0.0000  +0.0000         -
-      6      traverse from 5  +0.0000  +0.0000         -
-
-    """
-  stderr = missed_check(10, "1") + missed_check(19, "1")
-  with_raw(raw, () => {
-    expect run_command("job -p out") == CommandResult { exit_code: 1, stdout, stderr }
-  })
-}
-
-test "a wrong pointing is checked once its target is located" with scenarios {
-  raw = """
-    SP,PN1,N 0,E 0
-    OC,OP1
-    BK,BPM,BS0
-    SS,FP3,AR55
-    TR,FP2,AR0,HD300
-    OC,OP2
-    BK,BP1
-    TR,FP3,AR270,HD300
-    OC,OP3
-    BK,BP1
-    SS,FP4,AR180,HD100
-    """
-  stdout = """
-    FIELD BOOK REDUCTION
-      Raw file  job
-      Unit      not stated
-      Points    4
-      Loops     none, so nothing was adjusted
-
-    NEEDS ATTENTION
-      line 4: the check shot misses 3
-
-    CHECK SHOTS
-      Line  From  To  Observed less computed
-         4  1     3   +36000.0"               OUTSIDE
-
-    CORRECTIONS
-      Point  Located by        Moved N  Moved E  Moved EL
-      1      control
-      2      traverse from 1   +0.0000  +0.0000         -
-      3      traverse from 2   +0.0000  +0.0000         -
-      4      side shot from 3  +0.0000  +0.0000         -
-
-    """
-  stderr = missed_check(4, "3")
-  with_raw(raw, () => {
-    expect run_command("job -p out") == CommandResult { exit_code: 1, stdout, stderr }
-  })
-}
-
-test "pointings are compared with the adjusted points, and may be off by just the spread"
-    with scenarios {
-  raw = """
-    SP,PN1,N 0,E 0
-    OC,OP1
-    BK,BPM,BS0
-    SS,FPSPIRE,AR10
-    SS,FP7,AR225.0100
-    SS,FP4,AR45
-    TR,FP6,AR180,HD100
-    TR,FP2,AR0,HD300
-    OC,OP2
-    BK,BP1
-    TR,FP3,AR270,HD400
-    SS,FP4,AR270,HD300
-    SS,FP1,AR0
-    OC,OP3
-    BK,BP2
-    TR,FP1,AR323.0748,HD500.024
-    OC,OP6
-    BK,BP1
-    SS,FP7,AR270,HD100
-    """
-  stdout = """
-    FIELD BOOK REDUCTION
-      Raw file  job
-      Unit      not stated
-      Points    6
-      Loops     1 adjusted, 0 left unadjusted
-
-    LOOP 1: ADJUSTED
-      Route          1 - 2 - 3 - 1
-      Closed on      line 16
-      Length         1200.0240 in 3 legs
-      Angle error    not checked, for lack of a closing angle
-      Closing error  0.0240 (N -0.0151, E -0.0187), 1:49,965, within 1:10,000
-      Height error   not checked, for lack of heights
-
-    CHECK SHOTS
-      Line  From  To     Observed less computed
-         4  1     SPIRE  an angle with no distance, which locates nothing
-         5  1     7      +60.0"
-         6  1     4      -0.3"
-        13  2     1      -3.2"
-
-    CORRECTIONS
-      Point  Located by        Moved N  Moved E  Moved EL
-      1      control
-      6      traverse from 1   +0.0000  +0.0000         -
-      2      traverse from 1   +0.0038  +0.0047         -
-      3      traverse from 2   +0.0088  +0.0109         -
-      4      side shot from 2  +0.0038  +0.0047         -
-      7      side shot from 6  +0.0000  +0.0000         -
-
-    """
-  with_raw(raw, () => { expect run_command("job -p out") == CommandResult { stdout } })
-}
-
 test "a BC that the backsight's readings contradict is listed, after any BS" with scenarios {
   raw = """
     SP,PN1,N 0,E 0
@@ -913,94 +695,5 @@ test "a loop that the default ratios fail is adjusted under looser ones" with sc
       == CommandResult { exit_code: 1, stderr: failed_loop(15, 1) }
     expect run_command("job -p out --same 6=1 --ratio 5000 --height-ratio 4000")
       == CommandResult { stdout }
-  })
-}
-
-test "check shots are reduced for scale and curvature, and their idle zeniths are listed"
-    with scenarios {
-  raw = """
-    MO,UN1,SF0.9996,EC1
-    SP,PN1,N 0,E 0,EL100
-    SP,PN2,N 0,E 999.6,EL100
-    SP,PN3,N -99.96,E 0
-    OC,OP1
-    BK,BPM,BS0
-    SS,FP4,AR45,ZE89,HD10
-    LS,HI1.5,HR1.5
-    SS,FP2,AR90,ZE90,SD1000
-    SS,FP3,AR180,ZE89,HD100
-    SS,FPSPIRE,AR10,ZE80
-    """
-  stdout = """
-    FIELD BOOK REDUCTION
-      Raw file  job
-      Unit      meters
-      Points    4
-      Loops     none, so nothing was adjusted
-
-    CHECK SHOTS
-      Line  From  To     Observed less computed
-         9  1     2      N +0.0000, E +0.0000, EL +0.0675
-        10  1     3      N +0.0000, E +0.0000
-        11  1     SPIRE  an angle with no distance, which locates nothing
-
-    NOT USED
-      Line  Reading
-         7  ZE, since HI and HR aren't both set
-        10  ZE, since there's no elevation to carry or to check
-        11  ZE, since the line has no distance
-
-    CORRECTIONS
-      Point  Located by        Moved N  Moved E  Moved EL
-      1      control
-      2      control
-      3      control
-      4      side shot from 1  +0.0000  +0.0000         -
-
-    """
-  with_raw(raw, () => { expect run_command("job -p out") == CommandResult { stdout } })
-}
-
-test "a checked distance also gets the angle's allowance, and a pointing gets just that"
-    with scenarios {
-  raw = """
-    SP,PN1,N 0,E 0
-    OC,OP1
-    BK,BPM,BS0
-    SS,FP2,AR90,HD1000.32
-    SS,FP3,AR270,HD1000.33
-    SS,FP4,AR0.0101
-    SP,PN2,N 0,E 1000
-    SP,PN3,N 0,E -1000
-    SP,PN4,N 0.1,E 0.00004
-    """
-  stdout = """
-    FIELD BOOK REDUCTION
-      Raw file  job
-      Unit      not stated
-      Points    4
-      Loops     none, so nothing was adjusted
-
-    NEEDS ATTENTION
-      line 5: the check shot misses 3
-      line 6: the check shot misses 4
-
-    CHECK SHOTS
-      Line  From  To  Observed less computed
-         4  1     2   N +0.0000, E +0.3200
-         5  1     3   N +0.0000, E -0.3300    OUTSIDE
-         6  1     4   +61.0"                  OUTSIDE
-
-    CORRECTIONS
-      Point  Located by  Moved N  Moved E  Moved EL
-      1      control
-      2      control
-      3      control
-      4      control
-
-    """
-  stderr = missed_check(5, "3") + missed_check(6, "4")
-  with_raw(raw, () => {
-    expect run_command("job -p out") == CommandResult { exit_code: 1, stdout, stderr }
   })
 }

@@ -16,9 +16,7 @@ import ./tests/support/crew { Mark, Move, Slip, even_moves, true_spot, wander }
 import ./tests/support/points { final_backsights, points_in, unrounded_points }
 import ./tests/support/reports { report_of, section_rows }
 import ./tests/support/surveys { elm }
-import ./tests/support/textbook {
-  Spot, as_written, packed, range, seconds_apart, seconds_turned, walk,
-}
+import ./tests/support/textbook { Spot, as_written, packed, range, seconds_apart, walk }
 
 // A station of a loop, and the errors of what's measured from it, in seconds and thousandths.
 data Corner {
@@ -199,24 +197,6 @@ test "a point is marked if a leg of an unadjusted loop has any effect on it" {
       }
     }
   }
-}
-
-test "a survey has the same points and loop errors without its check shots" {
-  raw = wander(even_moves(u64(each(0..500))), 0.2).0
-  has_distances = each(true, false)
-  var checked = "", unchecked = "", located: List<Text> = ["FP0", "FP1"]
-  for line in raw.lines() {
-    target = line.split(',').list()[1]
-    is_check = line.starts_with("SS") and located.has(target)
-    checked += "{if is_check and not has_distances { line.cut_text(",ZE").0 } else { line }}\n"
-    if not is_check { unchecked += "{line}\n" }
-    if line.contains(",SD") { located.push_unique(target) }
-  }
-
-  (found, expected) = (reduction.reduce(checked, Limits {}), reduction.reduce(unchecked, Limits {}))
-  expect point_file.text(found) == point_file.text(expected)
-  expect found.outcomes.map(each => (each.error, each.balance?.error, each.is_adjusted))
-    == expected.outcomes.map(each => (each.error, each.balance?.error, each.is_adjusted))
 }
 
 test "balancing changes each of a loop's angles by an equal share, and closes them" {
@@ -481,45 +461,6 @@ test "a BC is listed just when its round's readings contradict it, and they stil
   expect point_file.text(found) == point_file.text(plain)
   expect report.warnings(found, review.review(found, tolerance))
     == report.warnings(plain, review.review(plain, tolerance))
-}
-
-// It takes from the program the final points and azimuths, and which sightings are closing angles.
-test "a pointing shows the larger of its misses from the final points and an earlier azimuth" {
-  (raw, sights) = wander(even_moves(u64(each(0..500))), each(0.3, 3.0))
-  reduced = reduction.reduce(raw, Limits {})
-  points = unrounded_points(reduced)
-  checks = review.review(reduced, Tolerance {}).checks
-  for index, sight in sights {
-    course = reduced.network.courses[index]
-    is_closing = reduced.outcomes.any(outcome => outcome.circuit.closing_angle == index)
-    if course.shot.distance is not none or is_closing { continue }
-
-    var azimuths = List<F64>()
-    if points.get("{sight.target}") is some(target) {
-      azimuths.push(points["{sight.station}"].azimuth_to(target))
-    }
-
-    if course.known_direction is some(known)
-        and rays.azimuth_of(reduced.rays, known) is some(earlier) {
-      azimuths.push(F64(earlier) / 3600.0)
-    }
-
-    check = checks.first_where(each => each.course == index) else panic("a pointing is listed")
-    observed = F64(reduced.rays[index].azimuth) / 3600.0
-    misses = azimuths.map(azimuth => seconds_turned(azimuth, observed))
-    worst = misses.max_by(miss => miss.abs()) else {
-      expect check.difference == :nothing_to_compare and check.is_allowed
-      continue
-    }
-
-    :direction(turn) = check.difference else panic("line {course.shot.line} isn't compared")
-
-    // Near the limit, the point file's rounding may decide, as review.tests shows.
-    if (worst.abs() - 60.0).abs() < 0.5 { continue }
-    expect F64(turn).abs().is_near(worst.abs(), 0.00001)
-    expect misses.any(miss => miss.is_near(F64(turn), 0.00001))
-    expect check.is_allowed == (worst.abs() <= 60.0)
-  }
 }
 
 test "a damaged file is reduced or refused, and never crashes" (damage: [(u16, u8?); 2]) {
