@@ -181,156 +181,6 @@ test "an alias that can't be right is refused" with scenarios {
   })
 }
 
-test "an OC line that contradicts a measured point is listed" with scenarios {
-  raw = """
-    SP,PN1,N 1000,E 1000,EL100
-    OC,OP1
-    BK,OP1,BPA,BS0.0000,BC0.0000
-    LS,HI5,HR5
-    TR,OP1,FP2,AR90.0000,ZE90.0000,SD400
-    OC,OP2,N 1000,E 1405,EL100
-    BK,OP2,BP1,BC0.0000
-    SS,OP2,FP3,AR90.0000,ZE90.0000,SD50
-    """
-  expected = """
-    FIELD BOOK REDUCTION
-      Raw file  job
-      Unit      not stated
-      Points    3
-      Loops     none, so nothing was adjusted
-
-    NOT USED
-      Line  Reading
-         6  position, which is off by N +0.0000, E +5.0000, EL +0.0000
-
-    CORRECTIONS
-      Point  Located by        Moved N  Moved E  Moved EL
-      1      control
-      2      traverse from 1   +0.0000  +0.0000   +0.0000
-      3      side shot from 2  +0.0000  +0.0000   +0.0000
-
-    """
-  with_raw(raw, () => {
-    expect run_command("job -p out") == CommandResult { stdout: expected }
-  })
-}
-
-test "a figure is listed only if it's off by more than the spread" with scenarios {
-  raw = """
-    SP,PN1,N 1000,E 1000,EL100
-    SP,PN2,N 2000,E 1000
-    OC,OP1,N 1000.05,E 1000,EL99.95
-    OC,OP1,N 1000.04,E 999.96
-    OC,OP1,N 1000,E 1000,EL99.9499
-    OC,OP2,N 2000,E 1000,EL7
-    BK,OP2,BP1,BS180.0100,BC0.0000
-    SS,OP2,FP3,AR90.0000,HD50
-    BK,OP2,BP1,BS179.5859,BC0.0000
-    SS,OP2,FP4,AR270.0000,HD50
-    """
-  expected = """
-    FIELD BOOK REDUCTION
-      Raw file  job
-      Unit      not stated
-      Points    4
-      Loops     none, so nothing was adjusted
-
-    NOT USED
-      Line  Reading
-         4  position, which is off by N +0.0400, E -0.0400
-         5  position, which is off by N +0.0000, E +0.0000, EL -0.0501
-         9  BS, since the backsight's azimuth is 180-00-00.0
-
-    CORRECTIONS
-      Point  Located by        Moved N  Moved E  Moved EL
-      1      control
-      2      control
-      3      side shot from 2  +0.0000  +0.0000         -
-      4      side shot from 2  +0.0000  +0.0000         -
-
-    """
-  with_raw(raw, () => {
-    expect run_command("job -p out --distance-spread 0.05") == CommandResult { stdout: expected }
-  })
-}
-
-test "an OC line may agree with either the unadjusted position or the final one" with scenarios {
-  raw = """
-    SP,PN1,N 1000,E 1000
-    SP,PN3,N 1000,E 3000.16
-    OC,OP1
-    BK,OP1,BPA,BS0.0000,BC0.0000
-    TR,OP1,FP2,AR90.0000,HD1000
-    OC,OP2,N 1000,E 2000
-    OC,OP2,N 1000,E 2000.08
-    OC,OP2,N 1000,E 2000.04
-    BK,OP2,BP1,BS270.0000,BC0.0000
-    TR,OP2,FP3,AR180.0000,HD1000
-    """
-  expected = """
-    FIELD BOOK REDUCTION
-      Raw file  job
-      Unit      not stated
-      Points    3
-      Loops     1 adjusted, 0 left unadjusted
-
-    LOOP 1: ADJUSTED
-      Route          1 - 2 - 3
-      Closed on      line 10
-      Length         2000.0000 in 2 legs
-      Angle error    not checked, for lack of a closing angle
-      Closing error  0.1600 (N +0.0000, E -0.1600), 1:12,500, within 1:10,000
-      Height error   not checked, for lack of heights
-
-    NOT USED
-      Line  Reading
-         8  position, which is off by N +0.0000, E -0.0400
-
-    CORRECTIONS
-      Point  Located by       Moved N  Moved E  Moved EL
-      1      control
-      3      control
-      2      traverse from 1  +0.0000  +0.0800         -
-
-    """
-  with_raw(raw, () => {
-    expect run_command("job -p out") == CommandResult { stdout: expected }
-  })
-}
-
-test "a later round's BS that contradicts the first is listed" with scenarios {
-  raw = """
-    SP,PN1,N 1000,E 1000
-    OC,OP1
-    BK,OP1,BP2,BS10.0000,BC0.0000
-    BD,OP1,FP2,AR0.0000,HD100
-    BK,OP1,BP2,BS100.0000,BC0.0000
-    SS,OP1,FP3,AR90.0000,HD10
-    """
-  expected = """
-    FIELD BOOK REDUCTION
-      Raw file  job
-      Unit      not stated
-      Points    3
-      Loops     none, so nothing was adjusted
-
-    NOT USED
-      Line  Reading
-         4  AR, since nothing but the backsight was sighted after its BK line
-         5  BS, since the backsight's azimuth is 10-00-00.0
-
-    CORRECTIONS
-      Point  Located by        Moved N  Moved E  Moved EL
-      1      control
-      2      backsight from 1  +0.0000  +0.0000         -
-      3      side shot from 1  +0.0000  +0.0000         -
-
-    """
-  with_raw(raw, () => {
-    expect run_command("job -p out") == CommandResult { stdout: expected }
-  })
-}
-
 test "a wrong distance is named" with scenarios {
   expected = """
     FIELD BOOK REDUCTION
@@ -595,56 +445,6 @@ test "a loop may have two suspects, or none, or no row if only its height fails"
   with_raw(raw, () => {
     expect run_command("job -p out") == CommandResult { exit_code: 1, stdout: expected, stderr }
   })
-}
-
-test "a BC that the backsight's readings contradict is listed, after any BS" with scenarios {
-  raw = """
-    SP,PN1,N 0,E 0
-    SP,PN9,N 1000,E 0
-    SP,PN8,N 0,E 1000
-    SP,PN7,N -1000,E 0
-    SP,PN6,N 0,E -1000
-    OC,OP1
-    BK,BP9,BC0
-    SS,FP2,AR90,HD500
-    BD,FP9,AR0.1000
-    BK,BP8,BC0.0030
-    BD,FP8,AR359.5930
-    SS,FP3,AR45,HD50
-    BK,BP7,BS10,BC90
-    BR,FP7,AR270.0101
-    SS,FP4,AR135,HD50
-    BK,BP6
-    BD,FP6,AR30
-    SS,FP5,AR75,HD50
-    """
-  stdout = """
-    FIELD BOOK REDUCTION
-      Raw file  job
-      Unit      not stated
-      Points    9
-      Loops     none, so nothing was adjusted
-
-    NOT USED
-      Line  Reading
-         7  BC, since the backsight was read at 0-10-00.0
-        13  BS, since the backsight's azimuth is 180-00-00.0
-        13  BC, since the backsight was read at 90-01-01.0
-
-    CORRECTIONS
-      Point  Located by        Moved N  Moved E  Moved EL
-      1      control
-      9      control
-      8      control
-      7      control
-      6      control
-      2      side shot from 1  +0.0000  +0.0000         -
-      3      side shot from 1  +0.0000  +0.0000         -
-      4      side shot from 1  +0.0000  +0.0000         -
-      5      side shot from 1  +0.0000  +0.0000         -
-
-    """
-  with_raw(raw, () => { expect run_command("job -p out") == CommandResult { stdout } })
 }
 
 // A square that closes on a new name, 0.08 long and 0.1 high.

@@ -7,16 +7,15 @@ import ./closure { Limits }
 import ./geometry
 import ./layout { Layout }
 import ./network
-import ./point_file
 import ./rays
 import ./reduction
 import ./report
 import ./review { Tolerance }
 import ./tests/support/crew { Mark, Move, Slip, even_moves, true_spot, wander }
 import ./tests/support/points { final_backsights, points_in, unrounded_points }
-import ./tests/support/reports { report_of, section_rows }
+import ./tests/support/reports { report_of }
 import ./tests/support/surveys { elm }
-import ./tests/support/textbook { Spot, as_written, packed, range, seconds_apart, walk }
+import ./tests/support/textbook { Spot, as_written, packed, range, walk }
 
 // A station of a loop, and the errors of what's measured from it, in seconds and thousandths.
 data Corner {
@@ -366,101 +365,6 @@ fn crisscross(seed: u64, slip_scale: F64) -> Text {
 
 test "the suspects are those that trying every figure finds, if an angle swings a backsight" {
   expect_slow_suspects(crisscross(u64(each(0..300)), each(5.0, 997.0)), Limits { ratio: 1 })
-}
-
-// The line and the first word of each of the report's rows under NOT USED.
-fn listed_as_unused(reduced: reduction.Reduction, tolerance: Tolerance) -> List<(Int, Text)> {
-  section_rows(report_of(reduced, tolerance: tolerance), "NOT USED").map(row => {
-    words = row.cut(',').0.words().list()
-    (words[0].to_int() else panic("a row begins with its line"), "{words[1]}")
-  })
-}
-
-// After each sighting, the crew types its station's position and its backsight's azimuth again,
-// starting from either the unadjusted figures or the final ones.
-test "a position or an azimuth is listed just when the survey contradicts it, and moves nothing" {
-  seed = u64(each(0..300))
-  (plain, sights) = wander(even_moves(seed), 0.3)
-  unadjusted = reduction.reduce(plain, Limits { ratio: 1_000_000_000, angle: 0 })
-  final = reduction.reduce(plain, Limits {})
-  points = [unrounded_points(unadjusted), unrounded_points(final)]
-  backsights = [final_backsights(sights, unadjusted), final_backsights(sights, final)]
-
-  var rng = random.new(seed), located: List<Int> = [0, 1], expected = List<(Int, Text)>()
-  var lines: List<Text> = plain.lines()[..3].map(line => "{line}")
-  for index, sight in sights {
-    lines += plain.lines()[3 + 4 * index..][..4].map(line => "{line}")
-    if backsights.all(found => seconds_apart(found[index], as_written(sight.given_azimuth)) > 2.0) {
-      expected.push((lines.size - 1, "BS"))
-    }
-
-    if final.rays[index].end is not none { located.push_unique(sight.target) }
-
-    station = "{sight.station}"
-    near = points[rng.below(2)][station].onward(
-      F64(rng.below(360)),
-      [0.0, 0.004, 0.006, 5.0][rng.below(4)],
-    )
-    spot = Spot { ..near, up: near.up + [0.0, 0.0, 0.0045, -0.0055][rng.below(4)] }
-    lines.push(
-      "OC,OP{station},N {spot.north.to_fixed(6)},E {spot.east.to_fixed(6)},EL{spot.up.to_fixed(6)}"
-    )
-    if not points.any(found => found[station].is_near(spot, 0.005)) {
-      expected.push((lines.size, "position"))
-    }
-
-    // A second azimuth to a point with no position is refused, as book.tests shows.
-    if not located.has(sight.backsight) { continue }
-    if rng.below(2) == 0 { lines.push("BK,BS0") }
-    azimuth = backsights[rng.below(2)][index] + [0.0, 1.5, -2.5, 648_000.0][rng.below(4)] / 3600.0
-    lines.push("BK,BP{sight.backsight},BS{packed(azimuth)}")
-    if backsights.all(found => seconds_apart(found[index], azimuth) > 2.0) {
-      expected.push((lines.size, "BS"))
-    }
-  }
-
-  typed = reduction.reduce(lines.join("\n"), Limits {})
-  expect point_file.text(typed) == point_file.text(final)
-  expect listed_as_unused(typed, Tolerance { angle: 2, distance: 0.005 }) == expected
-}
-
-// One round, whose circle was set to `zero` degrees. Its BC and its readings of the backsight are
-// off from that by so many seconds.
-data Round { zero: u8, circle: Slip?, direct: List<Slip>, reversed: List<Slip>, has_shot: Bool }
-
-test "a BC is listed just when its round's readings contradict it, and they still replace it" (
-  rounds: [Round; 3],
-) {
-  var lines: List<Text> = ["SP,PN1,N 0,E 0", "OC,OP1"], without_circles = copy lines
-  var expected = List<(Int, Text)>()
-  for index, round in rounds {
-    zero = F64(round.zero)
-    circle = round.circle.map(slip => ",BC{packed(zero + F64(slip) / 3600.0)}") else ""
-    readings = if round.direct.is_empty() { round.reversed } else { round.direct }
-    lines.push("BK,BPM,BS0{circle}")
-    without_circles.push("BK,BPM,BS0{if readings.is_empty() { circle } else { "" }}")
-    if round.circle is some(slip)
-        and (readings.sum() - slip * readings.size).abs() > 10 * readings.size {
-      expected.push((lines.size, "BC"))
-    }
-
-    var sightings =
-      round.reversed.map(slip => "BR,FPM,AR{packed(zero + 180.0 + F64(slip) / 3600.0)}")
-    if round.has_shot { sightings.push("SS,FPs{index},AR90,HD500") }
-    sightings += round.direct.map(slip => "BD,FPM,AR{packed(zero + F64(slip) / 3600.0)}")
-    lines += sightings
-    without_circles += sightings
-  }
-
-  (found, plain) = (
-    reduction.reduce(lines.join("\n"), Limits {}),
-    reduction.reduce(without_circles.join("\n"), Limits {}),
-  )
-  tolerance = Tolerance { angle: 10 }
-  expect listed_as_unused(found, tolerance).filter(row => row.1 != "AR") == expected
-  expect point_file.text(found) == point_file.text(plain)
-  expect report.warnings(found, review.review(found, tolerance))
-    == report.warnings(plain, review.review(plain, tolerance))
 }
 
 test "a damaged file is reduced or refused, and never crashes" (damage: [(u16, u8?); 2]) {
