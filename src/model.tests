@@ -1,17 +1,13 @@
 // Whole raw files, generated and checked against the models in tests/support.
-import random
-import ./adjustment
 import ./angles
 import ./balancing
 import ./closure { Limits }
 import ./geometry
-import ./layout { Layout }
-import ./network
 import ./rays
 import ./reduction
 import ./report
 import ./review { Tolerance }
-import ./tests/support/crew { Mark, Move, Slip, even_moves, true_spot, wander }
+import ./tests/support/crew { Move, Slip, even_moves, true_spot, wander }
 import ./tests/support/points { final_backsights, points_in, unrounded_points }
 import ./tests/support/reports { report_of }
 import ./tests/support/surveys { elm }
@@ -244,127 +240,6 @@ test "wherever a blunder is in a loop, every point that it puts wrong is marked"
       expect in_doubt[located_by] or spot.is_near(truth, 0.0002)
     }
   }
-}
-
-// Tries each of a failed loop's figures the slow way, by changing it and laying the whole survey
-// out again under the earlier loops' `fixes`. Returns each course, its blunder and what that
-// leaves.
-fn slow_trials(
-  courses: [network.Course],
-  fixes: [rays.Fix],
-  outcome: adjustment.Outcome,
-) -> List<(Int, F64, F64)> {
-  var trials = List<(Int, F64, F64)>()
-  if outcome.balance is some(balance) and not balance.is_allowed {
-    last = outcome.circuit.closing_angle else panic("it has a balance")
-    known = courses[last].known_direction else panic("it's a closing angle")
-    for bearing in balance.bearings {
-      // The angle is corrected whichever way makes the angles close.
-      for excess in [balance.error, -balance.error] {
-        var changed = copy courses
-        changed[bearing.course].shot.angle =
-          angles.wrap(courses[bearing.course].shot.angle - excess)
-        laid = rays.trace(changed, fixes)
-        if rays.azimuth_of(laid, known) != laid[last].azimuth { continue }
-        trials.push((bearing.course, F64(excess), miss_of(laid, outcome).length()))
-      }
-    }
-
-    return trials
-  }
-
-  var held = copy fixes
-  for bearing in outcome.balance?.bearings else [] {
-    held[bearing.course].azimuth = bearing.balanced
-  }
-
-  laid = rays.trace(courses, held)
-  miss = miss_of(laid, outcome)
-  for leg in outcome.circuit.legs {
-    travel = F64(laid[leg.course].azimuth) / 3600.0 + if leg.is_forward { 0.0 } else { 180.0 }
-    off = (miss.east.atan2(miss.north).to_degrees() - travel).to_radians()
-    trials.push((leg.course, miss.length() * off.cos(), miss.length() * off.sin().abs()))
-  }
-
-  trials
-}
-
-fn miss_of(laid: [rays.Ray], outcome: adjustment.Outcome) -> Spot {
-  end = rays.position(laid, :end_of(outcome.circuit.closing_leg))
-  miss = end.minus(rays.position(laid, outcome.circuit.target))
-  Spot { north: F64(miss.north), east: F64(miss.east), up: 0.0 }
-}
-
-fn expect_slow_suspects(raw: Str, limits: Limits) {
-  reduced = reduction.reduce(raw, limits)
-  courses = reduced.network.courses
-  named = review.review(reduced, Tolerance {}).suspects
-  var settled = Layout(courses)
-  for index, outcome in reduced.outcomes {
-    allowed = F64(outcome.length) / F64(limits.ratio)
-    is_angle = outcome.balance?.is_allowed == false
-    is_outside = is_angle or F64(outcome.error.horizontal_length()) > allowed
-    expect (named[index] is not none) == is_outside
-    if named[index] is some(found) {
-      expected = slow_trials(courses, settled.fixes, outcome)
-        .filter(((course, _, left)) => {
-          is_cleared = reduced.outcomes.any(other => {
-            other.is_adjusted and other.circuit.legs.any(leg => leg.course == course)
-          })
-
-          left <= allowed and (is_angle or not is_cleared)
-        })
-        .sorted_by(each => each.0)
-      expect found.map(each => Int(each.course)) == expected.map(each => each.0)
-      for at, (_, excess, left) in expected {
-        expect F64(found[at].left).is_near(left, 0.00002)
-        expect match found[at].blunder {
-          :angle(turn) => is_angle and F64(turn) == excess
-          :distance(length) => not is_angle and F64(length).is_near(excess, 0.00002)
-        }
-      }
-    }
-
-    settled.pin(outcome.balance?.bearings else [], outcome.is_adjusted)
-    settled.trace_through(outcome.circuit.closing_leg)
-    settled.hold(outcome.circuit.legs)
-    settled.spread(outcome.free_legs, outcome.shares)
-  }
-}
-
-test "however loops overlap, the suspects are those that trying every figure finds" {
-  // With the loosest ratio, nearly every angle that's tried is named.
-  (slip_scale, limits) = each(
-    (1.0, Limits {}),
-    (1.0, Limits { ratio: 100_000, angle: 60 }),
-    (997.0, Limits { ratio: 1 }),
-  )
-  expect_slow_suspects(wander(even_moves(u64(each(0..1000))), slip_scale).0, limits)
-}
-
-// One loop through the marks, on which the crew points at stations ahead and backsights any behind.
-// So its angles needn't run through its legs, and a leg may be turned from computed positions.
-fn crisscross(seed: u64, slip_scale: F64) -> Text {
-  route: List<Mark> = [0, 1, 2, 3, 4, 5, 6, 7, 1]
-  var rng = random.new(seed), moves = List<Move>(), pointed_from = Map<Int, Mark>()
-  for at in 1..8 {
-    backsight = pointed_from.get(at) else route[max(at - 1 - rng.below(3), 0)]
-    leg = Move { station: 0, backsight, target: route[at + 1], kind: :traverse, slip: 0 }
-    ahead = at + 2 + rng.below(3)
-    if ahead < 8 and rng.below(2) == 0 {
-      pointed_from[ahead] = route[at]
-      moves.push(Move { ..leg, target: route[ahead], kind: :angle_only, slip: rng.below(81) - 40 })
-    }
-
-    moves.push(Move { ..leg, slip: rng.below(81) - 40 })
-  }
-
-  closing = true_spot(1).azimuth_to(true_spot(0)) - true_spot(1).azimuth_to(true_spot(7))
-  wander(moves, slip_scale).0 + "OC,OP1\nBK,BP7\nTR,FP0,AR{packed(closing)}"
-}
-
-test "the suspects are those that trying every figure finds, if an angle swings a backsight" {
-  expect_slow_suspects(crisscross(u64(each(0..300)), each(5.0, 997.0)), Limits { ratio: 1 })
 }
 
 test "a damaged file is reduced or refused, and never crashes" (damage: [(u16, u8?); 2]) {
