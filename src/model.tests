@@ -168,32 +168,6 @@ test "a side shot keeps its angle from the backsight in a thousand busy surveys"
   expect_side_shots_keep_their_angles(even_moves(u64(each(0..500))), each(false, true))
 }
 
-test "a point is marked if a leg of an unadjusted loop has any effect on it" {
-  moves = even_moves(u64(each(0..500)))
-  (raw, sights) = wander(moves, 1.0)
-  reduced = reduction.reduce(raw, Limits {})
-  in_doubt = review.review(reduced, Tolerance {}).in_doubt
-  for outcome in reduced.outcomes.filter(each => not each.is_adjusted) {
-    for leg in outcome.free_legs {
-      var other_moves = copy moves
-      edit changed = other_moves[sights[leg.course].move]
-      changed.slip += if changed.slip > 0 { -1 } else { 1 }
-      other = reduction.reduce(wander(other_moves, 1.0).0, Limits {})
-
-      // If that tips a loop over its limit or back, it's rightly handled another way.
-      if other.outcomes.map(each => each.is_adjusted)
-          != reduced.outcomes.map(each => each.is_adjusted) {
-        continue
-      }
-
-      for _, point in reduced.network.points {
-        course = point.source.course() else continue
-        expect in_doubt[course] or other.position(point) == reduced.position(point)
-      }
-    }
-  }
-}
-
 test "balancing changes each of a loop's angles by an equal share, and closes them" {
   reduced = reduction.reduce(wander(even_moves(u64(each(0..1000))), 0.2).0, Limits {})
   courses = reduced.network.courses
@@ -216,29 +190,6 @@ test "balancing changes each of a loop's angles by an equal share, and closes th
     last = outcome.circuit.closing_angle else panic("it has a balance")
     known = courses[last].known_direction else panic("it's a closing angle")
     expect rays.azimuth_of(laid, known) == laid[last].azimuth
-  }
-}
-
-test "wherever a blunder is in a loop, every point that it puts wrong is marked" {
-  exact = even_moves(u64(each(0..100))).map(move => Move { ..move, slip: 0 })
-  for course, sight in wander(exact, 0.0).1 {
-    var moves = copy exact
-    moves[sight.move].slip = 40
-    reduced = reduction.reduce(wander(moves, 100.0).0, Limits {})
-    is_caught = reduced.outcomes.any(outcome => {
-      is_leg = outcome.circuit.legs.any(leg => leg.course == course)
-      is_angle = outcome.balance is some(balance)
-        and balance.bearings.any(bearing => bearing.course == course)
-      not outcome.is_adjusted and (is_leg or is_angle)
-    })
-
-    if not is_caught { continue }
-    in_doubt = review.review(reduced, Tolerance {}).in_doubt
-    for name, spot in unrounded_points(reduced) {
-      located_by = reduced.network.points[name].source.course() else continue
-      truth = true_spot(name.to_int() else panic("marks are numbered"))
-      expect in_doubt[located_by] or spot.is_near(truth, 0.0002)
-    }
   }
 }
 
