@@ -1,6 +1,9 @@
-// These tests run the real main on a simulated machine.
+// The command's main job, its options and its raw file. Other subjects have their files in tests/.
 import server/scenarios { CommandResult, read_file, run_command, write_file }
+import ./closure { Limits }
+import ./reduction
 import ./tests/support/command { refused_run, with_raw }
+import ./tests/support/reports { report_of }
 import ./tests/support/surveys { elm, elm_points, elm_report, spur, spur_points, square }
 
 test "an open traverse and its side shot reach the point file" with scenarios {
@@ -115,4 +118,15 @@ test "an alias that can't be right is refused" with scenarios {
     expect run_command("job -p out --same {each("3", "3=", "=1")}").stderr
       .contains("must be two point names")
   })
+}
+
+test "a damaged file is reduced or refused, and never crashes" (damage: [(u16, u8?); 2]) {
+  var raw = copy elm.bytes
+  for (position, new_byte) in damage {
+    index = Int(position) % raw.size
+    if new_byte is some(byte) { raw[index] = byte } else { _ = raw.remove(index) }
+  }
+
+  reduced = reduction.reduce(raw.utf8_lossy(), Limits {}) catch _ { return }
+  expect not report_of(reduced).is_empty()
 }

@@ -1,17 +1,16 @@
-// Whole raw files, generated and checked against the models in tests/support.
-import ./angles
-import ./balancing
-import ./closure { Limits }
-import ./geometry
-import ./rays
-import ./reduction
-import ./report
-import ./review { Tolerance }
-import ./tests/support/crew { Move, Slip, even_moves, true_spot, wander }
-import ./tests/support/points { final_backsights, points_in, unrounded_points }
-import ./tests/support/reports { report_of }
-import ./tests/support/surveys { elm }
-import ./tests/support/textbook { Spot, as_written, packed, range, walk }
+// The coordinates of drawn surveys, compared with the textbook's reduction of one loop, and with
+// the true positions that the sightings were made from.
+import /src/angles
+import /src/balancing
+import /src/closure { Limits }
+import /src/geometry
+import /src/rays
+import /src/reduction
+import /src/report
+import /src/review { Tolerance }
+import ./support/crew { Move, Slip, even_moves, true_spot, wander }
+import ./support/points { final_backsights, points_in, unrounded_points }
+import ./support/textbook { Spot, as_written, packed, range, walk }
 
 // A station of a loop, and the errors of what's measured from it, in seconds and thousandths.
 data Corner {
@@ -191,15 +190,4 @@ test "balancing changes each of a loop's angles by an equal share, and closes th
     known = courses[last].known_direction else panic("it's a closing angle")
     expect rays.azimuth_of(laid, known) == laid[last].azimuth
   }
-}
-
-test "a damaged file is reduced or refused, and never crashes" (damage: [(u16, u8?); 2]) {
-  var raw = copy elm.bytes
-  for (position, new_byte) in damage {
-    index = Int(position) % raw.size
-    if new_byte is some(byte) { raw[index] = byte } else { _ = raw.remove(index) }
-  }
-
-  reduced = reduction.reduce(raw.utf8_lossy(), Limits {}) catch _ { return }
-  expect not report_of(reduced).is_empty()
 }

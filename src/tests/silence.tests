@@ -1,9 +1,10 @@
 // No observation is dropped in silence. These tests change one number of a raw file at a time.
 // Either the change shows in what's written, or the report says that the number wasn't used.
-import ./closure { Limits }
-import ./point_file
-import ./reduction
-import ./tests/support/reports { report_of, section_rows }
+import /src/closure { Limits }
+import /src/point_file
+import /src/reduction
+import ./support/reports { report_of, section_rows }
+import ./support/textbook { range }
 
 fn written(raw: Str) -> Text {
   reduced = reduction.reduce(raw, Limits {})
