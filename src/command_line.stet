@@ -2,7 +2,7 @@
 import cli
 import ./aliases { Alias }
 import ./closure { AngleLimit, Limits, Ratio }
-import ./review { AngleTolerance, DistanceTolerance, Tolerance }
+import ./spreads { AngleTolerance, DistanceTolerance, Tolerance }
 
 // Reduces a survey's raw file to coordinates, and reports its errors.
 pub data Options {

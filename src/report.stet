@@ -5,12 +5,13 @@ import ./angles { Seconds }
 import ./balancing { Balance }
 import ./blunders { Suspect }
 import ./book { Problem, Reason }
+import ./checks { Check }
 import ./closure { Limits }
 import ./edits { Change, Made }
 import ./geometry { Length, Vector, length_text }
 import ./network { Course }
 import ./reduction { Reduction }
-import ./review { Check, Review }
+import ./review { Review }
 
 pub fn text(raw_name: Str, reduced: Reduction, found: Review, limits: Limits) -> Text {
   var sections: List<Text> = [heading(raw_name, reduced)]

@@ -1,19 +1,13 @@
 // Looks for blunders that no loop would show, and for the points that a bad loop puts in doubt.
 import ./adjustment { Outcome }
-import ./angles { Angle, Seconds }
+import ./angles
 import ./blunders { Suspect }
 import ./book { Figure, Reason, Stated, Unused }
-import ./geometry { Length, Vector }
-import ./network { Course, Direction, Network, Source }
+import ./checks { Check, Repeat }
+import ./network { Course, Network }
 import ./rays { Ray }
 import ./reduction { Reduction }
-import ./shots { Shot }
-
-pub type AngleTolerance = Seconds where 0 <= it <= 3600
-pub type DistanceTolerance = Length where 0 <= it <= 1000
-
-// How far two sightings of the same thing may differ.
-pub data Tolerance { angle: AngleTolerance = 60, distance: DistanceTolerance = 0.03 }
+import ./spreads { Tolerance }
 
 pub data Review {
   repeats: List<Repeat>,
@@ -23,32 +17,14 @@ pub data Review {
   suspects: List<List<Suspect>?>,  // for each loop, in the order of the raw file
 }
 
-pub data Repeat { course: Size, is_allowed: Bool }
-
-// A shot that moves nothing, compared with the final coordinates.
-pub data Check { course: Size, difference: Difference, is_allowed: Bool }
-
-pub type Difference = position(Vector) | direction(Seconds) | nothing_to_compare
-
 pub fn review(reduced: Reduction, tolerance: Tolerance) -> Review {
   // Every shot does something, or else is listed as a check.
-  claim every i, course in reduced.network.courses {
-    course.role is :locates | :closes(_)
-      or (course.role is :points_at and course.shot.purpose == :backsight)
-      or (any outcome in reduced.outcomes {
-        outcome.balance is not none and outcome.circuit.closing_angle == i
-      })
-      or any check in result.checks { check.course == i }
-  }
+  claim checks.are_all_listed(reduced, result.checks)
 
   // No check shot that has no distance is allowed if the point file contradicts it.
-  claim every check in result.checks {
-    if check.is_allowed { fits_point_file(reduced, check.course, tolerance) }
-  }
+  claim checks.are_sound(reduced, result.checks, tolerance)
 
-  claim every i, course in reduced.network.courses {
-    course.shot.sighting_count <= 1 or any repeat in result.repeats { repeat.course == i }
-  }
+  claim checks.are_repeats_listed(reduced, result.repeats)
 
   // Every figure that the survey contradicts is listed.
   claim are_listed(reduced.figures, result.unused, reduced, tolerance)
@@ -56,53 +32,13 @@ pub fn review(reduced: Reduction, tolerance: Tolerance) -> Review {
   // A loop's suspects are all kept, but for the distances that some adjusted loop has.
   claim are_sifted(reduced.outcomes, result.suspects)
 
-  closing_angles = Set.of(
-    reduced.outcomes
-      .filter(each => each.balance is not none)
-      .filter_map(each => each.circuit.closing_angle)
-  )
-  var repeats = List<Repeat>(), checks = List<Check>()
-  for index, course in reduced.network.courses {
-    if course.shot.sighting_count > 1 {
-      repeats.push(Repeat { course: index, is_allowed: tolerance.allows_spread(course.shot) })
-    }
-
-    difference = compare(reduced, index, closing_angles.has(index), tolerance) else continue
-    checks.push(Check {
-      course: index,
-      difference,
-      is_allowed: tolerance.allows(difference, course.shot),
-    })
-  }
-
   Review {
-    repeats,
-    checks,
+    repeats: checks.judge_repeats(reduced, tolerance),
+    checks: checks.judge_check_shots(reduced, tolerance),
     unused: find_unused(reduced, tolerance),
     in_doubt: find_doubts(reduced),
     suspects: find_suspects(reduced),
   }
-}
-
-// For a shot with no distance, whether it's within the spread allowed of the azimuth between the
-// point file's rows for its two ends, if they give one.
-spec fn fits_point_file(reduced: Reduction, index: Int, tolerance: Tolerance) -> Bool {
-  course = reduced.network.courses.get(index) else return false
-  if course.role is not :points_at { return true }
-  from = printed_place(reduced, course.station) else return true
-  to = printed_place(reduced, course.shot.target) else return true
-  computed = to.minus(from).azimuth() else return true
-  reduced.rays.get(index) is some(ray) and is_aimed(ray.azimuth, computed.units, tolerance)
-}
-
-spec fn printed_place(reduced: Reduction, name: Text) -> Vector? {
-  (try rays.place(reduced.rays, (try reduced.network.points.get(name)).source)).as_printed()
-}
-
-// Whether two directions are within the spread allowed, the short way.
-spec fn is_aimed(direction: Angle, other_units: Int, tolerance: Tolerance) -> Bool {
-  turn = (direction.units - other_units).floor_mod(angles.full_turn.units)
-  min(turn, angles.full_turn.units - turn) <= tolerance.angle.units
 }
 
 spec fn are_sifted(outcomes: [Outcome], kept: [List<Suspect>?]) -> Bool {
@@ -162,94 +98,10 @@ spec fn fits(value: Stated, survey: Network, laid: [Ray], tolerance: Tolerance) 
     :azimuth(setup, stated) => {
       backsight = survey.backsights.get(setup) else return false
       found = rays.heading(laid, backsight) else return false
-      is_aimed(stated, found, tolerance)
+      tolerance.is_aimed(stated, found)
     }
-    :circle(stated, zero) => is_aimed(stated, zero.units, tolerance)
+    :circle(stated, zero) => tolerance.is_aimed(stated, zero.units)
   }
-}
-
-// Returns none for a course that isn't a check.
-fn compare(
-  reduced: Reduction,
-  index: Size,
-  is_closing_angle: Bool,
-  tolerance: Tolerance,
-) -> Difference? {
-  course = reduced.network.courses[index]
-  if course.role is :checks(target) {
-    return :position(
-      rays.position(reduced.rays, :end_of(index)).minus(rays.position(reduced.rays, target))
-    )
-  }
-
-  if is_closing_angle or course.shot.purpose == :backsight { return none }
-  if course.role is :points_at {
-    turn = pointing_miss(reduced, index, tolerance) else return :nothing_to_compare
-    return :direction(turn)
-  }
-
-  // Its loop checks a closing leg, but not against an earlier pointing from the same station.
-  if course.role is :closes(_) and course.known_direction is not some(:along(_, false)) {
-    return none
-  }
-
-  :direction(try turn_from_earlier(reduced, index))
-}
-
-// The larger of a pointing's turns from the final coordinates and from an earlier azimuth.
-fn pointing_miss(reduced: Reduction, index: Size, tolerance: Tolerance) -> Seconds? {
-  (course, observed) = (reduced.network.courses[index], reduced.rays[index].azimuth)
-  earlier = turn_from_earlier(reduced, index)
-  target = reduced.network.points.get(course.shot.target) else return earlier
-  (from, to) = (reduced.position(reduced.network.points[course.station]), reduced.position(target))
-  as_printed = turn_from_line(from.as_printed(), to.as_printed(), observed) else return earlier
-  exact = turn_from_line(from, to, observed) else panic("ends that print apart are apart")
-  larger = if earlier is some(turn) and turn.abs() > exact.abs() { turn } else { exact }
-
-  // Rounding turns a short line by many seconds, and the point file is what gets staked out.
-  if tolerance.allows_turn(larger) and not tolerance.allows_turn(as_printed) {
-    as_printed
-  } else {
-    larger
-  }
-}
-
-// Returns none if the line's ends are in one place.
-fn turn_from_line(from: Vector, to: Vector, observed: Angle) -> Seconds? {
-  angles.turn_between(try to.minus(from).azimuth(), observed)
-}
-
-// Returns none if the course's line had no azimuth before it was taken.
-fn turn_from_earlier(reduced: Reduction, index: Size) -> Seconds? {
-  known = try reduced.network.courses[index].known_direction
-  angles.turn_between(try rays.azimuth_of(reduced.rays, known), reduced.rays[index].azimuth)
-}
-
-fn Tolerance.allows_spread(self, shot: Shot) -> Bool {
-  shot.spread.angle <= @angle
-    and shot.spread.distance <= @distance
-    and shot.spread.rise <= @at_target(shot)
-}
-
-fn Tolerance.allows(self, difference: Difference, shot: Shot) -> Bool {
-  match difference {
-    :position(miss) => max(miss.horizontal_length(), (miss.up else 0).abs()) <= @at_target(shot)
-    :direction(turn) => @allows_turn(turn)
-    :nothing_to_compare => true
-  }
-}
-
-fn Tolerance.allows_turn(self, turn: Seconds) -> Bool { turn.abs() <= @angle }
-
-// Squares are compared, so that an offset just past the limit isn't decided by rounding.
-fn Tolerance.allows_offset(self, offset: Vector) -> Bool {
-  (north, east, limit) = (i128(offset.north.units), i128(offset.east.units), i128(@distance.units))
-  north * north + east * east <= limit * limit and (offset.up else 0).abs() <= @distance
-}
-
-// An error of angle moves the target by more, the farther away it is.
-fn Tolerance.at_target(self, shot: Shot) -> Length {
-  @distance + geometry.rounded(F64(shot.distance else 0) * geometry.radians(@angle))
 }
 
 fn find_unused(reduced: Reduction, tolerance: Tolerance) -> List<Unused> {

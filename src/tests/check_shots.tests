@@ -4,7 +4,8 @@ import /src/closure { Limits }
 import /src/point_file
 import /src/rays
 import /src/reduction
-import /src/review { Tolerance }
+import /src/review
+import /src/spreads { Tolerance }
 import ./support/command { missed_check, with_raw }
 import ./support/crew { even_moves, wander }
 import ./support/points { unrounded_points }

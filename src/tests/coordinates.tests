@@ -7,7 +7,8 @@ import /src/geometry
 import /src/rays
 import /src/reduction
 import /src/report
-import /src/review { Tolerance }
+import /src/review
+import /src/spreads { Tolerance }
 import ./support/crew { Move, Slip, even_moves, true_spot, wander }
 import ./support/points { final_backsights, points_in, unrounded_points }
 import ./support/textbook { Spot, as_written, packed, range, walk }

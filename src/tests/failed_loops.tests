@@ -2,7 +2,8 @@
 import server/scenarios { CommandResult, read_file, run_command }
 import /src/closure { Limits }
 import /src/reduction
-import /src/review { Tolerance }
+import /src/review
+import /src/spreads { Tolerance }
 import ./support/command { failed_loop, with_raw }
 import ./support/crew { Move, even_moves, true_spot, wander }
 import ./support/estates { Blunder, Lot }

@@ -5,7 +5,8 @@ import /src/closure { Limits }
 import /src/point_file
 import /src/reduction
 import /src/report
-import /src/review { Tolerance }
+import /src/review
+import /src/spreads { Tolerance }
 import ./support/command { with_raw }
 import ./support/crew { Slip, even_moves, wander }
 import ./support/points { final_backsights, unrounded_points }

@@ -8,7 +8,8 @@ import /src/layout { Layout }
 import /src/network
 import /src/rays
 import /src/reduction
-import /src/review { Tolerance }
+import /src/review
+import /src/spreads { Tolerance }
 import ./support/command { failed_loop, with_raw }
 import ./support/crew { Mark, Move, even_moves, true_spot, wander }
 import ./support/surveys { elm }

@@ -1,9 +1,10 @@
-// Reads back what the program says: its report, and why it refuses a file.
+// Reads back what the program says: its review and its report, and why it refuses a file.
 import /src/book { Refused }
 import /src/closure { Limits }
 import /src/reduction { Reduction }
 import /src/report
-import /src/review { Tolerance }
+import /src/review { Review }
+import /src/spreads { Tolerance }
 
 pub fn report_of(
   reduced: Reduction,
@@ -26,4 +27,8 @@ pub fn problems_of<E>(read: fn() fails Refused | E) -> Text {
   }
 
   "accepted"
+}
+
+pub fn reviewed(raw: Str) -> Review {
+  review.review(reduction.reduce(raw, Limits {}), Tolerance {})
 }
