@@ -112,6 +112,21 @@ pub fn adjust(courses: [Course], limits: Limits) -> Adjusted {
   Adjusted { fixes: laid.fixes, outcomes }
 }
 
+pub fn adjusted_legs(outcomes: [Outcome]) -> Set<Size> {
+  claim every leg: Size { result.has(leg) == is_cleared(leg, outcomes) }
+
+  var legs = Set<Size>()
+  for outcome in outcomes {
+    if outcome.is_adjusted { legs.extend(outcome.circuit.legs.map(leg => leg.course)) }
+  }
+
+  legs
+}
+
+pub spec fn is_cleared(leg: Int, outcomes: [Outcome]) -> Bool {
+  any outcome in outcomes { outcome.is_adjusted and outcome.circuit.has_leg(leg) }
+}
+
 // Whether the loop is adjusted just when its errors in position, height and angle are all allowed.
 pub spec fn is_judged(outcome: Outcome, courses: [Course], limits: Limits) -> Bool {
   length = outcome.free_legs.sum(leg => (courses.get(leg.course)?.shot.distance else 0).units)

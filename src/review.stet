@@ -1,13 +1,14 @@
 // Looks for blunders that no loop would show, and for the points that a bad loop puts in doubt.
-import ./adjustment { Outcome }
 import ./angles
 import ./blunders { Suspect }
 import ./book { Figure, Reason, Stated, Unused }
 import ./checks { Check, Repeat }
-import ./network { Course, Network }
+import ./doubt
+import ./network { Network }
 import ./rays { Ray }
 import ./reduction { Reduction }
 import ./spreads { Tolerance }
+import ./suspects
 
 pub data Review {
   repeats: List<Repeat>,
@@ -30,33 +31,15 @@ pub fn review(reduced: Reduction, tolerance: Tolerance) -> Review {
   claim are_listed(reduced.figures, result.unused, reduced, tolerance)
 
   // A loop's suspects are all kept, but for the distances that some adjusted loop has.
-  claim are_sifted(reduced.outcomes, result.suspects)
+  claim suspects.are_sifted(reduced.outcomes, result.suspects)
 
   Review {
     repeats: checks.judge_repeats(reduced, tolerance),
     checks: checks.judge_check_shots(reduced, tolerance),
     unused: find_unused(reduced, tolerance),
-    in_doubt: find_doubts(reduced),
-    suspects: find_suspects(reduced),
+    in_doubt: doubt.mark(reduced),
+    suspects: suspects.sift(reduced),
   }
-}
-
-spec fn are_sifted(outcomes: [Outcome], kept: [List<Suspect>?]) -> Bool {
-  kept.size == outcomes.size and every i, outcome in outcomes {
-    if outcome.suspects is some(tried) {
-      kept[i] is some(named) and every suspect: Suspect {
-        named.has(suspect)
-          == (tried.has(suspect)
-            and not (suspect.blunder is :distance(_) and is_cleared(suspect.course, outcomes)))
-      }
-    } else {
-      kept[i] is none
-    }
-  }
-}
-
-spec fn is_cleared(leg: Int, outcomes: [Outcome]) -> Bool {
-  any outcome in outcomes { outcome.is_adjusted and outcome.circuit.has_leg(leg) }
 }
 
 spec fn are_listed(
@@ -165,81 +148,4 @@ fn uses_rise(reduced: Reduction, index: Size) -> Bool {
     :closes(target) | :checks(target) => rays.position(reduced.rays, target).up is not none
     :points_at => false
   }
-}
-
-// Doubt passes from a course to those that stand on it or are oriented by it, and from any course
-// of an adjusted loop to all that the loop moved. Those may be earlier ones, so one pass won't do.
-fn find_doubts(reduced: Reduction) -> List<Bool> {
-  courses = reduced.network.courses
-  var pending = doubted_courses(reduced.outcomes)
-  if pending.is_empty() { return List.filled(courses.size, false) }
-
-  // The courses are numbered first, and then the loops.
-  var dependents = List.filled(courses.size + reduced.outcomes.size, List<Size>())
-  for index, course in courses {
-    for earlier in course.depends_on() { dependents[earlier].push(index) }
-  }
-
-  for index, outcome in reduced.outcomes {
-    if not outcome.is_adjusted { continue }
-    turned = (outcome.balance?.bearings else []).map(bearing => bearing.course)
-    var inputs = outcome.circuit.legs.map(leg => leg.course) + turned
-    if known_line(outcome, courses) is some(course) { inputs.push(course) }
-    for input in inputs { dependents[input].push(courses.size + index) }
-    dependents[courses.size + index] = outcome.free_legs.map(leg => leg.course) + turned
-  }
-
-  var in_doubt = List.filled(dependents.size, false)
-  while pending.pop() is some(next) {
-    if not replace(edit in_doubt[next], true) { pending.extend(dependents[next]) }
-  }
-
-  in_doubt.truncate(courses.size)
-  in_doubt
-}
-
-// The courses where an unadjusted loop's blunder may be. A leg that it holds fixed is cleared only
-// if an adjusted loop runs through it too.
-fn doubted_courses(outcomes: [Outcome]) -> List<Size> {
-  cleared = adjusted_legs(outcomes)
-  var found = List<Size>()
-  for outcome in outcomes {
-    if outcome.is_adjusted { continue }
-    found += outcome.free_legs.map(leg => leg.course)
-    found += outcome.circuit.legs.map(leg => leg.course).filter(leg => not cleared.has(leg))
-    if outcome.balance is some(balance) and not balance.is_allowed {
-      found += balance.bearings.map(bearing => bearing.course)
-    }
-  }
-
-  found
-}
-
-fn adjusted_legs(outcomes: [Outcome]) -> Set<Size> {
-  claim every leg: Size { result.has(leg) == is_cleared(leg, outcomes) }
-
-  var legs = Set<Size>()
-  for outcome in outcomes {
-    if outcome.is_adjusted { legs.extend(outcome.circuit.legs.map(leg => leg.course)) }
-  }
-
-  legs
-}
-
-// An adjusted loop vouches for its legs' distances, even if it came after the loop that failed.
-fn find_suspects(reduced: Reduction) -> List<List<Suspect>?> {
-  claim are_sifted(reduced.outcomes, result)
-
-  cleared = adjusted_legs(reduced.outcomes)
-  reduced.outcomes.map(outcome => {
-    (try outcome.suspects)
-      .filter(each => each.blunder is :angle(_) or not cleared.has(each.course))
-      .sorted_by(each => reduced.network.courses[each.course].shot.line)
-  })
-}
-
-// The course that the loop's angles were balanced against, if they were and it's a measured one.
-fn known_line(outcome: Outcome, courses: [Course]) -> Size? {
-  if outcome.balance is none { return none }
-  (try courses[try outcome.circuit.closing_angle].known_direction).course()
 }
