@@ -13,7 +13,7 @@ pub data Book {
   controls: Map<Text, Control>,
   setups: List<Setup>,
   figures: List<Figure>,
-  unused: List<Unused>,
+  idle: List<Idle>,
 }
 
 // A point whose position the file gives.
@@ -48,17 +48,10 @@ pub type Stated =
   | azimuth(setup: Size, Angle)
   | circle(Angle, zero: Angle)  // with what its round's direct sightings were turned from
 
-// A reading that has no effect on any result, and so has to be listed in the report.
-pub data Unused { line: Int, reason: Reason }
+// A reading that the raw file alone shows to have no effect on any result.
+pub data Idle { line: Int, reason: Idleness }
 
-pub type Reason =
-  | no_distance
-  | no_heights
-  | no_elevation
-  | no_foresight
-  | other_position(off_by: Vector)  // the line's figures less the final ones
-  | other_azimuth(final: Angle)
-  | other_circle(zero: Angle)
+pub type Idleness = no_distance | no_heights | no_foresight
 
 pub data Problem { line: Int, message: Text }
 
@@ -128,7 +121,7 @@ pub fn read(text: Str, same: [Alias] = [], edited: Edits = unedited) -> Book {
     controls: take reader.controls,
     setups: take reader.setups,
     figures: take reader.figures,
-    unused: take reader.unused,
+    idle: take reader.idle,
   }
 }
 
@@ -277,7 +270,7 @@ type Reader {
   controls: Map<Text, Control>,
   setups: List<Setup> = [],
   figures: List<Figure> = [],
-  unused: List<Unused> = [],
+  idle: List<Idle> = [],
   ranged: Set<Text> = Set(),                   // the points that a distance has been measured to
   assumed: Set<Text> = Set(),                  // the control points that an OC line gave
   azimuths: Map<(Text, Text), Angle> = Map(),  // from a station to a backsight with no position
@@ -426,14 +419,14 @@ fn Reader.observe(edit self, line: Int, observation: Observation) {
 
   if sighting.distance is not none { @ranged.add(sighting.target) }
   if idle_zenith(observation.range, sighting.rise) is some(reason) {
-    @unused.push(Unused { line, reason })
+    @idle.push(Idle { line, reason })
   }
 
   round.sightings.push(sighting)
 }
 
 // Returns why a line's zenith gave neither a distance nor a rise, if that's so.
-fn idle_zenith(range: records.Range, rise: Length?) -> Reason? {
+fn idle_zenith(range: records.Range, rise: Length?) -> Idleness? {
   match range {
     :unmeasured(some(_)) => :no_distance
     :horizontal(_, some(_)) if rise is none => :no_heights
@@ -519,9 +512,7 @@ fn Reader.end_round(edit self) {
   }
 
   if round.sightings.all(each => each.purpose == :backsight) {
-    for lone in round.sightings {
-      @unused.push(Unused { line: lone.line, reason: :no_foresight })
-    }
+    for lone in round.sightings { @idle.push(Idle { line: lone.line, reason: :no_foresight }) }
   }
 
   edit setup = @setups[@setups.size - 1]

@@ -1,7 +1,7 @@
 // From the text of a raw file to everything that's written about it.
 import ./adjustment { Outcome }
 import ./aliases { Alias }
-import ./book { Figure, Unused }
+import ./book { Figure, Idle }
 import ./closure { Limits, Shift }
 import ./edits { Edits, Made, unedited }
 import ./geometry { Vector }
@@ -19,7 +19,7 @@ pub data Reduction {
   unadjusted_rays: List<Ray>,
   outcomes: List<Outcome>,
   figures: List<Figure>,
-  unused: List<Unused>,  // as far as the raw file alone shows
+  idle: List<Idle>,
 }
 
 pub fn reduce(
@@ -156,7 +156,7 @@ pub fn reduce(
     unadjusted_rays,
     outcomes: adjusted.outcomes,
     figures: raw.figures,
-    unused: raw.unused,
+    idle: raw.idle,
   }
 }
 

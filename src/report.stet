@@ -4,7 +4,7 @@ import ./adjustment { Outcome }
 import ./angles { Seconds }
 import ./balancing { Balance }
 import ./blunders { Suspect }
-import ./book { Problem, Reason }
+import ./book { Problem }
 import ./checks { Check }
 import ./closure { Limits }
 import ./edits { Change, Made }
@@ -12,6 +12,7 @@ import ./geometry { Length, Vector, length_text }
 import ./network { Course }
 import ./reduction { Reduction }
 import ./review { Review }
+import ./unused { Reason }
 
 pub fn text(raw_name: Str, reduced: Reduction, found: Review, limits: Limits) -> Text {
   var sections: List<Text> = [heading(raw_name, reduced)]
@@ -254,16 +255,16 @@ fn offset_text(offset: Vector) -> Text {
 
 fn unused_section(found: Review) -> Text {
   var rows: List<List<Text>> = [["Line", "Reading"]]
-  for unused in found.unused { rows.push(["{unused.line}", reason_text(unused.reason)]) }
+  for listed in found.unused { rows.push(["{listed.line}", reason_text(listed.reason)]) }
   section("NOT USED", [:right], rows)
 }
 
 fn reason_text(reason: Reason) -> Text {
   match reason {
-    :no_distance => "ZE, since the line has no distance"
-    :no_heights => "ZE, since HI and HR aren't both set"
+    :idle(:no_distance) => "ZE, since the line has no distance"
+    :idle(:no_heights) => "ZE, since HI and HR aren't both set"
     :no_elevation => "ZE, since there's no elevation to carry or to check"
-    :no_foresight => "AR, since nothing but the backsight was sighted after its BK line"
+    :idle(:no_foresight) => "AR, since nothing but the backsight was sighted after its BK line"
     :other_position(off_by) => "position, which is off by {offset_text(off_by)}"
     :other_azimuth(final) => "BS, since the backsight's azimuth is {angles.dms_text(final)}"
     :other_circle(zero) => "BC, since the backsight was read at {angles.dms_text(zero)}"

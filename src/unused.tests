@@ -1,4 +1,4 @@
-import ./geometry { Length, Vector }
+import ./geometry { Length }
 import ./tests/support/reports { reviewed }
 import ./tests/support/surveys { square }
 
