@@ -6,6 +6,7 @@ import ./aliases { Alias }
 import ./angles { Angle }
 import ./edits { Edits, unedited }
 import ./geometry { Length, Vector }
+import ./problems { Problem, Refused, refused }
 import ./records { Backsight, Face, Observation, Point, Purpose, Record, Unit }
 
 pub data Book {
@@ -52,15 +53,6 @@ pub type Stated =
 pub data Idle { line: Int, reason: Idleness }
 
 pub type Idleness = no_distance | no_heights | no_foresight
-
-pub data Problem { line: Int, message: Text }
-
-// The reasons why a raw file can't be reduced.
-pub data Refused { problems: List<Problem> }
-
-pub fn refused(line: Int, take message: Text) -> Refused {
-  Refused { problems: [Problem { line, message }] }
-}
 
 pub fn read(text: Str, same: [Alias] = [], edited: Edits = unedited) -> Book {
   // Every stored point is control, just where its line puts it.

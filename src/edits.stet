@@ -1,7 +1,7 @@
 // The office's corrections to a raw file. Each line of an edits file has a raw line's number, one
 // change and a reason, as in `18,SD454.684,--digits swapped`.
-import ./book { Problem, Refused }
 import ./fields { bad_line }
+import ./problems { Problem, Refused }
 import ./records { Record }
 
 pub data Edit { line: Int, change: Change, reason: Text }

@@ -1,6 +1,6 @@
 // Ctrl-Z, the DOS mark for the end of a file, and the padding that a cable transfer puts after it.
-import ./book { Problem, Refused }
 import ./edits
+import ./problems { Problem, Refused }
 import ./records
 
 const mark: Ascii = 26

@@ -1,6 +1,6 @@
 // The exit codes, and how a run that can't finish says why.
 import cli
-import ./book { Problem }
+import ./problems { Problem }
 
 pub const needs_attention: u8 = 1
 const refused: u8 = 2

@@ -2,11 +2,11 @@
 import cli
 import io
 import ./aliases { BadAlias }
-import ./book { Refused }
 import ./command_line { Options }
 import ./edits { Edits }
 import ./end_mark
 import ./exits { Failure, locate }
+import ./problems { Refused }
 import ./reduction { Reduction }
 
 pub fn read_and_reduce(options: Options) -> Reduction {

@@ -1,8 +1,9 @@
 // Works out what depends on what: which shot locates each point, and where each setup gets its
 // direction. It computes no coordinates. A course only ever depends on courses before it.
 import ./angles { Angle }
-import ./book { Book, Setup, refused }
+import ./book { Book, Setup }
 import ./geometry { Vector }
+import ./problems { refused }
 import ./shots { Shot }
 
 pub data Network {

@@ -31,9 +31,11 @@ test "only a new traverse leg to a located point closes a loop" {
 }
 
 test "a setup needs a position and a direction" {
-  expect last_course("OC,OP7\nBK,BP1") fails book.Refused {
-    problems: [book.Problem { line: 7, .. }],
+  expect last_course("OC,OP7\nBK,BP1") fails problems.Refused {
+    problems: [problems.Problem { line: 7, .. }],
   }
 
-  expect last_course("BK,BP7") fails book.Refused { problems: [book.Problem { line: 6, .. }] }
+  expect last_course("BK,BP7") fails problems.Refused {
+    problems: [problems.Problem { line: 6, .. }],
+  }
 }

@@ -3,10 +3,10 @@
 part proofs/rays
 
 import ./angles { Angle }
-import ./book { refused }
 import ./closure { Shift }
 import ./geometry { Vector }
 import ./network { Course, Direction, Source }
+import ./problems { refused }
 import ./shots { Shot }
 
 // A course on the grid. It has no end if no distance was measured.

@@ -4,12 +4,12 @@ import ./adjustment { Outcome }
 import ./angles { Seconds }
 import ./balancing { Balance }
 import ./blunders { Suspect }
-import ./book { Problem }
 import ./checks { Check }
 import ./closure { Limits }
 import ./edits { Change, Made }
 import ./geometry { Length, Vector, length_text }
 import ./network { Course }
+import ./problems { Problem }
 import ./reduction { Reduction }
 import ./review { Review }
 import ./unused { Reason }

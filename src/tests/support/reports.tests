@@ -1,6 +1,6 @@
 // Reads back what the program says: its review and its report, and why it refuses a file.
-import /src/book { Refused }
 import /src/closure { Limits }
+import /src/problems { Refused }
 import /src/reduction { Reduction }
 import /src/report
 import /src/review { Review }
