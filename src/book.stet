@@ -1,11 +1,11 @@
-// A whole raw file, as control points and setups. Every sighting is reduced here to an angle from
-// the backsight, a horizontal distance and a rise.
+// Reads a whole raw file into control points and setups.
 part proofs/book
 
 import ./aliases { Alias }
 import ./angles { Angle }
 import ./edits { Edits, unedited }
 import ./geometry { Length, Vector }
+import ./instrument { Instrument, Reading }
 import ./problems { Problem, Refused, refused }
 import ./records { Backsight, Face, Observation, Point, Purpose, Record, Unit }
 
@@ -32,7 +32,6 @@ pub data Sighting {
   line: Int,
   purpose: Purpose,
   target: Text,
-  face: Face,
   angle: Angle,  // to the right of the backsight
   distance: Length?,
   rise: Length?,             // from the station's mark to the target's
@@ -109,7 +108,7 @@ pub fn read(text: Str, same: [Alias] = [], edited: Edits = unedited) -> Book {
 
   reader.end_round()
   Book {
-    unit: reader.unit,
+    unit: reader.instrument.unit,
     controls: take reader.controls,
     setups: take reader.setups,
     figures: take reader.figures,
@@ -217,45 +216,58 @@ spec fn are_given(controls: Map<Text, Control>, lines: [(Int, Record)]) -> Bool 
   }
 }
 
-// The sightings that follow one BK line. Their angles are still circle readings, since the
+// What follows one BK line. Its readings can't be turned into angles until it ends, since the
 // backsight may be read again after them.
-data Round { line: Int, circle: Angle?, sightings: List<Sighting> = [] }
+data Round { line: Int, circle: Angle?, readings: List<Reading> = [] }
 
 // What the circle read on the backsight, in each face and over both.
 data Zeros { direct: Angle, reversed: Angle, overall: Angle }
 
 // If one face has no reading, the overall mean is the other's.
 fn Round.zeros(self) -> Zeros {
-  spec direct = readings_in(@sightings, :direct)
-  spec reversed = readings_in(@sightings, :reversed)
+  spec direct = circles_in(@readings, :direct)
+  spec reversed = circles_in(@readings, :reversed)
   claim direct.is_empty()
     or (angles.mean(direct) returns _ and result.direct == angles.mean(direct))
   claim reversed.is_empty()
     or (angles.mean(reversed) returns _ and result.reversed == angles.mean(reversed))
 
-  readings = @sightings.filter(each => each.purpose == :backsight)
-  overall = mean_angle(readings) else @circle else 0
+  backsights = @readings.filter(each => each.purpose == :backsight)
+  overall = mean_circle(backsights) else @circle else 0
   Zeros {
-    direct: mean_angle(readings.filter(each => each.face == :direct)) else overall,
-    reversed: mean_angle(readings.filter(each => each.face == :reversed)) else overall,
+    direct: mean_circle(backsights.filter(each => each.face == :direct)) else overall,
+    reversed: mean_circle(backsights.filter(each => each.face == :reversed)) else overall,
     overall,
   }
 }
 
-fn mean_angle(readings: [Sighting]) -> Angle? {
-  if readings.is_empty() { none } else { angles.mean(readings.map(each => each.angle)) }
+fn mean_circle(readings: [Reading]) -> Angle? {
+  if readings.is_empty() { none } else { angles.mean(readings.map(each => each.circle)) }
 }
 
 // Turning a sighting in its own face cancels the difference between the faces. The backsight's
 // readings keep that difference, so that the report shows it.
-fn Zeros.angle_to(self, sighting: Sighting) -> Angle {
-  zero = match (sighting.purpose, sighting.face) {
+fn Zeros.angle_to(self, reading: Reading) -> Angle {
+  zero = match (reading.purpose, reading.face) {
     (:backsight, _) => @overall
     (:side | :traverse, :direct) => @direct
     (:side | :traverse, :reversed) => @reversed
   }
 
-  angles.wrap(sighting.angle - zero)
+  angles.wrap(reading.circle - zero)
+}
+
+fn Zeros.sighting(self, take reading: Reading) -> Sighting {
+  Sighting {
+    line: reading.line,
+    purpose: reading.purpose,
+    angle: @angle_to(reading),
+    target: take reading.target,
+    distance: reading.distance,
+    rise: reading.rise,
+    is_zenith_for_rise: reading.is_zenith_for_rise,
+    description: take reading.description,
+  }
 }
 
 type Reader {
@@ -268,16 +280,12 @@ type Reader {
   azimuths: Map<(Text, Text), Angle> = Map(),  // from a station to a backsight with no position
   station: Text? = none,
   round: Round? = none,
-  unit: Unit? = none,
-  scale_factor: F64 = 1.0,
-  corrects_curvature: Bool = false,
-  instrument_height: Length? = none,
-  rod_height: Length? = none,
+  instrument: Instrument = Instrument(),
 }
 
 spec fn Reader.has_seen(self, line: Int) -> Bool {
   has_sighting(@setups, line)
-    or (@round is some(round) and any sighting in round.sightings { sighting.line == line })
+    or (@round is some(round) and any reading in round.readings { reading.line == line })
 }
 
 spec fn Reader.holds_circle(self, line: Int, record: Record) -> Bool {
@@ -316,27 +324,13 @@ fn Reader.add(edit self, line: Int, record: Record) {
   }
 
   match record {
-    :mode(mode) => @set_mode(line, mode)
+    :mode(mode) => @instrument.set_mode(line, mode)
     :stored_point(_) => {}
     :occupy(point) => @occupy(line, point)
     :backsight(backsight) => @begin_round(line, backsight)
-    :heights(heights) => {
-      @instrument_height = heights.instrument else @instrument_height
-      @rod_height = heights.rod else @rod_height
-    }
+    :heights(heights) => @instrument.set_heights(heights)
     :observation(observation) => @observe(line, observation)
   }
-}
-
-fn Reader.set_mode(edit self, line: Int, mode: records.Mode) {
-  if @unit is not none and mode.unit is not none and mode.unit != @unit {
-    fail refused(line, "the unit can't change within a file")
-  }
-
-  @unit = mode.unit else @unit
-  @scale_factor = mode.scale_factor else @scale_factor
-  @corrects_curvature = mode.corrects_curvature else @corrects_curvature
-  if @corrects_curvature and @unit is none { fail refused(line, "EC1 needs a unit, given by UN") }
 }
 
 fn Reader.occupy(edit self, line: Int, point: Point) {
@@ -402,19 +396,19 @@ fn Reader.checked_station(self, line: Int, named: Text?) -> Text {
 
 fn Reader.observe(edit self, line: Int, observation: Observation) {
   station = @checked_station(line, observation.station)
-  sighting = @reduce(line, observation)
+  reading = @instrument.read(line, observation)
   edit round = @round else fail refused(line, "this setup has no BK line yet")
-  if sighting.target == station { fail refused(line, "a station can't sight itself") }
-  if sighting.purpose == :backsight and @setups[@setups.size - 1].backsight != sighting.target {
-    fail refused(line, "{sighting.target} isn't the backsight")
+  if reading.target == station { fail refused(line, "a station can't sight itself") }
+  if reading.purpose == :backsight and @setups[@setups.size - 1].backsight != reading.target {
+    fail refused(line, "{reading.target} isn't the backsight")
   }
 
-  if sighting.distance is not none { @ranged.add(sighting.target) }
-  if idle_zenith(observation.range, sighting.rise) is some(reason) {
+  if reading.distance is not none { @ranged.add(reading.target) }
+  if idle_zenith(observation.range, reading.rise) is some(reason) {
     @idle.push(Idle { line, reason })
   }
 
-  round.sightings.push(sighting)
+  round.readings.push(reading)
 }
 
 // Returns why a line's zenith gave neither a distance nor a rise, if that's so.
@@ -426,58 +420,6 @@ fn idle_zenith(range: records.Range, rise: Length?) -> Idleness? {
   }
 }
 
-fn Reader.reduce(self, line: Int, observation: Observation) -> Sighting {
-  var distance: Length? = none, rise: Length? = none
-  match observation.range {
-    :unmeasured(_) => {}
-    :horizontal(level, zenith) => {
-      distance = geometry.rounded(F64(level) * @scale_factor)
-      if zenith is some(angle) {
-        rise = @rise(F64(level), geometry.height_at(F64(level), angle), observation.rod)
-      }
-    }
-    :slope(slope, zenith) => {
-      level = F64(slope) * geometry.radians(zenith).sin().abs()
-      distance = geometry.rounded(level * @scale_factor)
-      rise = @rise(level, F64(slope) * geometry.radians(zenith).cos(), observation.rod)
-    }
-  }
-
-  if distance == 0 { fail refused(line, "the sighting is straight up or down") }
-  Sighting {
-    line,
-    purpose: observation.purpose,
-    target: observation.target,
-    face: observation.face,
-    angle: if observation.face == :reversed {
-      angles.opposite(observation.circle)
-    } else {
-      observation.circle
-    },
-    distance,
-    rise,
-    is_zenith_for_rise: rise is not none and observation.range is :horizontal(_, _),
-    description: observation.description,
-  }
-}
-
-// From mark to mark, for a line of sight that climbs by `vertical`.
-fn Reader.rise(self, level: F64, vertical: F64, own_rod: Length?) -> Length? {
-  instrument = try @instrument_height
-  rod = try (own_rod else @rod_height)
-  instrument + geometry.rounded(vertical + @curvature(level)) - rod
-}
-
-const earth_radius_meters = 6_371_000.0
-const refraction = 0.14
-
-// How far the earth falls away below the line of sight.
-fn Reader.curvature(self, distance: F64) -> F64 {
-  if not @corrects_curvature { return 0.0 }
-  unit = @unit else panic("set_mode refuses curvature without a unit")
-  (1.0 - refraction) * distance * distance / (2.0 * earth_radius_meters / unit.in_meters)
-}
-
 fn Reader.end_round(edit self) {
   claim @round is none and identical(@controls, old @controls)
   claim every line: Int { not (old self).has_seen(line) or has_sighting(@setups, line) }
@@ -485,8 +427,7 @@ fn Reader.end_round(edit self) {
   // The setup gains just the round's sightings, each turned from that round's zeros.
   claim if old @round is some(ended) and (old @setups).last() is some(before) {
     @setups.last()?.sightings
-      == before.sightings
-        + ended.sightings.map(each => Sighting { ..each, angle: ended.zeros().angle_to(each) })
+      == before.sightings + ended.readings.map(each => ended.zeros().sighting(each))
   }
 
   // The only new figure is the round's BC, if it has one.
@@ -503,13 +444,10 @@ fn Reader.end_round(edit self) {
     @figures.push(Figure { line: round.line, value: :circle(circle, zeros.direct) })
   }
 
-  if round.sightings.all(each => each.purpose == :backsight) {
-    for lone in round.sightings { @idle.push(Idle { line: lone.line, reason: :no_foresight }) }
+  if round.readings.all(each => each.purpose == :backsight) {
+    for lone in round.readings { @idle.push(Idle { line: lone.line, reason: :no_foresight }) }
   }
 
   edit setup = @setups[@setups.size - 1]
-  for sighting in take round.sightings {
-    angle = zeros.angle_to(sighting)
-    setup.sightings.push(Sighting { ..sighting, angle })
-  }
+  for reading in take round.readings { setup.sightings.push(zeros.sighting(reading)) }
 }
