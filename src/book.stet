@@ -1,13 +1,12 @@
 // Reads a whole raw file into control points and setups.
-part proofs/book
-
 import ./aliases { Alias }
 import ./angles { Angle }
 import ./edits { Edits, unedited }
 import ./geometry { Length, Vector }
-import ./instrument { Instrument, Reading }
+import ./instrument { Instrument }
 import ./problems { Problem, Refused, refused }
-import ./records { Backsight, Face, Observation, Point, Purpose, Record, Unit }
+import ./records { Backsight, Observation, Point, Record, Unit }
+import ./rounds { Round, Sighting }
 
 pub data Book {
   unit: Unit?,
@@ -26,17 +25,6 @@ pub data Setup {
   backsight: Text?,
   azimuth: Angle?,
   sightings: List<Sighting> = [],
-}
-
-pub data Sighting {
-  line: Int,
-  purpose: Purpose,
-  target: Text,
-  angle: Angle,  // to the right of the backsight
-  distance: Length?,
-  rise: Length?,             // from the station's mark to the target's
-  is_zenith_for_rise: Bool,  // whether its zenith gave the rise and nothing else
-  description: Text,
 }
 
 // An OC line's position, or a BK line's azimuth or circle reading. It's kept even if something
@@ -213,60 +201,6 @@ spec fn are_given(controls: Map<Text, Control>, lines: [(Int, Record)]) -> Bool 
     any line in lines {
       line.1.point() is some(point) and point.name == name and point.position == control.position
     }
-  }
-}
-
-// What follows one BK line. Its readings can't be turned into angles until it ends, since the
-// backsight may be read again after them.
-data Round { line: Int, circle: Angle?, readings: List<Reading> = [] }
-
-// What the circle read on the backsight, in each face and over both.
-data Zeros { direct: Angle, reversed: Angle, overall: Angle }
-
-// If one face has no reading, the overall mean is the other's.
-fn Round.zeros(self) -> Zeros {
-  spec direct = circles_in(@readings, :direct)
-  spec reversed = circles_in(@readings, :reversed)
-  claim direct.is_empty()
-    or (angles.mean(direct) returns _ and result.direct == angles.mean(direct))
-  claim reversed.is_empty()
-    or (angles.mean(reversed) returns _ and result.reversed == angles.mean(reversed))
-
-  backsights = @readings.filter(each => each.purpose == :backsight)
-  overall = mean_circle(backsights) else @circle else 0
-  Zeros {
-    direct: mean_circle(backsights.filter(each => each.face == :direct)) else overall,
-    reversed: mean_circle(backsights.filter(each => each.face == :reversed)) else overall,
-    overall,
-  }
-}
-
-fn mean_circle(readings: [Reading]) -> Angle? {
-  if readings.is_empty() { none } else { angles.mean(readings.map(each => each.circle)) }
-}
-
-// Turning a sighting in its own face cancels the difference between the faces. The backsight's
-// readings keep that difference, so that the report shows it.
-fn Zeros.angle_to(self, reading: Reading) -> Angle {
-  zero = match (reading.purpose, reading.face) {
-    (:backsight, _) => @overall
-    (:side | :traverse, :direct) => @direct
-    (:side | :traverse, :reversed) => @reversed
-  }
-
-  angles.wrap(reading.circle - zero)
-}
-
-fn Zeros.sighting(self, take reading: Reading) -> Sighting {
-  Sighting {
-    line: reading.line,
-    purpose: reading.purpose,
-    angle: @angle_to(reading),
-    target: take reading.target,
-    distance: reading.distance,
-    rise: reading.rise,
-    is_zenith_for_rise: reading.is_zenith_for_rise,
-    description: take reading.description,
   }
 }
 

@@ -1,8 +1,8 @@
 // Averages a setup's repeated sightings into one shot for each target.
 import ./angles { Angle, Seconds }
-import ./book { Sighting }
 import ./geometry { Length }
 import ./records { Purpose }
+import ./rounds { Sighting }
 
 pub data Shot {
   line: Int,  // of the first sighting

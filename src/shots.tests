@@ -1,3 +1,5 @@
+import ./book
+
 fn shots_of(lines: Str) -> List<Shot> {
   average(book.read("OC,OP1,N 0,E 0\nBK,BPA,BS0\n" + lines).setups[0].sightings)
 }

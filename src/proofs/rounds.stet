@@ -1,5 +1,5 @@
 // Why a steady difference between the faces cancels.
-part of book
+part of rounds
 
 // Where a round reads its backsight in both faces, the difference changes no sighting's angle.
 pub proof fn faces_cancel(round: Round, skewed: Round, difference: Angle) {
