@@ -12,6 +12,8 @@ pub data Book {
   unit: Unit?,
   controls: Map<Text, Control>,
   setups: List<Setup>,
+  // for each round, the circle reading that its direct sightings were turned from
+  zeros: List<Angle>,
   figures: List<Figure>,
   idle: List<Idle>,
 }
@@ -34,7 +36,7 @@ pub data Figure { line: Int, value: Stated }
 pub type Stated =
   | position(point: Text, Vector)
   | azimuth(setup: Size, Angle)
-  | circle(Angle, zero: Angle)  // with what its round's direct sightings were turned from
+  | circle(round: Size, Angle)
 
 // A reading that the raw file alone shows to have no effect on any result.
 pub data Idle { line: Int, reason: Idleness }
@@ -78,7 +80,6 @@ pub fn read(text: Str, same: [Alias] = [], edited: Edits = unedited) -> Book {
     every index, line in text.lines() {
       if edited.record(index + 1, line) returns some(record) {
         has_figure(result.figures, index + 1, record)
-          and has_circle(result.figures, index + 1, record)
       }
     }
   }
@@ -89,7 +90,6 @@ pub fn read(text: Str, same: [Alias] = [], edited: Edits = unedited) -> Book {
   for at, (line, record) in lines {
     invariant every done in lines[..at] { done.1 is not :observation(_) or reader.has_seen(done.0) }
     invariant every done in lines[..at] { has_figure(reader.figures, done.0, done.1) }
-    invariant every done in lines[..at] { reader.holds_circle(done.0, done.1) }
 
     reader.add(line, record)
   }
@@ -99,6 +99,7 @@ pub fn read(text: Str, same: [Alias] = [], edited: Edits = unedited) -> Book {
     unit: reader.instrument.unit,
     controls: take reader.controls,
     setups: take reader.setups,
+    zeros: take reader.zeros,
     figures: take reader.figures,
     idle: take reader.idle,
   }
@@ -110,23 +111,19 @@ pub spec fn has_sighting(setups: [Setup], line: Int) -> Bool {
   }
 }
 
-// Whether the line's position or azimuth is among the figures, if it has one.
+// Whether the line's position, azimuth and circle reading are among the figures, if it has them.
 spec fn has_figure(figures: [Figure], line: Int, record: Record) -> Bool {
   match record {
     :occupy(point) => point.position is not some(position) or any figure in figures {
       figure.line == line and figure.value is :position(_, kept) and kept == position
     }
-    :backsight(backsight) => backsight.azimuth is not some(azimuth) or any figure in figures {
+    :backsight(backsight) => (backsight.azimuth is not some(azimuth) or any figure in figures {
       figure.line == line and figure.value is :azimuth(_, kept) and kept == azimuth
-    }
+    })
+      and (backsight.circle is not some(circle) or any figure in figures {
+        figure.line == line and figure.value is :circle(_, kept) and kept == circle
+      })
     :mode(_) | :stored_point(_) | :heights(_) | :observation(_) => true
-  }
-}
-
-// The same for its circle reading, which only becomes a figure when its round ends.
-spec fn has_circle(figures: [Figure], line: Int, record: Record) -> Bool {
-  record is not :backsight(Backsight { circle: some(circle), .. }) or any figure in figures {
-    figure.line == line and figure.value is :circle(kept, _) and kept == circle
   }
 }
 
@@ -207,6 +204,7 @@ spec fn are_given(controls: Map<Text, Control>, lines: [(Int, Record)]) -> Bool 
 type Reader {
   controls: Map<Text, Control>,
   setups: List<Setup> = [],
+  zeros: List<Angle> = [],
   figures: List<Figure> = [],
   idle: List<Idle> = [],
   ranged: Set<Text> = Set(),                   // the points that a distance has been measured to
@@ -222,14 +220,6 @@ spec fn Reader.has_seen(self, line: Int) -> Bool {
     or (@round is some(round) and any reading in round.readings { reading.line == line })
 }
 
-spec fn Reader.holds_circle(self, line: Int, record: Record) -> Bool {
-  has_circle(@figures, line, record)
-    or (@round is some(round)
-      and record is :backsight(backsight)
-      and round.line == line
-      and round.circle == backsight.circle)
-}
-
 fn Reader.add(edit self, line: Int, record: Record) {
   claim if succeeds and record is :observation(_) { @has_seen(line) }
   claim if succeeds {
@@ -240,12 +230,14 @@ fn Reader.add(edit self, line: Int, record: Record) {
     (old @figures).is_prefix_of(@figures) and has_figure(@figures, line, record)
   }
 
-  claim if succeeds { @holds_circle(line, record) }
-  claim if succeeds {
-    every seen: Int, earlier: Record {
-      not (old self).holds_circle(seen, earlier) or @holds_circle(seen, earlier)
-    }
+  // A BC names the round that its line begins, whose zero is the next to be kept.
+  claim if succeeds and record is :backsight(Backsight { circle: some(circle), .. }) {
+    @figures.last() == Figure { line, value: :circle(@zeros.size, circle) }
+      and @round?.circle == circle
   }
+
+  claim (old @zeros).is_prefix_of(@zeros)
+  claim record is :occupy(_) | :backsight(_) or @zeros == old @zeros
 
   // A control point is never changed, and only an OC line adds one.
   claim every name: Text {
@@ -295,9 +287,13 @@ fn Reader.begin_round(edit self, line: Int, backsight: Backsight) {
 
   setup = Setup { line, station, backsight: backsight.target, azimuth: backsight.azimuth }
   if not (@setups.last() is some(last) and last.is_continued_by(setup)) { @setups.push(setup) }
-  @round = Round { line, circle: backsight.circle }
+  @round = Round { circle: backsight.circle }
   if backsight.azimuth is some(azimuth) {
     @figures.push(Figure { line, value: :azimuth(@setups.size - 1, azimuth) })
+  }
+
+  if backsight.circle is some(circle) {
+    @figures.push(Figure { line, value: :circle(@zeros.size, circle) })
   }
 }
 
@@ -355,7 +351,7 @@ fn idle_zenith(range: records.Range, rise: Length?) -> Idleness? {
 }
 
 fn Reader.end_round(edit self) {
-  claim @round is none and identical(@controls, old @controls)
+  claim @round is none and identical(@controls, old @controls) and @figures == old @figures
   claim every line: Int { not (old self).has_seen(line) or has_sighting(@setups, line) }
 
   // The setup gains just the round's sightings, each turned from that round's zeros.
@@ -364,20 +360,15 @@ fn Reader.end_round(edit self) {
       == before.sightings + ended.readings.map(each => ended.zeros().sighting(each))
   }
 
-  // The only new figure is the round's BC, if it has one.
-  claim if old @round is some(ended) and ended.circle is some(circle) {
-    @figures
-      == old @figures + [Figure { line: ended.line, value: :circle(circle, ended.zeros().direct) }]
+  claim if old @round is some(ended) {
+    @zeros == old @zeros + [ended.zeros().direct]
   } else {
-    @figures == old @figures
+    @zeros == old @zeros
   }
 
   round = @round.take() else return
   zeros = round.zeros()
-  if round.circle is some(circle) {
-    @figures.push(Figure { line: round.line, value: :circle(circle, zeros.direct) })
-  }
-
+  @zeros.push(zeros.direct)
   if round.readings.all(each => each.purpose == :backsight) {
     for lone in round.readings { @idle.push(Idle { line: lone.line, reason: :no_foresight }) }
   }

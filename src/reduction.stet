@@ -1,6 +1,7 @@
 // From the text of a raw file to everything that's written about it.
 import ./adjustment { Outcome }
 import ./aliases { Alias }
+import ./angles { Angle }
 import ./book { Figure, Idle }
 import ./closure { Limits, Shift }
 import ./edits { Edits, Made, unedited }
@@ -19,6 +20,7 @@ pub data Reduction {
   unadjusted_rays: List<Ray>,
   outcomes: List<Outcome>,
   figures: List<Figure>,
+  zeros: List<Angle>,  // for each round
   idle: List<Idle>,
 }
 
@@ -43,7 +45,9 @@ pub fn reduce(
 
   // No figure is lost, and "unadjusted" is the survey just as it was measured.
   claim if succeeds {
-    book.read(text, same, edited) returns raw and result.figures == raw.figures
+    book.read(text, same, edited) returns raw
+      and result.figures == raw.figures
+      and result.zeros == raw.zeros
   }
 
   claim if succeeds {
@@ -156,6 +160,7 @@ pub fn reduce(
     unadjusted_rays,
     outcomes: adjusted.outcomes,
     figures: raw.figures,
+    zeros: raw.zeros,
     idle: raw.idle,
   }
 }

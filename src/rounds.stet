@@ -19,7 +19,7 @@ pub data Sighting {
 
 // What follows one BK line. Its readings can't be turned into angles until it ends, since the
 // backsight may be read again after them.
-pub data Round { line: Int, circle: Angle?, readings: List<Reading> = [] }
+pub data Round { circle: Angle?, readings: List<Reading> = [] }
 
 // What the circle read on the backsight, in each face and over both.
 pub data Zeros { direct: Angle, reversed: Angle, overall: Angle }

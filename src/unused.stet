@@ -2,7 +2,6 @@
 import ./angles { Angle }
 import ./book { Figure, Idleness, Stated }
 import ./geometry { Vector }
-import ./network { Network }
 import ./rays { Ray }
 import ./reduction { Reduction }
 import ./spreads { Tolerance }
@@ -85,12 +84,10 @@ fn contradiction(reduced: Reduction, figure: Figure, tolerance: Tolerance) -> Re
           and tolerance.allows_turn(angles.turn_between(unadjusted, stated)))
       if agrees { none } else { :other_azimuth(final) }
     }
-    :circle(stated, zero) => {
-      if tolerance.allows_turn(angles.turn_between(zero, stated)) {
-        none
-      } else {
-        :other_circle(zero)
-      }
+    :circle(round, stated) => {
+      zero = reduced.zeros[round]
+      agrees = tolerance.allows_turn(angles.turn_between(zero, stated))
+      if agrees { none } else { :other_circle(zero) }
     }
   }
 }
@@ -101,16 +98,16 @@ spec fn is_contradicted(figure: Figure, reduced: Reduction, tolerance: Tolerance
     or (reduced.network.backsights.get(setup) is some(backsight)
       and rays.heading(reduced.rays, backsight) is not none)
   has_final
-    and not fits(figure.value, reduced.network, reduced.unadjusted_rays, tolerance)
-    and not fits(figure.value, reduced.network, reduced.rays, tolerance)
+    and not fits(figure.value, reduced, reduced.unadjusted_rays, tolerance)
+    and not fits(figure.value, reduced, reduced.rays, tolerance)
 }
 
 // Whether the figure is within the spread allowed of where these rays put its point or its line,
 // or of where the backsight was read.
-spec fn fits(value: Stated, survey: Network, laid: [Ray], tolerance: Tolerance) -> Bool {
+spec fn fits(value: Stated, reduced: Reduction, laid: [Ray], tolerance: Tolerance) -> Bool {
   match value {
     :position(name, stated) => {
-      point = survey.points.get(name) else return false
+      point = reduced.network.points.get(name) else return false
       found = rays.place(laid, point.source) else return false
       north = stated.north.units - found.north.units
       east = stated.east.units - found.east.units
@@ -119,10 +116,13 @@ spec fn fits(value: Stated, survey: Network, laid: [Ray], tolerance: Tolerance) 
         and if stated.up is some(a) and found.up is some(b) { -limit <= a.units - b.units <= limit }
     }
     :azimuth(setup, stated) => {
-      backsight = survey.backsights.get(setup) else return false
+      backsight = reduced.network.backsights.get(setup) else return false
       found = rays.heading(laid, backsight) else return false
       tolerance.is_aimed(stated, found)
     }
-    :circle(stated, zero) => tolerance.is_aimed(stated, zero.units)
+    :circle(round, stated) => {
+      zero = reduced.zeros.get(round) else return false
+      tolerance.is_aimed(stated, zero.units)
+    }
   }
 }
