@@ -7,15 +7,25 @@ import ./spreads { AngleTolerance, DistanceTolerance, Tolerance }
 // Reduces a survey's raw file to coordinates, and reports its errors.
 pub data Options {
   raw: cli.File,
-  points: cli.File,  // write the point file here
+  points: cli.File,   // write the point file here
   report: cli.File?,  // write the report here, and not to standard output
-  edits: cli.File?,  // correct the raw file's lines as this file says
+  edits: cli.File?,   // correct the raw file's lines as this file says
   same: List<Alias>,  // treat point NEW as point OLD
-  ratio: Ratio = 10_000,  // allow a loop an error of 1 in N
-  height_ratio: Ratio = 5000,  // allow a loop an error in height of 1 in N
-  angle: AngleLimit = 20,  // allow a loop this times the root of its number of angles
-  angle_spread: AngleTolerance = 60,  // allow two sightings to differ by this angle
-  distance_spread: DistanceTolerance = 0.03,  // allow them to differ by this distance
+
+  // allow a loop an error of 1 in N
+  ratio: Ratio = Limits {}.ratio,
+
+  // allow a loop an error in height of 1 in N
+  height_ratio: Ratio = Limits {}.height_ratio,
+
+  // allow a loop this times the root of its number of angles
+  angle: AngleLimit = Limits {}.angle,
+
+  // allow two sightings to differ by this angle
+  angle_spread: AngleTolerance = Tolerance {}.angle,
+
+  // allow them to differ by this distance
+  distance_spread: DistanceTolerance = Tolerance {}.distance,
 }
 
 pub Options is cli.Cli {
