@@ -8,8 +8,8 @@ import ./blunders { Suspect }
 import ./closure { Limits, Shift }
 import ./geometry { Length, Vector }
 import ./layout { Layout }
-import ./loops { Loop, Step }
-import ./misclosure { Axis }
+import ./loops { Circuit, Step }
+import ./proofs/misclosure { Axis }
 import ./network { Course, Direction }
 import ./rays { Fix, Ray }
 
@@ -17,7 +17,7 @@ pub data Adjusted { fixes: List<Fix>, outcomes: List<Outcome> }
 
 // What was found and done about one loop.
 pub data Outcome {
-  circuit: Loop,
+  circuit: Circuit,
   free_legs: List<Step>,   // the legs that can take a share of the error
   length: Length,          // of those legs
   measured_error: Vector,  // from where the loop should end to where it does
@@ -159,7 +159,7 @@ spec fn has_own_errors(outcome: Outcome, courses: [Course], fixes: [Fix]) -> Boo
     }
 }
 
-spec fn is_miss(error: Vector, circuit: Loop, laid: [Ray]) -> Bool {
+spec fn is_miss(error: Vector, circuit: Circuit, laid: [Ray]) -> Bool {
   every axis: Axis {
     misclosure.part(error, axis) == misclosure.miss(laid, circuit, axis)
   }
@@ -228,7 +228,7 @@ spec fn are_unshifted(legs: [Step], fixes: [Fix]) -> Bool {
   }
 }
 
-fn close(edit laid: Layout, limits: Limits, take circuit: Loop) -> Outcome {
+fn close(edit laid: Layout, limits: Limits, take circuit: Circuit) -> Outcome {
   proved require circuit.is_whole(laid.courses)
 
   spec before = (old laid).fixes
@@ -277,7 +277,7 @@ fn close(edit laid: Layout, limits: Limits, take circuit: Loop) -> Outcome {
 }
 
 // Finds the loop's errors and its verdict, and leaves its angles balanced if it's allowed.
-fn judge(edit laid: Layout, limits: Limits, take circuit: Loop) -> Outcome {
+fn judge(edit laid: Layout, limits: Limits, take circuit: Circuit) -> Outcome {
   proved require circuit.is_whole(laid.courses)
 
   spec before = (old laid).fixes
@@ -426,7 +426,7 @@ fn settle(edit laid: Layout, outcome: Outcome) {
 // A side shot only ever moves with its station, even if a loop runs through it.
 fn is_free(course: Course, fix: Fix) -> Bool { course.shot.purpose != :side and fix.shift is none }
 
-fn closing_error(traced: [Ray], circuit: Loop) -> Vector {
+fn closing_error(traced: [Ray], circuit: Circuit) -> Vector {
   claim is_miss(result, circuit, traced)
 
   rays.position(traced, :end_of(circuit.closing_leg)).minus(rays.position(traced, circuit.target))

@@ -1,7 +1,7 @@
 // Checks a loop's angles against its closing angle, and works out the azimuths that balance them.
 import ./angles { Angle, Seconds }
 import ./closure { Limits }
-import ./loops { Loop, Step }
+import ./loops { Circuit, Step }
 import ./network { Course, Direction }
 import ./rays { Fix, Ray }
 
@@ -20,7 +20,7 @@ pub fn Bearing.azimuth(self, is_balanced: Bool) -> Angle {
 pub fn balance(
   courses: [Course],
   limits: Limits,
-  circuit: Loop,
+  circuit: Circuit,
   fixes: [Fix],
   traced: [Ray],
 ) -> Balance? {
@@ -64,7 +64,12 @@ pub fn balance(
 
 // Whether the error is the turn from the known line to the same line as it was measured. A closing
 // angle only goes unchecked if the line's two ends are in one place.
-pub spec fn is_checked(found: Balance?, circuit: Loop, courses: [Course], traced: [Ray]) -> Bool {
+pub spec fn is_checked(
+  found: Balance?,
+  circuit: Circuit,
+  courses: [Course],
+  traced: [Ray],
+) -> Bool {
   last = circuit.closing_angle else return found is none
   known = courses.get(last)?.known_direction else return false
   expected = rays.heading(traced, known) else return found is none
@@ -89,7 +94,7 @@ fn angles_between(
   courses: [Course],
   source: fn(Direction) -> Size?,
 ) -> List<Step> {
-  path = loops.circuit(last, source(known), course => source(courses[course].backsight))
+  path = loops.steps_between(last, source(known), course => source(courses[course].backsight))
 
   // Turning a course that leads to a computed backsight would swing that backsight too.
   first = path.map(step => first_course_after(courses[step.course].backsight)).max()

@@ -4,7 +4,7 @@ import ./balancing { Balance }
 import ./closure { Limits }
 import ./geometry { Length, Vector }
 import ./layout { Layout }
-import ./loops { Loop, Step }
+import ./loops { Circuit, Step }
 import ./rays { Ray }
 import ./swing { Swing }
 
@@ -19,7 +19,7 @@ pub type Blunder = angle(Seconds) | distance(Length)
 pub fn explain(
   laid: Layout,
   limits: Limits,
-  circuit: Loop,
+  circuit: Circuit,
   balance: Balance?,
   error: Vector,
   length: Length,
@@ -54,7 +54,7 @@ pub fn explain(
 pub spec fn are_sound(
   suspects: List<Suspect>?,
   limits: Limits,
-  circuit: Loop,
+  circuit: Circuit,
   balance: Balance?,
   error: Vector,
   length: Length,
@@ -75,7 +75,7 @@ pub spec fn are_sound(
     }
 }
 
-fn try_angles(laid: Layout, circuit: Loop, balance: Balance, error: Vector) -> List<Suspect> {
+fn try_angles(laid: Layout, circuit: Circuit, balance: Balance, error: Vector) -> List<Suspect> {
   if balance.bearings.is_empty() { return [] }
   swing = Swing(laid, circuit, balance.bearings, error)
   balance.bearings.filter_map(bearing => {

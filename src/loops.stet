@@ -4,23 +4,24 @@ import ./network { Course, Direction, Source }
 // A course on a loop. It's backward if it was measured against the loop's direction of travel.
 pub data Step { course: Size, is_forward: Bool }
 
-pub data Loop {
+// A loop. The code calls it a circuit, since `loop` is a keyword.
+pub data Circuit {
   legs: List<Step>,  // in order of travel
   closing_leg: Size,
   target: Source,        // where the closing leg should end
   closing_angle: Size?,  // the course that brings the direction back to a known line
 }
 
-pub spec fn Loop.closes(self, leg: Int, target: Source) -> Bool {
+pub spec fn Circuit.closes(self, leg: Int, target: Source) -> Bool {
   @closing_leg == leg and @target == target
 }
 
-pub spec fn Loop.has_leg(self, course: Int) -> Bool {
+pub spec fn Circuit.has_leg(self, course: Int) -> Bool {
   any leg in @legs { leg.course == course }
 }
 
 // Whether the loop holds this course still, but not its backsight, which may then move without it.
-pub spec fn Loop.strands(self, course: Int, backsight: Direction) -> Bool {
+pub spec fn Circuit.strands(self, course: Int, backsight: Direction) -> Bool {
   @has_leg(course) and match backsight {
     :given(_) => false
     :along(line, _) => not @has_leg(line)
@@ -29,7 +30,7 @@ pub spec fn Loop.strands(self, course: Int, backsight: Direction) -> Bool {
 }
 
 // Whether the legs really make one way around, from the closing leg's target to its end.
-pub spec fn Loop.is_whole(self, courses: [Course]) -> Bool {
+pub spec fn Circuit.is_whole(self, courses: [Course]) -> Bool {
   opaque
   courses.get(@closing_leg)?.role == :closes(@target)
     and are_distinct(@legs)
@@ -77,7 +78,7 @@ pub spec fn Step.signed(self, amount: Int) -> Int {
 
 // Returns the loops in the order to adjust them, which is the order in which they began. So a main
 // traverse comes before the loops that hang from it, even if they closed first.
-pub fn find(courses: [Course]) -> List<Loop> {
+pub fn find(courses: [Course]) -> List<Circuit> {
   proved require network.is_ordered(courses)
 
   claim every found in result { found.is_whole(courses) }
@@ -88,25 +89,30 @@ pub fn find(courses: [Course]) -> List<Loop> {
   }
 
   closing_angles = find_closing_angles(courses)
-  var found = List<Loop>()
+  var found = List<Circuit>()
   for closing_leg, course in courses {
     :closes(target) = course.role else continue
-    found.push(loop_from(courses, closing_leg, target, closing_angles.get(closing_leg)))
+    found.push(circuit_from(courses, closing_leg, target, closing_angles.get(closing_leg)))
   }
 
   found.sort_by_int(each => each.legs.map(leg => leg.course).min() else panic("a loop has a leg"))
   found
 }
 
-fn loop_from(courses: [Course], closing_leg: Size, target: Source, closing_angle: Size?) -> Loop {
+fn circuit_from(
+  courses: [Course],
+  closing_leg: Size,
+  target: Source,
+  closing_angle: Size?,
+) -> Circuit {
   proved require network.is_ordered(courses), courses.get(closing_leg)?.role == :closes(target)
 
   claim result.closes(closing_leg, target) and result.is_whole(courses)
 
-  legs = circuit(closing_leg, target.course(), leg => courses[leg].start.course())
+  legs = steps_between(closing_leg, target.course(), leg => courses[leg].start.course())
   prove every leg in legs { leg.course < courses.size }
 
-  Loop { legs, closing_leg, target, closing_angle }
+  Circuit { legs, closing_leg, target, closing_angle }
 }
 
 // Maps a leg to the first angle that ties it to a line whose azimuth was known before it.
@@ -142,7 +148,7 @@ fn is_known_before(direction: Direction, course: Size) -> Bool {
 
 // Follows two chains of courses back until they meet or run out. Returns the steps down the first
 // chain to `last`, and then up the second from `other`. A parent comes before its child.
-pub fn circuit(last: Size, other: Size?, parent: fn(Size) -> Size?) -> List<Step> {
+pub fn steps_between(last: Size, other: Size?, parent: fn(Size) -> Size?) -> List<Step> {
   claim every step in result { is_reached(step.course, result, last, other, parent) }
   claim if descends(result, parent) { are_distinct(result) }
   claim every levels: Levels {
@@ -205,7 +211,7 @@ spec fn is_reached(
 }
 
 // The names of the points on the way around.
-pub fn Loop.route(self, courses: [Course]) -> List<Text> {
+pub fn Circuit.route(self, courses: [Course]) -> List<Text> {
   var names: List<Text> = [courses[@legs[0].course].station]
   for leg in @legs {
     course = courses[leg.course]

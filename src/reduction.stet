@@ -7,7 +7,7 @@ import ./closure { Limits, Shift }
 import ./edits { Edits, Made, unedited }
 import ./geometry { Vector }
 import ./layout
-import ./misclosure { Axis }
+import ./proofs/misclosure { Axis }
 import ./network { Network, Point }
 import ./rays { Fix, Ray }
 import ./records { Unit }

@@ -4,7 +4,7 @@ import ./angles { Seconds }
 import ./balancing { Bearing }
 import ./geometry { Length, Vector }
 import ./layout { Layout }
-import ./loops { Loop }
+import ./loops { Circuit }
 import ./network { Direction, Source }
 import ./rays
 
@@ -13,7 +13,7 @@ import ./rays
 pub type Swing { error: Offset, arms: Map<Size, Offset>, linkage: Linkage? }
 
 // `error` is what the loop misses by in `laid`, and `bearings` are the angles that may be tried.
-pub fn Swing.new(laid: Layout, circuit: Loop, bearings: [Bearing], error: Vector) -> Swing {
+pub fn Swing.new(laid: Layout, circuit: Circuit, bearings: [Bearing], error: Vector) -> Swing {
   loose = Set.of(bearings.map(bearing => bearing.course))
   first = loose.keys().min() else panic("there's an angle to try")
 
@@ -73,7 +73,7 @@ data Link { start: Size, reach: Offset, joint: Joint }
 // What a link turns with: another link, or the line between the ends of two.
 type Joint = along(Size) | between(from: Size, to: Size, line: Offset)
 
-fn Linkage.new(laid: Layout, circuit: Loop, loose: Set<Size>, first: Size) -> Linkage {
+fn Linkage.new(laid: Layout, circuit: Circuit, loose: Set<Size>, first: Size) -> Linkage {
   var needed = Set.of(circuit.legs.map(leg => leg.course))
   for course in reverse first..circuit.closing_leg + 1 {
     if needed.has(course) { needed.extend(laid.courses[course].depends_on()) }

@@ -1,10 +1,10 @@
 // For proofs alone: why a loop misses by the same amount however the rest of the survey moves, once
 // its own legs are settled.
-import ./closure { Shift }
-import ./geometry { Vector }
-import ./loops { Levels, Loop, Step }
-import ./network { Course, Source }
-import ./rays { Fix, Ray }
+import ../closure { Shift }
+import ../geometry { Vector }
+import ../loops { Levels, Circuit, Step }
+import ../network { Course, Source }
+import ../rays { Fix, Ray }
 
 pub type Axis = north | east | up
 
@@ -29,7 +29,7 @@ spec fn coordinate(laid: [Ray], source: Source, axis: Axis) -> Int? {
 }
 
 // From where the loop should end to where these rays end it. It's none if a height is missing.
-pub spec fn miss(laid: [Ray], circuit: Loop, axis: Axis) -> Int? {
+pub spec fn miss(laid: [Ray], circuit: Circuit, axis: Axis) -> Int? {
   (try coordinate(laid, :end_of(circuit.closing_leg), axis))
     - (try coordinate(laid, circuit.target, axis))
 }
@@ -37,7 +37,7 @@ pub spec fn miss(laid: [Ray], circuit: Loop, axis: Axis) -> Int? {
 // Whether the loop misses by this amount under any fixes that leave its own legs as they are.
 pub spec fn stays_at(
   amount: Int?,
-  circuit: Loop,
+  circuit: Circuit,
   axis: Axis,
   courses: [Course],
   fixes: [Fix],
@@ -54,7 +54,7 @@ pub spec fn stays_at(
   }
 }
 
-pub spec fn share_legs(circuit: Loop, first: [Fix], second: [Fix]) -> Bool {
+pub spec fn share_legs(circuit: Circuit, first: [Fix], second: [Fix]) -> Bool {
   every leg in circuit.legs { first.get(leg.course) == second.get(leg.course) }
 }
 
@@ -69,7 +69,7 @@ pub spec fn added_shift(legs: [Step], before: [Fix], after: [Fix], axis: Axis) -
 
 // Once the legs' azimuths are held, the miss changes only by what they are shifted.
 pub proof fn stays_once_held(
-  circuit: Loop,
+  circuit: Circuit,
   axis: Axis,
   courses: [Course],
   traced: [Ray],
@@ -106,7 +106,7 @@ pub proof fn stays_once_held(
 pub spec fn plus(amount: Int?, change: Int) -> Int? { (try amount) + change }
 
 proof fn moves_by_shifts(
-  circuit: Loop,
+  circuit: Circuit,
   axis: Axis,
   courses: [Course],
   first: [Ray],
@@ -172,7 +172,7 @@ proof fn know_the_same(
 // If both ends of a loop have a height, so has every leg that leads to them.
 proof fn known_all_around(
   from: Int,
-  circuit: Loop,
+  circuit: Circuit,
   axis: Axis,
   courses: [Course],
   laid: [Ray],
