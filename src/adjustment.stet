@@ -55,13 +55,6 @@ pub fn adjust(courses: [Course], limits: Limits) -> Adjusted {
     }
   }
 
-  // Nor is any leg of a loop that isn't allowed, unless an earlier loop had already settled it.
-  claim if succeeds {
-    every outcome in result.outcomes {
-      if not outcome.is_adjusted { are_unshifted(outcome.free_legs, result.fixes) }
-    }
-  }
-
   // A side shot turns only with its backsight.
   claim if succeeds {
     every i, course in courses {
@@ -81,6 +74,7 @@ pub fn adjust(courses: [Course], limits: Limits) -> Adjusted {
     every outcome in result.outcomes { is_settled(outcome, courses, result.fixes) }
   }
 
+  // Each free leg takes its share of an allowed error, and none of one that isn't allowed.
   claim if succeeds {
     every outcome in result.outcomes {
       are_shares_fair(outcome, courses, limits) and has_shares(outcome, result.fixes)
@@ -222,12 +216,6 @@ spec fn held_heading(fixes: [Fix], direction: Direction) -> Int? {
   (try (try fixes.get(course)).azimuth).units + if is_reversed { angles.half_turn.units } else { 0 }
 }
 
-spec fn are_unshifted(legs: [Step], fixes: [Fix]) -> Bool {
-  every leg in legs {
-    leg.course < fixes.size and fixes[leg.course].shift == Shift {}
-  }
-}
-
 fn close(edit laid: Layout, limits: Limits, take circuit: Circuit) -> Outcome {
   proved require circuit.is_whole(laid.courses)
 
@@ -267,8 +255,7 @@ fn close(edit laid: Layout, limits: Limits, take circuit: Circuit) -> Outcome {
 
   // Refusing a loop moves nothing anywhere, so the trial of its balanced angles is wholly undone.
   claim if succeeds and not result.is_adjusted {
-    are_unshifted(result.free_legs, laid.fixes)
-      and rays.moves_nothing(before, laid.fixes, laid.courses)
+    rays.moves_nothing(before, laid.fixes, laid.courses)
   }
 
   outcome = judge(edit laid, limits, circuit)
@@ -392,10 +379,7 @@ fn settle(edit laid: Layout, outcome: Outcome) {
     }
   }
 
-  claim if not outcome.is_adjusted {
-    are_unshifted(outcome.free_legs, laid.fixes)
-      and rays.moves_nothing(before, laid.fixes, laid.courses)
-  }
+  claim if not outcome.is_adjusted { rays.moves_nothing(before, laid.fixes, laid.courses) }
 
   spec courses = laid.courses
   spec traced = laid.traced
