@@ -350,7 +350,7 @@ test "a pointing shows the larger of its misses from the final points and an ear
 
     :direction(turn) = check.difference else panic("line {course.shot.line} isn't compared")
 
-    // Near the limit, the point file's rounding may decide, as review.tests shows.
+    // Near the limit, the point file's rounding may decide, as checks.tests shows.
     if (worst.abs() - 60.0).abs() < 0.5 { continue }
     expect F64(turn).abs().is_near(worst.abs(), 0.00001)
     expect misses.any(miss => miss.is_near(F64(turn), 0.00001))
