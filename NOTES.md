@@ -27,85 +27,92 @@
 
 ## Other rules
 
-- The raw format is the part of RW5 that README.md lists.
-- The default limits are 1:10,000 in position, 1:5,000 in height, and 20 seconds times the square root
-  of the number of angles.
-- A side shot that's a loop's leg takes no share of the closing error. Its azimuth is held from then
-  on, or the loop couldn't close exactly, so it doesn't turn if its backsight moves afterward.
-- Any other side shot turns with a balanced backsight, and with one whose azimuth comes from adjusted
-  coordinates. Setups aren't oriented again from adjusted coordinates, so a shot aimed at its backsight
-  can miss that point's final coordinates by the leg's share of the error.
-- The first distance to a point locates it, even a side shot's, since a crew may mean to close on it.
-- Heights stop at control that has no elevation.
-- Sightings are averaged within one setup. Consecutive BK lines with the same station and backsight
-  are rounds of one setup, each with its own circle reading. A later visit's sighting is a check.
-- A crew that advances the circle has to repeat the BK line. A missing BC is zero, but is never listed
-  under NOT USED. A line's BC row follows its BS row.
-- Repeated sightings are averaged, and their spread is judged, on their angles from the backsight. The
-  BD and BR readings themselves are compared across both faces, so their spread shows the difference.
-- If a setup has both side and traverse sightings of a point, their average is a traverse sighting.
-- Sightings that disagree are still averaged, and are flagged.
-- A distance back along a leg is a check, and isn't averaged with the forward one.
-- A check shot, and the spread of rises, may be off by the distance spread plus what the angle spread
-  amounts to at that range.
-- A zenith above 180° means that the telescope was reversed. A line whose kind says otherwise is refused.
+### Reading the raw file
+
+- A file has one unit.
 - 360.0000 reads as zero, and a distance of zero means that none was measured.
+- A line is refused if its kind says one face and its zenith says the other.
 - A zenith beside HD gives a rise, as one beside SD does. There, or with no distance, a zenith of zero
   means that none was measured.
-- A check shot with no distance is compared with coordinates to six decimals. But if that and any
-  earlier azimuth pass, and the point file's four decimals put it outside the spread, as they can on a
-  very short line, its row shows that miss. Its target is on top of the station if the point file gives
-  them the same northing and easting.
-- If such a shot is one of an adjusted loop's angles, it's compared as it was balanced.
-- A zenith that gives neither a distance nor a height, and a backsight reading with no other sighting
-  after its BK line, are listed in the report under NOT USED. They don't change the exit code.
 - A point has no elevation unless its station has one, and the sighting has a zenith, HI and HR.
+- Lengths are kept to six decimals and printed to four.
+- Curvature uses a radius of 6,371 km and a refraction coefficient of 0.14, and changes only heights.
+- A byte that isn't UTF-8 becomes U+FFFD in a description, and is refused in a point's name.
+- After a raw file's first Ctrl-Z, a reading is a field for a point, a coordinate, an angle, a distance
+  or a height whose value begins with a number, as in `FP2` or `AR90.3000`, even on a damaged line.
+  After an edits file's, an edit is text with `,--`, or with a number, a comma and then `skip` or a
+  code. In either file, a note is padding, and so is all else, however long.
+
+### Control and backsights
+
 - An SP point is control wherever its line stands. Storing it again with other coordinates is refused.
-- An OC line's coordinates are ignored if the point has an SP line, or has had a distance measured to
-  it. Otherwise they have to agree with its first ones, though EL may be left out.
+- Until a point has an SP line or a distance measured to it, its OC lines have to give the same
+  coordinates, though a later one may leave out EL.
 - While a backsight has no position, a second, different BS to it from the same station is refused.
-- A BS isn't listed if its backsight's azimuth would come from two final positions that are the same,
-  since there's none to compare it with.
 - A backsight's azimuth is the first of these that exists: between two control points, first given or
   measured along that line, between computed positions, or the BK line's BS. A side shot to a point
   that's already located doesn't count as measuring its line, and a leg takes over from an earlier
   pointing along it from the same station.
+
+### Averaging and checking
+
+- Consecutive BK lines with the same station and backsight are rounds of one setup, so a crew that
+  advances the circle has to repeat the BK line. A missing BC is zero.
+- A later visit's sighting is a check, and so is a distance back along a leg. Neither is averaged with
+  the first.
+- Repeated sightings are averaged, and their spread is judged, on their angles from the backsight. The
+  BD and BR readings themselves are compared across both faces, so their spread shows the difference.
+  Sightings that disagree are flagged, and are averaged all the same.
+- The spread of repeated rises gets the angle's allowance, as a check shot does. That of distances
+  doesn't.
+- If a setup has both side and traverse sightings of a point, their average is a traverse sighting.
+- A pointing is compared with coordinates to six decimals, and as it was balanced if it's one of an
+  adjusted loop's angles. But if that and any earlier azimuth pass, and the point file's four decimals
+  put it outside the spread, as they can on a very short line, its row shows that miss. Its target is on
+  top of the station if the point file gives them the same northing and easting.
+- A zenith that gives neither a distance nor a height, and a backsight reading with no other sighting
+  after its BK line, are listed in the report under NOT USED. They don't change the exit code.
+- A missing BC is never listed there, and nor is a BS whose backsight's azimuth would come from two final
+  positions that are the same. A line's BC row follows its BS row.
+
+### Loops and suspects
+
 - Loops are adjusted and numbered in the order that they began. A later loop never moves an earlier
   one's legs, even if that was left unadjusted, and its limits go by the legs and angles that are left.
+- A side shot that's a loop's leg takes no share of the closing error. Its azimuth is held from then
+  on, or the loop couldn't close exactly, so it doesn't turn if its backsight moves afterward. A given
+  azimuth, a line of control and another leg of that loop can't move.
+- Any other side shot turns with a balanced backsight, and with one whose azimuth comes from adjusted
+  coordinates. Setups aren't oriented again from adjusted coordinates, so a shot aimed at its backsight
+  can miss that point's final coordinates by the leg's share of the error.
 - If one of a loop's backsights comes from computed positions, the angles taken up to the locating of
   its two ends take no share, and don't count toward the limit.
 - If an earlier loop has settled a loop's closing angle, the error in angle is judged over all of its
-  angles, but isn't spread.
+  angles, but isn't spread, and no angle is tried as a suspect.
 - A point rests on an unadjusted loop if it depends on one of its legs, even a side shot, or on one of
   its angles when those miss. A leg that it holds fixed doesn't count if an adjusted loop has it too.
-- A loop that hangs from an unadjusted one, or closes on it, can still be adjusted, and its points are
-  still marked.
+- A loop that hangs from an unadjusted one, or closes on it, can be adjusted, and its points are marked
+  all the same.
 - A suspect is tried on the survey as the earlier loops left it, so their legs don't turn with a
   suspect angle. A backsight from computed positions does turn, if the angle moves its ends.
-- If an earlier loop has settled a loop's closing angle, no angle would take a share, so none is tried.
 - A leg is cleared of suspicion by any adjusted loop that has it, even a later one. A leg that's a side
   shot is tried like any other, and a row names its ends in the order that they were measured.
+
+### Edits
+
 - An edit can't change a description. It may restate a field or a kind, and is listed like any other.
 - An edit can remove a field with any code, but can only set one whose code is two capitals, or N or E.
   Its value is checked with the rest of the line, so a bad one refuses the raw line, as edited.
 - If a raw line gives a code twice, an edit to that code means both. They are replaced by the one new
   field, or both removed, and Was shows both.
-- HR in a raw sighting is still refused, unless an edit replaces or removes it.
-- All the bad edits are named together, and of two that clash, the later one. The raw file's lines
-  aren't checked until there are none.
-- Coordinates may be up to 1,000,000,000 either way, distances and heights up to 100,000, and the scale
-  factor from 0.9 to 1.1. Lengths are kept to six decimals and printed to four.
-- Curvature uses a radius of 6,371 km and a refraction coefficient of 0.14, and changes only heights.
-- A file has one unit. A file with no points is refused.
-- After a raw file's first Ctrl-Z, a reading is a field for a point, a coordinate, an angle, a distance
-  or a height whose value begins with a number, as in `FP2` or `AR90.3000`, even on a damaged line.
-- After an edits file's, an edit is text with `,--`, or with a number, a comma and then `skip` or a
-  code. In either file, a note is padding, and so is all else, however long.
+
+### Which refusal comes first
+
 - Readings or edits after a Ctrl-Z, and a number that it splits, are refused before that file's other
   lines are checked, so no edit can mend them. If a file has both, the mark's line and the first line of
   readings are both named.
-- A byte that isn't UTF-8 becomes U+FFFD in a description, and is refused in a point's name.
-- If `--points` and `--report` name one file that doesn't exist yet, the run is refused only after the
-  points have been written there. If it ends in `.rw5`, nothing is written.
+- All the bad edits are named together, and of two that clash, the later one. The raw file's lines
+  aren't checked until there are none.
 - An output is refused for ending in `.rw5` only if nothing else refuses the run, and `--points` is
-  named before `--report`.
+  named before `--report`. If both name one new `.rw5` file, the message says that they are the same
+  file, and nothing is written.

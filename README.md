@@ -77,7 +77,7 @@ The program reads the part of the RW5 format shown here. Any other line or field
 
 Ctrl-Z (byte 26) ends the file, whether it begins a line or comes straight after the last line's text.
 The mark is ignored, and so is its padding: more marks, zero bytes, line endings or noise such as `~~#`.
-A file with nothing before the mark has no points, and is refused. If readings such as `AR90.3000`
+A file with no points is refused, as is any with nothing before the mark. If readings such as `AR90.3000`
 follow the mark, as when two downloads were joined, the file is refused so that they aren't lost, and
 the first such line is named.
 
