@@ -80,8 +80,7 @@
 - Loops are adjusted and numbered in the order that they began. A later loop never moves an earlier
   one's legs, even if that was left unadjusted, and its limits go by the legs and angles that are left.
 - A side shot that's a loop's leg takes no share of the closing error. Its azimuth is held from then
-  on, or the loop couldn't close exactly, so it doesn't turn if its backsight moves afterward. A given
-  azimuth, a line of control and another leg of that loop can't move.
+  on, or the loop couldn't close exactly, so it doesn't turn if its backsight moves afterward.
 - Any other side shot turns with a balanced backsight, and with one whose azimuth comes from adjusted
   coordinates. Setups aren't oriented again from adjusted coordinates, so a shot aimed at its backsight
   can miss that point's final coordinates by the leg's share of the error.

@@ -23,8 +23,8 @@ and description, with no header. Without `--report`, the report is printed. Read
 - A **station** is the point that the instrument stands on, and its **backsight** is the point or
   direction that angles are turned from. An **azimuth** is a direction clockwise from north.
 - **Control** is a point whose coordinates the raw file gives.
-- A **setup** is one stay at a station, with one backsight. It has one or more **rounds**, each of which
-  begins with a reading of the instrument's circle on that backsight.
+- A **setup** is one stay at a station, with one backsight. It has one or more **rounds**, each with its
+  own reading of the instrument's horizontal circle on that backsight.
 - A **sighting** is one line of the raw file that measures an angle, and perhaps a distance and a
   **rise** (a difference in height), to a target. It's taken in one of two **faces**, with the telescope
   direct or reversed.
@@ -60,7 +60,8 @@ in `.rw5`, in any capitals, whether or not it exists, and a link to such a name.
 
 ## The raw file
 
-The program reads the part of the RW5 format shown here. Any other line or field is refused, with its line number.
+The program reads the part of the RW5 format shown here. Any other line or field is refused, with its
+line number.
 
 | Line | Fields |
 |-|-|
@@ -241,8 +242,9 @@ It's proved that:
 - Unless the edits file is refused, each of its lines is blank, a note, or an edit with a reason. The
   report is given all of those edits and no others, and no raw line changes without one.
 
-Splitting a line into fields, reading its other numbers, and telling padding from data are only tested.
-So are making an edit, refusing a bad one, and that an edited run matches a file changed by hand.
+Splitting a line into fields and reading its other numbers are only tested, as is that data after a Ctrl-Z
+is refused and padding changes nothing. So are making an edit, refusing a bad one, and that an edited run
+matches a file changed by hand.
 
 ### Averaging
 
@@ -287,7 +289,8 @@ It's proved that:
   of its OC lines puts it. No adjustment moves either kind.
 - Every shot starts from its station's final position.
 - A side shot keeps its measured distance and rise. It also keeps its angle from the backsight's final
-  azimuth, unless it's a leg of a loop whose backsight may still move. NOTES.md says why.
+  azimuth, unless it's a leg of a loop and its backsight isn't a given azimuth, a line of control or
+  another leg of that loop. NOTES.md says why.
 - A spur, or any other shot that's neither a loop's leg nor one of its angles, keeps its measured
   angle, distance and rise.
 
