@@ -9,8 +9,8 @@ import ./closure { Limits, Shift }
 import ./geometry { Length, Vector }
 import ./layout { Layout }
 import ./loops { Circuit, Step }
-import ./proofs/misclosure { Axis }
 import ./network { Course, Direction }
+import ./proofs/misclosure { Axis }
 import ./rays { Fix, Ray }
 
 pub data Adjusted { fixes: List<Fix>, outcomes: List<Outcome> }

@@ -7,8 +7,8 @@ import ./closure { Limits, Shift }
 import ./edits { Edits, Made, unedited }
 import ./geometry { Vector }
 import ./layout
-import ./proofs/misclosure { Axis }
 import ./network { Network, Point }
+import ./proofs/misclosure { Axis }
 import ./rays { Fix, Ray }
 import ./records { Unit }
 

@@ -2,7 +2,7 @@
 // its own legs are settled.
 import ../closure { Shift }
 import ../geometry { Vector }
-import ../loops { Levels, Circuit, Step }
+import ../loops { Circuit, Levels, Step }
 import ../network { Course, Source }
 import ../rays { Fix, Ray }
 
